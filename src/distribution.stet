@@ -1,0 +1,59 @@
+// Distributions of a time, in fixed point. Whenever one has to be approximated, probability moves
+// toward later times, so the chance of exceeding any limit can only grow.
+import ./chance { Chance, Weight, whole }
+import ./histogram { Count, Histogram, Time }
+
+pub data Point { time: Time, weight: Weight }
+
+pub type Distribution { pub readonly points: List<Point> }
+  // No probability is lost or invented.
+  claim @points.sum(point => point.weight) == whole
+  claim every point in @points { point.weight > 0 }
+  claim every i in 1..@points.size { @points[i - 1].time < @points[i].time }
+
+// The weight of the times that exceed the limit.
+pub spec fn tail(points: [Point], limit: Int) -> Int {
+  points.sum(point => if point.time > limit { point.weight } else { 0 })
+}
+
+pub fn Distribution.certain(time: Time) -> Distribution {
+  Distribution { points: [Point { time, weight: whole }] }
+}
+
+pub fn Distribution.of(histogram: Histogram) -> Distribution {
+  masses = histogram.bins.map(bin => Mass { time: bin.time, amount: i128(bin.count) * whole })
+  rounded(masses, histogram.total)
+}
+
+pub fn Distribution.chance_after(self, limit: Time) -> Chance {
+  claim result.weight == tail(@points, limit)
+
+  Chance { weight: @points.sum(point => if point.time > limit { point.weight } else { 0 }) }
+}
+
+// A weight that hasn't been rounded yet. It stands for amount / divisor.
+data Mass { time: Time, amount: i128 }
+
+// Divides each amount by the divisor, and carries the remainder to the next, later, time. The
+// masses have to be in order of time, and to add up to whole * divisor, so nothing is left over.
+fn rounded(masses: [Mass], divisor: Count) -> Distribution {
+  var points = List<Point>(), carry = i128(0)
+  for mass in masses {
+    carry += mass.amount
+    if carry < divisor { continue }
+    weight = Int(carry / divisor)
+    carry -= i128(weight) * divisor
+    add_last(edit points, mass.time, weight)
+  }
+
+  Distribution { points }
+}
+
+// Adds weight at a time that isn't before any of the points.
+fn add_last(edit points: List<Point>, time: Time, weight: Weight) {
+  if edit points.last() is some(last) and last.time == time {
+    last.weight += weight
+  } else {
+    points.push(Point { time, weight })
+  }
+}

@@ -1,0 +1,45 @@
+import ./histogram { Bin }
+
+type Bins = List<SmallBin> where it.size > 0
+data SmallBin { time: u16, count: SmallCount }
+type SmallCount = Int where 1 <= it <= 1_000_000_000_000
+
+fn histogram_of(bins: Bins) -> Histogram {
+  Histogram.of(bins.map(bin => Bin { time: bin.time, count: bin.count })) else panic("too many")
+}
+
+fn from_pairs(pairs: [(Time, Count)]) -> Distribution {
+  bins = pairs.map(((time, count)) => Bin { time, count })
+  Distribution.of(Histogram.of(bins) else panic("no bins"))
+}
+
+fn Distribution.pairs(self) -> List<(Int, Int)> { @points.map(point => (point.time, point.weight)) }
+
+fn Distribution.is_well_formed(self) -> Bool {
+  @points.sum(point => point.weight) == whole
+    and @points.all(point => point.weight > 0)
+    and (@points.size - 1).all_below(i => @points[i].time < @points[i + 1].time)
+}
+
+test "what thirds leave over goes to the latest time" {
+  expect from_pairs([(30, 1), (10, 1), (20, 1)]).pairs()
+    == [(10, whole / 3), (20, whole / 3), (30, whole / 3 + 1)]
+}
+
+test "bins of the same time become one point" {
+  expect from_pairs([(5, 1), (9, 2), (5, 1)]).pairs() == [(5, whole / 2), (9, whole / 2)]
+}
+
+test "the rarest possible bin is kept" {
+  expect from_pairs([(1, whole - 1), (2, 1)]).chance_after(1).weight == 1
+}
+
+test "each of a histogram's chances is rounded up, by less than one unit" (bins: Bins) {
+  distribution = Distribution.of(histogram_of(bins))
+  expect distribution.is_well_formed()
+  total = bins.sum(bin => bin.count)
+  for limit in bins.map(bin => bin.time) {
+    above = bins.sum(bin => if bin.time > limit { bin.count } else { 0 })
+    expect distribution.chance_after(limit).weight == whole.mul_div(above, total, :ceiling)
+  }
+}

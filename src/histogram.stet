@@ -1,0 +1,30 @@
+// Measured running times, as the user gives them.
+
+// This limit lets two times be added in an Int.
+pub const max_time = 1_000_000_000_000_000_000
+pub const max_count = 1_000_000_000_000_000_000
+
+// A moment or a duration, in whatever unit the user chose.
+pub type Time = Int where 0 <= it <= max_time
+pub type Count = Int where 1 <= it <= max_count
+
+// Says that `count` of the measured runs took `time`.
+pub data Bin { time: Time, count: Count }
+
+// The bins are in order of time, and a time may be repeated.
+pub type Histogram { pub readonly bins: List<Bin>, pub readonly total: Count }
+  claim @bins.sum(bin => bin.count) == @total
+  claim every i in 1..@bins.size { @bins[i - 1].time <= @bins[i].time }
+
+// Returns none if there are no bins, or their counts add up to more than max_count.
+pub fn Histogram.of(bins: [Bin]) -> Histogram? {
+  var total = 0
+  for bin in bins {
+    total += bin.count
+    if total > max_count { return none }
+  }
+
+  Histogram { bins: bins.sorted_by(bin => bin.time), total: try Count.of(total) }
+}
+
+pub fn Histogram.worst(self) -> Time { @bins[@bins.size - 1].time }
