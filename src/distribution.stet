@@ -2,6 +2,7 @@
 // toward later times, so the chance of exceeding any limit can only grow.
 import ./chance { Chance, Weight, whole }
 import ./histogram { Count, Histogram, Time }
+import ./merge_plan { PointLimit, points_to_keep }
 
 pub data Point { time: Time, weight: Weight }
 
@@ -25,10 +26,45 @@ pub fn Distribution.of(histogram: Histogram) -> Distribution {
   rounded(masses, histogram.total)
 }
 
+pub fn Distribution.latest(self) -> Time { @points[@points.size - 1].time }
+
 pub fn Distribution.chance_after(self, limit: Time) -> Chance {
   claim result.weight == tail(@points, limit)
 
   Chance { weight: @points.sum(point => if point.time > limit { point.weight } else { 0 }) }
+}
+
+// Moves every earlier time up to this one.
+pub fn Distribution.not_before(self, time: Time) -> Distribution {
+  var points = List<Point>()
+  points.reserve(@points.size)
+  for point in @points { add_last(edit points, max(point.time, time), point.weight) }
+  Distribution { points }
+}
+
+// Merges all the times that exceed the limit into the latest of them.
+pub fn Distribution.gathered_after(self, limit: Time) -> Distribution {
+  latest = @latest()
+  var points = List<Point>()
+  points.reserve(@points.size)
+  for point in @points {
+    add_last(edit points, if point.time > limit { latest } else { point.time }, point.weight)
+  }
+
+  Distribution { points }
+}
+
+// Keeps at most `limit` points, and moves each other point's weight to the next one that's kept.
+pub fn Distribution.merged(take self, limit: PointLimit) -> Distribution {
+  if @points.size <= limit { return self }
+  var points = List<Point>(), from: Size = 0
+  for index in points_to_keep(@points, limit) {
+    weight = @points[from..index + 1].sum(point => point.weight)
+    points.push(Point { time: @points[index].time, weight })
+    from = index + 1
+  }
+
+  Distribution { points }
 }
 
 // A weight that hasn't been rounded yet. It stands for amount / divisor.

@@ -43,3 +43,42 @@ test "each of a histogram's chances is rounded up, by less than one unit" (bins:
     expect distribution.chance_after(limit).weight == whole.mul_div(above, total, :ceiling)
   }
 }
+
+test "early times move up to a floor, and late ones gather at the latest" {
+  distribution = from_pairs([(1, 1), (2, 1), (3, 1), (4, 1)])
+  quarter = whole / 4
+  expect distribution.not_before(2).pairs() == [(2, 2 * quarter), (3, quarter), (4, quarter)]
+  expect distribution.not_before(9).pairs() == [(9, whole)]
+  expect distribution.gathered_after(2).pairs() == [(1, quarter), (2, quarter), (4, 2 * quarter)]
+  expect distribution.gathered_after(4) == distribution
+}
+
+type FewPoints = Int where 1 <= it <= 8
+
+test "merging keeps the whole and the worst case, and lowers no chance" (
+  bins: Bins,
+  limit: FewPoints,
+) {
+  before = Distribution.of(histogram_of(bins))
+  after = before.merged(limit)
+  expect after.is_well_formed() and after.points.size <= limit
+  expect after.latest() == before.latest()
+  for point in before.points {
+    expect after.chance_after(point.time - min(point.time, 1)).weight
+      >= before.chance_after(point.time - min(point.time, 1)).weight
+  }
+}
+
+test "merging spares a rare tail, and doesn't carry weight across a wide gap" {
+  // The chance halves every 20 units, down to a billionth, and one run in a trillion takes ages.
+  var pairs = List
+    .filled_by(600, i => (i, 0.5.pow(F64(i) / 20.0) * 1e13))
+    .map(((time, count)) => (Time(time), Count(count.to_int() else panic("in range"))))
+  pairs.push((1_000_000_000, 300))
+  before = from_pairs(pairs)
+  after = before.merged(100)
+  expect 80 <= after.points.size <= 100
+  for limit in 0..=600 {
+    expect after.chance_after(limit).weight <= 2 * before.chance_after(limit).weight
+  }
+}
