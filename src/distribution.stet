@@ -1,6 +1,7 @@
 // Distributions of a time, in fixed point. Whenever one has to be approximated, probability moves
 // toward later times, so the chance of exceeding any limit can only grow.
 import ./chance { Chance, Weight, whole }
+import ./convolution { convolve }
 import ./histogram { Count, Histogram, Time }
 import ./merge_plan { PointLimit, points_to_keep }
 
@@ -23,7 +24,9 @@ pub fn Distribution.certain(time: Time) -> Distribution {
 
 pub fn Distribution.of(histogram: Histogram) -> Distribution {
   masses = histogram.bins.map(bin => Mass { time: bin.time, amount: i128(bin.count) * whole })
-  rounded(masses, histogram.total)
+  var points = List<Point>()
+  add_rounded(edit points, masses, histogram.total)
+  Distribution { points }
 }
 
 pub fn Distribution.latest(self) -> Time { @points[@points.size - 1].time }
@@ -67,13 +70,26 @@ pub fn Distribution.merged(take self, limit: PointLimit) -> Distribution {
   Distribution { points }
 }
 
+// Adds an independent cost to the times that are at least `from`, and leaves the earlier ones.
+pub fn Distribution.delayed(
+  self,
+  from: Time,
+  cost: Distribution,
+  limit: PointLimit,
+) -> Distribution {
+  split = @points.partition_point(point => point.time < from)
+  var points = copy @points[..split]
+  add_rounded(edit points, convolve(@points[split..], cost.points, limit), whole)
+  Distribution { points }
+}
+
 // A weight that hasn't been rounded yet. It stands for amount / divisor.
-data Mass { time: Time, amount: i128 }
+pub data Mass { time: Time, amount: i128 }
 
 // Divides each amount by the divisor, and carries the remainder to the next, later, time. The
-// masses have to be in order of time, and to add up to whole * divisor, so nothing is left over.
-fn rounded(masses: [Mass], divisor: Count) -> Distribution {
-  var points = List<Point>(), carry = i128(0)
+// masses have to be in order of time, and to add up to a multiple of the divisor.
+fn add_rounded(edit points: List<Point>, masses: [Mass], divisor: Count) {
+  var carry = i128(0)
   for mass in masses {
     carry += mass.amount
     if carry < divisor { continue }
@@ -81,8 +97,6 @@ fn rounded(masses: [Mass], divisor: Count) -> Distribution {
     carry -= i128(weight) * divisor
     add_last(edit points, mass.time, weight)
   }
-
-  Distribution { points }
 }
 
 // Adds weight at a time that isn't before any of the points.

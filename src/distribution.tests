@@ -82,3 +82,52 @@ test "merging spares a rare tail, and doesn't carry weight across a wide gap" {
     expect after.chance_after(limit).weight <= 2 * before.chance_after(limit).weight
   }
 }
+
+test "a cost delays only the times from a given one on" {
+  coin = from_pairs([(10, 1), (20, 1)])
+  quarter = whole / 4
+  expect coin.delayed(10, coin, 9).pairs() == [(20, quarter), (30, 2 * quarter), (40, quarter)]
+  expect coin.delayed(11, coin, 9).pairs() == [(10, 2 * quarter), (30, quarter), (40, quarter)]
+  expect coin.delayed(21, coin, 9) == coin
+}
+
+test "a product too small for the fixed point still counts" {
+  rare = from_pairs([(1, whole - 1), (2, 1)])
+  expect rare.delayed(0, rare, each(1, 9)).chance_after(3).weight == 1
+}
+
+// The plain version: the weight of every pair that ends after the limit, rounded up once.
+fn plain_chance(starts: Distribution, from: Int, costs: Distribution, limit: Int) -> i128 {
+  var sum = i128(0)
+  for start in starts.points {
+    for cost in costs.points {
+      end = if start.time >= from { start.time + cost.time } else { start.time }
+      if end > limit { sum += i128(start.weight) * cost.weight }
+    }
+  }
+
+  (sum + whole - 1) / whole
+}
+
+type FewBins = Bins where it.size <= 12
+
+test "a convolution matches the plain one, or with few points errs toward later" (
+  start_bins: FewBins,
+  cost_bins: FewBins,
+  from: u16,
+  few: FewPoints,
+) {
+  starts = Distribution.of(histogram_of(start_bins))
+  costs = Distribution.of(histogram_of(cost_bins))
+  exact = starts.delayed(from, costs, 144)
+  rough = starts.delayed(from, costs, few)
+  expect exact.is_well_formed() and rough.is_well_formed()
+  expect rough.latest() == exact.latest()
+  for point in exact.points {
+    for limit in max(point.time - 1, 0)..=point.time {
+      expected = plain_chance(starts, from, costs, limit)
+      expect exact.chance_after(limit).weight == expected
+      expect rough.chance_after(limit).weight >= expected
+    }
+  }
+}
