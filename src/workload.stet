@@ -1,0 +1,51 @@
+// Periodic tasks, and the span over which their jobs are judged.
+import ./histogram { Histogram, Time, max_time }
+
+pub type Length = Time where it >= 1
+
+// It releases a job at `offset`, and again after each `period`. A job is late if it finishes more
+// than `deadline` after its release.
+pub data Task { name: Text, period: Length, deadline: Length, offset: Time, histogram: Histogram }
+
+// The tasks are in order of priority, highest first.
+pub type Workload { pub readonly tasks: List<Task>, pub readonly span: Length }
+  // A task with no jobs would pass any tolerance.
+  claim @tasks.size > 0 and every task in @tasks { task.offset < @span }
+
+pub type Unusable = no_tasks | no_jobs(Text) | too_long
+
+pub Unusable is Shown {
+  fn text(self) -> Text {
+    match self {
+      :no_tasks => "there are no tasks"
+      :no_jobs(name) => "the span ends before the first job of {name}"
+      :too_long => "the schedule could run past time 1e18, so use a larger unit of time"
+    }
+  }
+}
+
+pub fn Workload.new(take tasks: List<Task>, span: Length) -> Workload {
+  longest_deadline = tasks.map(task => task.deadline).max() else fail Unusable.no_tasks
+  if tasks.first_where(task => task.offset >= span) is some(idle) {
+    fail Unusable.no_jobs(idle.name)
+  }
+
+  // No job that's released after the horizon matters. Even if all those before it were released at
+  // the horizon, and took their worst time, they would have to finish at a Time.
+  horizon = span + longest_deadline
+  var end = i128(horizon)
+  for task in tasks {
+    end += i128(task.jobs_before(horizon)) * task.histogram.worst()
+    if end > max_time { fail Unusable.too_long }
+  }
+
+  Workload { tasks, span }
+}
+
+// Counts the jobs that are released before `time`.
+pub fn Task.jobs_before(self, time: Int) -> Int {
+  if time <= @offset { 0 } else { (time - @offset).ceil_div(@period) }
+}
+
+// Returns when a job is released. The first is job 0.
+pub fn Task.release_of(self, job: Int) -> Int { @offset + job * @period }
