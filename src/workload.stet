@@ -49,3 +49,7 @@ pub fn Task.jobs_before(self, time: Int) -> Int {
 
 // Returns when a job is released. The first is job 0.
 pub fn Task.release_of(self, job: Int) -> Int { @offset + job * @period }
+
+pub fn Task.is_released_at(self, time: Int) -> Bool {
+  time >= @offset and (time - @offset) % @period == 0
+}

@@ -1,0 +1,58 @@
+import ./chance { whole }
+import ./model { Tiny, workload_of }
+
+fn printed_bounds(text: Str, span: Int) -> Text {
+  bounds(workload_of(text, span), 100)
+    .map(task => task.map(bound => "{bound}").join(" "))
+    .join("; ")
+}
+
+// Each of these was worked by hand.
+test printed_bounds {
+  // Finishing at the deadline is on time.
+  "task a period 5\n5 9\n6 1", 5                                  => "0.1"
+
+  // A late job delays the next: 6 + 5 and 6 + 6 are late, and so is 5 + 6.
+  "task a period 5\n5 9\n6 1", 10                                 => "0.1 0.19"
+
+  // An idle processor can't save up time.
+  "task a period 5\n1 9\n6 1", 10                                 => "0.1 0.1"
+
+  // A job that finishes just as another is released isn't preempted.
+  "task a period 4\n2 1\ntask b period 9 deadline 5\n2 3\n3 1", 5 => "0 0; 0.25"
+
+  // A release after the span still preempts a job in it.
+  "task a period 4\n2 1\ntask b period 9 deadline 5\n3 1", 1      => "0; 1"
+}
+
+test "with enough points, each bound is the exact chance, give or take upward rounding" (
+  tiny: Tiny,
+) {
+  found = bounds(tiny.workload(), 1000)
+  exact = tiny.exact_chances()
+  expect found.map(task => task.size) == exact.map(task => task.size)
+  for level, ratios in exact {
+    for job, ratio in ratios {
+      least = whole.mul_div(ratio.part, ratio.total, :ceiling) else panic("it's a chance")
+
+      // Each job's histogram and convolution may round up by one unit.
+      slack = if ratio.part == 0 { 0 } else { 2 * tiny.jobs().size }
+      expect least <= found[level][job].weight <= least + slack
+    }
+  }
+}
+
+test "with too few points, no bound is below the exact chance" (tiny: Tiny) {
+  exact = tiny.exact_chances()
+  for limit in 1..=4 {
+    for level, chances in bounds(tiny.workload(), limit) {
+      for job, chance in chances {
+        ratio = exact[level][job]
+        expect i128(chance.weight) * ratio.total >= i128(whole) * ratio.part
+
+        // Merging never makes the worst case worse.
+        expect (chance.weight == 0) == (ratio.part == 0)
+      }
+    }
+  }
+}

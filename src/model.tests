@@ -1,0 +1,102 @@
+// A slow and obvious scheduler for tiny workloads, which the analysis and the kernel are compared
+// with. It moves one tick at a time, and finds chances by trying every combination of costs.
+import ./histogram { Bin, Histogram }
+import ./task_file { parse }
+import ./workload { Task, Workload }
+
+pub fn workload_of(text: Str, span: Int) -> Workload { Workload.new(parse(text), span) }
+
+type Period = Int where 3 <= it <= 7
+type Deadline = Int where 1 <= it <= 7
+type Small = Int where 0 <= it <= 3
+type Odds = Int where 1 <= it <= 3
+type Span = Int where 4 <= it <= 7
+type TinyTasks = List<TinyTask> where 1 <= it.size <= 3
+
+// It takes the first cost `odds` times as often as the second. Either may be the larger, or 0.
+pub data TinyTask {
+  period: Period,
+  deadline: Deadline,
+  offset: Small,
+  costs: [Small; 2],
+  odds: Odds,
+}
+
+pub data Tiny { tasks: TinyTasks, span: Span }
+
+pub fn Tiny.workload(self) -> Workload {
+  tasks = @tasks.map(task => {
+    bins = [Bin { time: task.costs[0], count: task.odds }, Bin { time: task.costs[1], count: 1 }]
+    histogram = Histogram.of(bins) else panic("it has bins")
+    Task { name: "t", period: task.period, deadline: task.deadline, offset: task.offset, histogram }
+  })
+
+  Workload.new(tasks, @span)
+}
+
+pub data Job { level: Int, release: Int, due: Int }
+
+// Lists the jobs in the order in which they get the processor, up to the span's last deadline.
+pub fn Tiny.jobs(self) -> List<Job> {
+  end = @span + (@tasks.map(task => task.deadline).max() else 0)
+  var jobs = List<Job>()
+  for level, task in @tasks {
+    for release in task.offset..end by task.period {
+      jobs.push(Job { level, release, due: release + task.deadline })
+    }
+  }
+
+  jobs
+}
+
+// Says which jobs are late, if they take these costs.
+pub fn lateness(jobs: [Job], costs: [Int]) -> List<Bool> {
+  var left = copy costs, is_done = jobs.map(_ => false), is_late = jobs.map(_ => true)
+  for now in 0..=(jobs.map(job => job.due).max() else 0) {
+    // Jobs that have nothing left to do finish before this tick's releases, and then after them.
+    for released_by in [now - 1, now] {
+      for i, job in jobs {
+        if is_done[i] or job.release > released_by { continue }
+        if left[i] > 0 {
+          if released_by == now { left[i] -= 1 }
+          break
+        }
+
+        is_done[i] = true
+        is_late[i] = now > job.due
+      }
+    }
+  }
+
+  is_late
+}
+
+pub data Ratio { part: Int, total: Int }
+
+// Returns, for each task, the exact chance that each of its jobs in the span is late.
+pub fn Tiny.exact_chances(self) -> List<List<Ratio>> {
+  jobs = @jobs()
+  var late_ways = jobs.map(_ => 0), all_ways = 0
+  for choices in 0..1 << jobs.size {
+    var costs = List<Int>(), ways = 1
+    for i, job in jobs {
+      choice = (choices >> i) & 1
+      costs.push(@tasks[job.level].costs[choice])
+      if choice == 0 { ways *= @tasks[job.level].odds }
+    }
+
+    all_ways += ways
+    for i, is_late in lateness(jobs, costs) {
+      if is_late { late_ways[i] += ways }
+    }
+  }
+
+  var chances = @tasks.map(_ => List<Ratio>())
+  for i, job in jobs {
+    if job.release < @span {
+      chances[job.level].push(Ratio { part: late_ways[i], total: all_ways })
+    }
+  }
+
+  chances
+}
