@@ -1,0 +1,38 @@
+import random
+import ./model { Tiny, lateness, workload_of }
+
+// Lists each job that meets its deadline, as (level, job), in the order that they finish.
+fn jobs_on_time(workload: Workload, costs: [List<Int>]) -> List<(Int, Int)> {
+  var jobs = List<(Int, Int)>()
+  run(workload, (level, job) => costs[level][job], (level, job) => jobs.push((level, job)))
+  jobs
+}
+
+test "a job is preempted, and resumes" {
+  workload = workload_of("task a period 4\n1 1\ntask b period 20 deadline 7\n1 1", 5)
+  expect jobs_on_time(workload, [[1, 1], [5]]) == [(0, 0), (0, 1), (1, 0)]
+  expect jobs_on_time(workload, [[1, 1], [6]]) == [(0, 0), (0, 1)]
+  expect jobs_on_time(workload, [[1, 1], [3]]) == [(0, 0), (1, 0), (0, 1)]
+}
+
+test "a run ends even if a job never gets the processor" {
+  workload = workload_of("task a period 2\n2 1\ntask b period 5\n1 1", 1)
+  expect jobs_on_time(workload, [[2, 2, 2], [1]]) == [(0, 0)]
+}
+
+test "the kernel agrees with a scheduler that moves a tick at a time" (tiny: Tiny, seed: Int) {
+  var rng = random.new(seed)
+  jobs = tiny.jobs()
+  costs = jobs.map(_ => rng.below(4))
+  var costs_by_level = tiny.tasks.map(_ => List<Int>()), expected = List<(Int, Int)>()
+  for i, is_late in lateness(jobs, costs) {
+    level = jobs[i].level
+    if jobs[i].release < tiny.span and not is_late {
+      expected.push((level, costs_by_level[level].size))
+    }
+
+    costs_by_level[level].push(costs[i])
+  }
+
+  expect jobs_on_time(tiny.workload(), costs_by_level).sorted() == expected
+}
