@@ -1,0 +1,45 @@
+// Decides whether a task is acceptable, and whether the simulation contradicts a bound.
+import ./chance { Chance, whole }
+
+// The bounds are as they're printed, so a reader can check the verdict against them.
+pub type Verdict { pub readonly bounds: List<Chance>, pub readonly is_acceptable: Bool }
+
+pub fn Verdict.of(bounds: [Chance], tolerance: Chance) -> Verdict {
+  // Every job is reported, and with no less than the chance that the analysis found.
+  claim result.bounds.size == bounds.size
+  claim every job in 0..bounds.size { result.bounds[job].weight >= bounds[job].weight }
+
+  claim result.is_acceptable
+    == (bounds.size > 0 and every bound in result.bounds { bound.weight <= tolerance.weight })
+
+  // No job of an acceptable task is riskier than the user allowed.
+  claim if result.is_acceptable {
+    every bound in bounds { bound.weight <= tolerance.weight }
+  }
+
+  rounded = bounds.map(bound => bound.rounded_up())
+  is_acceptable = rounded.size > 0 and rounded.all(bound => bound.weight <= tolerance.weight)
+  Verdict { bounds: rounded, is_acceptable }
+}
+
+// Returns the first of the jobs that have the highest bound.
+pub fn Verdict.worst_job(self) -> Size {
+  @bounds.find_max_by(bound => bound.weight) else panic("each task has a job")
+}
+
+// If all the bounds are right, this is the most often that a report can say otherwise.
+const false_alarm_chance = 1e-9
+
+// Says whether a job was late too often to put down to luck, given that `jobs` jobs are checked.
+// By Chernoff's bound, luck does as much with a chance of at most exp(-runs * divergence).
+pub fn contradicts(bound: Chance, late_runs: Int, runs: Int, jobs: Int) -> Bool {
+  if i128(late_runs) * whole <= i128(bound.weight) * runs { return false }
+  if bound.weight == 0 { return true }
+  seen = F64(late_runs) / F64(runs)
+  var divergence = seen * (seen * F64(whole) / F64(bound.weight)).ln()
+  if late_runs < runs {
+    divergence += (1.0 - seen) * ((1.0 - seen) * F64(whole) / F64(whole - bound.weight)).ln()
+  }
+
+  F64(runs) * divergence > (F64(jobs) / false_alarm_chance).ln()
+}
