@@ -36,7 +36,8 @@ fn task_bounds(
     }
 
     if task.is_released_at(now) {
-      chances.push(job_bound(busy_until, now, now + task.deadline, tasks[..level], costs, limit))
+      due = now + task.deadline
+      chances.push(job_bound(copy busy_until, now, due, tasks[..level], costs, limit))
     }
 
     now = next_release(tasks[..level + 1], now, span)

@@ -3,7 +3,7 @@
 // floats.
 import ./distribution { Point }
 
-pub type PointLimit = Size where it >= 1
+pub type PointLimit = Int where it >= 1
 
 // Chances below about 1e-14 are mostly the residue of rounding, and don't deserve many points.
 const noise_weight = 10_000.0

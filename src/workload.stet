@@ -1,7 +1,7 @@
 // Periodic tasks, and the span over which their jobs are judged.
 import ./histogram { Histogram, Time, max_time }
 
-pub type Length = Time where it >= 1
+pub type Length = Int where 1 <= it <= max_time
 
 // It releases a job at `offset`, and again after each `period`. A job is late if it finishes more
 // than `deadline` after its release.
