@@ -1,10 +1,12 @@
 test "slots are exact at first, and then double in width" {
-  expect List.filled_by(18, offset => slot_of(offset, 2))
+  grid = Grid { origin: 100, finest: 3, bits: 2 }
+  expect List.filled_by(18, step => grid.slot_of(100 + 8 * step))
     == [0, 1, 2, 3, 4, 4, 5, 5, 6, 6, 6, 6, 7, 7, 7, 7, 8, 8]
 }
 
-test "a later offset never has an earlier slot" (a: Time, b: Time, bits: Bits) {
-  expect slot_of(min(a, b), bits) <= slot_of(max(a, b), bits)
+test "a later time never has an earlier slot" (finest: Shift, bits: Bits, a: Time, b: Time) {
+  grid = Grid { origin: 0, finest, bits }
+  expect grid.slot_of(min(a, b)) <= grid.slot_of(max(a, b))
 }
 
 fn filled(masses: [Mass]) -> List<(Int, i128)> {
@@ -17,4 +19,13 @@ test "sums that share a slot take the latest of their times, and not the slot's 
   expect filled(each_sum(starts, costs)) == [(110, 10), (111, 14), (118, 15), (119, 21)]
   expect filled(slotted_sums(starts, costs, 4)) == filled(each_sum(starts, costs))
   expect filled(slotted_sums(starts, costs, 2)) == [(110, 10), (111, 14), (119, 36)]
+}
+
+test "a finer unit of time takes no more slots, and merges no more sums" {
+  unit = each(1, 1000, 1_000_000)
+  starts = List.filled_by(20, i => Point { time: 7 + 3 * i * unit, weight: 1 })
+  costs = [Point { time: 5, weight: 1 }, Point { time: 5 + 2 * unit, weight: 1 }]
+  slots = slotted_sums(starts, costs, 7)
+  expect filled(slots) == filled(each_sum(starts, costs))
+  expect slots.size <= 120
 }

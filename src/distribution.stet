@@ -84,23 +84,24 @@ pub fn Distribution.delayed(
 }
 
 // A weight that hasn't been rounded yet. It stands for amount / divisor.
-pub data Mass { time: Time, amount: i128 }
+pub data Mass { time: Int, amount: i128 }
 
 // Divides each amount by the divisor, and carries the remainder to the next, later, time. The
 // masses have to be in order of time, and to add up to a multiple of the divisor.
 fn add_rounded(edit points: List<Point>, masses: [Mass], divisor: Count) {
   var carry = i128(0)
+  points.reserve(masses.size)
   for mass in masses {
     carry += mass.amount
     if carry < divisor { continue }
-    weight = Int(carry / divisor)
-    carry -= i128(weight) * divisor
-    add_last(edit points, mass.time, weight)
+    (weight, remainder) = u64(carry >> 64).div_wide(u64.wrap(carry), u64(divisor))
+    carry = remainder
+    add_last(edit points, mass.time, Int(weight))
   }
 }
 
 // Adds weight at a time that isn't before any of the points.
-fn add_last(edit points: List<Point>, time: Time, weight: Weight) {
+inline fn add_last(edit points: List<Point>, time: Time, weight: Weight) {
   if edit points.last() is some(last) and last.time == time {
     last.weight += weight
   } else {

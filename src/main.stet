@@ -20,7 +20,7 @@ data Options {
   file: cli.FileOrDash,
   span: Length,               // judge the jobs that are released before this time
   tolerance: Chance,          // the highest acceptable chance that a job is late, such as 1e-6
-  points: PointLimit = 1000,  // how many points a distribution keeps; more are tighter, but slower
+  points: PointLimit = 2000,  // how many points a distribution keeps; more are tighter, but slower
   runs: Size = 10_000,        // how many times to simulate the span
   seed: Int = 1,              // for the simulation's random numbers
   summary: Bool,              // print only each task's worst job
