@@ -1,13 +1,21 @@
 // The inner loop: every sum of a time from one list and a time from another, with the product of
 // their weights. The products are exact, so nothing is rounded here.
 import hint
-import ./distribution { Mass, Point }
+import ./distribution { Mass, Point, mass_tail, mass_total, tail, total }
 import ./histogram { Time }
 import ./merge_plan { PointLimit }
+
+// The exact weight of the pairs whose sum is after t.
+pub spec fn pairs_after(starts: [Point], costs: [Point], t: Int) -> Int {
+  costs.sum(cost => cost.weight * tail(starts, t - cost.time))
+}
 
 // Returns the sums in order of time, among some empty masses. If there are at most `limit` pairs,
 // each is exact. Otherwise sums that are close together are merged into the latest of them.
 pub fn convolve(starts: [Point], costs: [Point], limit: PointLimit) -> List<Mass> {
+  claim mass_total(result) == total(starts) * total(costs)
+  claim every t: Int { mass_tail(result, t) >= pairs_after(starts, costs, t) }
+
   if starts.size * costs.size <= limit { return each_sum(starts, costs) }
 
   // The slots are finer than `limit` points could be, so the next merge has a choice.
@@ -15,20 +23,34 @@ pub fn convolve(starts: [Point], costs: [Point], limit: PointLimit) -> List<Mass
 }
 
 fn each_sum(starts: [Point], costs: [Point]) -> List<Mass> {
+  claim mass_total(result) == total(starts) * total(costs)
+  claim every t: Int { mass_tail(result, t) >= pairs_after(starts, costs, t) }
+
   var masses = List<Mass>()
   masses.reserve(starts.size * costs.size)
-  for cost in costs {
-    for start in starts {
+  for i, cost in costs {
+    invariant mass_total(masses) == total(starts) * total(costs[..i])
+    invariant every t: Int { mass_tail(masses, t) >= pairs_after(starts, costs[..i], t) }
+
+    spec before = masses
+    for j, start in starts {
+      invariant adds_products(before, masses, starts[..j], cost)
+
       masses.push(Mass { time: start.time + cost.time, amount: i128(start.weight) * cost.weight })
     }
   }
 
+  spec unsorted = masses
   masses.sort_by(mass => mass.time)
+  prove every t: Int { mass_tail(masses, t) == mass_tail(unsorted, t) }
   masses
 }
 
 // Adds each product straight into a slot, so there's nothing to sort.
 fn slotted_sums(starts: [Point], costs: [Point], bits: Bits) -> List<Mass> {
+  claim mass_total(result) == total(starts) * total(costs)
+  claim every t: Int { mass_tail(result, t) >= pairs_after(starts, costs, t) }
+
   grid = Grid {
     origin: starts[0].time + costs[0].time,
     finest: max(spacing(starts).gcd(spacing(costs)).bit_width() - 1, 0),
@@ -37,31 +59,60 @@ fn slotted_sums(starts: [Point], costs: [Point], bits: Bits) -> List<Mass> {
 
   latest = starts[starts.size - 1].time + costs[costs.size - 1].time
   var slots = List.filled(grid.slot_of(latest) + 1, Mass { time: 0, amount: 0 })
-  for cost in costs { add_products(edit slots, grid, starts, cost) }
+  for i, cost in costs {
+    invariant is_not_negative(slots)
+    invariant mass_total(slots) == total(starts) * total(costs[..i])
+    invariant every t: Int { mass_tail(slots, t) >= pairs_after(starts, costs[..i], t) }
+
+    add_products(edit slots, grid, starts, cost)
+  }
+
   slots
 }
 
 // The sums rise, so they pass through each band once, and most need only a shift to find a slot.
 fn add_products(edit slots: [Mass], grid: Grid, starts: [Point], cost: Point) {
+  proved require is_not_negative(slots)
+  claim is_not_negative(slots) and adds_products(old slots, slots, starts, cost)
+
   var done: Size = 0
   while done < starts.size {
+    invariant done <= starts.size and is_not_negative(slots)
+    invariant adds_products(old slots, slots, starts[..done], cost)
+
     band = grid.band_of(starts[done].time + cost.time)
     rest = starts[done..]
     count = rest.partition_point(start => start.time + cost.time - grid.origin < band.end)
-    add_in_band(edit slots[band.base..], grid.origin, band.shift, rest[..count], cost)
+    add_in_band(edit slots, grid.origin, band, rest[..count], cost)
     done += count
   }
 }
 
-fn add_in_band(edit slots: [Mass], origin: Time, shift: Shift, starts: [Point], cost: Point) {
+fn add_in_band(edit slots: [Mass], origin: Time, band: Band, starts: [Point], cost: Point) {
+  proved require is_not_negative(slots)
+  claim is_not_negative(slots) and adds_products(old slots, slots, starts, cost)
+
   hint.no_inline()
-  (cost_time, cost_weight) = (cost.time, cost.weight)
-  for start in starts {
+  (cost_time, cost_weight, base, shift) = (cost.time, cost.weight, band.base, band.shift)
+  for at, start in starts {
+    invariant is_not_negative(slots) and adds_products(old slots, slots, starts[..at], cost)
+
     time = start.time + cost_time
-    edit slot = slots[(time - origin) >> shift]
+    edit slot = slots[base + ((time - origin) >> shift)]
     slot.time = max(slot.time, time)
     slot.amount += i128(start.weight) * cost_weight
   }
+}
+
+// Says that the masses gained each start's product with the cost, at its own time or a later one.
+spec fn adds_products(before: [Mass], after: [Mass], starts: [Point], cost: Point) -> Bool {
+  mass_total(after) == mass_total(before) + cost.weight * total(starts) and every t: Int {
+    mass_tail(after, t) >= mass_tail(before, t) + cost.weight * tail(starts, t - cost.time)
+  }
+}
+
+spec fn is_not_negative(masses: [Mass]) -> Bool {
+  every mass in masses { mass.amount >= 0 }
 }
 
 // Returns the largest step that all the points are apart by, or 0 for a single point.

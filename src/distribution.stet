@@ -1,21 +1,29 @@
 // Distributions of a time, in fixed point. Whenever one has to be approximated, probability moves
 // toward later times, so the chance of exceeding any limit can only grow.
 import ./chance { Chance, Weight, whole }
-import ./convolution { convolve }
-import ./histogram { Count, Histogram, Time }
+import ./convolution { convolve, pairs_after }
+import ./histogram { Count, Histogram, Time, runs_over }
 import ./merge_plan { PointLimit, points_to_keep }
 
 pub data Point { time: Time, weight: Weight }
 
 pub type Distribution { pub readonly points: List<Point> }
   // No probability is lost or invented.
-  claim @points.sum(point => point.weight) == whole
-  claim every point in @points { point.weight > 0 }
-  claim every i in 1..@points.size { @points[i - 1].time < @points[i].time }
+  claim total(@points) == whole
+  claim is_tidy(@points)
 
-// The weight of the times that exceed the limit.
-pub spec fn tail(points: [Point], limit: Int) -> Int {
-  points.sum(point => if point.time > limit { point.weight } else { 0 })
+pub spec fn total(points: [Point]) -> Int { points.sum(point => point.weight) }
+
+// The weight of the times after t.
+pub spec fn tail(points: [Point], t: Int) -> Int {
+  points.sum(point => if point.time > t { point.weight } else { 0 })
+}
+
+// Says that the times rise, and that each has some weight.
+pub spec fn is_tidy(points: [Point]) -> Bool {
+  (every point in points { point.weight > 0 }) and every i in 0..points.size {
+    every j in i + 1..points.size { points[i].time < points[j].time }
+  }
 }
 
 pub fn Distribution.certain(time: Time) -> Distribution {
@@ -23,35 +31,70 @@ pub fn Distribution.certain(time: Time) -> Distribution {
 }
 
 pub fn Distribution.of(histogram: Histogram) -> Distribution {
-  masses = histogram.bins.map(bin => Mass { time: bin.time, amount: i128(bin.count) * whole })
-  var points = List<Point>()
+  claim every t: Int {
+    histogram.total * tail(result.points, t) >= whole * runs_over(histogram.bins, t)
+  }
+
+  var masses = List<Mass>(), points = List<Point>()
+  for at, bin in histogram.bins {
+    invariant mass_total(masses) == whole * histogram.bins[..at].sum(done => done.count)
+    invariant every t: Int {
+      mass_tail(masses, t) == whole * runs_over(histogram.bins[..at], t)
+    }
+
+    masses.push(Mass { time: bin.time, amount: i128(bin.count) * whole })
+  }
+
   add_rounded(edit points, masses, histogram.total)
   Distribution { points }
 }
 
 pub fn Distribution.latest(self) -> Time { @points[@points.size - 1].time }
 
-pub fn Distribution.chance_after(self, limit: Time) -> Chance {
-  claim result.weight == tail(@points, limit)
+pub fn Distribution.chance_after(self, t: Time) -> Chance {
+  claim result.weight == tail(@points, t)
 
-  Chance { weight: @points.sum(point => if point.time > limit { point.weight } else { 0 }) }
+  Chance { weight: @points.sum(point => if point.time > t { point.weight } else { 0 }) }
 }
 
 // Moves every earlier time up to this one.
 pub fn Distribution.not_before(self, time: Time) -> Distribution {
+  claim every t: Int {
+    tail(result.points, t) == if t < time { whole } else { tail(@points, t) }
+  }
+
   var points = List<Point>()
   points.reserve(@points.size)
-  for point in @points { add_last(edit points, max(point.time, time), point.weight) }
+  for at, point in @points {
+    invariant every t: Int {
+      tail(points, t) == if t < time { total(@points[..at]) } else { tail(@points[..at], t) }
+    }
+
+    invariant total(points) == total(@points[..at]) and is_tidy(points)
+    invariant every added in points { at > 0 and added.time <= max(@points[at - 1].time, time) }
+
+    add_last(edit points, max(point.time, time), point.weight)
+  }
+
   Distribution { points }
 }
 
-// Merges all the times that exceed the limit into the latest of them.
-pub fn Distribution.gathered_after(self, limit: Time) -> Distribution {
+// Merges all the times after `time` into the latest of them.
+pub fn Distribution.gathered_after(self, time: Time) -> Distribution {
+  claim every t: Int { tail(result.points, t) >= tail(@points, t) }
+
   latest = @latest()
   var points = List<Point>()
   points.reserve(@points.size)
-  for point in @points {
-    add_last(edit points, if point.time > limit { latest } else { point.time }, point.weight)
+  for at, point in @points {
+    invariant every t: Int { tail(points, t) >= tail(@points[..at], t) }
+    invariant total(points) == total(@points[..at]) and is_tidy(points)
+    invariant every added in points {
+      at > 0
+        and added.time <= if @points[at - 1].time > time { latest } else { @points[at - 1].time }
+    }
+
+    add_last(edit points, if point.time > time { latest } else { point.time }, point.weight)
   }
 
   Distribution { points }
@@ -59,11 +102,30 @@ pub fn Distribution.gathered_after(self, limit: Time) -> Distribution {
 
 // Keeps at most `limit` points, and moves each other point's weight to the next one that's kept.
 pub fn Distribution.merged(take self, limit: PointLimit) -> Distribution {
+  claim result.points.size <= limit
+  claim every t: Int { tail(result.points, t) >= tail((old self).points, t) }
+
   if @points.size <= limit { return self }
+  kept = points_to_keep(@points, limit)
   var points = List<Point>(), from: Size = 0
-  for index in points_to_keep(@points, limit) {
-    weight = @points[from..index + 1].sum(point => point.weight)
-    points.push(Point { time: @points[index].time, weight })
+  for at, index in kept {
+    invariant points.size == at and from == if at == 0 { 0 } else { kept[at - 1] + 1 }
+    invariant total(points) == total(@points[..from]) and is_tidy(points)
+    invariant every added in points { from > 0 and added.time <= @points[from - 1].time }
+    invariant every t: Int { tail(points, t) >= tail(@points[..from], t) }
+
+    run = @points[from..index + 1]
+    time = @points[index].time
+    prove every t: Int {
+      tail(run, t) <= if time > t { total(run) } else { 0 }
+    }
+
+    prove every t: Int {
+      tail(@points[..index + 1], t) == tail(@points[..from], t) + tail(run, t)
+    }
+
+    prove total(run) > 0
+    points.push(Point { time, weight: run.sum(point => point.weight) })
     from = index + 1
   }
 
@@ -77,34 +139,128 @@ pub fn Distribution.delayed(
   cost: Distribution,
   limit: PointLimit,
 ) -> Distribution {
+  claim every t: Int { keeps_tail(@points, from, cost.points, result.points, t) }
+
   split = @points.partition_point(point => point.time < from)
   var points = copy @points[..split]
   add_rounded(edit points, convolve(@points[split..], cost.points, limit), whole)
+  prove every t: Int { keeps_tail(@points, from, cost.points, points, t) } by {
+    split_tail(@points, split, from, cost.points, t)
+  }
+
   Distribution { points }
+}
+
+// Says that `after` has at least the weight after t that an exact delay would give it.
+pub spec fn keeps_tail(before: [Point], from: Int, costs: [Point], after: [Point], t: Int) -> Bool {
+  if t < from {
+    tail(after, t) >= tail(before, t)
+  } else {
+    whole * tail(after, t)
+      >= costs.sum(cost => cost.weight * tail(before, max(t - cost.time, from - 1)))
+  }
 }
 
 // A weight that hasn't been rounded yet. It stands for amount / divisor.
 pub data Mass { time: Int, amount: i128 }
 
-// Divides each amount by the divisor, and carries the remainder to the next, later, time. The
-// masses have to be in order of time, and to add up to a multiple of the divisor.
+pub spec fn mass_total(masses: [Mass]) -> Int { masses.sum(mass => mass.amount) }
+
+pub spec fn mass_tail(masses: [Mass], t: Int) -> Int {
+  masses.sum(mass => if mass.time > t { mass.amount } else { 0 })
+}
+
+// Divides each amount by the divisor, and carries the remainder to the next, later, time. It panics
+// unless the masses that aren't empty are in order of time, so no proof depends on their layout.
 fn add_rounded(edit points: List<Point>, masses: [Mass], divisor: Count) {
-  var carry = i128(0)
-  points.reserve(masses.size)
-  for mass in masses {
-    carry += mass.amount
-    if carry < divisor { continue }
-    (weight, remainder) = u64(carry >> 64).div_wide(u64.wrap(carry), u64(divisor))
-    carry = remainder
-    add_last(edit points, mass.time, Int(weight))
+  proved require is_tidy(points) and mass_total(masses) % divisor == 0
+  claim is_tidy(points)
+  claim divisor * (total(points) - total(old points)) == mass_total(masses)
+  claim every t: Int {
+    divisor * (tail(points, t) - tail(old points, t)) >= mass_tail(masses, t)
   }
+
+  var carry = i128(0), reached = points.last()?.time else 0
+  points.reserve(masses.size)
+  for at, mass in masses {
+    invariant is_tidy(points) and every point in points { point.time <= reached }
+    invariant 0 <= carry < divisor
+    invariant divisor * (total(points) - total(old points)) + carry == mass_total(masses[..at])
+    invariant every t: Int {
+      divisor * (tail(points, t) - tail(old points, t)) + (if reached > t { carry } else { 0 })
+        >= mass_tail(masses[..at], t)
+    }
+
+    if mass.amount == 0 { continue }
+    if mass.time < reached { panic("the masses are out of order") }
+    reached = mass.time
+    carry += mass.amount
+    (weight, remainder) = u64(carry >> 64).div_wide(u64.wrap(carry), u64(divisor))
+    prove weight * divisor + remainder == carry
+    carry = remainder
+    if weight > 0 { add_last(edit points, mass.time, Int(weight)) }
+  }
+
+  prove carry == 0
 }
 
 // Adds weight at a time that isn't before any of the points.
 inline fn add_last(edit points: List<Point>, time: Time, weight: Weight) {
+  proved require weight > 0 and is_tidy(points) and every point in points { point.time <= time }
+  claim is_tidy(points) and every point in points { point.time <= time }
+  claim total(points) == total(old points) + weight
+  claim every t: Int {
+    tail(points, t) == tail(old points, t) + if time > t { weight } else { 0 }
+  }
+
   if edit points.last() is some(last) and last.time == time {
     last.weight += weight
   } else {
     points.push(Point { time, weight })
   }
+}
+
+// Relates the pairs of the delayed part of a distribution to the tails of all of it.
+proof fn split_tail(points: [Point], split: Int, from: Int, costs: [Point], t: Int) {
+  require 0 <= split <= points.size and total(costs) == whole
+  require every point in points[..split] { point.time < from }
+  require every point in points[split..] { point.time >= from }
+  claim if t < from {
+    whole * tail(points[..split], t) + pairs_after(points[split..], costs, t)
+      == whole * tail(points, t)
+  }
+
+  claim if t >= from {
+    tail(points[..split], t) == 0
+      and pairs_after(points[split..], costs, t)
+        == costs.sum(cost => cost.weight * tail(points, max(t - cost.time, from - 1)))
+  }
+
+  rest = points[split..]
+  if t < from {
+    prove tail(rest, t) == total(rest)
+    prove every cost in costs { tail(rest, t - cost.time) == total(rest) }
+    sum_scaled(
+      costs,
+      total(rest),
+      cost => cost.weight,
+      cost => cost.weight * tail(rest, t - cost.time),
+    )
+  } else {
+    prove every cost in costs {
+      tail(rest, t - cost.time) == tail(points, max(t - cost.time, from - 1))
+    } by {
+      tail_of_rest(points, split, from, t - cost.time)
+    }
+  }
+}
+
+proof fn tail_of_rest(points: [Point], split: Int, from: Int, t: Int) {
+  require 0 <= split <= points.size
+  require every point in points[..split] { point.time < from }
+  require every point in points[split..] { point.time >= from }
+  claim tail(points[split..], t) == tail(points, max(t, from - 1))
+
+  prove tail(points[..split], max(t, from - 1)) == 0
+  prove tail(points[split..], t) == tail(points[split..], max(t, from - 1))
 }

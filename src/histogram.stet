@@ -28,3 +28,8 @@ pub fn Histogram.of(bins: [Bin]) -> Histogram? {
 }
 
 pub fn Histogram.worst(self) -> Time { @bins[@bins.size - 1].time }
+
+// The number of runs that took longer than t.
+pub spec fn runs_over(bins: [Bin], t: Int) -> Int {
+  bins.sum(bin => if bin.time > t { bin.count } else { 0 })
+}
