@@ -4,19 +4,38 @@
 // distribution of the time at which the processor will have finished all the work released so far
 // by those tasks. Just after a job's release, that's when the job finishes if nothing preempts it.
 // Each release above it then adds its cost to the outcomes in which the job is still unfinished.
+
+part proofs/analysis
+
 import parallel
-import ./chance { Chance }
-import ./distribution { Distribution }
-import ./histogram { Time }
+import ./chance { Chance, whole }
+import ./distribution { Distribution, Point, keeps_tail, tail, total }
+import ./exact {
+  Arrival, Outcome, after_instant, after_interval, after_job, all_ways, backlog, bounds_every_job,
+  bounds_lateness, branches, finish_after, is_bound, releases_at, ways_after,
+}
+import ./histogram { Bin, Histogram, Time, max_time, runs_over }
 import ./merge_plan { PointLimit }
 import ./workload { Task, Workload }
 
 // Returns a list for each task, with a bound for each of its jobs in the span. No more than `limit`
 // points of a distribution go into a convolution.
 pub fn bounds(workload: Workload, limit: PointLimit) -> List<List<Chance>> {
+  // Every job in the span has a bound, and none is below the job's exact chance of being late.
+  claim result.size == workload.tasks.size
+  claim every level, chances in result {
+    bounds_every_job(chances, workload.tasks, level, workload.span)
+  }
+
   tasks = workload.tasks
-  costs = tasks.map(task => Distribution.of(task.histogram).merged(limit))
+  costs = tasks.map(task => cost_of(task.histogram, limit))
   parallel.filled_by(tasks.size, level => task_bounds(tasks, costs, level, workload.span, limit))
+}
+
+fn cost_of(histogram: Histogram, limit: PointLimit) -> Distribution {
+  claim covers_cost(result, histogram)
+
+  Distribution.of(histogram).merged(limit)
 }
 
 fn task_bounds(
@@ -26,21 +45,52 @@ fn task_bounds(
   span: Time,
   limit: PointLimit,
 ) -> List<Chance> {
+  proved require covers_costs(costs, tasks)
+  claim bounds_every_job(result, tasks, level, span)
+
   task = tasks[level]
+  rivals = tasks[..level + 1]
   var chances = List<Chance>(), busy_until = Distribution.certain(0), now = 0
   while now < span {
-    for i in 0..level + 1 {
-      if tasks[i].is_released_at(now) {
-        busy_until = busy_until.not_before(now).merged(limit).delayed(now, costs[i], limit)
+    invariant 0 <= now <= span and covers(busy_until.points, backlog(rivals, now))
+    invariant bounds_every_job(chances, tasks, level, now)
+
+    spec start = backlog(rivals, now)
+    for i, rival in rivals {
+      invariant covers(busy_until.points, after_instant(start, :queues, now, rivals[..i]))
+
+      proof one_more_task(start, :queues, now, rivals, i)
+      if rival.is_released_at(now) {
+        ready = busy_until.not_before(now).merged(limit)
+        spec before = busy_until
+        busy_until = ready.delayed(now, costs[i], limit)
+        proof job_is_covered(
+          before.points,
+          ready.points,
+          busy_until.points,
+          after_instant(start, :queues, now, rivals[..i]),
+          :queues,
+          now,
+          costs[i],
+          rival.histogram,
+        )
       }
     }
 
+    prove covers(busy_until.points, backlog(rivals, now + 1))
+    spec earlier = chances
     if task.is_released_at(now) {
-      due = now + task.deadline
-      chances.push(job_bound(copy busy_until, now, due, tasks[..level], costs, limit))
+      chances.push(job_bound(copy busy_until, tasks, costs, level, now, limit))
+      proof one_more_job(earlier, chances[chances.size - 1], tasks, level, now)
+    } else {
+      proof no_more_jobs(chances, tasks, level, now, now + 1)
     }
 
-    now = next_release(tasks[..level + 1], now, span)
+    next = next_release(rivals, now, span)
+    proof quiet_interval([Outcome { finish: 0, ways: 1 }], :queues, 0, now + 1, next, rivals)
+    prove every time in now + 1..next { not releases_at(rivals[level], time) }
+    proof no_more_jobs(chances, tasks, level, now + 1, next)
+    now = next
   }
 
   chances
@@ -49,33 +99,76 @@ fn task_bounds(
 // `finish` starts as the time at which the job finishes if nothing preempts it.
 fn job_bound(
   take finish: Distribution,
-  release: Time,
-  due: Time,
-  above: [Task],
+  tasks: [Task],
   costs: [Distribution],
+  level: Size,
+  release: Time,
   limit: PointLimit,
 ) -> Chance {
+  proved require level < tasks.size and covers_costs(costs, tasks)
+  proved require covers(finish.points, backlog(tasks[..level + 1], release + 1))
+  claim bounds_lateness(result.weight, tasks, level, release)
+
+  above = tasks[..level]
+  due: Time = release + tasks[level].deadline
   var now = next_release(above, release, due)
+  spec unpreempted = backlog(tasks[..level + 1], release + 1)
+  proof quiet_interval(unpreempted, :preempts, release + 1, release + 1, now, above)
 
   // Once every outcome is either finished or late, no preemption can change the answer.
   while finish.chance_after(now) != finish.chance_after(due) {
-    for i, task in above {
-      if task.is_released_at(now) {
+    invariant release < now <= due
+    invariant covers(finish.points, after_interval(unpreempted, :preempts, release + 1, now, above))
+
+    spec start = after_interval(unpreempted, :preempts, release + 1, now, above)
+    for i, rival in above {
+      invariant covers(finish.points, after_instant(start, :preempts, now, above[..i]))
+
+      proof one_more_task(start, :preempts, now, above, i)
+      if rival.is_released_at(now) {
         // Those outcomes need only a point each, which leaves the rest for the undecided ones.
-        undecided = finish.not_before(now).gathered_after(due).merged(limit)
-        finish = undecided.delayed(now + 1, costs[i], limit)
+        ready = finish.not_before(now).gathered_after(due).merged(limit)
+        spec before = finish
+        finish = ready.delayed(now + 1, costs[i], limit)
+        proof job_is_covered(
+          before.points,
+          ready.points,
+          finish.points,
+          after_instant(start, :preempts, now, above[..i]),
+          :preempts,
+          now,
+          costs[i],
+          rival.histogram,
+        )
       }
     }
 
-    now = next_release(above, now, due)
+    prove covers(finish.points, after_interval(unpreempted, :preempts, release + 1, now + 1, above))
+    next = next_release(above, now, due)
+    proof quiet_interval(unpreempted, :preempts, release + 1, now + 1, next, above)
+    now = next
   }
 
+  proof stopping_early(finish.points, unpreempted, release + 1, now, due, above)
   finish.chance_after(due)
 }
 
 // Returns the first time after `now` at which a task releases a job, or `end` if that's sooner.
 fn next_release(tasks: [Task], now: Time, end: Time) -> Time {
+  claim min(now + 1, end) <= result <= end
+  claim every time in now + 1..result {
+    every task in tasks { not releases_at(task, time) }
+  }
+
   var next = end
-  for task in tasks { next = min(next, task.release_of(task.jobs_before(now + 1))) }
+  for at, task in tasks {
+    invariant min(now + 1, end) <= next <= end
+    invariant every time in now + 1..next {
+      every done in tasks[..at] { not releases_at(done, time) }
+    }
+
+    next = min(next, task.release_after(now))
+  }
+
   next
 }

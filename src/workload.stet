@@ -1,4 +1,5 @@
 // Periodic tasks, and the span over which their jobs are judged.
+import ./exact { releases_at }
 import ./histogram { Histogram, Time, max_time }
 
 pub type Length = Int where 1 <= it <= max_time
@@ -51,5 +52,15 @@ pub fn Task.jobs_before(self, time: Int) -> Int {
 pub fn Task.release_of(self, job: Int) -> Int { @offset + job * @period }
 
 pub fn Task.is_released_at(self, time: Int) -> Bool {
+  claim result == releases_at(self, time)
+
   time >= @offset and (time - @offset) % @period == 0
+}
+
+// Returns the time of the first release after `now`.
+pub fn Task.release_after(self, now: Time) -> Int {
+  claim result > now
+  claim every time in now + 1..result { not releases_at(self, time) }
+
+  if now < @offset { @offset } else { now + @period - (now - @offset) % @period }
 }

@@ -1,0 +1,482 @@
+// Lemmas that carry a bound on the exact outcomes through each step of the analysis.
+part of analysis
+
+// Says that the points bound the outcomes' chance of finishing after any time.
+spec fn covers(points: [Point], outcomes: [Outcome]) -> Bool {
+  (every outcome in outcomes { outcome.ways > 0 })
+    and every t: Int { is_bound(tail(points, t), outcomes, t) }
+}
+
+// The same, for a cost and the histogram that it came from.
+spec fn covers_cost(cost: Distribution, histogram: Histogram) -> Bool {
+  every t: Int {
+    histogram.total * tail(cost.points, t) >= whole * runs_over(histogram.bins, t)
+  }
+}
+
+spec fn covers_costs(costs: [Distribution], tasks: [Task]) -> Bool {
+  tasks.size <= costs.size
+    and every i in 0..tasks.size { covers_cost(costs[i], tasks[i].histogram) }
+}
+
+// How many of a histogram's runs would take an outcome past t.
+spec fn runs_past(finish: Int, arrival: Arrival, now: Int, bins: [Bin], t: Int) -> Int {
+  bins.sum(bin => if finish_after(finish, arrival, now, bin.time) > t { bin.count } else { 0 })
+}
+
+spec fn weight_past(finish: Int, arrival: Arrival, now: Int, costs: [Point], t: Int) -> Int {
+  costs.sum(cost => if finish_after(finish, arrival, now, cost.time) > t { cost.weight } else { 0 })
+}
+
+proof fn branch_ways(outcome: Outcome, arrival: Arrival, now: Int, bins: [Bin], t: Int) {
+  claim all_ways(branches(outcome, arrival, now, bins)) == outcome.ways * bins.sum(bin => bin.count)
+  claim ways_after(branches(outcome, arrival, now, bins), t)
+    == outcome.ways * runs_past(outcome.finish, arrival, now, bins, t)
+
+  if bins.size > 0 { branch_ways(outcome, arrival, now, bins[..bins.size - 1], t) }
+}
+
+proof fn job_ways(outcomes: [Outcome], arrival: Arrival, now: Int, histogram: Histogram, t: Int) {
+  claim all_ways(after_job(outcomes, arrival, now, histogram.bins))
+    == all_ways(outcomes) * histogram.total
+  claim ways_after(after_job(outcomes, arrival, now, histogram.bins), t) == outcomes.sum(
+    outcome => outcome.ways * runs_past(outcome.finish, arrival, now, histogram.bins, t)
+  )
+
+  if outcomes.last() is some(last) {
+    rest = outcomes[..outcomes.size - 1]
+    job_ways(rest, arrival, now, histogram, t)
+    branch_ways(last, arrival, now, histogram.bins, t)
+    prove after_job(outcomes, arrival, now, histogram.bins)
+      == after_job(rest, arrival, now, histogram.bins)
+        + branches(last, arrival, now, histogram.bins)
+  }
+}
+
+proof fn job_keeps_ways_positive(outcomes: [Outcome], arrival: Arrival, now: Int, bins: [Bin]) {
+  require every outcome in outcomes { outcome.ways > 0 }
+  claim every outcome in after_job(outcomes, arrival, now, bins) { outcome.ways > 0 }
+
+  if outcomes.last() is some(last) {
+    rest = outcomes[..outcomes.size - 1]
+    job_keeps_ways_positive(rest, arrival, now, bins)
+    prove after_job(outcomes, arrival, now, bins)
+      == after_job(rest, arrival, now, bins) + branches(last, arrival, now, bins)
+  }
+}
+
+// A cost that covers its histogram is at least as likely to take any one outcome past t.
+proof fn cost_goes_further(
+  finish: Int,
+  arrival: Arrival,
+  now: Int,
+  cost: Distribution,
+  histogram: Histogram,
+  t: Int,
+) {
+  require covers_cost(cost, histogram)
+  claim histogram.total * weight_past(finish, arrival, now, cost.points, t)
+    >= whole * runs_past(finish, arrival, now, histogram.bins, t)
+
+  // The most that the job can take without passing t.
+  room = if arrival is :preempts and finish <= now {
+    if finish > t { -1 } else { max_time }
+  } else {
+    min(max(t - max(finish, now), -1), max_time)
+  }
+
+  prove weight_past(finish, arrival, now, cost.points, t) == tail(cost.points, room)
+  prove runs_past(finish, arrival, now, histogram.bins, t) == runs_over(histogram.bins, room)
+}
+
+// The outcomes that a job of this cost takes past t.
+spec fn ways_past(outcomes: [Outcome], arrival: Arrival, now: Int, cost: Int, t: Int) -> Int {
+  outcomes.sum(outcome => if finish_after(outcome.finish, arrival, now, cost) > t {
+    outcome.ways
+  } else {
+    0
+  })
+}
+
+// The first time that a job's cost is added to.
+spec fn first_delayed(arrival: Arrival, now: Int) -> Int {
+  if arrival is :queues { now } else { now + 1 }
+}
+
+// Says that the points are ready for a job that's released at `now`.
+spec fn is_ready(points: [Point], outcomes: [Outcome], now: Int) -> Bool {
+  covers(points, outcomes) and every t: Int {
+    if t < now { tail(points, t) >= whole }
+  }
+}
+
+proof fn one_cost(
+  points: [Point],
+  outcomes: [Outcome],
+  arrival: Arrival,
+  now: Time,
+  cost: Time,
+  t: Int,
+) {
+  require is_ready(points, outcomes, now), first_delayed(arrival, now) <= t <= Int.max_value()
+  claim tail(points, max(t - cost, first_delayed(arrival, now) - 1)) * all_ways(outcomes)
+    >= whole * ways_past(outcomes, arrival, now, cost, t)
+
+  cutoff = max(t - cost, first_delayed(arrival, now) - 1)
+  prove all_ways(outcomes) >= 0
+  if cutoff < now {
+    prove ways_past(outcomes, arrival, now, cost, t) <= all_ways(outcomes)
+    prove tail(points, cutoff) >= whole
+  } else {
+    prove ways_past(outcomes, arrival, now, cost, t) == ways_after(outcomes, cutoff)
+    prove is_bound(tail(points, cutoff), outcomes, cutoff)
+  }
+}
+
+proof fn each_cost(
+  points: [Point],
+  outcomes: [Outcome],
+  arrival: Arrival,
+  now: Time,
+  costs: [Point],
+  t: Int,
+) {
+  require is_ready(points, outcomes, now), first_delayed(arrival, now) <= t <= Int.max_value()
+  claim costs.sum(
+    cost => cost.weight * tail(points, max(t - cost.time, first_delayed(arrival, now) - 1))
+  ) * all_ways(outcomes)
+    >= whole * costs.sum(cost => cost.weight * ways_past(outcomes, arrival, now, cost.time, t))
+
+  if costs.last() is some(last) {
+    each_cost(points, outcomes, arrival, now, costs[..costs.size - 1], t)
+    one_cost(points, outcomes, arrival, now, last.time, t)
+    scale(
+      last.weight,
+      tail(points, max(t - last.time, first_delayed(arrival, now) - 1)) * all_ways(outcomes),
+      whole * ways_past(outcomes, arrival, now, last.time, t),
+    )
+  }
+}
+
+proof fn scale(factor: Int, more: Int, less: Int) {
+  require factor >= 0, more >= less
+  claim factor * more >= factor * less
+}
+
+spec fn cell(outcome: Outcome, arrival: Arrival, now: Int, cost: Point, t: Int) -> Int {
+  if finish_after(outcome.finish, arrival, now, cost.time) > t {
+    outcome.ways * cost.weight
+  } else {
+    0
+  }
+}
+
+proof fn swap_sums(outcomes: [Outcome], arrival: Arrival, now: Int, costs: [Point], t: Int) {
+  claim costs.sum(cost => cost.weight * ways_past(outcomes, arrival, now, cost.time, t))
+    == outcomes.sum(outcome => outcome.ways * weight_past(outcome.finish, arrival, now, costs, t))
+
+  prove every cost in costs {
+    cost.weight * ways_past(outcomes, arrival, now, cost.time, t)
+      == outcomes.sum(outcome => cell(outcome, arrival, now, cost, t))
+  } by {
+    sum_scaled(
+      outcomes,
+      cost.weight,
+      outcome => if finish_after(outcome.finish, arrival, now, cost.time) > t {
+        outcome.ways
+      } else {
+        0
+      },
+      outcome => cell(outcome, arrival, now, cost, t),
+    )
+  }
+
+  prove every outcome in outcomes {
+    outcome.ways * weight_past(outcome.finish, arrival, now, costs, t)
+      == costs.sum(cost => cell(outcome, arrival, now, cost, t))
+  } by {
+    sum_scaled(
+      costs,
+      outcome.ways,
+      cost => if finish_after(outcome.finish, arrival, now, cost.time) > t {
+        cost.weight
+      } else {
+        0
+      },
+      cost => cell(outcome, arrival, now, cost, t),
+    )
+  }
+
+  sum_by_rows_or_columns(
+    costs,
+    outcomes,
+    (cost, outcome) => cell(outcome, arrival, now, cost, t),
+    cost => cost.weight * ways_past(outcomes, arrival, now, cost.time, t),
+    outcome => outcome.ways * weight_past(outcome.finish, arrival, now, costs, t),
+  )
+}
+
+proof fn each_outcome(
+  outcomes: [Outcome],
+  arrival: Arrival,
+  now: Int,
+  cost: Distribution,
+  histogram: Histogram,
+  t: Int,
+) {
+  require covers_cost(cost, histogram), every outcome in outcomes { outcome.ways > 0 }
+  claim histogram.total * outcomes.sum(
+    outcome => outcome.ways * weight_past(outcome.finish, arrival, now, cost.points, t)
+  )
+    >= whole * outcomes.sum(
+      outcome => outcome.ways * runs_past(outcome.finish, arrival, now, histogram.bins, t)
+    )
+
+  if outcomes.last() is some(last) {
+    each_outcome(outcomes[..outcomes.size - 1], arrival, now, cost, histogram, t)
+    cost_goes_further(last.finish, arrival, now, cost, histogram, t)
+    scale(
+      last.ways,
+      histogram.total * weight_past(last.finish, arrival, now, cost.points, t),
+      whole * runs_past(last.finish, arrival, now, histogram.bins, t),
+    )
+  }
+}
+
+// A preemption doesn't change the chance of having finished by then.
+proof fn finished_stay_finished(outcomes: [Outcome], now: Int, histogram: Histogram, t: Int) {
+  require t <= now
+  claim ways_after(after_job(outcomes, :preempts, now, histogram.bins), t)
+    == ways_after(outcomes, t) * histogram.total
+
+  job_ways(outcomes, :preempts, now, histogram, t)
+  prove every outcome in outcomes {
+    runs_past(outcome.finish, :preempts, now, histogram.bins, t)
+      == if outcome.finish > t { histogram.total } else { 0 }
+  }
+
+  sum_scaled(
+    outcomes,
+    histogram.total,
+    outcome => if outcome.finish > t { outcome.ways } else { 0 },
+    outcome => outcome.ways * runs_past(outcome.finish, :preempts, now, histogram.bins, t),
+  )
+}
+
+// The main step: `delayed` keeps a bound on the exact outcomes.
+proof fn delay_keeps_bound(
+  before: [Point],
+  after: [Point],
+  outcomes: [Outcome],
+  arrival: Arrival,
+  now: Time,
+  cost: Distribution,
+  histogram: Histogram,
+  t: Int,
+) {
+  require is_ready(before, outcomes, now), covers_cost(cost, histogram)
+  require Int.min_value() <= t <= Int.max_value()
+  require keeps_tail(before, first_delayed(arrival, now), cost.points, after, t)
+  claim is_bound(tail(after, t), after_job(outcomes, arrival, now, histogram.bins), t)
+
+  next = after_job(outcomes, arrival, now, histogram.bins)
+  job_ways(outcomes, arrival, now, histogram, t)
+  job_keeps_ways_positive(outcomes, arrival, now, histogram.bins)
+  prove all_ways(outcomes) >= 0
+  if t < now {
+    prove 0 <= ways_after(next, t) <= all_ways(next)
+    scale(all_ways(next), tail(after, t), whole)
+  } else if t < first_delayed(arrival, now) {
+    finished_stay_finished(outcomes, now, histogram, t)
+    prove is_bound(tail(before, t), outcomes, t)
+    scale(all_ways(outcomes), tail(after, t), tail(before, t))
+    scale(histogram.total, tail(after, t) * all_ways(outcomes), whole * ways_after(outcomes, t))
+  } else {
+    each_cost(before, outcomes, arrival, now, cost.points, t)
+    swap_sums(outcomes, arrival, now, cost.points, t)
+    each_outcome(outcomes, arrival, now, cost, histogram, t)
+    exact_pairs = cost.points.sum(
+      cost_point => cost_point.weight
+        * tail(before, max(t - cost_point.time, first_delayed(arrival, now) - 1))
+    )
+    past = outcomes.sum(
+      outcome => outcome.ways * weight_past(outcome.finish, arrival, now, cost.points, t)
+    )
+    scale(all_ways(outcomes), whole * tail(after, t), exact_pairs)
+    prove tail(after, t) * all_ways(outcomes) >= past
+    scale(histogram.total, tail(after, t) * all_ways(outcomes), past)
+  }
+}
+
+proof fn later_points_cover(points: [Point], later: [Point], outcomes: [Outcome]) {
+  require covers(points, outcomes), every t: Int { tail(later, t) >= tail(points, t) }
+  claim covers(later, outcomes)
+
+  prove all_ways(outcomes) >= 0
+  prove every t: Int { is_bound(tail(later, t), outcomes, t) } by {
+    scale(all_ways(outcomes), tail(later, t), tail(points, t))
+  }
+}
+
+// The three steps of a release: moving times up to it, merging, and adding the cost.
+proof fn job_is_covered(
+  before: [Point],
+  ready: [Point],
+  after: [Point],
+  outcomes: [Outcome],
+  arrival: Arrival,
+  now: Time,
+  cost: Distribution,
+  histogram: Histogram,
+) {
+  require covers(before, outcomes), covers_cost(cost, histogram), total(before) == whole
+  require every t: Int {
+    tail(ready, t) >= if t < now { whole } else { tail(before, t) }
+  }
+
+  require every t: Int {
+    keeps_tail(ready, first_delayed(arrival, now), cost.points, after, t)
+  }
+
+  claim covers(after, after_job(outcomes, arrival, now, histogram.bins))
+
+  prove every t: Int { tail(before, t) <= total(before) }
+
+  later_points_cover(before, ready, outcomes)
+  job_keeps_ways_positive(outcomes, arrival, now, histogram.bins)
+  prove every t: Int {
+    is_bound(tail(after, t), after_job(outcomes, arrival, now, histogram.bins), t)
+  } by {
+    delay_keeps_bound(ready, after, outcomes, arrival, now, cost, histogram, t)
+  }
+}
+
+proof fn one_more_task(outcomes: [Outcome], arrival: Arrival, now: Int, tasks: [Task], i: Int) {
+  require 0 <= i < tasks.size
+  claim after_instant(outcomes, arrival, now, tasks[..i + 1])
+    == if releases_at(tasks[i], now) {
+      after_job(
+        after_instant(outcomes, arrival, now, tasks[..i]),
+        arrival,
+        now,
+        tasks[i].histogram.bins,
+      )
+    } else {
+      after_instant(outcomes, arrival, now, tasks[..i])
+    }
+
+  prove tasks[..i + 1][..i] == tasks[..i]
+}
+
+proof fn quiet_instant(outcomes: [Outcome], arrival: Arrival, now: Int, tasks: [Task]) {
+  require every task in tasks { not releases_at(task, now) }
+  claim after_instant(outcomes, arrival, now, tasks) == outcomes
+
+  if tasks.size > 0 {
+    quiet_instant(outcomes, arrival, now, tasks[..tasks.size - 1])
+  }
+}
+
+// Skipping to the next release misses nothing.
+proof fn quiet_interval(
+  outcomes: [Outcome],
+  arrival: Arrival,
+  from: Int,
+  now: Int,
+  next: Int,
+  tasks: [Task],
+) {
+  require from <= now <= next
+  require every time in now..next {
+    every task in tasks { not releases_at(task, time) }
+  }
+
+  claim after_interval(outcomes, arrival, from, next, tasks)
+    == after_interval(outcomes, arrival, from, now, tasks)
+  decreases next - now
+
+  if now < next {
+    quiet_interval(outcomes, arrival, from, now, next - 1, tasks)
+    quiet_instant(after_interval(outcomes, arrival, from, now, tasks), arrival, next - 1, tasks)
+  }
+}
+
+proof fn one_more_job(chances: [Chance], chance: Chance, tasks: [Task], level: Int, now: Int) {
+  require 0 <= level < tasks.size, bounds_every_job(chances, tasks, level, now)
+  require releases_at(tasks[level], now), bounds_lateness(chance.weight, tasks, level, now)
+  claim bounds_every_job(chances + [chance], tasks, level, now + 1)
+
+  task = tasks[level]
+  job = (now - task.offset) / task.period
+  prove now == task.offset + job * task.period
+  prove job == chances.size
+}
+
+proof fn no_more_jobs(chances: [Chance], tasks: [Task], level: Int, now: Int, next: Int) {
+  require 0 <= level < tasks.size, bounds_every_job(chances, tasks, level, now), now <= next
+  require every time in now..next { not releases_at(tasks[level], time) }
+  claim bounds_every_job(chances, tasks, level, next)
+
+  task = tasks[level]
+  prove releases_at(task, task.offset + chances.size * task.period)
+}
+
+spec fn stays_bound(weight: Int, outcomes: [Outcome], t: Int) -> Bool {
+  is_bound(weight, outcomes, t) and every outcome in outcomes { outcome.ways > 0 }
+}
+
+proof fn instant_keeps_finished(weight: Int, outcomes: [Outcome], now: Int, tasks: [Task], t: Int) {
+  require t <= now, stays_bound(weight, outcomes, t)
+  claim stays_bound(weight, after_instant(outcomes, :preempts, now, tasks), t)
+
+  if tasks.last() is some(last) {
+    instant_keeps_finished(weight, outcomes, now, tasks[..tasks.size - 1], t)
+    before = after_instant(outcomes, :preempts, now, tasks[..tasks.size - 1])
+    job_ways(before, :preempts, now, last.histogram, t)
+    finished_stay_finished(before, now, last.histogram, t)
+    job_keeps_ways_positive(before, :preempts, now, last.histogram.bins)
+    scale(last.histogram.total, weight * all_ways(before), whole * ways_after(before, t))
+  }
+}
+
+proof fn interval_keeps_finished(
+  weight: Int,
+  outcomes: [Outcome],
+  from: Int,
+  now: Int,
+  until: Int,
+  tasks: [Task],
+) {
+  require from <= now <= until,
+    stays_bound(weight, after_interval(outcomes, :preempts, from, now, tasks), now)
+  claim stays_bound(weight, after_interval(outcomes, :preempts, from, until, tasks), now)
+  decreases until - now
+
+  if now < until {
+    interval_keeps_finished(weight, outcomes, from, now, until - 1, tasks)
+    instant_keeps_finished(
+      weight,
+      after_interval(outcomes, :preempts, from, until - 1, tasks),
+      until - 1,
+      tasks,
+      now,
+    )
+  }
+}
+
+// A job can only be late if it's unfinished now, whatever is released from now on.
+proof fn stopping_early(
+  points: [Point],
+  outcomes: [Outcome],
+  from: Int,
+  now: Time,
+  due: Time,
+  tasks: [Task],
+) {
+  require from <= now <= due, covers(points, after_interval(outcomes, :preempts, from, now, tasks))
+  claim is_bound(tail(points, now), after_interval(outcomes, :preempts, from, due, tasks), due)
+
+  interval_keeps_finished(tail(points, now), outcomes, from, now, due, tasks)
+  last = after_interval(outcomes, :preempts, from, due, tasks)
+  prove ways_after(last, due) <= ways_after(last, now)
+}
