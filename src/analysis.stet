@@ -52,14 +52,14 @@ fn task_bounds(
   rivals = tasks[..level + 1]
   var chances = List<Chance>(), busy_until = Distribution.certain(0), now = 0
   while now < span {
-    invariant 0 <= now <= span and covers(busy_until.points, backlog(rivals, now))
+    // The backlog is no earlier than the exact one, and each job so far has its bound.
+    invariant covers(busy_until.points, backlog(rivals, now))
     invariant bounds_every_job(chances, tasks, level, now)
 
     spec start = backlog(rivals, now)
     for i, rival in rivals {
       invariant covers(busy_until.points, after_instant(start, :queues, now, rivals[..i]))
 
-      proof one_more_task(start, :queues, now, rivals, i)
       if rival.is_released_at(now) {
         ready = busy_until.not_before(now).merged(limit)
         spec before = busy_until
@@ -77,18 +77,14 @@ fn task_bounds(
       }
     }
 
-    prove covers(busy_until.points, backlog(rivals, now + 1))
     spec earlier = chances
     if task.is_released_at(now) {
       chances.push(job_bound(copy busy_until, tasks, costs, level, now, limit))
       proof one_more_job(earlier, chances[chances.size - 1], tasks, level, now)
-    } else {
-      proof no_more_jobs(chances, tasks, level, now, now + 1)
     }
 
     next = next_release(rivals, now, span)
     proof quiet_interval([Outcome { finish: 0, ways: 1 }], :queues, 0, now + 1, next, rivals)
-    prove every time in now + 1..next { not releases_at(rivals[level], time) }
     proof no_more_jobs(chances, tasks, level, now + 1, next)
     now = next
   }
@@ -118,15 +114,14 @@ fn job_bound(
   // Once every outcome is either finished or late, no preemption can change the answer.
   while finish.chance_after(now) != finish.chance_after(due) {
     invariant release < now <= due
+
+    // The finish is no earlier than the exact one, given the preemptions so far.
     invariant covers(finish.points, after_interval(unpreempted, :preempts, release + 1, now, above))
 
     spec start = after_interval(unpreempted, :preempts, release + 1, now, above)
     for i, rival in above {
-      invariant covers(finish.points, after_instant(start, :preempts, now, above[..i]))
-
-      proof one_more_task(start, :preempts, now, above, i)
       if rival.is_released_at(now) {
-        // Those outcomes need only a point each, which leaves the rest for the undecided ones.
+        // Finished and late outcomes get a point each, which leaves the rest for undecided ones.
         ready = finish.not_before(now).gathered_after(due).merged(limit)
         spec before = finish
         finish = ready.delayed(now + 1, costs[i], limit)
@@ -143,7 +138,6 @@ fn job_bound(
       }
     }
 
-    prove covers(finish.points, after_interval(unpreempted, :preempts, release + 1, now + 1, above))
     next = next_release(above, now, due)
     proof quiet_interval(unpreempted, :preempts, release + 1, now + 1, next, above)
     now = next
@@ -161,14 +155,6 @@ fn next_release(tasks: [Task], now: Time, end: Time) -> Time {
   }
 
   var next = end
-  for at, task in tasks {
-    invariant min(now + 1, end) <= next <= end
-    invariant every time in now + 1..next {
-      every done in tasks[..at] { not releases_at(done, time) }
-    }
-
-    next = min(next, task.release_after(now))
-  }
-
+  for task in tasks { next = min(next, task.release_after(now)) }
   next
 }

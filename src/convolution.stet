@@ -1,6 +1,5 @@
 // The inner loop: every sum of a time from one list and a time from another, with the product of
 // their weights. The products are exact, so nothing is rounded here.
-import hint
 import ./distribution { Mass, Point, mass_tail, mass_total, tail, total }
 import ./histogram { Time }
 import ./merge_plan { PointLimit }
@@ -30,7 +29,6 @@ fn each_sum(starts: [Point], costs: [Point]) -> List<Mass> {
   masses.reserve(starts.size * costs.size)
   for i, cost in costs {
     invariant mass_total(masses) == total(starts) * total(costs[..i])
-    invariant every t: Int { mass_tail(masses, t) >= pairs_after(starts, costs[..i], t) }
 
     spec before = masses
     for j, start in starts {
@@ -40,9 +38,7 @@ fn each_sum(starts: [Point], costs: [Point]) -> List<Mass> {
     }
   }
 
-  spec unsorted = masses
   masses.sort_by(mass => mass.time)
-  prove every t: Int { mass_tail(masses, t) == mass_tail(unsorted, t) }
   masses
 }
 
@@ -60,7 +56,6 @@ fn slotted_sums(starts: [Point], costs: [Point], bits: Bits) -> List<Mass> {
   latest = starts[starts.size - 1].time + costs[costs.size - 1].time
   var slots = List.filled(grid.slot_of(latest) + 1, Mass { time: 0, amount: 0 })
   for i, cost in costs {
-    invariant is_not_negative(slots)
     invariant mass_total(slots) == total(starts) * total(costs[..i])
     invariant every t: Int { mass_tail(slots, t) >= pairs_after(starts, costs[..i], t) }
 
@@ -77,7 +72,6 @@ fn add_products(edit slots: [Mass], grid: Grid, starts: [Point], cost: Point) {
 
   var done: Size = 0
   while done < starts.size {
-    invariant done <= starts.size and is_not_negative(slots)
     invariant adds_products(old slots, slots, starts[..done], cost)
 
     band = grid.band_of(starts[done].time + cost.time)
@@ -92,7 +86,6 @@ fn add_in_band(edit slots: [Mass], origin: Time, band: Band, starts: [Point], co
   proved require is_not_negative(slots)
   claim is_not_negative(slots) and adds_products(old slots, slots, starts, cost)
 
-  hint.no_inline()
   (cost_time, cost_weight, base, shift) = (cost.time, cost.weight, band.base, band.shift)
   for at, start in starts {
     invariant is_not_negative(slots) and adds_products(old slots, slots, starts[..at], cost)
@@ -135,8 +128,8 @@ type Shift = Int where 0 <= it <= 60
 // times as an even grid would. No slot is narrower than 2^finest, since no two sums are closer.
 data Grid { origin: Time, finest: Shift, bits: Bits }
 
-// A run of slots of one width. An offset in it is below `end`, and has slot base + (offset >>
-// shift).
+// A run of slots of one width. Its offsets are below `end`, and each has the slot
+// base + (offset >> shift).
 data Band { base: Int, shift: Shift, end: i128 }
 
 fn Grid.band_of(self, time: Time) -> Band {

@@ -71,7 +71,6 @@ pub fn Distribution.not_before(self, time: Time) -> Distribution {
     }
 
     invariant total(points) == total(@points[..at]) and is_tidy(points)
-    invariant every added in points { at > 0 and added.time <= max(@points[at - 1].time, time) }
 
     add_last(edit points, max(point.time, time), point.weight)
   }
@@ -86,14 +85,7 @@ pub fn Distribution.gathered_after(self, time: Time) -> Distribution {
   latest = @latest()
   var points = List<Point>()
   points.reserve(@points.size)
-  for at, point in @points {
-    invariant every t: Int { tail(points, t) >= tail(@points[..at], t) }
-    invariant total(points) == total(@points[..at]) and is_tidy(points)
-    invariant every added in points {
-      at > 0
-        and added.time <= if @points[at - 1].time > time { latest } else { @points[at - 1].time }
-    }
-
+  for point in @points {
     add_last(edit points, if point.time > time { latest } else { point.time }, point.weight)
   }
 
@@ -120,11 +112,6 @@ pub fn Distribution.merged(take self, limit: PointLimit) -> Distribution {
       tail(run, t) <= if time > t { total(run) } else { 0 }
     }
 
-    prove every t: Int {
-      tail(@points[..index + 1], t) == tail(@points[..from], t) + tail(run, t)
-    }
-
-    prove total(run) > 0
     points.push(Point { time, weight: run.sum(point => point.weight) })
     from = index + 1
   }
@@ -196,7 +183,6 @@ fn add_rounded(edit points: List<Point>, masses: [Mass], divisor: Count) {
     reached = mass.time
     carry += mass.amount
     (weight, remainder) = u64(carry >> 64).div_wide(u64.wrap(carry), u64(divisor))
-    prove weight * divisor + remainder == carry
     carry = remainder
     if weight > 0 { add_last(edit points, mass.time, Int(weight)) }
   }
@@ -239,7 +225,6 @@ proof fn split_tail(points: [Point], split: Int, from: Int, costs: [Point], t: I
   rest = points[split..]
   if t < from {
     prove tail(rest, t) == total(rest)
-    prove every cost in costs { tail(rest, t - cost.time) == total(rest) }
     sum_scaled(
       costs,
       total(rest),
@@ -249,18 +234,6 @@ proof fn split_tail(points: [Point], split: Int, from: Int, costs: [Point], t: I
   } else {
     prove every cost in costs {
       tail(rest, t - cost.time) == tail(points, max(t - cost.time, from - 1))
-    } by {
-      tail_of_rest(points, split, from, t - cost.time)
     }
   }
-}
-
-proof fn tail_of_rest(points: [Point], split: Int, from: Int, t: Int) {
-  require 0 <= split <= points.size
-  require every point in points[..split] { point.time < from }
-  require every point in points[split..] { point.time >= from }
-  claim tail(points[split..], t) == tail(points, max(t, from - 1))
-
-  prove tail(points[..split], max(t, from - 1)) == 0
-  prove tail(points[split..], t) == tail(points[split..], max(t, from - 1))
 }

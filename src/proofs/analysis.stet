@@ -47,9 +47,6 @@ proof fn job_ways(outcomes: [Outcome], arrival: Arrival, now: Int, histogram: Hi
     rest = outcomes[..outcomes.size - 1]
     job_ways(rest, arrival, now, histogram, t)
     branch_ways(last, arrival, now, histogram.bins, t)
-    prove after_job(outcomes, arrival, now, histogram.bins)
-      == after_job(rest, arrival, now, histogram.bins)
-        + branches(last, arrival, now, histogram.bins)
   }
 }
 
@@ -60,8 +57,6 @@ proof fn job_keeps_ways_positive(outcomes: [Outcome], arrival: Arrival, now: Int
   if outcomes.last() is some(last) {
     rest = outcomes[..outcomes.size - 1]
     job_keeps_ways_positive(rest, arrival, now, bins)
-    prove after_job(outcomes, arrival, now, bins)
-      == after_job(rest, arrival, now, bins) + branches(last, arrival, now, bins)
   }
 }
 
@@ -86,7 +81,6 @@ proof fn cost_goes_further(
   }
 
   prove weight_past(finish, arrival, now, cost.points, t) == tail(cost.points, room)
-  prove runs_past(finish, arrival, now, histogram.bins, t) == runs_over(histogram.bins, room)
 }
 
 // The outcomes that a job of this cost takes past t.
@@ -121,16 +115,6 @@ proof fn one_cost(
   require is_ready(points, outcomes, now), first_delayed(arrival, now) <= t <= Int.max_value()
   claim tail(points, max(t - cost, first_delayed(arrival, now) - 1)) * all_ways(outcomes)
     >= whole * ways_past(outcomes, arrival, now, cost, t)
-
-  cutoff = max(t - cost, first_delayed(arrival, now) - 1)
-  prove all_ways(outcomes) >= 0
-  if cutoff < now {
-    prove ways_past(outcomes, arrival, now, cost, t) <= all_ways(outcomes)
-    prove tail(points, cutoff) >= whole
-  } else {
-    prove ways_past(outcomes, arrival, now, cost, t) == ways_after(outcomes, cutoff)
-    prove is_bound(tail(points, cutoff), outcomes, cutoff)
-  }
 }
 
 proof fn each_cost(
@@ -150,11 +134,6 @@ proof fn each_cost(
   if costs.last() is some(last) {
     each_cost(points, outcomes, arrival, now, costs[..costs.size - 1], t)
     one_cost(points, outcomes, arrival, now, last.time, t)
-    scale(
-      last.weight,
-      tail(points, max(t - last.time, first_delayed(arrival, now) - 1)) * all_ways(outcomes),
-      whole * ways_past(outcomes, arrival, now, last.time, t),
-    )
   }
 }
 
@@ -235,11 +214,6 @@ proof fn each_outcome(
   if outcomes.last() is some(last) {
     each_outcome(outcomes[..outcomes.size - 1], arrival, now, cost, histogram, t)
     cost_goes_further(last.finish, arrival, now, cost, histogram, t)
-    scale(
-      last.ways,
-      histogram.total * weight_past(last.finish, arrival, now, cost.points, t),
-      whole * runs_past(last.finish, arrival, now, histogram.bins, t),
-    )
   }
 }
 
@@ -250,10 +224,6 @@ proof fn finished_stay_finished(outcomes: [Outcome], now: Int, histogram: Histog
     == ways_after(outcomes, t) * histogram.total
 
   job_ways(outcomes, :preempts, now, histogram, t)
-  prove every outcome in outcomes {
-    runs_past(outcome.finish, :preempts, now, histogram.bins, t)
-      == if outcome.finish > t { histogram.total } else { 0 }
-  }
 
   sum_scaled(
     outcomes,
@@ -282,15 +252,11 @@ proof fn delay_keeps_bound(
   next = after_job(outcomes, arrival, now, histogram.bins)
   job_ways(outcomes, arrival, now, histogram, t)
   job_keeps_ways_positive(outcomes, arrival, now, histogram.bins)
-  prove all_ways(outcomes) >= 0
   if t < now {
-    prove 0 <= ways_after(next, t) <= all_ways(next)
     scale(all_ways(next), tail(after, t), whole)
   } else if t < first_delayed(arrival, now) {
     finished_stay_finished(outcomes, now, histogram, t)
-    prove is_bound(tail(before, t), outcomes, t)
     scale(all_ways(outcomes), tail(after, t), tail(before, t))
-    scale(histogram.total, tail(after, t) * all_ways(outcomes), whole * ways_after(outcomes, t))
   } else {
     each_cost(before, outcomes, arrival, now, cost.points, t)
     swap_sums(outcomes, arrival, now, cost.points, t)
@@ -303,18 +269,7 @@ proof fn delay_keeps_bound(
       outcome => outcome.ways * weight_past(outcome.finish, arrival, now, cost.points, t)
     )
     scale(all_ways(outcomes), whole * tail(after, t), exact_pairs)
-    prove tail(after, t) * all_ways(outcomes) >= past
     scale(histogram.total, tail(after, t) * all_ways(outcomes), past)
-  }
-}
-
-proof fn later_points_cover(points: [Point], later: [Point], outcomes: [Outcome]) {
-  require covers(points, outcomes), every t: Int { tail(later, t) >= tail(points, t) }
-  claim covers(later, outcomes)
-
-  prove all_ways(outcomes) >= 0
-  prove every t: Int { is_bound(tail(later, t), outcomes, t) } by {
-    scale(all_ways(outcomes), tail(later, t), tail(points, t))
   }
 }
 
@@ -340,40 +295,11 @@ proof fn job_is_covered(
 
   claim covers(after, after_job(outcomes, arrival, now, histogram.bins))
 
-  prove every t: Int { tail(before, t) <= total(before) }
-
-  later_points_cover(before, ready, outcomes)
   job_keeps_ways_positive(outcomes, arrival, now, histogram.bins)
   prove every t: Int {
     is_bound(tail(after, t), after_job(outcomes, arrival, now, histogram.bins), t)
   } by {
     delay_keeps_bound(ready, after, outcomes, arrival, now, cost, histogram, t)
-  }
-}
-
-proof fn one_more_task(outcomes: [Outcome], arrival: Arrival, now: Int, tasks: [Task], i: Int) {
-  require 0 <= i < tasks.size
-  claim after_instant(outcomes, arrival, now, tasks[..i + 1])
-    == if releases_at(tasks[i], now) {
-      after_job(
-        after_instant(outcomes, arrival, now, tasks[..i]),
-        arrival,
-        now,
-        tasks[i].histogram.bins,
-      )
-    } else {
-      after_instant(outcomes, arrival, now, tasks[..i])
-    }
-
-  prove tasks[..i + 1][..i] == tasks[..i]
-}
-
-proof fn quiet_instant(outcomes: [Outcome], arrival: Arrival, now: Int, tasks: [Task]) {
-  require every task in tasks { not releases_at(task, now) }
-  claim after_instant(outcomes, arrival, now, tasks) == outcomes
-
-  if tasks.size > 0 {
-    quiet_instant(outcomes, arrival, now, tasks[..tasks.size - 1])
   }
 }
 
@@ -397,7 +323,6 @@ proof fn quiet_interval(
 
   if now < next {
     quiet_interval(outcomes, arrival, from, now, next - 1, tasks)
-    quiet_instant(after_interval(outcomes, arrival, from, now, tasks), arrival, next - 1, tasks)
   }
 }
 
@@ -405,11 +330,6 @@ proof fn one_more_job(chances: [Chance], chance: Chance, tasks: [Task], level: I
   require 0 <= level < tasks.size, bounds_every_job(chances, tasks, level, now)
   require releases_at(tasks[level], now), bounds_lateness(chance.weight, tasks, level, now)
   claim bounds_every_job(chances + [chance], tasks, level, now + 1)
-
-  task = tasks[level]
-  job = (now - task.offset) / task.period
-  prove now == task.offset + job * task.period
-  prove job == chances.size
 }
 
 proof fn no_more_jobs(chances: [Chance], tasks: [Task], level: Int, now: Int, next: Int) {
@@ -435,7 +355,6 @@ proof fn instant_keeps_finished(weight: Int, outcomes: [Outcome], now: Int, task
     job_ways(before, :preempts, now, last.histogram, t)
     finished_stay_finished(before, now, last.histogram, t)
     job_keeps_ways_positive(before, :preempts, now, last.histogram.bins)
-    scale(last.histogram.total, weight * all_ways(before), whole * ways_after(before, t))
   }
 }
 
@@ -477,6 +396,4 @@ proof fn stopping_early(
   claim is_bound(tail(points, now), after_interval(outcomes, :preempts, from, due, tasks), due)
 
   interval_keeps_finished(tail(points, now), outcomes, from, now, due, tasks)
-  last = after_interval(outcomes, :preempts, from, due, tasks)
-  prove ways_after(last, due) <= ways_after(last, now)
 }
