@@ -12,7 +12,7 @@ import ./chance { Chance, whole }
 import ./distribution { Distribution, Point, keeps_tail, tail, total }
 import ./exact {
   Arrival, Outcome, after_instant, after_interval, after_job, all_ways, backlog, bounds_every_job,
-  bounds_lateness, branches, finish_after, is_bound, releases_at, ways_after,
+  bounds_lateness, finish_after, is_bound, job_ways, releases_at, runs_past, ways_after,
 }
 import ./histogram { Bin, Histogram, Time, max_time, runs_over }
 import ./merge_plan { PointLimit }

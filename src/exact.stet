@@ -1,7 +1,10 @@
 // What the bounds are bounds of: the list of every combination of running times, with nothing
 // rounded or merged. It's far too long to build, and is only for claims.
+
+part proofs/exact
+
 import ./chance { Chance, whole }
-import ./histogram { Bin }
+import ./histogram { Bin, Histogram }
 import ./workload { Task }
 
 // One combination: when the work finishes, and the product of the counts of the bins it chose.

@@ -18,6 +18,8 @@ pub type Histogram { pub readonly bins: List<Bin>, pub readonly total: Count }
 
 // Returns none if there are no bins, or their counts add up to more than max_count.
 pub fn Histogram.of(bins: [Bin]) -> Histogram? {
+  claim if result is some(histogram) { is_permutation(histogram.bins, bins) }
+
   var total = 0
   for bin in bins {
     total += bin.count

@@ -4,6 +4,7 @@ import io
 import system
 import ./analysis
 import ./chance { Chance }
+import ./exact { bounds_every_job, raising_bounds }
 import ./merge_plan { PointLimit }
 import ./report { Report }
 import ./simulation
@@ -50,8 +51,28 @@ fn read_workload(options: Options) -> Workload {
 }
 
 fn assess(take workload: Workload, options: Options) -> Report {
+  claim result.verdicts.size == (old workload).tasks.size
+
+  // Every job in the span is reported, and none with less than its exact chance of being late.
+  claim every level, verdict in result.verdicts {
+    bounds_every_job(verdict.bounds, (old workload).tasks, level, (old workload).span)
+  }
+
+  // A task is acceptable just when all of those are within the user's tolerance.
+  claim every verdict in result.verdicts {
+    verdict.is_acceptable
+      == (verdict.bounds.size > 0
+        and every bound in verdict.bounds { bound.weight <= options.tolerance.weight })
+  }
+
   bounds = analysis.bounds(workload, options.points)
   verdicts = bounds.map(jobs => Verdict.of(jobs, options.tolerance))
+  prove every level, verdict in verdicts {
+    bounds_every_job(verdict.bounds, workload.tasks, level, workload.span)
+  } by {
+    raising_bounds(bounds[level], verdict.bounds, workload.tasks, level, workload.span)
+  }
+
   late_runs = simulation.late_counts(workload, options.runs, options.seed)
   Report { workload, tolerance: options.tolerance, verdicts, runs: options.runs, late_runs }
 }

@@ -19,35 +19,8 @@ spec fn covers_costs(costs: [Distribution], tasks: [Task]) -> Bool {
     and every i in 0..tasks.size { covers_cost(costs[i], tasks[i].histogram) }
 }
 
-// How many of a histogram's runs would take an outcome past t.
-spec fn runs_past(finish: Int, arrival: Arrival, now: Int, bins: [Bin], t: Int) -> Int {
-  bins.sum(bin => if finish_after(finish, arrival, now, bin.time) > t { bin.count } else { 0 })
-}
-
 spec fn weight_past(finish: Int, arrival: Arrival, now: Int, costs: [Point], t: Int) -> Int {
   costs.sum(cost => if finish_after(finish, arrival, now, cost.time) > t { cost.weight } else { 0 })
-}
-
-proof fn branch_ways(outcome: Outcome, arrival: Arrival, now: Int, bins: [Bin], t: Int) {
-  claim all_ways(branches(outcome, arrival, now, bins)) == outcome.ways * bins.sum(bin => bin.count)
-  claim ways_after(branches(outcome, arrival, now, bins), t)
-    == outcome.ways * runs_past(outcome.finish, arrival, now, bins, t)
-
-  if bins.size > 0 { branch_ways(outcome, arrival, now, bins[..bins.size - 1], t) }
-}
-
-proof fn job_ways(outcomes: [Outcome], arrival: Arrival, now: Int, histogram: Histogram, t: Int) {
-  claim all_ways(after_job(outcomes, arrival, now, histogram.bins))
-    == all_ways(outcomes) * histogram.total
-  claim ways_after(after_job(outcomes, arrival, now, histogram.bins), t) == outcomes.sum(
-    outcome => outcome.ways * runs_past(outcome.finish, arrival, now, histogram.bins, t)
-  )
-
-  if outcomes.last() is some(last) {
-    rest = outcomes[..outcomes.size - 1]
-    job_ways(rest, arrival, now, histogram, t)
-    branch_ways(last, arrival, now, histogram.bins, t)
-  }
 }
 
 proof fn job_keeps_ways_positive(outcomes: [Outcome], arrival: Arrival, now: Int, bins: [Bin]) {

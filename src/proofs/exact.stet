@@ -1,0 +1,104 @@
+// Lemmas about the exact outcomes alone.
+part of exact
+
+// How many of a histogram's runs would take an outcome past t.
+pub spec fn runs_past(finish: Int, arrival: Arrival, now: Int, bins: [Bin], t: Int) -> Int {
+  bins.sum(bin => if finish_after(finish, arrival, now, bin.time) > t { bin.count } else { 0 })
+}
+
+proof fn branch_ways(outcome: Outcome, arrival: Arrival, now: Int, bins: [Bin], t: Int) {
+  claim all_ways(branches(outcome, arrival, now, bins)) == outcome.ways * bins.sum(bin => bin.count)
+  claim ways_after(branches(outcome, arrival, now, bins), t)
+    == outcome.ways * runs_past(outcome.finish, arrival, now, bins, t)
+
+  if bins.size > 0 { branch_ways(outcome, arrival, now, bins[..bins.size - 1], t) }
+}
+
+pub proof fn job_ways(
+  outcomes: [Outcome],
+  arrival: Arrival,
+  now: Int,
+  histogram: Histogram,
+  t: Int,
+) {
+  claim all_ways(after_job(outcomes, arrival, now, histogram.bins))
+    == all_ways(outcomes) * histogram.total
+  claim ways_after(after_job(outcomes, arrival, now, histogram.bins), t) == outcomes.sum(
+    outcome => outcome.ways * runs_past(outcome.finish, arrival, now, histogram.bins, t)
+  )
+
+  if outcomes.last() is some(last) {
+    rest = outcomes[..outcomes.size - 1]
+    job_ways(rest, arrival, now, histogram, t)
+    branch_ways(last, arrival, now, histogram.bins, t)
+  }
+}
+
+// Bounds that are rounded up are still bounds.
+pub proof fn raising_bounds(
+  chances: [Chance],
+  raised: [Chance],
+  tasks: [Task],
+  level: Int,
+  end: Int,
+) {
+  require bounds_every_job(chances, tasks, level, end), raised.size == chances.size
+  require every job in 0..chances.size { raised[job].weight >= chances[job].weight }
+  claim bounds_every_job(raised, tasks, level, end)
+
+  task = tasks[level]
+  prove every job, chance in raised {
+    bounds_lateness(chance.weight, tasks, level, task.offset + job * task.period)
+  } by {
+    raising_bound(chances[job].weight, chance.weight, tasks, level, task.offset + job * task.period)
+  }
+}
+
+proof fn raising_bound(weight: Int, raised: Int, tasks: [Task], level: Int, release: Int) {
+  require 0 <= level < tasks.size, bounds_lateness(weight, tasks, level, release), raised >= weight
+  claim bounds_lateness(raised, tasks, level, release)
+
+  due = release + tasks[level].deadline
+  unpreempted = backlog(tasks[..level + 1], release + 1)
+  interval_has_ways([Outcome { finish: 0, ways: 1 }], :queues, 0, release + 1, tasks[..level + 1])
+  interval_has_ways(unpreempted, :preempts, release + 1, due, tasks[..level])
+}
+
+// The outcomes never run out, so `is_bound` can't hold just because there are none.
+proof fn interval_has_ways(
+  outcomes: [Outcome],
+  arrival: Arrival,
+  from: Int,
+  until: Int,
+  tasks: [Task],
+) {
+  require all_ways(outcomes) > 0
+  claim all_ways(after_interval(outcomes, arrival, from, until, tasks)) > 0
+  decreases until - from
+
+  if from < until {
+    interval_has_ways(outcomes, arrival, from, until - 1, tasks)
+    instant_has_ways(
+      after_interval(outcomes, arrival, from, until - 1, tasks),
+      arrival,
+      until - 1,
+      tasks,
+    )
+  }
+}
+
+proof fn instant_has_ways(outcomes: [Outcome], arrival: Arrival, now: Int, tasks: [Task]) {
+  require all_ways(outcomes) > 0
+  claim all_ways(after_instant(outcomes, arrival, now, tasks)) > 0
+
+  if tasks.last() is some(last) {
+    instant_has_ways(outcomes, arrival, now, tasks[..tasks.size - 1])
+    job_ways(
+      after_instant(outcomes, arrival, now, tasks[..tasks.size - 1]),
+      arrival,
+      now,
+      last.histogram,
+      0,
+    )
+  }
+}
