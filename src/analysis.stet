@@ -18,6 +18,11 @@ import ./histogram { Bin, Histogram, Time, max_time, runs_over }
 import ./merge_plan { PointLimit }
 import ./workload { Task, Workload }
 
+// Each convolution rounds up to a unit of weight toward the worst case. If the worst case overloads
+// the processor, those units never come back, and left apart they would use up all the points. So
+// this much of the backlog's tail, for each release so far, is kept as one point.
+const residue_per_release = 8
+
 // Returns a list for each task, with a bound for each of its jobs in the span. No more than `limit`
 // points of a distribution go into a convolution.
 pub fn bounds(workload: Workload, limit: PointLimit) -> List<List<Chance>> {
@@ -50,7 +55,7 @@ fn task_bounds(
 
   task = tasks[level]
   rivals = tasks[..level + 1]
-  var chances = List<Chance>(), busy_until = Distribution.certain(0), now = 0
+  var chances = List<Chance>(), busy_until = Distribution.certain(0), now = 0, residue = 0
   while now < span {
     // The backlog is no earlier than the exact one, and each job so far has its bound.
     invariant covers(busy_until.points, backlog(rivals, now))
@@ -61,7 +66,9 @@ fn task_bounds(
       invariant covers(busy_until.points, after_instant(start, :queues, now, rivals[..i]))
 
       if rival.is_released_at(now) {
-        ready = busy_until.not_before(now).merged(limit)
+        residue += residue_per_release
+        residue_start = busy_until.start_of_tail(residue)
+        ready = busy_until.not_before(now).gathered_after(max(residue_start, now)).merged(limit)
         spec before = busy_until
         busy_until = ready.delayed(now, costs[i], limit)
         proof job_is_covered(

@@ -56,3 +56,16 @@ test "with too few points, no bound is below the exact chance" (tiny: Tiny) {
     }
   }
 }
+
+test "times near the limit, and chances near the smallest" {
+  unit = 20_000_000_000_000_000
+  text = "task a period {5 * unit}\n{5 * unit} {whole - 1}\n{6 * unit} 1"
+
+  // The second job's exact chance is a hair under 2e-18.
+  expect printed_bounds(text, 10 * unit) == "1e-18 2e-18"
+}
+
+test "a distant deadline takes no longer than a near one" {
+  text = "task a period 2\n1 1\ntask b period 9 deadline 100000000000000000\n3 1\n5 1"
+  expect printed_bounds(text, 1) == "0; 0"
+}

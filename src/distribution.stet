@@ -57,6 +57,17 @@ pub fn Distribution.chance_after(self, t: Time) -> Chance {
   Chance { weight: @points.sum(point => if point.time > t { point.weight } else { 0 }) }
 }
 
+// Returns the earliest of the times that have no more than `weight` after them.
+pub fn Distribution.start_of_tail(self, weight: Int) -> Time {
+  var after = 0
+  for point in reverse @points {
+    after += point.weight
+    if after > weight { return point.time }
+  }
+
+  @points[0].time
+}
+
 // Moves every earlier time up to this one.
 pub fn Distribution.not_before(self, time: Time) -> Distribution {
   claim every t: Int {

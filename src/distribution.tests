@@ -131,3 +131,32 @@ test "a convolution matches the plain one, or with few points errs toward later"
     }
   }
 }
+
+// A time of any magnitude, so that the sums fall in many bands of slots.
+data WideBin { digits: u8, shift: WideShift, count: SmallCount }
+type WideShift = Int where 0 <= it <= 50
+type WideBins = List<WideBin> where 1 <= it.size <= 12
+
+fn wide_distribution(bins: WideBins) -> Distribution {
+  from_pairs(bins.map(bin => (Time(Int(bin.digits) << bin.shift), Count(bin.count))))
+}
+
+test "times of very different sizes keep their order through the slots" (
+  start_bins: WideBins,
+  cost_bins: WideBins,
+  few: FewPoints,
+) {
+  starts = wide_distribution(start_bins)
+  costs = wide_distribution(cost_bins)
+  sums = starts.delayed(0, costs, few).merged(few)
+  expect sums.is_well_formed() and sums.latest() == starts.latest() + costs.latest()
+  for point in sums.points {
+    expect sums.chance_after(point.time).weight >= plain_chance(starts, 0, costs, point.time)
+  }
+}
+
+test "a tail starts at the last point that doesn't fit in it" {
+  distribution = from_pairs([(1, whole - 6), (2, 3), (3, 2), (4, 1)])
+  expect [0, 1, 2, 3, 6, whole].map(weight => Int(distribution.start_of_tail(weight)))
+    == [4, 3, 3, 2, 1, 1]
+}

@@ -5,9 +5,6 @@ import ./distribution { Point }
 
 pub type PointLimit = Int where it >= 1
 
-// Chances below about 1e-14 are mostly the residue of rounding, and don't deserve many points.
-const noise_weight = 10_000.0
-
 // Returns the rising indexes of the points to keep, which end with the last point's.
 //
 // The harm of moving weight is the distance that it moves, times its share of the tail that starts
@@ -22,22 +19,25 @@ pub fn points_to_keep(points: [Point], limit: PointLimit) -> List<Size> {
   claim every i in 1..result.size { result[i - 1] < result[i] }
 
   // What it costs to move a unit of weight from each point to the next.
-  var prices = List.filled(points.size - 1, 0.0), tail = noise_weight, spread = 0.0
+  var prices = List.filled(points.size - 1, 0.0), tail = 1.0, spread = 1.0
   for i in reverse 0..prices.size {
-    tail += F64(points[i + 1].weight)
+    // The last point may hold the residue of all the rounding so far. If it counted, it would make
+    // the true tail look cheap to move, and so would grow exponentially over a long span.
+    is_next_last = i + 1 == prices.size
+    if not is_next_last { tail += F64(points[i + 1].weight) }
     prices[i] = F64(points[i + 1].time - points[i].time) / tail
-    spread += (F64(points[i].weight) * prices[i]).sqrt()
+    if not is_next_last { spread += (F64(points[i].weight) * prices[i]).sqrt() }
   }
 
   // A run's harm grows as the square of its length, which gives the first guess and each next one.
   // They aim a little under the limit. One wide gap can make the first guess far too generous.
-  aim = 0.95 * F64(limit)
+  aim = 0.975 * F64(limit)
   var allowance = (spread / aim).powi(2) / 2.0, has_been_over = false
   loop {
     kept = within_allowance(points, prices, allowance)
     if kept.size > limit {
       has_been_over = true
-    } else if has_been_over or F64(kept.size) >= 0.9 * F64(limit) {
+    } else if has_been_over or F64(kept.size) >= 0.95 * F64(limit) {
       return kept
     }
 

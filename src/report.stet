@@ -71,8 +71,8 @@ pub fn Report.conclusion(self) -> Text {
   }
 
   acceptable = @verdicts.count(verdict => verdict.is_acceptable)
-  text
-    + "Acceptable at a tolerance of {@tolerance}: {acceptable} of {@verdicts.size.with_noun("task")}.\n"
+  tasks = @verdicts.size.with_noun("task")
+  text + "Acceptable at a tolerance of {@tolerance}: {acceptable} of {tasks}.\n"
 }
 
 // Names the first job that was late more often than its bound can explain.

@@ -1,0 +1,39 @@
+#!/bin/sh
+# Runs the built program, $PROGRAM, on large inputs. Exit code 0 also says that the simulation
+# contradicted no bound.
+set -eu
+
+# Ten tasks at a mean load of 77%, with 40 uneven bins each, in nanoseconds.
+awk 'BEGIN {
+  split("1 2 4 5 10 10 20 25 50 100", periods)
+  for (task = 1; task <= 10; task++) {
+    period = periods[task] * 1000000
+    printf "task t%d period %d\n", task, period
+    for (bin = 0; bin < 40; bin++) {
+      printf "%d %d\n", period * (0.045 + 0.008 * bin) + bin * bin * 37 % 1000, 1e6 * exp(-bin / 4.5)
+    }
+  }
+}' > busy
+"$PROGRAM" busy --span 300000000 --tolerance 0.005 --runs 30000 > out
+grep -q '^t10  *3  *200000000  *300000000 ' out
+grep -q '10 of 10 tasks' out
+
+# The residue of rounding mustn't make the bounds creep up over a long span.
+"$PROGRAM" busy --span 4000000000 --tolerance 0.012 --points 1000 --runs 100 --summary > out
+
+# A line for each of 200,000 jobs. The ninth is the first that eight slow jobs in a row can make
+# late, which puts its exact chance just over 0.01.
+printf 'task a period 10\n3 99\n11 1\n' > long
+"$PROGRAM" long --span 2000000 --tolerance 0.011 --runs 100 > out
+test "$(awk '$1 == "a" && $2 <= 8 && $5 == "0.01"' out | wc -l)" = 8
+test "$(awk '$1 == "a" && $2 > 8 && $5 == "0.01001"' out | wc -l)" = 199992
+
+# A histogram of 100,000 bins, a tenth of which are past the deadline.
+awk 'BEGIN { print "task a period 200000 deadline 90000"; for (i = 1; i <= 100000; i++) print i, 1 }' > wide
+"$PROGRAM" wide --span 1000000 --tolerance 0.102 --summary > out
+grep -q '^a  *5  *[1-5]  *0\.10' out
+
+# 300 tasks.
+awk 'BEGIN { for (i = 1; i <= 300; i++) print "task t" i " period 1000\n1 9\n5 1" }' > many
+"$PROGRAM" many --span 2000 --tolerance 1e-12 --summary > out
+grep -q '300 of 300 tasks' out
