@@ -90,3 +90,11 @@ test "a simulation that contradicts a bound is reported, and outranks the verdic
   expect report.conclusion().contains("CONTRADICTING the bound of job 2 of a")
   expect exit_for(report).code == 3
 }
+
+test "a refusal that's due to too few points says so" with scenarios {
+  with_tool(() => {
+    advice = "The bound of b is far above its simulation. Try more --points.\n"
+    expect run_command("in --span 5 --tolerance 0.3 --runs 400 --points 1").stdout.contains(advice)
+    expect not run_command("in --span 5 --tolerance 0.2 --runs 400").stdout.contains(advice)
+  })
+}

@@ -1,4 +1,5 @@
 // Puts the bounds beside the simulation's results, as text.
+import printf { replace_control_chars }
 import unicode
 import ./chance { Chance, whole }
 import ./verdict { Verdict, contradicts }
@@ -70,9 +71,27 @@ pub fn Report.conclusion(self) -> Text {
     text.add("Simulation: {@runs.with_noun("run")}, {outcome}.\n")
   }
 
+  for level, task in @workload.tasks {
+    if @looks_loose(level) {
+      text.add(
+        "The bound of {replace_control_chars(task.name)} is far above its simulation. Try more --points.\n"
+      )
+    }
+  }
+
   acceptable = @verdicts.count(verdict => verdict.is_acceptable)
   tasks = @verdicts.size.with_noun("task")
   text + "Acceptable at a tolerance of {@tolerance}: {acceptable} of {tasks}.\n"
+}
+
+// Says whether a task was refused on a bound that the simulation shows to be well over the truth.
+fn Report.looks_loose(self, level: Size) -> Bool {
+  verdict = @verdicts[level]
+  job = verdict.worst_job()
+  expected_late = F64(verdict.bounds[job].weight) / F64(whole) * F64(@runs)
+
+  // The margin keeps luck from deciding it when there are few late runs.
+  not verdict.is_acceptable and expected_late > 2.0 * F64(@late_runs[level][job]) + 30.0
 }
 
 // Names the first job that was late more often than its bound can explain.
@@ -81,7 +100,7 @@ pub fn Report.contradiction(self) -> Text? {
   for level, verdict in @verdicts {
     for job, bound in verdict.bounds {
       if contradicts(bound, @late_runs[level][job], @runs, jobs) {
-        return "job {job + 1} of {@workload.tasks[level].name}"
+        return "job {job + 1} of {replace_control_chars(@workload.tasks[level].name)}"
       }
     }
   }
