@@ -18,3 +18,18 @@
    analysis, and I'm told if it contradicts a bound.
 
 ## Other rules
+- No two tasks share a priority or a name, and a task's own jobs run in the order of their release.
+- A job that finishes at its deadline is on time. One that finishes just as a higher job is released
+  isn't preempted.
+- A running time may be 0. Such a job still has to wait for the processor.
+- A histogram's bins may come in any order, repeat a time or have a count of 0. Its counts have to
+  add up to between 1 and 1e18.
+- A span that ends before some task's first release is refused. So is a workload whose span, longest
+  deadline and worst-case work add up to more than 1e18.
+- A tolerance has at most 18 decimal places, and a bound that equals it is within it.
+- A task's worst job is the first that has its highest bound.
+- The simulation contradicts a bound only if luck would do that in under one report in a billion.
+  It never changes a verdict.
+- The same input and seed give the same report, on any number of cores.
+- If the mean load is 100% or more and the worst is over 100%, the report warns that work piles up.
+  The verdicts are still about the span alone.
