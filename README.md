@@ -54,11 +54,11 @@ if the simulation contradicts a bound, which would be a bug.
 Weights are integers that sum to 10^18. A distribution with too many points is merged toward later
 times, so too few points give a loose bound, and never a low one. `--points 1` is the classic
 worst-case analysis. Under a heavy load, a loose bound can climb to 1 as the span goes on. The report
-says when a refusal looks like that, and more points cure it. Rounding adds up to about 1e-17 for
-each release so far, which is the floor for a bound that isn't 0.
+says when a refusal looks like that, and the cure is more points. Rounding can add about 1e-17 for
+each release so far, which matters only for the very smallest tolerances.
 
 Time grows with the jobs, the tasks, the points and the bins. On four cores, a minute of the example
-(40,500 jobs) takes 8 seconds. A second of ten tasks at 77% load, with 40 bins each (2,285 jobs),
+(40,500 jobs) takes 8 seconds. A second of ten tasks at 77% load, with 40 bins each (2,270 jobs),
 takes 6 seconds. There the lowest task's bound is 0.003, and its simulation gives 0.001.
 
 ## What's proved

@@ -57,8 +57,10 @@ fn task_bounds(
   rivals = tasks[..level + 1]
   var chances = List<Chance>(), busy_until = Distribution.certain(0), now = 0, residue = 0
   while now < span {
-    // The backlog is no earlier than the exact one, and each job so far has its bound.
+    // The backlog is no earlier than the exact one.
     invariant covers(busy_until.points, backlog(rivals, now))
+
+    // Each job so far has its bound.
     invariant bounds_every_job(chances, tasks, level, now)
 
     spec start = backlog(rivals, now)
@@ -120,8 +122,6 @@ fn job_bound(
 
   // Once every outcome is either finished or late, no preemption can change the answer.
   while finish.chance_after(now) != finish.chance_after(due) {
-    invariant release < now <= due
-
     // The finish is no earlier than the exact one, given the preemptions so far.
     invariant covers(finish.points, after_interval(unpreempted, :preempts, release + 1, now, above))
 

@@ -60,7 +60,11 @@ proof fn raising_bound(weight: Int, raised: Int, tasks: [Task], level: Int, rele
 
   due = release + tasks[level].deadline
   unpreempted = backlog(tasks[..level + 1], release + 1)
+
+  // There are some ways, so a larger weight has a larger product with them.
   interval_has_ways([Outcome { finish: 0, ways: 1 }], :queues, 0, release + 1, tasks[..level + 1])
+
+  // The preemptions keep that so.
   interval_has_ways(unpreempted, :preempts, release + 1, due, tasks[..level])
 }
 
