@@ -33,7 +33,7 @@ test "with enough points, each bound is the exact chance, give or take upward ro
   expect found.map(task => task.size) == exact.map(task => task.size)
   for level, ratios in exact {
     for job, ratio in ratios {
-      least = whole.mul_div(ratio.part, ratio.total, :ceiling) else panic("it's a chance")
+      least = ratio.least_weight()
 
       // Each job's histogram and convolution may round up by one unit.
       slack = if ratio.part == 0 { 0 } else { 2 * tiny.jobs().size }

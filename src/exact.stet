@@ -1,5 +1,5 @@
 // What the bounds are bounds of: the list of every combination of running times, with nothing
-// rounded or merged. It's far too long to build, and is only for claims.
+// rounded or merged. It's far too long to build for a real workload, and is only for claims.
 
 part proofs/exact
 

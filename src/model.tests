@@ -1,5 +1,7 @@
-// A slow and obvious scheduler for tiny workloads, which the analysis and the kernel are compared
-// with. It moves one tick at a time, and finds chances by trying every combination of costs.
+// A slow and obvious scheduler for tiny workloads, which the analysis, its specification and the
+// kernel are compared with. It moves one tick at a time, and finds chances by trying every
+// combination of costs.
+import ./chance { whole }
 import ./histogram { Bin, Histogram }
 import ./task_file { parse }
 import ./workload { Task, Workload }
@@ -72,6 +74,11 @@ pub fn lateness(jobs: [Job], costs: [Int]) -> List<Bool> {
 }
 
 pub data Ratio { part: Int, total: Int }
+
+// The least weight that isn't below the ratio.
+pub fn Ratio.least_weight(self) -> Int {
+  whole.mul_div(@part, @total, :ceiling) else panic("it's a chance")
+}
 
 // Returns, for each task, the exact chance that each of its jobs in the span is late.
 pub fn Tiny.exact_chances(self) -> List<List<Ratio>> {
