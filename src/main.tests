@@ -52,6 +52,30 @@ test "a summary with no simulation, from standard input" with scenarios {
   })
 }
 
+test "a task's line shows its worst job, when that isn't the first" with scenarios {
+  // The first job is late if it takes 6, and the second if either does.
+  expected = """
+    task  job  release  due  bound  simulated
+    a       1        0    5  0.1    0.098 (98)
+    a       2        5   10  0.19   0.187 (187)
+
+    task  jobs  worst job  bound  simulated    verdict
+    a        2          2  0.19   0.187 (187)  over tolerance
+
+    Load: 102.0% on average, and 120.0% if every job takes its worst.
+    Work piles up at this load, so a longer span would show worse odds.
+    Simulation: 1,000 runs, consistent with every bound.
+    Acceptable at a tolerance of 0.15: 0 of 1 task.
+
+    """
+  with_tool(() => {
+    expect run_command(
+      "- --span 10 --tolerance 0.15 --runs 1000",
+      input: "task a period 5\n5 9\n6 1",
+    ) == CommandResult { exit_code: 1, stdout: expected }
+  })
+}
+
 test "an overload that the span is too short to show gets a warning" with scenarios {
   with_tool(() => {
     result =

@@ -13,43 +13,110 @@ pub data Report {
   runs: Size,
   late_runs: List<List<Int>>,
 }
+  where verdicts.size == workload.tasks.size and late_runs.size == verdicts.size,
+    every level, verdict in verdicts { late_runs[level].size == verdict.bounds.size }
+
+const job_headings: List<Text> = ["task", "job", "release", "due", "bound", "simulated"]
+const job_columns: List<unicode.Align> = [:left, :right, :right, :right]
 
 pub fn Report.job_table(self) -> Text {
-  var rows: List<List<Text>> = [["task", "job", "release", "due", "bound", "simulated"]]
-  for level, task in @workload.tasks {
-    for job, bound in @verdicts[level].bounds {
+  claim result == unicode.format_table(@job_rows(), job_columns)
+
+  unicode.format_table(@job_rows(), job_columns)
+}
+
+fn Report.job_rows(self) -> List<List<Text>> {
+  // After the headings, each job has one row, in order, and there are no others.
+  claim result.size == @first_row_of(@verdicts.size) and result[0] == job_headings
+  claim every level, verdict in @verdicts {
+    every job in 0..verdict.bounds.size {
+      @shows_job(result[@first_row_of(level) + job], level, job)
+    }
+  }
+
+  var rows: List<List<Text>> = [job_headings]
+  for level, verdict in @verdicts {
+    task = @workload.tasks[level]
+    for job, bound in verdict.bounds {
       release = task.release_of(job)
       due = release + task.deadline
       rows.push([task.name, "{job + 1}", "{release}", "{due}", "{bound}", @simulated(level, job)])
     }
   }
 
-  unicode.format_table(rows, [:left, :right, :right, :right])
+  rows
 }
 
+spec fn Report.first_row_of(self, level: Int) -> Int {
+  1 + @verdicts.first_items(level).sum(verdict => verdict.bounds.size)
+}
+
+spec fn Report.shows_job(self, row: [Text], level: Int, job: Int) -> Bool {
+  task = @workload.tasks[level]
+  release = task.offset + job * task.period
+  row.size == 6
+    and row[0] == task.name
+    and row[1] == signed_decimal(job + 1)
+    and row[2] == signed_decimal(release)
+    and row[3] == signed_decimal(release + task.deadline)
+    and row[4] == @verdicts[level].bounds[job].text()
+    and row[5] == share_of_runs(@late_runs[level][job], @runs)
+}
+
+const task_headings: List<Text> = ["task", "jobs", "worst job", "bound", "simulated", "verdict"]
+const task_columns: List<unicode.Align> = [:left, :right, :right]
+
 pub fn Report.task_table(self) -> Text {
-  var rows: List<List<Text>> = [["task", "jobs", "worst job", "bound", "simulated", "verdict"]]
-  for level, verdict in @verdicts {
-    job = verdict.worst_job()
-    rows.push([
-      @workload.tasks[level].name,
-      "{verdict.bounds.size}",
-      "{job + 1}",
-      "{verdict.bounds[job]}",
-      @simulated(level, job),
-      if verdict.is_acceptable { "acceptable" } else { "over tolerance" },
-    ])
+  claim result == unicode.format_table(@task_rows(), task_columns)
+
+  unicode.format_table(@task_rows(), task_columns)
+}
+
+fn Report.task_rows(self) -> List<List<Text>> {
+  claim result.size == 1 + @verdicts.size and result[0] == task_headings
+  claim every level in 0..@verdicts.size { result[1 + level] == @task_row(level) }
+
+  var rows: List<List<Text>> = [task_headings]
+  for level in 0..@verdicts.size { rows.push(@task_row(level)) }
+  rows
+}
+
+fn Report.task_row(self, level: Size) -> List<Text> {
+  spec judged = @verdicts[level]
+  claim result.size == 6 and result[0] == @workload.tasks[level].name
+  claim result[1] == "{judged.bounds.size}"
+  claim result[5] == if judged.is_acceptable { "acceptable" } else { "over tolerance" }
+
+  // The figures are all one job's, and no job of the task is riskier than they say.
+  claim any worst, shown in judged.bounds {
+    result[2] == "{worst + 1}"
+      and result[3] == "{shown}"
+      and result[4] == share_of_runs(@late_runs[level][worst], @runs)
+      and (every bound in judged.bounds { bound.weight <= shown.weight })
+      and every bound in judged.bounds[..worst] { bound.weight < shown.weight }
   }
 
-  unicode.format_table(rows, [:left, :right, :right])
+  verdict = @verdicts[level]
+  job = verdict.worst_job()
+  [
+    @workload.tasks[level].name,
+    "{verdict.bounds.size}",
+    "{job + 1}",
+    "{verdict.bounds[job]}",
+    @simulated(level, job),
+    if verdict.is_acceptable { "acceptable" } else { "over tolerance" },
+  ]
+}
+
+fn Report.simulated(self, level: Size, job: Size) -> Text {
+  share_of_runs(@late_runs[level][job], @runs)
 }
 
 // The share of the runs in which a job was late, and their number.
-fn Report.simulated(self, level: Size, job: Size) -> Text {
-  if @runs == 0 { return "-" }
-  late = @late_runs[level][job]
+fn share_of_runs(late: Int, runs: Size) -> Text {
+  if runs == 0 { return "-" }
   if late == 0 { return "0" }
-  share = Chance { weight: whole.mul_div(late, @runs, :ceiling) else panic("late <= runs") }
+  share = Chance { weight: whole.mul_div(late, runs, :ceiling) else panic("late <= runs") }
   "{share.rounded_up()} ({late})"
 }
 

@@ -24,6 +24,10 @@ pub fn Verdict.of(bounds: [Chance], tolerance: Chance) -> Verdict {
 
 // Returns the first of the jobs that have the highest bound.
 pub fn Verdict.worst_job(self) -> Size {
+  claim result < @bounds.size
+  claim every bound in @bounds { bound.weight <= @bounds[result].weight }
+  claim every bound in @bounds[..result] { bound.weight < @bounds[result].weight }
+
   @bounds.find_max_by(bound => bound.weight) else panic("each task has a job")
 }
 

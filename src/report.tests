@@ -1,0 +1,59 @@
+import ./model { workload_of }
+
+fn chance(text: Str) -> Chance { Chance.read(text) else panic("not a chance") }
+
+// No two jobs have the same figures, but for a tie in c. The worst jobs are a middle one, a last
+// one and the first of that tie, and none of them is its task's latest in the simulation.
+fn uneven_report() -> Report {
+  text = """
+    task a period 10 deadline 7
+      1 1
+    task b period 20 offset 3
+      1 1
+    task c period 9 deadline 12 offset 5
+      1 1
+    """
+  bounds: List<List<Str>> = [["0.1", "0.3", "0.29"], ["0.02", "0.025"], ["0.001", "0.5", "0.5"]]
+  tolerance = chance("0.25")
+  Report {
+    workload: workload_of(text, 30),
+    tolerance,
+    verdicts: bounds.map(jobs => Verdict.of(jobs.map(bound => chance(bound)), tolerance)),
+    runs: 1000,
+    late_runs: [[98, 288, 291], [23, 21], [0, 490, 505]],
+  }
+}
+
+test "each job's line has that job's own figures" {
+  expect uneven_report().job_table() == """
+    task  job  release  due  bound  simulated
+    a       1        0    7  0.1    0.098 (98)
+    a       2       10   17  0.3    0.288 (288)
+    a       3       20   27  0.29   0.291 (291)
+    b       1        3   23  0.02   0.023 (23)
+    b       2       23   43  0.025  0.021 (21)
+    c       1        5   17  0.001  0
+    c       2       14   26  0.5    0.49 (490)
+    c       3       23   35  0.5    0.505 (505)
+
+    """
+}
+
+test "each task's line has the figures of its first job with the highest bound" {
+  expect uneven_report().task_table() == """
+    task  jobs  worst job  bound  simulated    verdict
+    a        3          2  0.3    0.288 (288)  over tolerance
+    b        2          2  0.025  0.021 (21)   acceptable
+    c        3          2  0.5    0.49 (490)   over tolerance
+
+    """
+}
+
+test share_of_runs {
+  0, 0                      => "-"
+  0, 9                      => "0"
+  9, 9                      => "1 (9)"
+  1, 3                      => "0.3334 (1)"
+  1, 30_000                 => "3.334e-5 (1)"
+  1, 30_000_000_000_000_000 => "3.4e-17 (1)"
+}
