@@ -82,6 +82,13 @@ fn exit_for(report: Report) -> Exit {
     every verdict in report.verdicts { verdict.is_acceptable }
   }
 
+  claim if result is :over_tolerance {
+    any verdict in report.verdicts { not verdict.is_acceptable }
+  }
+
+  claim (result is :contradicted) == report.is_contradicted()
+  claim result is not :trouble
+
   if report.contradiction() is not none { return :contradicted }
   if report.verdicts.all(verdict => verdict.is_acceptable) {
     :all_acceptable

@@ -132,17 +132,15 @@ pub fn Report.conclusion(self) -> Text {
   if @runs > 0 {
     outcome = match @contradiction() {
       none => "consistent with every bound"
-      some(job) => "CONTRADICTING the bound of {job}"
+      some((level, job)) => "CONTRADICTING the bound of job {job + 1} of {@name_of(level)}"
     }
 
     text.add("Simulation: {@runs.with_noun("run")}, {outcome}.\n")
   }
 
-  for level, task in @workload.tasks {
+  for level in 0..@verdicts.size {
     if @looks_loose(level) {
-      text.add(
-        "The bound of {replace_control_chars(task.name)} is far above its simulation. Try more --points.\n"
-      )
+      text.add("The bound of {@name_of(level)} is far above its simulation. Try more --points.\n")
     }
   }
 
@@ -150,6 +148,8 @@ pub fn Report.conclusion(self) -> Text {
   tasks = @verdicts.size.with_noun("task")
   text + "Acceptable at a tolerance of {@tolerance}: {acceptable} of {tasks}.\n"
 }
+
+fn Report.name_of(self, level: Size) -> Text { replace_control_chars(@workload.tasks[level].name) }
 
 // Says whether a task was refused on a bound that the simulation shows to be well over the truth.
 fn Report.looks_loose(self, level: Size) -> Bool {
@@ -161,18 +161,38 @@ fn Report.looks_loose(self, level: Size) -> Bool {
   not verdict.is_acceptable and expected_late > 2.0 * F64(@late_runs[level][job]) + 30.0
 }
 
-// Names the first job that was late more often than its bound can explain.
-pub fn Report.contradiction(self) -> Text? {
+// Finds the first job that was late more often than its bound can explain.
+pub fn Report.contradiction(self) -> (Size, Size)? {
+  // Every job's own late runs are held against its own bound.
+  claim (result is not none) == @is_contradicted()
+  claim if result is some((level, job)) { @is_contradicted_at(level, job) }
+
+  // A job that can't be late, and was, is never put down to luck.
+  claim every level, verdict in @verdicts {
+    every job, bound in verdict.bounds {
+      if bound.weight == 0 and @late_runs[level][job] > 0 { result is not none }
+    }
+  }
+
   jobs = @verdicts.sum(verdict => verdict.bounds.size)
   for level, verdict in @verdicts {
     for job, bound in verdict.bounds {
-      if contradicts(bound, @late_runs[level][job], @runs, jobs) {
-        return "job {job + 1} of {replace_control_chars(@workload.tasks[level].name)}"
-      }
+      if contradicts(bound, @late_runs[level][job], @runs, jobs) { return (level, job) }
     }
   }
 
   none
+}
+
+pub spec fn Report.is_contradicted(self) -> Bool {
+  any level, verdict in @verdicts {
+    any job in 0..verdict.bounds.size { @is_contradicted_at(level, job) }
+  }
+}
+
+spec fn Report.is_contradicted_at(self, level: Int, job: Int) -> Bool {
+  jobs = @verdicts.sum(verdict => verdict.bounds.size)
+  contradicts(@verdicts[level].bounds[job], @late_runs[level][job], @runs, jobs)
 }
 
 fn mean_load(task: Task) -> F64 {

@@ -57,3 +57,39 @@ test share_of_runs {
   1, 30_000                 => "3.334e-5 (1)"
   1, 30_000_000_000_000_000 => "3.4e-17 (1)"
 }
+
+test "any one job can contradict its bound, and the report names that job" {
+  var report = uneven_report()
+  expect report.conclusion().contains("Simulation: 1,000 runs, consistent with every bound.\n")
+  level = each(0..3)
+  job = each(0..report.late_runs[level].size)
+  report.late_runs[level][job] = 700
+  expect report.contradiction() == (level, job)
+  name = ["a", "b", "c"][level]
+  expect report.conclusion().contains("runs, CONTRADICTING the bound of job {job + 1} of {name}.\n")
+}
+
+test "a job is held to its own bound, and not to its task's worst" {
+  var report = uneven_report()
+  report.late_runs[2][0] = 400
+  expect report.contradiction() == (2, 0)
+}
+
+test "the allowance for luck is shared among the jobs of all the tasks" {
+  // By Chernoff's bound, 169 is too many in a report of three jobs, and 170 in one of eight.
+  var report = uneven_report()
+  report.late_runs[0][0] = 169
+  expect report.contradiction() is none
+  report.late_runs[0][0] = 170
+  expect report.contradiction() == (0, 0)
+}
+
+test "the advice to try more points goes by each refused task's worst job" {
+  var report = uneven_report()
+  expect not report.conclusion().contains("--points")
+
+  // Only c's is the worst job of a refused task.
+  report.late_runs = [[0, 288, 0], [0, 0], [0, 200, 505]]
+  expect report.conclusion().lines().filter(line => line.contains("--points"))
+    == ["The bound of c is far above its simulation. Try more --points."]
+}

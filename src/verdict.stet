@@ -37,6 +37,10 @@ const false_alarm_chance = 1e-9
 // Says whether a job was late too often to put down to luck, given that `jobs` jobs are checked.
 // By Chernoff's bound, luck does as much with a chance of at most exp(-runs * divergence).
 pub fn contradicts(bound: Chance, late_runs: Int, runs: Int, jobs: Int) -> Bool {
+  // A share that's within the bound is never an alarm, and the impossible always is.
+  claim if late_runs * whole <= bound.weight * runs { not result }
+  claim if bound.weight == 0 and late_runs > 0 { result }
+
   if i128(late_runs) * whole <= i128(bound.weight) * runs { return false }
   if bound.weight == 0 { return true }
   seen = F64(late_runs) / F64(runs)

@@ -38,3 +38,29 @@ test is_alarm {
   "0.5", 29, 29, 1               => false
   "0.5", 30, 30, 1               => true
 }
+
+// The chance that a job which is late with chance p sets off the alarm, from the binomial formula.
+fn chance_of_alarm(bound: Chance, p: F64, runs: Int, jobs: Int) -> F64 {
+  var sum = 0.0, log_ways = 0.0
+  for late in 0..=runs {
+    if contradicts(bound, late, runs, jobs) {
+      sum += (log_ways + F64(late) * p.ln() + F64(runs - late) * (1.0 - p).ln()).exp()
+    }
+
+    log_ways += (F64(runs - late) / F64(late + 1)).ln()
+  }
+
+  sum
+}
+
+test "luck sets off the alarm in under one report in a billion" {
+  bound = chance(each("1e-18", "1e-12", "1e-6", "0.001", "0.1", "0.5", "0.9999"))
+  runs = each(1, 30, 1000, 10_000)
+  jobs = each(1, 1_000_000)
+  expect F64(jobs) * chance_of_alarm(bound, F64(bound.weight) / F64(whole), runs, jobs) < 1e-9
+}
+
+test "the default number of runs exposes a bound that's well under the truth" {
+  (bound, truth) = each(("1e-9", 0.002), ("0.001", 0.01), ("0.1", 0.15), ("0.9", 0.95))
+  expect chance_of_alarm(chance(bound), truth, 10_000, 1000) > 0.999
+}
