@@ -45,13 +45,20 @@ NotUtf8 is Shown {
 }
 
 fn read_workload(options: Options) -> Workload {
+  claim if succeeds { result.span == options.span }
+
   input = io.reader_or_stdin(options.file.path()).read_all()
   text = input.utf8() else fail NotUtf8 {}
   Workload.new(task_file.parse(text), options.span)
 }
 
 fn assess(take workload: Workload, options: Options) -> Report {
+  claim result.workload == old workload and result.tolerance == options.tolerance
   claim result.verdicts.size == (old workload).tasks.size
+
+  // The simulation is the one that the user asked for.
+  claim result.runs == options.runs
+  claim result.late_runs == simulation.late_counts(old workload, options.runs, options.seed)
 
   // Every job in the span is reported, and none with less than its exact chance of being late.
   claim every level, verdict in result.verdicts {
@@ -97,20 +104,41 @@ fn exit_for(report: Report) -> Exit {
   }
 }
 
-fn complain(message: Str) -> u8 {
-  io.report(Exit.trouble.code, "odds: {system.unquoted_line(message)}")
+fn print(report: Report, is_summary: Bool) fails io.Error {
+  spec summary = "{report.task_table()}\n{report.conclusion()}"
+  claim if succeeds and is_summary { io.printed() == summary.bytes }
+  claim if succeeds and not is_summary { io.printed() == "{report.job_table()}\n{summary}".bytes }
+
+  io.with_stdout(add => {
+    if not is_summary { add("{report.job_table()}\n") }
+    add("{report.task_table()}\n{report.conclusion()}")
+  })
+}
+
+fn complain(message: Str) -> Exit {
+  _ = io.report(Exit.trouble.code, "odds: {system.unquoted_line(message)}")
+  :trouble
+}
+
+fn run(options: Options) -> Exit {
+  // What's printed is the assessment of the workload that was read.
+  claim before assess(workload, _) { last read_workload returned found and found == workload }
+  claim before print(report, _) { last assess returned assessed and assessed == report }
+
+  // It only exits with 0 if it printed a report that accepts every task, and isn't contradicted.
+  claim if result.code == 0 {
+    any print(report, _) returned _ {
+      not report.is_contradicted() and every verdict in report.verdicts { verdict.is_acceptable }
+    }
+  }
+
+  workload = read_workload(options) catch e { return complain("{e}") }
+  report = assess(workload, options)
+  print(report, options.summary) catch e { return complain("the output is incomplete: {e}") }
+  exit_for(report)
 }
 
 fn main() -> u8 {
   options = cli.read<Options>("odds") catch e { return cli.report(e) }
-  workload = read_workload(options) catch e { return complain("{e}") }
-  report = assess(workload, options)
-  io.with_stdout(add => {
-    if not options.summary { add("{report.job_table()}\n") }
-    add("{report.task_table()}\n{report.conclusion()}")
-  }) catch e {
-    return complain("the output is incomplete: {e}")
-  }
-
-  exit_for(report).code
+  run(options).code
 }

@@ -84,6 +84,25 @@ test "an overload that the span is too short to show gets a warning" with scenar
   })
 }
 
+test "the seed decides the simulation, is 1 unless it's given, and changes no bound"
+    with scenarios {
+  with_tool(() => {
+    command = "in --span 100 --tolerance 0.2 --runs 100"
+    first = run_command("{command} --seed 1")
+    expect run_command(command) == first
+    for seed in [0, 2, -1, Int.max_value(), Int.min_value()] {
+      other = run_command("{command} --seed {seed}")
+      expect other.stdout != first.stdout
+      expect other == run_command("{command} --seed {seed}")
+      expect other.exit_code == 1 and job_bounds(other.stdout) == job_bounds(first.stdout)
+    }
+  })
+}
+
+fn job_bounds(output: Str) -> List<Text> {
+  output.cut_text("\n\n").0.lines().map(line => Text(line.words().get(4) else panic("no bound")))
+}
+
 fn refusal(message: Str) -> CommandResult {
   CommandResult { exit_code: 2, stderr: "odds: {message}\n" }
 }

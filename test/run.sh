@@ -27,6 +27,25 @@ expect_text out 'consistent with every bound'
 expect_exit 1 "$PROGRAM" - --span 80000 --tolerance 1e-6 < "$plates"
 expect_text out '3 of 4 tasks'
 
+# The report is the same on any number of cores.
+for cores in 1 3; do
+  expect_exit 0 env STET_CORES=$cores "$PROGRAM" "$plates" --span 80000 --tolerance 1e-4 --runs 500000 --seed 7
+  mv out "on-$cores"
+done
+grep -q '([0-9]*)' on-1
+cmp on-1 on-3
+
+# A report that's lost isn't a success.
+if [ -w /dev/full ]; then
+  expect_exit 2 sh -c '"$0" "$1" --span 80000 --tolerance 1 > /dev/full' "$PROGRAM" "$plates"
+  expect_text err 'the output is incomplete'
+fi
+
+# Nor is one whose reader stops early. That ends the command as it would a C program.
+printf 'task a period 1\n1 1\n' > long
+{ "$PROGRAM" long --span 50000 --tolerance 1 --runs 0 || echo $? > code; } | head -n 1 > out
+expect_text code 141
+
 expect_exit 2 "$PROGRAM" missing --span 1 --tolerance 0
 expect_text err 'no such file or folder'
 
