@@ -2,8 +2,9 @@
 import printf { replace_control_chars }
 import unicode
 import ./chance { Chance, whole }
+import ./load { Load }
 import ./verdict { Verdict, contradicts }
-import ./workload { Task, Workload }
+import ./workload { Workload }
 
 // The lists have an item for each task, and those of `late_runs` have one for each job.
 pub data Report {
@@ -121,11 +122,9 @@ fn share_of_runs(late: Int, runs: Size) -> Text {
 }
 
 pub fn Report.conclusion(self) -> Text {
-  mean = @workload.tasks.sum(task => mean_load(task))
-  worst = @workload.tasks.sum(task => F64(task.histogram.worst()) / F64(task.period))
-  var text =
-    "Load: {percent(mean)} on average, and {percent(worst)} if every job takes its worst.\n"
-  if mean >= 1.0 and worst > 1.0 {
+  (mean, worst) = (Load.mean(@workload.tasks), Load.worst(@workload.tasks))
+  var text = "Load: {mean} on average, and {worst} if every job takes its worst.\n"
+  if mean.is_full() and worst.is_too_much() {
     text.add("Work piles up at this load, so a longer span would show worse odds.\n")
   }
 
@@ -194,10 +193,3 @@ spec fn Report.is_contradicted_at(self, level: Int, job: Int) -> Bool {
   jobs = @verdicts.sum(verdict => verdict.bounds.size)
   contradicts(@verdicts[level].bounds[job], @late_runs[level][job], @runs, jobs)
 }
-
-fn mean_load(task: Task) -> F64 {
-  work = task.histogram.bins.sum(bin => F64(bin.time) * F64(bin.count))
-  work / F64(task.histogram.total) / F64(task.period)
-}
-
-fn percent(share: F64) -> Text { "{(100.0 * share).to_fixed(1)}%" }

@@ -93,3 +93,30 @@ test "the advice to try more points goes by each refused task's worst job" {
   expect report.conclusion().lines().filter(line => line.contains("--points"))
     == ["The bound of c is far above its simulation. Try more --points."]
 }
+
+fn warns(tasks: Int, period: Int, bins: Str) -> Bool {
+  text = List.filled_by(tasks, i => "task t{i} period {period}\n{bins}").join("\n")
+  tolerance = chance("1")
+  report = Report {
+    workload: workload_of(text, 1),
+    tolerance,
+    verdicts: List.filled(tasks, Verdict.of([tolerance], tolerance)),
+    runs: 0,
+    late_runs: List.filled(tasks, [0]),
+  }
+
+  report.conclusion().contains("Work piles up")
+}
+
+test "a load of exactly 100% piles up just if the times vary, however many tasks share it" {
+  // In floats, ten tenths are under 1 and nine ninths are over it.
+  tasks = each(1..=12)
+  expect warns(tasks, 10 * tasks, "5 1\n15 1")
+  expect not warns(tasks, 10 * tasks, "10 1")
+}
+
+test "the least load on either side of 100% decides the warning" {
+  many = 999_999_999_999_999_998
+  expect warns(1, 10, "10 {many}\n11 1")
+  expect not warns(1, 10, "8 1\n10 {many}\n11 1")
+}
