@@ -1,5 +1,7 @@
 // These tests run the real main on a simulated machine.
 import server/scenarios { CommandResult, run_command }
+import ./chance { whole }
+import ./model { Tiny }
 
 // The first job of b is late if it takes 3, since a preempts it at time 4.
 const two_tasks = """
@@ -100,7 +102,7 @@ test "the seed decides the simulation, is 1 unless it's given, and changes no bo
 }
 
 fn job_bounds(output: Str) -> List<Text> {
-  output.cut_text("\n\n").0.lines().map(line => Text(line.words().get(4) else panic("no bound")))
+  rows_of(output.cut_text("\n\n").0).map(row => Text(row[4]))
 }
 
 fn refusal(message: Str) -> CommandResult {
@@ -139,5 +141,57 @@ test "a refusal that's due to too few points says so" with scenarios {
     advice = "The bound of b is far above its simulation. Try more --points.\n"
     expect run_command("in --span 5 --tolerance 0.3 --runs 400 --points 1").stdout.contains(advice)
     expect not run_command("in --span 5 --tolerance 0.2 --runs 400").stdout.contains(advice)
+  })
+}
+
+fn rows_of(table: Str) -> List<List<Str>> { table.lines()[1..].map(line => line.words().list()) }
+
+fn weight_in(cell: Str) -> Int { (Chance.read(cell) else panic("not a chance")).weight }
+
+// Reads the 27 from the cells "0.27" and "(27)". A job that was never late has only a "0".
+fn late_runs_in(cells: [Str]) -> Int {
+  cells[cells.size - 1].trim_chars(ascii_set("()")).to_int() else panic("not a count")
+}
+
+type Percent = Int where 0 <= it <= 100
+
+test "from the file to the exit code, the command agrees with a tick-by-tick scheduler" (
+  tiny: Tiny,
+  percent: Percent,
+  seed: Int,
+) with scenarios {
+  with_tool(() => {
+    options = "--span {tiny.span} --tolerance {percent}e-2 --runs 2000 --seed {seed}"
+    result = run_command("- {options}", input: tiny.file())
+    [job_table, task_table, conclusion] =
+      result.stdout.split_text("\n\n").list() else panic("expected three parts")
+    var job_rows = rows_of(job_table), task_lines = List<Text>(), acceptable = 0
+    for level, ratios in tiny.exact_chances() {
+      task = tiny.tasks[level]
+      rows = copy job_rows[..ratios.size]
+      job_rows.remove_range(0, ratios.size)
+      var worst = 0
+      for job, row in rows {
+        release = task.offset + job * task.period
+        expect row[..4].join(" ") == "t{level} {job + 1} {release} {release + task.deadline}"
+        expect ratios[job].explains(late_runs_in(row[5..]))
+
+        // Four digits add at most a thousandth, and the analysis adds a few units before that.
+        least = ratios[job].least_weight()
+        expect least <= weight_in(row[4]) <= least + least / 999
+        if weight_in(row[4]) > weight_in(rows[worst][4]) { worst = job }
+      }
+
+      is_acceptable = weight_in(rows[worst][4]) <= percent * (whole / 100)
+      if is_acceptable { acceptable += 1 }
+      verdict = if is_acceptable { "acceptable" } else { "over tolerance" }
+      figures = rows[worst][4..].join(" ")
+      task_lines.push("t{level} {rows.size} {worst + 1} {figures} {verdict}")
+    }
+
+    expect job_rows.is_empty()
+    expect rows_of(task_table).map(row => row.join(" ")) == task_lines
+    expect conclusion.contains(": {acceptable} of {tiny.tasks.size} task")
+    expect result.exit_code == if acceptable == tiny.tasks.size { 0 } else { 1 }
   })
 }

@@ -36,6 +36,17 @@ pub fn Tiny.workload(self) -> Workload {
   Workload.new(tasks, @span)
 }
 
+// The same tasks as a user would write them, named t0, t1 and t2.
+pub fn Tiny.file(self) -> Text {
+  var text = ""
+  for level, task in @tasks {
+    text.add("task t{level} period {task.period} deadline {task.deadline} offset {task.offset}\n")
+    text.add("{task.costs[0]} {task.odds}\n{task.costs[1]} 1\n")
+  }
+
+  text
+}
+
 pub data Job { level: Int, release: Int, due: Int }
 
 // Lists the jobs in the order in which they get the processor, up to the span's last deadline.
@@ -78,6 +89,13 @@ pub data Ratio { part: Int, total: Int }
 // The least weight that isn't below the ratio.
 pub fn Ratio.least_weight(self) -> Int {
   whole.mul_div(@part, @total, :ceiling) else panic("it's a chance")
+}
+
+// Says whether being late in `late` of 2,000 runs fits this chance. By Hoeffding's bound, luck is
+// this far out less than once in 1e13 tries.
+pub fn Ratio.explains(self, late: Int) -> Bool {
+  margin = if 0 < @part < @total { 180 } else { 0 }
+  (late * @total - 2000 * @part).abs() <= margin * @total
 }
 
 // Returns, for each task, the exact chance that each of its jobs in the span is late.
