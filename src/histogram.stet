@@ -18,6 +18,7 @@ pub type Histogram { pub readonly bins: List<Bin>, pub readonly total: Count }
 
 // Returns none if there are no bins, or their counts add up to more than max_count.
 pub fn Histogram.of(bins: [Bin]) -> Histogram? {
+  claim (result is not none) == (1 <= bins.sum(bin => bin.count) <= max_count)
   claim if result is some(histogram) { is_permutation(histogram.bins, bins) }
 
   var total = 0

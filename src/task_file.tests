@@ -1,3 +1,5 @@
+import random
+
 test "a file with every part of the format" {
   text = "\u{feff}# comment\r\n\ntask a period 10\n 3 1 # slow\n2\t9\n7 0\n"
     + "task b offset 4 deadline 50 period 20\n0 1"
@@ -34,4 +36,46 @@ test "numbers may reach the limit, and not pass it" {
   expect complaint("task a period {max_time}\n{max_time} {max_count}") == "none"
   expect complaint("task a period 1\n{max_time + 1} 1").starts_with("line 2: a running time")
   expect complaint("task a period 1\n1 {max_count}\n2 1").starts_with("line 1: the task's counts")
+}
+
+// Small enough that the counts of all the bins fit, along with a last one of 1.
+type WrittenCount = Int where 0 <= it <= 100_000_000_000_000_000
+type WrittenBins = List<(Time, WrittenCount)> where it.size <= 9
+
+data WrittenTask { period: Length, deadline: Length?, offset: Time?, bins: WrittenBins, last: Time }
+
+fn WrittenTask.lines(self, name: Str, edit rng: random.Rng) -> List<Text> {
+  var properties: List<Text> = ["period {@period}"]
+  if @deadline is some(deadline) { properties.push("deadline\t{deadline}") }
+  if @offset is some(offset) { properties.push("offset  {offset}") }
+  rng.shuffle(edit properties)
+  ["task {name} {properties.join(" ")}"]
+    + @bins.map(((time, count)) => "  {time} {count}")
+    + ["{@last} 1"]
+}
+
+test "every task and every measured run is read as written, whatever the layout" (
+  written: List<WrittenTask>,
+  seed: Int,
+) {
+  var rng = random.new(seed), text = ""
+  endings = ["\n", "\r\n", " \n\n", "# 9 9\n", "\n  # task x period 1\r\n"]
+  for level, task in written {
+    // The names fall, so that putting them in order would change the priorities.
+    for line in task.lines("t{written.size - level}", edit rng) {
+      text.add("{line}{endings[rng.below(endings.size)]}")
+    }
+  }
+
+  tasks = parse(text)
+  expect tasks.size == written.size
+  for level, task in tasks {
+    given = written[level]
+    expect task.name == "t{written.size - level}" and task.period == given.period
+    expect task.deadline == (given.deadline else given.period)
+    expect task.offset == (given.offset else 0)
+    measured = given.bins.filter(((_, count)) => count > 0) + [(given.last, 1)]
+    expect task.histogram.bins.map(bin => (Int(bin.time), Int(bin.count))).sorted()
+      == measured.map(((time, count)) => (Int(time), Int(count))).sorted()
+  }
 }

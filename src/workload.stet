@@ -26,6 +26,9 @@ pub Unusable is Shown {
 }
 
 pub fn Workload.new(take tasks: List<Task>, span: Length) -> Workload {
+  // No task is dropped or changes its priority.
+  claim if succeeds { result.tasks == old tasks and result.span == span }
+
   longest_deadline = tasks.map(task => task.deadline).max() else fail Unusable.no_tasks
   if tasks.first_where(task => task.offset >= span) is some(idle) {
     fail Unusable.no_jobs(idle.name)
