@@ -50,10 +50,10 @@ pub fn Tiny.file(self) -> Text {
 pub data Job { level: Int, release: Int, due: Int }
 
 // Lists the jobs in the order in which they get the processor, up to the span's last deadline.
-pub fn Tiny.jobs(self) -> List<Job> {
-  end = @span + (@tasks.map(task => task.deadline).max() else 0)
+pub fn jobs_of(workload: Workload) -> List<Job> {
+  end = workload.span + (workload.tasks.map(task => task.deadline).max() else 0)
   var jobs = List<Job>()
-  for level, task in @tasks {
+  for level, task in workload.tasks {
     for release in task.offset..end by task.period {
       jobs.push(Job { level, release, due: release + task.deadline })
     }
@@ -61,6 +61,8 @@ pub fn Tiny.jobs(self) -> List<Job> {
 
   jobs
 }
+
+pub fn Tiny.jobs(self) -> List<Job> { jobs_of(@workload()) }
 
 // Says which jobs are late, if they take these costs.
 pub fn lateness(jobs: [Job], costs: [Int]) -> List<Bool> {
