@@ -1,7 +1,9 @@
 // These tests run the real main on a simulated machine.
 import server/scenarios { CommandResult, run_command }
 import ./chance { whole }
+import ./histogram { Bin, Histogram }
 import ./model { Tiny }
+import ./workload { Task }
 
 // The first job of b is late if it takes 3, since a preempts it at time 4.
 const two_tasks = """
@@ -194,4 +196,32 @@ test "from the file to the exit code, the command agrees with a tick-by-tick sch
     expect conclusion.contains(": {acceptable} of {tiny.tasks.size} task")
     expect result.exit_code == if acceptable == tiny.tasks.size { 0 } else { 1 }
   })
+}
+
+test "a finer unit of time changes no figure, even with times near the limit" (tiny: Tiny) {
+  // A tiny workload's work ends by time 59, so these reach 59% of the limit.
+  unit = 10_000_000_000_000_000
+  coarse = tiny.workload()
+  tasks = coarse.tasks.map(task => {
+    bins = task.histogram.bins.map(bin => Bin { time: bin.time * unit, count: bin.count })
+    Task {
+      name: task.name,
+      period: task.period * unit,
+      deadline: task.deadline * unit,
+      offset: task.offset * unit,
+      histogram: Histogram.of(bins) else panic("it has bins"),
+    }
+  })
+
+  fine = Workload.new(tasks, coarse.span * unit)
+  expect analysis.bounds(fine, 1000) == analysis.bounds(coarse, 1000)
+  expect simulation.late_counts(fine, 20, 1) == simulation.late_counts(coarse, 20, 1)
+
+  // With few points the grid's rounding differs, but what's impossible stays so.
+  exact = tiny.exact_chances()
+  for limit in [1, 3] {
+    for level, chances in analysis.bounds(fine, limit) {
+      expect chances.map(chance => chance.weight == 0) == exact[level].map(ratio => ratio.part == 0)
+    }
+  }
 }
