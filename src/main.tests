@@ -146,6 +146,14 @@ test "a refusal that's due to too few points says so" with scenarios {
   })
 }
 
+test "a task's name can't send an escape to the terminal, and rewrite a verdict" with scenarios {
+  with_tool(() => {
+    input = "task a\u{1b}[2K period 5\n1 9\n6 1"
+    output = run_command("- --span 5 --tolerance 0.5 --points 1", input: input).stdout
+    expect output.count("a\u{fffd}[2K") == 3 and not output.contains("\u{1b}")
+  })
+}
+
 fn rows_of(table: Str) -> List<List<Str>> { table.lines()[1..].map(line => line.words().list()) }
 
 fn weight_in(cell: Str) -> Int { (Chance.read(cell) else panic("not a chance")).weight }

@@ -94,6 +94,18 @@ test "the advice to try more points goes by each refused task's worst job" {
     == ["The bound of c is far above its simulation. Try more --points."]
 }
 
+test "there's no such advice for an acceptable task, or on too few runs to tell" {
+  // Task b's bound of 0.025 is far above these, but it's within the tolerance.
+  var report = uneven_report()
+  report.runs = 10_000
+  report.late_runs = [[0, 2900, 0], [0, 0], [0, 4900, 0]]
+  expect not report.conclusion().contains("--points")
+
+  report.runs = 10
+  report.late_runs = [[0, 0, 0], [0, 0], [0, 0, 0]]
+  expect not report.conclusion().contains("--points")
+}
+
 fn warns(tasks: Int, period: Int, bins: Str) -> Bool {
   text = List.filled_by(tasks, i => "task t{i} period {period}\n{bins}").join("\n")
   tolerance = chance("1")

@@ -13,6 +13,13 @@ test "jobs are late about as often as they should be" {
   expect 1743 <= counts[0][1] <= 2057
 }
 
+test "counts near the limit are drawn from as fairly as small ones" {
+  // The exact chance is 0.1, and the range is four standard deviations each way.
+  tenth = 100_000_000_000_000_000
+  counts = late_counts(workload_of("task a period 5\n5 {9 * tenth}\n6 {tenth}", 5), 10_000, 1)
+  expect 880 <= counts[0][0] <= 1120
+}
+
 test "every run is counted once, however the runs are shared among the cores" {
   workload = workload_of("task a period 2\n2 1\ntask b period 5\n1 1", 4)
   runs = each(0, 1, 17, 100)
