@@ -121,9 +121,20 @@ fn complain(message: Str) -> Exit {
 }
 
 fn run(options: Options) -> Exit {
-  // What's printed is the assessment of the workload that was read.
-  claim before assess(workload, _) { last read_workload returned found and found == workload }
-  claim before print(report, _) { last assess returned assessed and assessed == report }
+  // What's printed is the assessment of the workload that was read, with the user's own options.
+  claim before read_workload(given) { identical(given, options) }
+  claim before assess(workload, given) {
+    identical(given, options) and last read_workload returned found and found == workload
+  }
+
+  claim before print(report, is_summary) {
+    is_summary == options.summary and last assess returned assessed and assessed == report
+  }
+
+  // Unless something went wrong, one report was printed, and the status is that report's.
+  claim if result is not :trouble {
+    print.calls.size == 1 and any print(report, _) returned _ { result == exit_for(report) }
+  }
 
   // It only exits with 0 if it printed a report that accepts every task, and isn't contradicted.
   claim if result.code == 0 {
