@@ -32,4 +32,6 @@
   It never changes a verdict.
 - The same input and seed give the same report, on any number of cores.
 - If the mean load is 100% or more and the worst is over 100%, the report warns that work piles up.
-  The verdicts are still about the span alone.
+  That goes by the exact loads, and not the rounded ones that are printed. The verdicts are still
+  about the span alone.
+- A control character in a task's name is printed as U+FFFD.

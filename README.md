@@ -48,7 +48,8 @@ left out. The offset is the first release, or 0. Give each bin its upper edge.
 | `--summary` | Leave out the line for each job |
 
 It exits with 0 if every task is acceptable, 1 if one isn't, 2 for bad input or lost output, and 3
-if the simulation contradicts a bound, which would be a bug.
+if the simulation contradicts a bound, which would be a bug. If its reader stops early, as `head`
+does, it exits with 141.
 
 ## Tightness and speed
 Weights are integers that sum to 10^18. A distribution with too many points is merged toward later
@@ -60,20 +61,39 @@ each release so far, which matters only for the very smallest tolerances.
 Time grows with the jobs, the tasks, the points and the bins. On four cores, a minute of the example
 (40,500 jobs) takes 8 seconds. A second of ten tasks at 77% load, with 40 bins each (2,270 jobs),
 takes 6 seconds. There the lowest task's bound is 0.003, and its simulation gives 0.001.
+A very long deadline is as slow as a long span, if the tasks above it can overload the processor.
 
 ## What's proved
-These hold for every run that finishes. That a run does finish, without a panic, is only tested.
+These hold for every run that finishes, and start from the tasks and options as they were read.
 - Every distribution's weights sum to exactly 10^18.
 - Every job in the span gets a bound, and after rounding up to four digits it's at least the job's
   exact chance of being late. "Exact" means counting every combination of the histograms' running
   times, as src/exact.stet defines.
 - A task is acceptable just when it has jobs and all their rounded bounds are within the tolerance.
+- The job table has one row for each job, with that job's own times, bound and simulated figure. A
+  task's row has its verdict, and the figures of its first job with the highest bound. The proof
+  stops at the cells: turning a bound or a count of late runs into digits, and lining up the
+  columns, are only tested.
+- The simulation is given your workload, `--runs` and `--seed`, and every job's late runs are
+  checked against that job's own bound. A job with a bound of 0 that was ever late is always a
+  contradiction, and a share within its bound never is. Where the line falls between those is
+  only tested.
+- A run that judges tasks exits with 0 only if it printed those tables (just the second, with
+  `--summary`), every task is acceptable and no bound is contradicted.
 
-The proof relies on a convolution's sums being in order of time, which is checked on every call.
+## What's checked in other ways
+- The proof relies on a convolution's sums being in order of time, which is checked on every call.
+- The build fails if the simulation calls the analysis's scheduling or rounding, or the other way
+  round. package.stet lists that code by name, so add any new helper to it.
 
 ## What's only tested
-- That src/exact.stet describes a real scheduler, and that the bounds are tight. On small workloads,
-  the bounds are compared with a scheduler that moves a tick at a time through every combination.
-- The simulated kernel, which is compared with the same scheduler, its random costs, and the test for
-  a contradiction.
-- Reading the file and the options, printing the report, and the exit codes.
+- That src/exact.stet describes a real scheduler. On small workloads, its own definitions are run,
+  and must give just the chances of a scheduler that moves a tick at a time through every
+  combination.
+- That the bounds are tight, and that the simulated kernel and its random costs are right. These,
+  and the whole command from its file to its exit code, are compared with the same scheduler.
+- That luck raises a false contradiction in under one report in a billion, and that a bound which is
+  well under the truth raises a real one.
+- Reading the file and the options, the text of the figures, the closing lines with the load and its
+  warning, and the numbers of the exit codes.
+- That the report is the same on any number of cores, and that a run finishes without a panic.

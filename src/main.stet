@@ -150,6 +150,8 @@ fn run(options: Options) -> Exit {
 }
 
 fn main() -> u8 {
+  claim every run returned status { result == status.code }
+
   options = cli.read<Options>("odds") catch e { return cli.report(e) }
   run(options).code
 }
