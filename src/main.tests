@@ -129,6 +129,14 @@ test "bad input is refused with a reason" with scenarios {
   })
 }
 
+test "a comment doesn't hide the lines after it, if they end in a carriage return" with scenarios {
+  with_tool(() => {
+    input = "task a period 5\n# measured today\n1 1  # typical\r6 1\r"
+    result = run_command("- --span 5 --tolerance 0.1 --runs 0", input: input)
+    expect job_bounds(result.stdout) == ["0.5"] and result.exit_code == 1
+  })
+}
+
 test "a simulation that contradicts a bound is reported, and outranks the verdicts" {
   workload = Workload.new(task_file.parse("task a period 5\n1 1"), 10)
   never_late = Chance { weight: 0 }
