@@ -54,16 +54,23 @@ fn WrittenTask.lines(self, name: Str, edit rng: random.Rng) -> List<Text> {
     + ["{@last} 1"]
 }
 
+// Any kind of line break, which may come after a comment that looks like data.
+fn line_ending(edit rng: random.Rng) -> Text {
+  comments = ["", " ", "# 9 9", " # task x period 1"]
+  breaks = ["\n", "\r\n", "\r"]
+  "{comments[rng.below(comments.size)]}{breaks[rng.below(breaks.size)]}"
+}
+
 test "every task and every measured run is read as written, whatever the layout" (
   written: List<WrittenTask>,
   seed: Int,
 ) {
   var rng = random.new(seed), text = ""
-  endings = ["\n", "\r\n", " \n\n", "# 9 9\n", "\n  # task x period 1\r\n"]
   for level, task in written {
     // The names fall, so that putting them in order would change the priorities.
     for line in task.lines("t{written.size - level}", edit rng) {
-      text.add("{line}{endings[rng.below(endings.size)]}")
+      text.add("{line}{line_ending(edit rng)}")
+      if rng.below(4) == 0 { text.add("  {line_ending(edit rng)}") }
     }
   }
 
@@ -78,4 +85,9 @@ test "every task and every measured run is read as written, whatever the layout"
     expect task.histogram.bins.map(bin => (Int(bin.time), Int(bin.count))).sorted()
       == measured.map(((time, count)) => (Int(time), Int(count))).sorted()
   }
+}
+
+test "a mistake's line number counts each kind of line break once" {
+  end = each("\n", "\r\n", "\r")
+  expect complaint("# a{end}{end}task a period 5{end}1{end}").starts_with("line 4: ")
 }
