@@ -22,6 +22,7 @@
 - A job that finishes at its deadline is on time. One that finishes just as a higher job is released
   isn't preempted.
 - A running time may be 0. Such a job still has to wait for the processor.
+- A line of the file, and so a comment, ends at LF, CR LF or a lone CR.
 - A histogram's bins may come in any order, repeat a time or have a count of 0. Its counts have to
   add up to between 1 and 1e18.
 - A span that ends before some task's first release is refused. So is a workload whose span, longest

@@ -38,8 +38,10 @@ pub fn parse(text: Str) -> List<Task> {
 }
 
 fn lines_with_words(text: Str) -> List<Line> {
+  // A lone carriage return ends a line too, or a comment would hide the lines after it.
+  all_lines = text.trim_prefix("\u{feff}").lines().flat_map(line => line.split('\r').list())
   var lines = List<Line>()
-  for index, line in text.trim_prefix("\u{feff}").lines() {
+  for index, line in all_lines {
     words = line.cut('#').0.words().list()
     if not words.is_empty() { lines.push(Line { number: index + 1, words }) }
   }
