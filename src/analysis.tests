@@ -69,3 +69,15 @@ test "a distant deadline takes no longer than a near one" {
   text = "task a period 2\n1 1\ntask b period 9 deadline 100000000000000000\n3 1\n5 1"
   expect printed_bounds(text, 1) == "0; 0"
 }
+
+test "a distant deadline is quick, even if the worst case above overloads the processor" {
+  text = "task a period 10\n2 99\n11 1\ntask b period 20 deadline 1000000000000\n4 1"
+
+  // It's only late if a nearly always takes its worst, which is possible but too rare to show.
+  expect 1 <= bounds(workload_of(text, 1), 100)[1][0].weight <= 1000
+}
+
+test "a distant deadline is quick over a long span, in which the worst case falls behind" {
+  text = "task a period 10\n2 9\n5 1\ntask b period 20 deadline 1000000000000\n4 99\n30 1"
+  expect bounds(workload_of(text, 40_000), 2000)[1] == List.filled(2000, Chance { weight: 0 })
+}
