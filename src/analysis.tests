@@ -1,5 +1,5 @@
 import ./chance { whole }
-import ./model { Tiny, workload_of }
+import ./model { Tiny, jobs_of, lateness, workload_of }
 
 fn printed_bounds(text: Str, span: Int) -> Text {
   bounds(workload_of(text, span), 100)
@@ -80,4 +80,40 @@ test "a distant deadline is quick, even if the worst case above overloads the pr
 test "a distant deadline is quick over a long span, in which the worst case falls behind" {
   text = "task a period 10\n2 9\n5 1\ntask b period 20 deadline 1000000000000\n4 99\n30 1"
   expect bounds(workload_of(text, 40_000), 2000)[1] == List.filled(2000, Chance { weight: 0 })
+}
+
+// The same tasks with one deadline for all. Each takes its longer cost once in a thousand runs, and
+// otherwise at most 1, so those above a task leave it time on average.
+fn Tiny.rarely_slow(self, deadline: Int) -> Workload {
+  var text = ""
+  for level, task in @tasks {
+    worst = max(task.costs[0], task.costs[1])
+    text.add("task t{level} period {task.period} deadline {deadline} offset {task.offset}\n")
+    text.add("{min(worst, 1)} 999\n{worst} 1\n")
+  }
+
+  workload_of(text, @span)
+}
+
+test "whatever the worst case's load, a distant deadline is quick, and 0 means never late" (
+  tiny: Tiny,
+) {
+  // If the worst case ever lets a job finish, it does so by then: a task has at most 9 ticks of
+  // work in the span, and those above it end up leaving no ticks free, or at least one in 42.
+  near = tiny.rarely_slow(800)
+  jobs = jobs_of(near)
+  can_starve = lateness(jobs, jobs.map(job => Int(near.tasks[job.level].histogram.worst())))
+
+  far = tiny.rarely_slow(1_000_000_000_000_000)
+  (fine, worst_case) = (bounds(far, 100), bounds(far, 1))
+  for i, job in jobs {
+    if job.release >= tiny.span { continue }
+    task = tiny.tasks[job.level]
+    number = (job.release - task.offset) / task.period
+    expect worst_case[job.level][number].weight == if can_starve[i] { whole } else { 0 }
+
+    // Starving for so long is far less likely than 1e-18, so all that's left is rounding.
+    weight = fine[job.level][number].weight
+    expect if can_starve[i] { 1 <= weight <= 1000 } else { weight == 0 }
+  }
 }
