@@ -28,6 +28,8 @@
 - A span that ends before some task's first release is refused. So is a workload whose span, longest
   deadline and worst-case work add up to more than 1e18.
 - A tolerance has at most 18 decimal places, and a bound that equals it is within it.
+- A job that can't be late has a bound of 0, so a tolerance of 0 asks for the worst case. Any other
+  job's bound is at least 1e-18.
 - A task's worst job is the first that has its highest bound.
 - The simulation contradicts a bound only if luck would do that in under one report in a billion.
   It never changes a verdict.

@@ -56,12 +56,15 @@ Weights are integers that sum to 10^18. A distribution with too many points is m
 times, so too few points give a loose bound, and never a low one. `--points 1` is the classic
 worst-case analysis. Under a heavy load, a loose bound can climb to 1 as the span goes on. The report
 says when a refusal looks like that, and the cure is more points. Rounding can add about 1e-17 for
-each release so far, which matters only for the very smallest tolerances.
+each release from time 0 until the job ends, which matters only for the very smallest tolerances.
 
 Time grows with the jobs, the tasks, the points and the bins. On four cores, a minute of the example
 (40,500 jobs) takes 8 seconds. A second of ten tasks at 77% load, with 40 bins each (2,270 jobs),
 takes 6 seconds. There the lowest task's bound is 0.003, and its simulation gives 0.001.
-A very long deadline is as slow as a long span, if the tasks above it can overload the processor.
+
+A distant deadline, as for a background task, adds little time. The exception is a task that can
+starve, because those above it fill the processor on average, or seem to with too few points. Each
+of its jobs is then followed to its deadline, so keep that as short as you can.
 
 ## What's proved
 These hold for every run that finishes, and start from the tasks and options as they were read.

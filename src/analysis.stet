@@ -16,11 +16,13 @@ import ./exact {
 }
 import ./histogram { Bin, Histogram, Time, max_time, runs_over }
 import ./merge_plan { PointLimit }
+import ./response { finish_by, work_at, work_between }
 import ./workload { Task, Workload }
 
 // Each convolution rounds up to a unit of weight toward the worst case. If the worst case overloads
 // the processor, those units never come back, and left apart they would use up all the points. So
-// this much of the backlog's tail, for each release so far, is kept as one point.
+// this much of the backlog's tail, for each release so far, is kept as one point. And when no more
+// than that of a job is still undecided, it's counted as late.
 const residue_per_release = 8
 
 // Returns a list for each task, with a bound for each of its jobs in the span. No more than `limit`
@@ -88,7 +90,7 @@ fn task_bounds(
 
     spec earlier = chances
     if task.is_released_at(now) {
-      chances.push(job_bound(copy busy_until, tasks, costs, level, now, limit))
+      chances.push(job_bound(copy busy_until, tasks, costs, level, now, residue, limit))
       proof one_more_job(earlier, chances[chances.size - 1], tasks, level, now)
     }
 
@@ -108,6 +110,7 @@ fn job_bound(
   costs: [Distribution],
   level: Size,
   release: Time,
+  backlog_residue: Size,
   limit: PointLimit,
 ) -> Chance {
   proved require level < tasks.size and covers_costs(costs, tasks)
@@ -120,14 +123,28 @@ fn job_bound(
   spec unpreempted = backlog(tasks[..level + 1], release + 1)
   proof quiet_interval(unpreempted, :preempts, release + 1, release + 1, now, above)
 
-  // Once every outcome is either finished or late, no preemption can change the answer.
-  while finish.chance_after(now) != finish.chance_after(due) {
+  // The extremes may settle it, however many preemptions there are before the deadline.
+  worst_times = costs[..level].map(cost => cost.latest())
+  if finish_by(due, finish.latest(), now, above, worst_times) is some(end) {
+    proof latest_is_worst(tasks, costs, level, worst_times)
+    proof worst_case_on_time(finish, unpreempted, release + 1, now, end, due, above, worst_times)
+    return Chance { weight: 0 }
+  }
+
+  least_times = costs[..level].map(cost => cost.earliest())
+  can_be_on_time = finish_by(due, finish.earliest(), now, above, least_times) is not none
+
+  // Only the outcomes that are neither finished nor late can still lower the answer.
+  var residue = backlog_residue
+  while can_be_on_time and finish.weight_between(now, due) > residue {
     // The finish is no earlier than the exact one, given the preemptions so far.
     invariant covers(finish.points, after_interval(unpreempted, :preempts, release + 1, now, above))
 
     spec start = after_interval(unpreempted, :preempts, release + 1, now, above)
     for i, rival in above {
       if rival.is_released_at(now) {
+        residue += residue_per_release
+
         // Finished and late outcomes get a point each, which leaves the rest for undecided ones.
         ready = finish.not_before(now).gathered_after(due).merged(limit)
         spec before = finish
@@ -151,7 +168,7 @@ fn job_bound(
   }
 
   proof stopping_early(finish.points, unpreempted, release + 1, now, due, above)
-  finish.chance_after(due)
+  finish.chance_after(now)
 }
 
 // Returns the first time after `now` at which a task releases a job, or `end` if that's sooner.

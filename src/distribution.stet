@@ -49,12 +49,19 @@ pub fn Distribution.of(histogram: Histogram) -> Distribution {
   Distribution { points }
 }
 
+pub fn Distribution.earliest(self) -> Time { @points[0].time }
+
 pub fn Distribution.latest(self) -> Time { @points[@points.size - 1].time }
 
 pub fn Distribution.chance_after(self, t: Time) -> Chance {
   claim result.weight == tail(@points, t)
 
   Chance { weight: @points.sum(point => if point.time > t { point.weight } else { 0 }) }
+}
+
+// Returns the weight of the times after `from`, up to and including `to`.
+pub fn Distribution.weight_between(self, from: Time, to: Time) -> Int {
+  @chance_after(from).weight - @chance_after(to).weight
 }
 
 // Returns the earliest of the times that have no more than `weight` after them.
@@ -65,7 +72,7 @@ pub fn Distribution.start_of_tail(self, weight: Int) -> Time {
     if after > weight { return point.time }
   }
 
-  @points[0].time
+  @earliest()
 }
 
 // Moves every earlier time up to this one.

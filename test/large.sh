@@ -37,3 +37,8 @@ grep -q '^a  *5  *[1-5]  *0\.10' out
 awk 'BEGIN { for (i = 1; i <= 300; i++) print "task t" i " period 1000\n1 9\n5 1" }' > many
 "$PROGRAM" many --span 2000 --tolerance 1e-12 --summary > out
 grep -q '300 of 300 tasks' out
+
+# A minute of the example, in which the lowest task has no real deadline.
+sed 's/deadline 60000/deadline 1000000000000/' "$(dirname "$0")/../examples/plates.txt" > background
+"$PROGRAM" background --span 60000000 --tolerance 1e-4 --runs 100 --summary > out
+grep -q '^archive  *1500  *[0-9]*  *[0-9.]*e-13 ' out

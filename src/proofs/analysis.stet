@@ -370,3 +370,115 @@ proof fn stopping_early(
 
   interval_keeps_finished(tail(points, now), outcomes, from, now, due, tasks)
 }
+
+// Says that no job of tasks[i] takes longer than times[i].
+spec fn are_worst(times: [Time], tasks: [Task]) -> Bool {
+  tasks.size <= times.size and every i in 0..tasks.size {
+    every bin in tasks[i].histogram.bins { bin.time <= times[i] }
+  }
+}
+
+proof fn nothing_after_latest(distribution: Distribution) {
+  claim tail(distribution.points, distribution.latest()) == 0
+}
+
+proof fn latest_is_worst(tasks: [Task], costs: [Distribution], level: Int, times: [Time]) {
+  require 0 <= level <= tasks.size, covers_costs(costs, tasks), times.size == level
+  require every i in 0..level { times[i] == costs[i].latest() }
+  claim are_worst(times, tasks[..level])
+
+  prove every i in 0..level {
+    every bin in tasks[i].histogram.bins { bin.time <= times[i] }
+  } by {
+    nothing_after_latest(costs[i])
+    prove runs_over(tasks[i].histogram.bins, times[i]) == 0
+  }
+}
+
+// In these lemmas, `stays_bound(0, outcomes, t)` says that every outcome has finished by t.
+proof fn job_adds_at_most(
+  outcomes: [Outcome],
+  now: Int,
+  histogram: Histogram,
+  worst: Time,
+  t: Int,
+) {
+  require stays_bound(0, outcomes, t), every bin in histogram.bins { bin.time <= worst }
+  claim stays_bound(0, after_job(outcomes, :preempts, now, histogram.bins), t + worst)
+
+  job_ways(outcomes, :preempts, now, histogram, t + worst)
+  job_keeps_ways_positive(outcomes, :preempts, now, histogram.bins)
+  prove every outcome in outcomes { outcome.finish <= t }
+  prove every outcome in outcomes {
+    runs_past(outcome.finish, :preempts, now, histogram.bins, t + worst) == 0
+  }
+}
+
+proof fn instant_adds_at_most(outcomes: [Outcome], now: Int, tasks: [Task], times: [Time], t: Int) {
+  require stays_bound(0, outcomes, t), are_worst(times, tasks)
+  claim stays_bound(
+    0,
+    after_instant(outcomes, :preempts, now, tasks),
+    t + work_at(now, tasks, times),
+  )
+
+  if tasks.last() is some(last) {
+    rest = tasks[..tasks.size - 1]
+    instant_adds_at_most(outcomes, now, rest, times, t)
+    before = after_instant(outcomes, :preempts, now, rest)
+    job_adds_at_most(before, now, last.histogram, times[rest.size], t + work_at(now, rest, times))
+  }
+}
+
+proof fn interval_adds_at_most(
+  outcomes: [Outcome],
+  from: Int,
+  now: Int,
+  until: Int,
+  tasks: [Task],
+  times: [Time],
+  t: Int,
+) {
+  require from <= now <= until, are_worst(times, tasks)
+  require stays_bound(0, after_interval(outcomes, :preempts, from, now, tasks), t)
+  claim stays_bound(
+    0,
+    after_interval(outcomes, :preempts, from, until, tasks),
+    t + work_between(now, until, tasks, times),
+  )
+  decreases until - now
+
+  if now < until {
+    interval_adds_at_most(outcomes, from, now, until - 1, tasks, times, t)
+    before = after_interval(outcomes, :preempts, from, until - 1, tasks)
+    instant_adds_at_most(
+      before,
+      until - 1,
+      tasks,
+      times,
+      t + work_between(now, until - 1, tasks, times),
+    )
+  }
+}
+
+// If the latest outcome and the worst of all that's released before `end` fit by then, every
+// outcome has finished by then, and none is late.
+proof fn worst_case_on_time(
+  finish: Distribution,
+  outcomes: [Outcome],
+  from: Int,
+  now: Time,
+  end: Time,
+  due: Time,
+  tasks: [Task],
+  times: [Time],
+) {
+  require from <= now <= end <= due, are_worst(times, tasks)
+  require covers(finish.points, after_interval(outcomes, :preempts, from, now, tasks))
+  require finish.latest() + work_between(now, end, tasks, times) <= end
+  claim is_bound(0, after_interval(outcomes, :preempts, from, due, tasks), due)
+
+  nothing_after_latest(finish)
+  interval_adds_at_most(outcomes, from, now, end, tasks, times, finish.latest())
+  interval_keeps_finished(0, outcomes, from, end, due, tasks)
+}

@@ -1,0 +1,50 @@
+import ./model { Tiny, workload_of }
+
+type Tick = Int where 0 <= it <= 12
+type Wait = Int where 0 <= it <= 200
+
+test "a job finishes just when it would if it were followed a tick at a time" (
+  tiny: Tiny,
+  now: Tick,
+  unpreempted: Tick,
+  wait: Wait,
+) {
+  above = tiny.workload().tasks
+  times = tiny.tasks.map(task => Time(task.costs[0]))
+  due = now + wait
+  var finish = max(Int(unpreempted), now)
+  for tick in now..due {
+    for i, task in above {
+      if finish > tick and tick >= task.offset and (tick - task.offset) % task.period == 0 {
+        finish += times[i]
+      }
+    }
+  }
+
+  expect finish_by(due, unpreempted, now, above, times) == if finish <= due { finish } else { none }
+}
+
+const far = 100_000_000_000_000_000
+
+// The job has `work` left at time 0, and each task above it takes half of the processor.
+fn finish_below_halves(first: Str, second: Str, work: Time) -> Time? {
+  above = workload_of("task a {first}\n1 1\ntask b {second}\n1 1", 100).tasks
+  finish_by(far, work, 0, above, above.map(task => Time(task.period / 2)))
+}
+
+test "under a load of just 100%, a job gets only the time that the offsets leave" {
+  expect finish_below_halves("period 20", "period 20 offset 10", 1) is none
+  expect finish_below_halves("period 20", "period 20 offset 11", 1) == 11
+  expect finish_below_halves("period 20", "period 20 offset 11", 2) is none
+
+  // This gap comes late in the first cycle.
+  expect finish_below_halves("period 20", "period 22 offset 1", 0) == 0
+  expect finish_below_halves("period 20", "period 22 offset 2", 1) == 200
+}
+
+test "periods whose cycle is too long for an Int are no trouble" {
+  text = "task a period 9999999967\n1 1\ntask b period 9999999943\n1 1"
+  above = workload_of(text, 1).tasks
+  expect finish_by(far, 5, 0, above, [1, 2]) == 8
+  expect finish_by(far, 5, 0, above, [6_000_000_000, 6_000_000_000]) is none
+}
