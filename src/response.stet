@@ -44,6 +44,7 @@ fn work_in(from: Time, until: Time, tasks: [Task], times: [Time]) -> Int {
 
   var work = 0
   for i, task in tasks {
+    // Each task's count of releases adds just what its instants would.
     invariant work == work_between(from, until, tasks[..i], times)
 
     proof one_more_task(from, until, tasks[..i + 1], times)

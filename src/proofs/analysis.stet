@@ -391,7 +391,6 @@ proof fn latest_is_worst(tasks: [Task], costs: [Distribution], level: Int, times
     every bin in tasks[i].histogram.bins { bin.time <= times[i] }
   } by {
     nothing_after_latest(costs[i])
-    prove runs_over(tasks[i].histogram.bins, times[i]) == 0
   }
 }
 
@@ -478,7 +477,6 @@ proof fn worst_case_on_time(
   require finish.latest() + work_between(now, end, tasks, times) <= end
   claim is_bound(0, after_interval(outcomes, :preempts, from, due, tasks), due)
 
-  nothing_after_latest(finish)
   interval_adds_at_most(outcomes, from, now, end, tasks, times, finish.latest())
   interval_keeps_finished(0, outcomes, from, end, due, tasks)
 }
