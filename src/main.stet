@@ -47,6 +47,11 @@ NotUtf8 is Shown {
 fn read_workload(options: Options) -> Workload {
   claim if succeeds { result.span == options.span }
 
+  // No task is dropped, changed or reordered on its way from the parser.
+  claim if succeeds {
+    last task_file.parse returned tasks and result.tasks == tasks
+  }
+
   input = io.reader_or_stdin(options.file.path()).read_all()
   text = input.utf8() else fail NotUtf8 {}
   Workload.new(task_file.parse(text), options.span)
@@ -151,6 +156,13 @@ fn run(options: Options) -> Exit {
 
 fn main() -> u8 {
   claim every run returned status { result == status.code }
+
+  // A valid command line is always run, just as it was given.
+  claim cli.read<Options> called
+  claim after cli.read<Options> returned _ { run called }
+  claim before run(given) {
+    last cli.read<Options> returned parsed and identical(given, parsed)
+  }
 
   options = cli.read<Options>("odds") catch e { return cli.report(e) }
   run(options).code
