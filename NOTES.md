@@ -6,6 +6,20 @@
   releasing jobs after the span, so its last jobs are preempted like any others.
 - **What happens to a late job?** It runs to its end, and delays what waits behind it. That is the
   worse case for a system that would drop it.
+- **Should a span that's too short get a warning?** It gets none. Take `a` with period 1000 and time
+  400, above `b` with period 1001, offset 400, deadline 600 and time 500. Over a span of 100,000 both
+  are acceptable at a tolerance of 0, yet job 102 of `b` is always late. The report could warn when
+  the span is under the periods' least common multiple, though that's often too long to run.
+- **Should an overload fail the run?** If work piles up but no job in the span is over the
+  tolerance, the report warns and the exit code is still 0. A script that reads only the code would
+  miss it.
+- **Should the analysis give up on a job that starves?** If the tasks above it fill the processor on
+  average, it's followed to its deadline, and so is each simulated run. One job with a deadline of
+  100,000 of their periods took 8 seconds. The analysis could instead stop early with a higher
+  bound, or such a workload could be refused.
+- **Should the command add points by itself?** It only suggests them. With ten tasks at 92% load,
+  the default gave the lowest a bound of 1 where the simulation gave 0.1. That can refuse a good
+  design, but never accepts a bad one.
 
 ## Rules that must always hold
 1. No probability is lost or invented: every distribution's integer weights sum to the same whole.

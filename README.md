@@ -47,6 +47,9 @@ left out. The offset is the first release, or 0. Give each bin its upper edge.
 | `--runs N`, `--seed N` | How many times to simulate the span (10000, or 0 for none), and the seed (1) |
 | `--summary` | Leave out the line for each job |
 
+The verdicts are about the span alone. Choose one that covers every way in which the periods line
+up, since a job just after it can be far riskier than any in it.
+
 It exits with 0 if every task is acceptable, 1 if one isn't, 2 for bad input or lost output, and 3
 if the simulation contradicts a bound, which would be a bug. If its reader stops early, as `head`
 does, it exits with 141.
@@ -54,9 +57,10 @@ does, it exits with 141.
 ## Tightness and speed
 Weights are integers that sum to 10^18. A distribution with too many points is merged toward later
 times, so too few points give a loose bound, and never a low one. `--points 1` is the classic
-worst-case analysis. Under a heavy load, a loose bound can climb to 1 as the span goes on. The report
-says when a refusal looks like that, and the cure is more points. Rounding can add about 1e-17 for
-each release from time 0 until the job ends, which matters only for the very smallest tolerances.
+worst-case analysis. Under a heavy load, a loose bound can climb to 1 as the span goes on. The cure is
+more points, and the report says so if the simulation has enough runs to show the gap. Rounding can
+add about 1e-17 for each release from time 0 until the job ends, which matters only for the very
+smallest tolerances.
 
 Time grows with the jobs, the tasks, the points and the bins. On four cores, a minute of the example
 (40,500 jobs) takes 8 seconds. A second of ten tasks at 77% load, with 40 bins each (2,270 jobs),
@@ -93,8 +97,9 @@ These hold for every run that finishes, and start from the tasks and options as 
 - That src/exact.stet describes a real scheduler. On small workloads, its own definitions are run,
   and must give just the chances of a scheduler that moves a tick at a time through every
   combination.
-- That the bounds are tight, and that the simulated kernel and its random costs are right. These,
-  and the whole command from its file to its exit code, are compared with the same scheduler.
+- That the bounds are tight, that a job which can't be late gets 0, and that the simulated kernel
+  and its random costs are right. These, and the whole command from its file to its exit code, are
+  compared with the same scheduler.
 - That luck raises a false contradiction in under one report in a billion, and that a bound which is
   well under the truth raises a real one.
 - Reading the file and the options, the text of the figures, the closing lines with the load and its
