@@ -1,37 +1,27 @@
 # Notes
 
 ## Open questions about the spec
-- **What comes before and after the span?** The spec doesn't say. The processor is idle at time 0,
-  and the verdict is about the jobs released in the span, not about a steady state. Tasks go on
-  releasing jobs after the span, so its last jobs are preempted like any others.
-- **What happens to a late job?** It runs to its end, and delays what waits behind it. That is the
-  worse case for a system that would drop it.
-- **Should a span that's too short get a warning?** It gets none. Take `a` with period 1000 and time
-  400, above `b` with period 1001, offset 400, deadline 600 and time 500. Over a span of 100,000 both
-  are acceptable at a tolerance of 0, yet job 102 of `b` is always late. The report could warn when
-  the span is under the periods' least common multiple, though that's often too long to run.
-- **Should an overload fail the run?** If work piles up but no job in the span is over the
-  tolerance, the report warns and the exit code is still 0. A script that reads only the code would
-  miss it.
-- **Should the analysis give up on a job that starves?** If the tasks above it fill the processor on
-  average, it's followed to its deadline, and so is each simulated run. One job with a deadline of
-  100,000 of their periods took 8 seconds. The analysis could instead stop early with a higher
-  bound, or such a workload could be refused.
-- **Should the command add points by itself?** It only suggests them. With ten tasks at 92% load,
-  the default gave the lowest a bound of 1 where the simulation gave 0.1. That can refuse a good
-  design, but never accepts a bad one.
+None.
 
 ## Rules that must always hold
 1. No probability is lost or invented: every distribution's integer weights sum to the same whole.
 2. Rounding and merging never make a job look less likely to be late than it is, from reading the
    histogram to printing the figure.
-3. A task is called acceptable only if every one of its jobs has a bound within my tolerance, and
-   never because none of its jobs was looked at.
+3. A task is acceptable just when it isn't overloaded, it has jobs, and all their bounds are within
+   my tolerance.
 4. Every job in my span gets a bound, and it counts all the work that can delay that job.
 5. The simulation is a real second opinion: it shares no scheduling or rounding code with the
    analysis, and I'm told if it contradicts a bound.
+6. A report that says that work piles up never exits with 0.
+7. If the worst load is at most 100% and there's no warning about the span, no job after the span is
+   likelier to be late than its task's highest bound says.
 
 ## Other rules
+- The processor is idle at time 0, and the bounds are for the jobs released in the span. Tasks go on
+  releasing jobs after it, so its last jobs are preempted like any others.
+- A late job runs to its end, and delays what waits behind it.
+- A job that starves is followed to its deadline, however long that takes.
+- The command never adds points by itself. It only suggests them.
 - No two tasks share a priority or a name, and a task's own jobs run in the order of their release.
 - A job that finishes at its deadline is on time. One that finishes just as a higher job is released
   isn't preempted.
@@ -49,6 +39,13 @@
   It never changes a verdict.
 - The same input and seed give the same report, on any number of cores.
 - If the mean load is 100% or more and the worst is over 100%, the report warns that work piles up.
-  That goes by the exact loads, and not the rounded ones that are printed. The verdicts are still
-  about the span alone.
+  That goes by the exact loads, and not the rounded ones that are printed.
+- A task is overloaded if it and the tasks above it meet that same test. Its verdict is `overloaded`
+  whatever its bounds and the tolerance, so the run exits with 1, or with 3 for a contradiction. It
+  keeps its figures and its worst job, and gets no advice to try more points.
+- A cycle is the least common multiple of all the periods. A span that's under the latest offset
+  plus two cycles gets a warning, which changes no verdict and no exit code. It comes after the load
+  and any "Work piles up", and before the simulation's line, with or without `--summary`.
+- That warning suggests the least span that wouldn't get it, unless that's over 1e18. It does so even
+  if that span would be refused for its deadline and work. No cycle is refused for its size.
 - A control character in a task's name is printed as U+FFFD.
