@@ -47,7 +47,10 @@ left out. The offset is the first release, or 0. Give each bin its upper edge.
 | `--runs N`, `--seed N` | How many times to simulate the span (10000, or 0 for none), and the seed (1) |
 | `--summary` | Leave out the line for each job |
 
-The verdicts are about the span alone. Choose one that covers every way in which the periods line
+A task is `overloaded` if it and the tasks above it have a mean load of 100% or more, and a worst
+load of over 100%. Their work piles up, so it's never acceptable, whatever its bounds.
+
+The bounds are about the span alone. Choose one that covers every way in which the periods line
 up, since a job just after it can be far riskier than any in it.
 
 It exits with 0 if every task is acceptable, 1 if one isn't, 2 for bad input or lost output, and 3
@@ -76,7 +79,8 @@ These hold for every run that finishes, and start from the tasks and options as 
 - Every job in the span gets a bound, and after rounding up to four digits it's at least the job's
   exact chance of being late. "Exact" means counting every combination of the histograms' running
   times, as src/exact.stet defines.
-- A task is acceptable just when it has jobs and all their rounded bounds are within the tolerance.
+- A task is acceptable just when it isn't overloaded, it has jobs and all their rounded bounds are
+  within the tolerance.
 - The job table has one row for each job, with that job's own times, bound and simulated figure. A
   task's row has its verdict, and the figures of its first job with the highest bound. The proof
   stops at the cells: turning a bound or a count of late runs into digits, and lining up the

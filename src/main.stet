@@ -5,6 +5,7 @@ import system
 import ./analysis
 import ./chance { Chance }
 import ./exact { bounds_every_job, raising_bounds }
+import ./load
 import ./merge_plan { PointLimit }
 import ./report { Report }
 import ./simulation
@@ -33,7 +34,7 @@ Options is cli.Cli {
 
 table Exit       | code: u8 {
   all_acceptable | 0
-  over_tolerance | 1
+  unacceptable   | 1
   trouble        | 2
   contradicted   | 3
 }
@@ -70,15 +71,22 @@ fn assess(take workload: Workload, options: Options) -> Report {
     bounds_every_job(verdict.bounds, (old workload).tasks, level, (old workload).span)
   }
 
-  // A task is acceptable just when all of those are within the user's tolerance.
+  // A task is acceptable just when it isn't overloaded, and all of those are within the user's
+  // tolerance.
   claim every verdict in result.verdicts {
     verdict.is_acceptable
-      == (verdict.bounds.size > 0
+      == (not verdict.is_overloaded
+        and verdict.bounds.size > 0
         and every bound in verdict.bounds { bound.weight <= options.tolerance.weight })
   }
 
   bounds = analysis.bounds(workload, options.points)
-  verdicts = bounds.map(jobs => Verdict.of(jobs, options.tolerance))
+  overloads = load.overloads(workload.tasks)
+  verdicts = List.filled_by(
+    bounds.size,
+    level => Verdict.of(bounds[level], options.tolerance, overloads[level]),
+  )
+
   prove every level, verdict in verdicts {
     bounds_every_job(verdict.bounds, workload.tasks, level, workload.span)
   } by {
@@ -94,7 +102,7 @@ fn exit_for(report: Report) -> Exit {
     every verdict in report.verdicts { verdict.is_acceptable }
   }
 
-  claim if result is :over_tolerance {
+  claim if result is :unacceptable {
     any verdict in report.verdicts { not verdict.is_acceptable }
   }
 
@@ -105,7 +113,7 @@ fn exit_for(report: Report) -> Exit {
   if report.verdicts.all(verdict => verdict.is_acceptable) {
     :all_acceptable
   } else {
-    :over_tolerance
+    :unacceptable
   }
 }
 

@@ -64,7 +64,7 @@ test "a task's line shows its worst job, when that isn't the first" with scenari
     a       2        5   10  0.19   0.187 (187)
 
     task  jobs  worst job  bound  simulated    verdict
-    a        2          2  0.19   0.187 (187)  over tolerance
+    a        2          2  0.19   0.187 (187)  overloaded
 
     Load: 102.0% on average, and 120.0% if every job takes its worst.
     Work piles up at this load, so a longer span would show worse odds.
@@ -80,12 +80,89 @@ test "a task's line shows its worst job, when that isn't the first" with scenari
   })
 }
 
-test "an overload that the span is too short to show gets a warning" with scenarios {
+test "an overload that the span is too short to show gets a warning, and fails" with scenarios {
   with_tool(() => {
     result =
       run_command("- --span 4 --tolerance 0 --runs 1", input: "task a period 2 deadline 9\n3 1")
-    expect result.exit_code == 0 and result.stdout.contains("a longer span would show worse odds")
+    expect result.exit_code == 1 and result.stdout.contains("a longer span would show worse odds")
   })
+}
+
+fn expect_report(input: Str, options: Str, exit_code: u8, stdout: Str) {
+  with_tool(() => {
+    expect run_command("- {options}", input: input) == CommandResult { exit_code, stdout }
+  })
+}
+
+test "a task that falls further behind with every job is overloaded" with scenarios {
+  expected = """
+    task  jobs  worst job  bound  simulated  verdict
+    a       10          1  0      0          overloaded
+
+    Load: 110.0% on average, and 110.0% if every job takes its worst.
+    Work piles up at this load, so a longer span would show worse odds.
+    Simulation: 10,000 runs, consistent with every bound.
+    Acceptable at a tolerance of 0: 0 of 1 task.
+
+    """
+  input = "task a period 10 deadline 100\n11 1\n"
+  expect_report(input, "--span 100 --tolerance 0 --summary", 1, expected)
+}
+
+test "the tasks above the first overloaded one are judged by their bounds" with scenarios {
+  input = """
+    task a period 10
+      1 1
+      3 1
+    task b period 10 deadline 5
+      2 1
+      4 1
+    task c period 20 deadline 200
+      10 1
+    task d period 20 deadline 1
+      1 1
+    """
+  expected = """
+    task  job  release  due  bound  simulated
+    a       1        0   10  0      -
+    a       2       10   20  0      -
+    a       3       20   30  0      -
+    a       4       30   40  0      -
+    b       1        0    5  0.25   -
+    b       2       10   15  0.25   -
+    b       3       20   25  0.25   -
+    b       4       30   35  0.25   -
+    c       1        0  200  0      -
+    c       2       20  220  0      -
+    d       1        0    1  1      -
+    d       2       20   21  1      -
+
+    task  jobs  worst job  bound  simulated  verdict
+    a        4          1  0      -          acceptable
+    b        4          1  0.25   -          over tolerance
+    c        2          1  0      -          overloaded
+    d        2          1  1      -          overloaded
+
+    Load: 105.0% on average, and 125.0% if every job takes its worst.
+    Work piles up at this load, so a longer span would show worse odds.
+    Acceptable at a tolerance of 0.1: 1 of 4 tasks.
+
+    """
+  expect_report(input, "--span 40 --tolerance 0.1 --runs 0", 1, expected)
+}
+
+test "a mean load of just 100% is an overload if the times vary, at any tolerance" with scenarios {
+  expected = """
+    task  jobs  worst job  bound  simulated  verdict
+    a        2          1  0.5    -          overloaded
+
+    Load: 100.0% on average, and 150.0% if every job takes its worst.
+    Work piles up at this load, so a longer span would show worse odds.
+    Acceptable at a tolerance of 1: 0 of 1 task.
+
+    """
+  input = "task a period 10\n5 1\n15 1\n"
+  expect_report(input, "--span 20 --tolerance 1 --runs 0 --summary", 1, expected)
 }
 
 test "the seed decides the simulation, is 1 unless it's given, and changes no bound"
@@ -140,7 +217,7 @@ test "a comment doesn't hide the lines after it, if they end in a carriage retur
 test "a simulation that contradicts a bound is reported, and outranks the verdicts" {
   workload = Workload.new(task_file.parse("task a period 5\n1 1"), 10)
   never_late = Chance { weight: 0 }
-  verdicts = [Verdict.of([never_late, never_late], never_late)]
+  verdicts = [Verdict.of([never_late, never_late], never_late, is_overloaded: each(false, true))]
   report = Report { workload, tolerance: never_late, verdicts, runs: 9, late_runs: [[0, 1]] }
   expect report.conclusion().contains("CONTRADICTING the bound of job 2 of a")
   expect exit_for(report).code == 3
@@ -200,9 +277,10 @@ test "from the file to the exit code, the command agrees with a tick-by-tick sch
         if weight_in(row[4]) > weight_in(rows[worst][4]) { worst = job }
       }
 
-      is_acceptable = weight_in(rows[worst][4]) <= percent * (whole / 100)
-      if is_acceptable { acceptable += 1 }
-      verdict = if is_acceptable { "acceptable" } else { "over tolerance" }
+      is_within = weight_in(rows[worst][4]) <= percent * (whole / 100)
+      var verdict = if is_within { "acceptable" } else { "over tolerance" }
+      if tiny.is_overloaded(level) { verdict = "overloaded" }
+      if verdict == "acceptable" { acceptable += 1 }
       figures = rows[worst][4..].join(" ")
       task_lines.push("t{level} {rows.size} {worst + 1} {figures} {verdict}")
     }
@@ -210,6 +288,7 @@ test "from the file to the exit code, the command agrees with a tick-by-tick sch
     expect job_rows.is_empty()
     expect rows_of(task_table).map(row => row.join(" ")) == task_lines
     expect conclusion.contains(": {acceptable} of {tiny.tasks.size} task")
+    expect conclusion.contains("Work piles up") == tiny.is_overloaded(tiny.tasks.size - 1)
     expect result.exit_code == if acceptable == tiny.tasks.size { 0 } else { 1 }
   })
 }

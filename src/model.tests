@@ -47,6 +47,18 @@ pub fn Tiny.file(self) -> Text {
   text
 }
 
+// Adds up the work of 5,040 ticks, which every period times its task's count of runs divides.
+pub fn Tiny.is_overloaded(self, level: Int) -> Bool {
+  var mean = 0, worst = 0
+  for task in @tasks[..level + 1] {
+    jobs = 5040 / task.period
+    mean += jobs / (task.odds + 1) * (task.odds * task.costs[0] + task.costs[1])
+    worst += jobs * max(task.costs[0], task.costs[1])
+  }
+
+  mean >= 5040 and worst > 5040
+}
+
 pub data Job { level: Int, release: Int, due: Int }
 
 // Lists the jobs in the order in which they get the processor, up to the span's last deadline.

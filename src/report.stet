@@ -2,7 +2,7 @@
 import printf { replace_control_chars }
 import unicode
 import ./chance { Chance, whole }
-import ./load { Load }
+import ./load { Load, piles_up }
 import ./verdict { Verdict, contradicts }
 import ./workload { Workload }
 
@@ -86,7 +86,9 @@ fn Report.task_row(self, level: Size) -> List<Text> {
   spec judged = @verdicts[level]
   claim result.size == 6 and result[0] == @workload.tasks[level].name
   claim result[1] == "{judged.bounds.size}"
-  claim result[5] == if judged.is_acceptable { "acceptable" } else { "over tolerance" }
+  claim (result[5] == "acceptable") == judged.is_acceptable
+  claim (result[5] == "overloaded") == judged.is_overloaded
+  claim judged.is_acceptable or judged.is_overloaded or result[5] == "over tolerance"
 
   // The figures are all one job's, and no job of the task is riskier than they say.
   claim any worst, shown in judged.bounds {
@@ -105,8 +107,13 @@ fn Report.task_row(self, level: Size) -> List<Text> {
     "{job + 1}",
     "{verdict.bounds[job]}",
     @simulated(level, job),
-    if verdict.is_acceptable { "acceptable" } else { "over tolerance" },
+    word_for(verdict),
   ]
+}
+
+fn word_for(verdict: Verdict) -> Str {
+  if verdict.is_overloaded { return "overloaded" }
+  if verdict.is_acceptable { "acceptable" } else { "over tolerance" }
 }
 
 fn Report.simulated(self, level: Size, job: Size) -> Text {
@@ -124,7 +131,7 @@ fn share_of_runs(late: Int, runs: Size) -> Text {
 pub fn Report.conclusion(self) -> Text {
   (mean, worst) = (Load.mean(@workload.tasks), Load.worst(@workload.tasks))
   var text = "Load: {mean} on average, and {worst} if every job takes its worst.\n"
-  if mean.is_full() and worst.is_too_much() {
+  if piles_up(mean, worst) {
     text.add("Work piles up at this load, so a longer span would show worse odds.\n")
   }
 
@@ -153,6 +160,7 @@ fn Report.name_of(self, level: Size) -> Text { replace_control_chars(@workload.t
 // Says whether a task was refused on a bound that the simulation shows to be well over the truth.
 fn Report.looks_loose(self, level: Size) -> Bool {
   verdict = @verdicts[level]
+  if verdict.is_overloaded { return false }
   job = verdict.worst_job()
   expected_late = F64(verdict.bounds[job].weight) / F64(whole) * F64(@runs)
 

@@ -18,7 +18,9 @@ fn uneven_report() -> Report {
   Report {
     workload: workload_of(text, 30),
     tolerance,
-    verdicts: bounds.map(jobs => Verdict.of(jobs.map(bound => chance(bound)), tolerance)),
+    verdicts: bounds.map(
+      jobs => Verdict.of(jobs.map(bound => chance(bound)), tolerance, is_overloaded: false)
+    ),
     runs: 1000,
     late_runs: [[98, 288, 291], [23, 21], [0, 490, 505]],
   }
@@ -106,13 +108,21 @@ test "there's no such advice for an acceptable task, or on too few runs to tell"
   expect not report.conclusion().contains("--points")
 }
 
+test "an overloaded task gets no such advice, though a task above it still does" {
+  var report = uneven_report()
+  report.late_runs = [[0, 0, 0], [0, 0], [0, 0, 0]]
+  report.verdicts[2] = Verdict.of(report.verdicts[2].bounds, report.tolerance, is_overloaded: true)
+  expect report.conclusion().lines().filter(line => line.contains("--points"))
+    == ["The bound of a is far above its simulation. Try more --points."]
+}
+
 fn warns(tasks: Int, period: Int, bins: Str) -> Bool {
   text = List.filled_by(tasks, i => "task t{i} period {period}\n{bins}").join("\n")
   tolerance = chance("1")
   report = Report {
     workload: workload_of(text, 1),
     tolerance,
-    verdicts: List.filled(tasks, Verdict.of([tolerance], tolerance)),
+    verdicts: List.filled(tasks, Verdict.of([tolerance], tolerance, is_overloaded: false)),
     runs: 0,
     late_runs: List.filled(tasks, [0]),
   }

@@ -2,15 +2,23 @@
 import ./chance { Chance, whole }
 
 // The bounds are as they're printed, so a reader can check the verdict against them.
-pub type Verdict { pub readonly bounds: List<Chance>, pub readonly is_acceptable: Bool }
+pub type Verdict {
+  pub readonly bounds: List<Chance>,
+  pub readonly is_overloaded: Bool,
+  pub readonly is_acceptable: Bool,
+}
+  claim not (@is_overloaded and @is_acceptable)
 
-pub fn Verdict.of(bounds: [Chance], tolerance: Chance) -> Verdict {
+pub fn Verdict.of(bounds: [Chance], tolerance: Chance, is_overloaded: Bool) -> Verdict {
   // Every job is reported, and with no less than the chance that the analysis found.
   claim result.bounds.size == bounds.size
   claim every job in 0..bounds.size { result.bounds[job].weight >= bounds[job].weight }
 
+  claim result.is_overloaded == is_overloaded
   claim result.is_acceptable
-    == (bounds.size > 0 and every bound in result.bounds { bound.weight <= tolerance.weight })
+    == (not is_overloaded
+      and bounds.size > 0
+      and every bound in result.bounds { bound.weight <= tolerance.weight })
 
   // No job of an acceptable task is riskier than the user allowed.
   claim if result.is_acceptable {
@@ -18,8 +26,8 @@ pub fn Verdict.of(bounds: [Chance], tolerance: Chance) -> Verdict {
   }
 
   rounded = bounds.map(bound => bound.rounded_up())
-  is_acceptable = rounded.size > 0 and rounded.all(bound => bound.weight <= tolerance.weight)
-  Verdict { bounds: rounded, is_acceptable }
+  is_within = rounded.size > 0 and rounded.all(bound => bound.weight <= tolerance.weight)
+  Verdict { bounds: rounded, is_overloaded, is_acceptable: is_within and not is_overloaded }
 }
 
 // Returns the first of the jobs that have the highest bound.

@@ -1,7 +1,11 @@
 fn chance(text: Str) -> Chance { Chance.read(text) else panic("not a chance") }
 
 fn accepts(bounds: [Str], tolerance: Str) -> Bool {
-  Verdict.of(bounds.map(bound => chance(bound)), chance(tolerance)).is_acceptable
+  Verdict.of(
+    bounds.map(bound => chance(bound)),
+    chance(tolerance),
+    is_overloaded: false,
+  ).is_acceptable
 }
 
 test "one job over the tolerance is enough, and a tie is within it" {
@@ -11,6 +15,12 @@ test "one job over the tolerance is enough, and a tie is within it" {
   expect not accepts([], "1")
 }
 
+test "an overloaded task isn't acceptable, whatever its bounds and the tolerance" {
+  bounds = [chance(each("0", "0.5", "1"))]
+  verdict = Verdict.of(bounds, chance(each("0", "1")), is_overloaded: true)
+  expect verdict.is_overloaded and not verdict.is_acceptable and verdict.bounds == bounds
+}
+
 test "the verdict goes by the printed bound" {
   expect not accepts(["0.33331"], "0.33335")
   expect accepts(["0.33331"], "0.3334")
@@ -18,7 +28,7 @@ test "the verdict goes by the printed bound" {
 
 test "the worst job is the first with the highest bound" {
   bounds = ["0.1", "0.3", "0.3", "0.2"].map(text => chance(text))
-  expect Verdict.of(bounds, chance("1")).worst_job() == 1
+  expect Verdict.of(bounds, chance("1"), is_overloaded: false).worst_job() == 1
 }
 
 fn is_alarm(bound: Str, late_runs: Int, runs: Int, jobs: Int) -> Bool {
