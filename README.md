@@ -6,7 +6,7 @@ release and preemption, and prints each bound beside how often a simulated kerne
 times are assumed to be independent.
 
     stet build -o tmp/odds
-    tmp/odds examples/plates.txt --span 80000 --tolerance 1e-4 --runs 1000000
+    tmp/odds examples/plates.txt --span 82000 --tolerance 1e-4 --runs 1000000
 
 That prints a line for each job, and then one for each task:
 
@@ -15,12 +15,13 @@ That prints a line for each job, and then one for each task:
     inspect    4    62000   80000  1.001e-5  1e-5 (10)
     archive    1        0   60000  1.865e-7  0
     archive    2    40000  100000  1.884e-7  0
+    archive    3    80000  140000  1.885e-7  0
 
     task     jobs  worst job  bound     simulated  verdict
-    belt       40          1  0         0          acceptable
-    capture     8          1  0         0          acceptable
+    belt       41          1  0         0          acceptable
+    capture     9          1  0         0          acceptable
     inspect     4          1  1.001e-5  4e-6 (4)   acceptable
-    archive     2          2  1.884e-7  0          acceptable
+    archive     3          3  1.885e-7  0          acceptable
 
     Load: 56.7% on average, and 183.0% if every job takes its worst.
     Simulation: 1,000,000 runs, consistent with every bound.
@@ -50,8 +51,13 @@ left out. The offset is the first release, or 0. Give each bin its upper edge.
 A task is `overloaded` if it and the tasks above it have a mean load of 100% or more, and a worst
 load of over 100%. Their work piles up, so it's never acceptable, whatever its bounds.
 
-The bounds are about the span alone. Choose one that covers every way in which the periods line
-up, since a job just after it can be far riskier than any in it.
+The bounds are for the jobs in the span, and one just after a short span can be far riskier than any
+in it. So the report warns if the span is under the latest offset plus two cycles, where a cycle is
+the least common multiple of the periods. The warning changes no verdict and no exit code.
+- If the worst load is at most 100% and there's no such warning, no later job is likelier to be late
+  than its task's highest bound says.
+- Where the worst load is over 100%, as in the example, work can carry over from cycle to cycle, so
+  the odds can go on rising after two. Try a longer span to see how far.
 
 It exits with 0 if every task is acceptable, 1 if one isn't, 2 for bad input or lost output, and 3
 if the simulation contradicts a bound, which would be a bug. If its reader stops early, as `head`

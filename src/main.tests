@@ -30,6 +30,7 @@ test "the whole report" with scenarios {
     b        1          1  0.25   0.27 (27)  over tolerance
 
     Load: 75.0% on average, and 83.3% if every job takes its worst.
+    The span is under two cycles, so later jobs may have worse odds. Try --span 72.
     Simulation: 100 runs, consistent with every bound.
     Acceptable at a tolerance of 0.2: 1 of 2 tasks.
 
@@ -47,6 +48,7 @@ test "a summary with no simulation, from standard input" with scenarios {
     b        1          1  0.25   -          acceptable
 
     Load: 75.0% on average, and 83.3% if every job takes its worst.
+    The span is under two cycles, so later jobs may have worse odds. Try --span 72.
     Acceptable at a tolerance of 0.25: 2 of 2 tasks.
 
     """
@@ -163,6 +165,89 @@ test "a mean load of just 100% is an overload if the times vary, at any toleranc
     """
   input = "task a period 10\n5 1\n15 1\n"
   expect_report(input, "--span 20 --tolerance 1 --runs 0 --summary", 1, expected)
+}
+
+test "a span that's one short gets a warning, and a full processor is no overload" with scenarios {
+  expected = """
+    task  jobs  worst job  bound  simulated  verdict
+    a        6          1  0      0          acceptable
+    b        4          1  0      0          acceptable
+
+    Load: 100.0% on average, and 100.0% if every job takes its worst.
+    The span is under two cycles, so later jobs may have worse odds. Try --span 25.
+    Simulation: 10,000 runs, consistent with every bound.
+    Acceptable at a tolerance of 0: 2 of 2 tasks.
+
+    """
+  input = "task a period 4\n2 1\ntask b period 6 deadline 12 offset 1\n3 1\n"
+  expect_report(input, "--span 24 --tolerance 0 --summary", 0, expected)
+}
+
+// The releases of b drift later against those of a, until its job 102 is preempted.
+const drifting_tasks = """
+  task a period 1000
+    400 1
+  task b period 1001 offset 400 deadline 600
+    500 1
+  """
+
+test "a span that hides a late job gets a warning, which changes no verdict" with scenarios {
+  expected = """
+    task  jobs  worst job  bound  simulated  verdict
+    a      100          1  0      0          acceptable
+    b      100          1  0      0          acceptable
+
+    Load: 90.0% on average, and 90.0% if every job takes its worst.
+    The span is under two cycles, so later jobs may have worse odds. Try --span 2002400.
+    Simulation: 10,000 runs, consistent with every bound.
+    Acceptable at a tolerance of 0: 2 of 2 tasks.
+
+    """
+  expect_report(drifting_tasks, "--span 100000 --tolerance 0 --summary", 0, expected)
+}
+
+test "the suggested span shows that late job, and gets no warning" with scenarios {
+  expected = """
+    task  jobs  worst job  bound  simulated  verdict
+    a     2003          1  0      -          acceptable
+    b     2000        102  1      -          over tolerance
+
+    Load: 90.0% on average, and 90.0% if every job takes its worst.
+    Acceptable at a tolerance of 0: 1 of 2 tasks.
+
+    """
+  expect_report(drifting_tasks, "--span 2002400 --tolerance 0 --runs 0 --summary", 1, expected)
+}
+
+test "a span of over 1e18 isn't suggested" with scenarios {
+  expected = """
+    task  jobs  worst job  bound  simulated  verdict
+    a        2          1  0      -          acceptable
+    b        3          1  0      -          acceptable
+
+    Load: 0.0% on average, and 0.0% if every job takes its worst.
+    The span is under two cycles, so later jobs may have worse odds.
+    Acceptable at a tolerance of 0: 2 of 2 tasks.
+
+    """
+  input = "task a period 1000000007\n1000 1\ntask b period 999999937\n1000 1\n"
+  expect_report(input, "--span 2000000000 --tolerance 0 --runs 0 --summary", 0, expected)
+}
+
+test "an overload over a short span gets both warnings, and no advice on points" with scenarios {
+  expected = """
+    task  jobs  worst job  bound  simulated  verdict
+    a        1          1  1      0          overloaded
+
+    Load: 1000.0% on average, and 990000000010.0% if every job takes its worst.
+    Work piles up at this load, so a longer span would show worse odds.
+    The span is under two cycles, so later jobs may have worse odds. Try --span 20.
+    Simulation: 10,000 runs, consistent with every bound.
+    Acceptable at a tolerance of 0.5: 0 of 1 task.
+
+    """
+  input = "task a period 10\n1 999999999\n99000000001 1\n"
+  expect_report(input, "--span 10 --tolerance 0.5 --points 1 --summary", 1, expected)
 }
 
 test "the seed decides the simulation, is 1 unless it's given, and changes no bound"

@@ -2,6 +2,7 @@
 import printf { replace_control_chars }
 import unicode
 import ./chance { Chance, whole }
+import ./cycle { full_span, has_short_span }
 import ./load { Load, piles_up }
 import ./verdict { Verdict, contradicts }
 import ./workload { Workload }
@@ -133,6 +134,12 @@ pub fn Report.conclusion(self) -> Text {
   var text = "Load: {mean} on average, and {worst} if every job takes its worst.\n"
   if piles_up(mean, worst) {
     text.add("Work piles up at this load, so a longer span would show worse odds.\n")
+  }
+
+  if has_short_span(@workload) {
+    text.add("The span is under two cycles, so later jobs may have worse odds.")
+    if full_span(@workload.tasks) is some(span) { text.add(" Try --span {span}.") }
+    text.add("\n")
   }
 
   if @runs > 0 {

@@ -3,6 +3,7 @@
 
 part proofs/response
 
+import ./cycle { cycle_of, latest_offset }
 import ./exact { releases_at }
 import ./histogram { Time, max_time }
 import ./workload { Task }
@@ -28,12 +29,8 @@ pub fn finish_by(due: Time, unpreempted: Time, now: Time, above: [Task], times: 
 // Once the tasks have all started, their releases repeat in a cycle. If its work fills it, a job
 // that outlasts one cycle never finishes. Returns the end of such a cycle, if it isn't after `due`.
 fn starves_after(now: Time, due: Time, above: [Task], times: [Time]) -> Time? {
-  start = max(now, above.map(task => task.offset).max() else 0)
-  var cycle = 1
-  for task in above {
-    cycle = try cycle.checked_mul(task.period / cycle.gcd(task.period))
-  }
-
+  start = max(now, latest_offset(above))
+  cycle = try cycle_of(above)
   if cycle > due - start { return none }
   if work_in(start, start + cycle, above, times) >= cycle { start + cycle } else { none }
 }

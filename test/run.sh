@@ -23,6 +23,11 @@ expect_text() {
 expect_exit 0 "$PROGRAM" "$plates" --span 80000 --tolerance 1e-4
 expect_text out 'inspect    4    62000   80000  1.001e-5'
 expect_text out 'consistent with every bound'
+expect_text out 'Try --span 82000.'
+
+# README.md's example gets no warning about its span.
+expect_exit 0 "$PROGRAM" "$plates" --span 82000 --tolerance 1e-4
+test "$(grep -c 'two cycles' out)" = 0
 
 expect_exit 1 "$PROGRAM" - --span 80000 --tolerance 1e-6 < "$plates"
 expect_text out '3 of 4 tasks'

@@ -1,0 +1,38 @@
+import ./histogram { max_time }
+import ./model { Tiny }
+import ./task_file { parse }
+
+// Each task is a period and an offset.
+fn full_span_of(tasks: [(Int, Int)]) -> Int? {
+  lines = List.filled_by(tasks.size, i => "task t{i} period {tasks[i].0} offset {tasks[i].1}\n0 1")
+  full_span(parse(lines.join("\n")))
+}
+
+test "the full span is the latest offset plus two cycles" {
+  expect full_span_of([(1, 0)]) == 2
+  expect full_span_of([(4, 0), (6, 1)]) == 25
+  expect full_span_of([(6, 2), (10, 70), (15, 1)]) == 130
+}
+
+test "a full span can be 1e18, and no more" {
+  half = max_time / 2
+  expect full_span_of([(half, 0), (half, 0), (1000, 0)]) == max_time
+  expect full_span_of([(half, 0), (1000, 1)]) is none
+  expect full_span_of([(1, max_time - 2)]) == max_time
+  expect full_span_of([(1, max_time - 1)]) is none
+}
+
+test "no cycle is too large to get an answer" {
+  expect full_span_of([(max_time, max_time), (each(1, 3, 9, 11, max_time - 1), 0), (7, 0)]) is none
+}
+
+test "a span is short just if it's under the full span" (tiny: Tiny) {
+  tasks = tiny.workload().tasks
+  var cycle = 1, needed = 0
+  while tasks.any(task => cycle % task.period != 0) { cycle += 1 }
+  for task in tasks { needed = max(needed, task.offset + 2 * cycle) }
+  expect full_span(tasks) == needed
+  expect has_short_span(Workload.new(tasks, needed - 1))
+  expect not has_short_span(Workload.new(tasks, needed))
+  expect not has_short_span(Workload.new(tasks, needed + 1))
+}
