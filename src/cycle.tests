@@ -1,3 +1,4 @@
+import ./analysis
 import ./histogram { max_time }
 import ./model { Tiny }
 import ./task_file { parse }
@@ -35,4 +36,19 @@ test "a span is short just if it's under the full span" (tiny: Tiny) {
   expect has_short_span(Workload.new(tasks, needed - 1))
   expect not has_short_span(Workload.new(tasks, needed))
   expect not has_short_span(Workload.new(tasks, needed + 1))
+}
+
+test "if the worst case fits, no job after the full span is riskier than all in it" (tiny: Tiny) {
+  tasks = tiny.workload().tasks
+  span = full_span(tasks) else panic("the periods are tiny")
+  judged = analysis.bounds(Workload.new(tasks, span), 1000)
+  longer = analysis.bounds(Workload.new(tasks, 3 * span), 1000)
+
+  // These bounds are exact but for 1e-17 for each release, and there are under 1,300 releases.
+  rounding = 13_000
+  for level, chances in longer {
+    if not tiny.fits_at_worst(level) { break }
+    highest = judged[level].map(chance => chance.weight).max() else panic("it has a job")
+    expect chances.all(chance => chance.weight <= highest + rounding)
+  }
 }

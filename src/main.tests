@@ -378,6 +378,34 @@ test "from the file to the exit code, the command agrees with a tick-by-tick sch
   })
 }
 
+test "one cycle isn't enough, even if the worst case fits" with scenarios {
+  // Task a starts too late to delay the first job of b fully, so only the second holds up c.
+  input = """
+    task a period 2 offset 2
+      1 1
+    task b period 12
+      3 1
+    task c period 12 deadline 2 offset 5
+      1 1
+    """
+  with_tool(() => {
+    one = run_command("- --span 17 --tolerance 0 --runs 0", input: input)
+    expect one.exit_code == 0 and one.stdout.contains("Try --span 29.\n")
+    two = run_command("- --span 29 --tolerance 0 --runs 0", input: input)
+    expect two.exit_code == 1 and not two.stdout.contains("two cycles")
+  })
+}
+
+test "if the worst case doesn't fit, the odds can go on rising after two cycles" with scenarios {
+  with_tool(() => {
+    input = "task a period 10\n9 9\n15 1"
+    two = run_command("- --span 20 --tolerance 0.2 --runs 0", input: input)
+    expect two.exit_code == 0 and not two.stdout.contains("two cycles")
+    three = run_command("- --span 30 --tolerance 0.2 --runs 0", input: input)
+    expect three.exit_code == 1 and job_bounds(three.stdout) == ["0.1", "0.19", "0.271"]
+  })
+}
+
 test "a finer unit of time changes no figure, even with times near the limit" (tiny: Tiny) {
   // A tiny workload's work ends by time 59, so these reach 59% of the limit.
   unit = 10_000_000_000_000_000

@@ -47,17 +47,27 @@ pub fn Tiny.file(self) -> Text {
   text
 }
 
-// Adds up the work of 5,040 ticks, which every period times its task's count of runs divides.
-pub fn Tiny.is_overloaded(self, level: Int) -> Bool {
+// Every period times its task's count of runs divides this.
+const ticks = 5040
+
+// The mean and the worst work that a task and those above it release in that many ticks.
+fn Tiny.work(self, level: Int) -> (Int, Int) {
   var mean = 0, worst = 0
   for task in @tasks[..level + 1] {
-    jobs = 5040 / task.period
+    jobs = ticks / task.period
     mean += jobs / (task.odds + 1) * (task.odds * task.costs[0] + task.costs[1])
     worst += jobs * max(task.costs[0], task.costs[1])
   }
 
-  mean >= 5040 and worst > 5040
+  (mean, worst)
 }
+
+pub fn Tiny.is_overloaded(self, level: Int) -> Bool {
+  (mean, worst) = @work(level)
+  mean >= ticks and worst > ticks
+}
+
+pub fn Tiny.fits_at_worst(self, level: Int) -> Bool { @work(level).1 <= ticks }
 
 pub data Job { level: Int, release: Int, due: Int }
 
