@@ -30,7 +30,12 @@ pub fn Histogram.of(bins: [Bin]) -> Histogram? {
   Histogram { bins: bins.sorted_by(bin => bin.time), total: try Count.of(total) }
 }
 
-pub fn Histogram.worst(self) -> Time { @bins[@bins.size - 1].time }
+pub fn Histogram.worst(self) -> Time {
+  claim every bin in @bins { bin.time <= result }
+  claim any bin in @bins { bin.time == result }
+
+  @bins[@bins.size - 1].time
+}
 
 // The number of runs that took longer than t.
 pub spec fn runs_over(bins: [Bin], t: Int) -> Int {

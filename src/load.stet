@@ -3,19 +3,63 @@
 import big { Integer }
 import ./workload { Task }
 
+// A fraction of work / time, for claims.
+pub spec data Share { work: Int, time: Int }
+
+spec fn plus(share: Share, work: Int, time: Int) -> Share {
+  Share { work: share.work * time + share.time * work, time: share.time * time }
+}
+
+// The sum of each task's mean running time over its period.
+pub spec fn mean_share(tasks: [Task]) -> Share {
+  last = tasks.last() else return Share { work: 0, time: 1 }
+  work = last.histogram.bins.sum(bin => bin.time * bin.count)
+  plus(mean_share(tasks[..tasks.size - 1]), work, last.histogram.total * last.period)
+}
+
+// The sum of each task's worst running time over its period.
+pub spec fn worst_share(tasks: [Task]) -> Share {
+  last = tasks.last() else return Share { work: 0, time: 1 }
+  plus(worst_share(tasks[..tasks.size - 1]), last.histogram.worst(), last.period)
+}
+
+pub spec fn fits_at_worst(tasks: [Task]) -> Bool {
+  worst_share(tasks).work <= worst_share(tasks).time
+}
+
+pub spec fn is_overload(tasks: [Task]) -> Bool {
+  mean_share(tasks).work >= mean_share(tasks).time and not fits_at_worst(tasks)
+}
+
 // A share of the processor, of work / time.
 pub type Load { work: Integer, time: Integer }
 
+spec fn Load.share(self) -> Share { Share { work: @work.value(), time: @time.value() } }
+
 pub fn Load.mean(tasks: [Task]) -> Load {
+  claim result.share() == mean_share(tasks)
+
   var load = Load.idle()
-  for task in tasks { load.add_mean(task) }
+  for i, task in tasks {
+    invariant load.share() == mean_share(tasks[..i])
+
+    load.add_mean(task)
+  }
+
   load
 }
 
 // The load if every job takes its worst time.
 pub fn Load.worst(tasks: [Task]) -> Load {
+  claim result.share() == worst_share(tasks)
+
   var load = Load.idle()
-  for task in tasks { load.add_worst(task) }
+  for i, task in tasks {
+    invariant load.share() == worst_share(tasks[..i])
+
+    load.add_worst(task)
+  }
+
   load
 }
 
@@ -23,8 +67,15 @@ pub fn piles_up(mean: Load, worst: Load) -> Bool { mean.is_full() and worst.is_t
 
 // Says, for each task, whether the work of that task and those above it piles up.
 pub fn overloads(tasks: [Task]) -> List<Bool> {
+  claim result.size == tasks.size
+  claim every level, answer in result { answer == is_overload(tasks[..level + 1]) }
+
   var mean = Load.idle(), worst = Load.idle(), answers = List<Bool>()
-  for task in tasks {
+  for i, task in tasks {
+    invariant mean.share() == mean_share(tasks[..i]) and worst.share() == worst_share(tasks[..i])
+    invariant answers.size == i
+    invariant every level, answer in answers { answer == is_overload(tasks[..level + 1]) }
+
     mean.add_mean(task)
     worst.add_worst(task)
     answers.push(piles_up(mean, worst))
@@ -45,6 +96,8 @@ fn Load.add_mean(edit self, task: Task) {
 fn Load.add_worst(edit self, task: Task) { @add(task.histogram.worst(), task.period) }
 
 fn Load.add(edit self, work: i128, time: i128) {
+  claim @share() == plus((old self).share(), work, time)
+
   @work = @work.mul(Integer.from_i128(time)).add(@time.mul(Integer.from_i128(work)))
   @time = @time.mul(Integer.from_i128(time))
 }

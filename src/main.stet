@@ -5,7 +5,7 @@ import system
 import ./analysis
 import ./chance { Chance }
 import ./exact { bounds_every_job, raising_bounds }
-import ./load
+import ./load { is_overload }
 import ./merge_plan { PointLimit }
 import ./report { Report }
 import ./simulation
@@ -69,6 +69,11 @@ fn assess(take workload: Workload, options: Options) -> Report {
   // Every job in the span is reported, and none with less than its exact chance of being late.
   claim every level, verdict in result.verdicts {
     bounds_every_job(verdict.bounds, (old workload).tasks, level, (old workload).span)
+  }
+
+  // A task is overloaded just when its work and that of the tasks above it piles up.
+  claim every level, verdict in result.verdicts {
+    verdict.is_overloaded == is_overload((old workload).tasks[..level + 1])
   }
 
   // A task is acceptable just when it isn't overloaded, and all of those are within the user's
@@ -154,6 +159,11 @@ fn run(options: Options) -> Exit {
     any print(report, _) returned _ {
       not report.is_contradicted() and every verdict in report.verdicts { verdict.is_acceptable }
     }
+  }
+
+  // It never exits with 0 if the work of all the tasks piles up.
+  claim if result.code == 0 {
+    any print(report, _) returned _ { not is_overload(report.workload.tasks) }
   }
 
   workload = read_workload(options) catch e { return complain("{e}") }

@@ -3,7 +3,7 @@ import printf { replace_control_chars }
 import unicode
 import ./chance { Chance, whole }
 import ./cycle { full_span, has_short_span }
-import ./load { Load, piles_up }
+import ./load { Load, is_overload, piles_up }
 import ./verdict { Verdict, contradicts }
 import ./workload { Workload }
 
@@ -130,6 +130,9 @@ fn share_of_runs(late: Int, runs: Size) -> Text {
 }
 
 pub fn Report.conclusion(self) -> Text {
+  // The warning goes by the same exact loads as the verdicts.
+  claim every piles_up returned answer { answer == is_overload(@workload.tasks) }
+
   (mean, worst) = (Load.mean(@workload.tasks), Load.worst(@workload.tasks))
   var text = "Load: {mean} on average, and {worst} if every job takes its worst.\n"
   if piles_up(mean, worst) {
