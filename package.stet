@@ -9,7 +9,7 @@ limits src/main.stet
   only src/analysis, src/convolution, src/merge_plan may use src/distribution.stet
   only src/distribution may use src/convolution.stet, src/merge_plan.stet
   only src/analysis may use src/response.stet
-  only src/report, src/response may use src/cycle.stet
+  only src/main, src/report, src/response may use src/cycle.stet
   only src/analysis may use src/workload.Task.is_released_at, src/workload.Task.release_after
   only src/verdict, src/report may use src/chance.Chance.rounded_up
 

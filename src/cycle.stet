@@ -1,10 +1,34 @@
 // The cycle in which the tasks' releases repeat, and the span that it takes to see every case.
+
+part proofs/cycle
+
+import ./chance { Chance }
+import ./exact {
+  Arrival, Outcome, after_instant, after_interval, after_job, all_ways, backlog, bounds_every_job,
+  bounds_for_ever, bounds_lateness, interval_has_ways, is_bound, job_ways, raising_bound,
+  releases_at, runs_past, ways_after,
+}
+import ./histogram { Bin, Histogram }
+import ./load { fits_at_worst, worst_share }
 import ./workload { Length, Task, Workload }
+
+pub spec fn is_cycle(cycle: Int, tasks: [Task]) -> Bool {
+  cycle > 0 and every task in tasks { cycle % task.period == 0 }
+}
+
+pub spec fn spans_two(cycle: Int, workload: Workload) -> Bool {
+  is_cycle(cycle, workload.tasks)
+    and every task in workload.tasks { task.offset + 2 * cycle <= workload.span }
+}
 
 // Returns the least common multiple of the periods, or none if it doesn't fit in an Int.
 pub fn cycle_of(tasks: [Task]) -> Int? {
+  claim if result is some(found) { is_cycle(found, tasks) }
+
   var cycle = 1
-  for task in tasks {
+  for i, task in tasks {
+    invariant is_cycle(cycle, tasks[..i])
+
     cycle = try cycle.checked_mul(task.period / cycle.gcd(task.period))
   }
 
@@ -21,6 +45,35 @@ pub fn full_span(tasks: [Task]) -> Length? {
 }
 
 pub fn has_short_span(workload: Workload) -> Bool {
+  claim if not result {
+    cycle_of(workload.tasks) is some(cycle) and spans_two(cycle, workload)
+  }
+
   needed = full_span(workload.tasks) else return true
   workload.span < needed
+}
+
+// If the worst case fits and the span isn't short, a task's highest bound holds for all its jobs.
+pub proof fn later_jobs_are_no_riskier(
+  chances: [Chance],
+  weight: Int,
+  workload: Workload,
+  level: Int,
+) {
+  require fits_at_worst(workload.tasks), not has_short_span(workload)
+  require bounds_every_job(chances, workload.tasks, level, workload.span)
+  require every chance in chances { chance.weight <= weight }
+  claim bounds_for_ever(weight, workload.tasks, level)
+
+  if cycle_of(workload.tasks) is some(cycle) {
+    share_of_cycle(workload.tasks, cycle)
+    task = workload.tasks[level]
+    prove every job: Int {
+      if job >= 0 {
+        bounds_lateness(weight, workload.tasks, level, task.offset + job * task.period)
+      }
+    } by {
+      highest_bounds_job(chances, weight, workload, level, cycle, job)
+    }
+  }
 }

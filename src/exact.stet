@@ -106,3 +106,14 @@ pub spec fn bounds_every_job(chances: [Chance], tasks: [Task], level: Int, end: 
       bounds_lateness(chance.weight, tasks, level, task.offset + job * task.period)
     }
 }
+
+// Says that weight / whole is a bound on the lateness of every job of tasks[level], in any span.
+pub spec fn bounds_for_ever(weight: Int, tasks: [Task], level: Int) -> Bool {
+  if not (0 <= level < tasks.size) { return false }
+  task = tasks[level]
+  every job: Int {
+    if job >= 0 {
+      bounds_lateness(weight, tasks, level, task.offset + job * task.period)
+    }
+  }
+}

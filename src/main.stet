@@ -4,8 +4,9 @@ import io
 import system
 import ./analysis
 import ./chance { Chance }
-import ./exact { bounds_every_job, raising_bounds }
-import ./load { is_overload }
+import ./cycle { has_short_span, later_jobs_are_no_riskier }
+import ./exact { bounds_every_job, bounds_for_ever, raising_bounds }
+import ./load { fits_at_worst, is_overload }
 import ./merge_plan { PointLimit }
 import ./report { Report }
 import ./simulation
@@ -71,6 +72,13 @@ fn assess(take workload: Workload, options: Options) -> Report {
     bounds_every_job(verdict.bounds, (old workload).tasks, level, (old workload).span)
   }
 
+  // If the worst case fits and the span isn't short, no later job is riskier than the worst in it.
+  claim if fits_at_worst((old workload).tasks) and not has_short_span(old workload) {
+    every level, verdict in result.verdicts {
+      bounds_for_ever(verdict.bounds[verdict.worst_job()].weight, (old workload).tasks, level)
+    }
+  }
+
   // A task is overloaded just when its work and that of the tasks above it piles up.
   claim every level, verdict in result.verdicts {
     verdict.is_overloaded == is_overload((old workload).tasks[..level + 1])
@@ -96,6 +104,23 @@ fn assess(take workload: Workload, options: Options) -> Report {
     bounds_every_job(verdict.bounds, workload.tasks, level, workload.span)
   } by {
     raising_bounds(bounds[level], verdict.bounds, workload.tasks, level, workload.span)
+  }
+
+  prove if fits_at_worst(workload.tasks) and not has_short_span(workload) {
+    every level, verdict in verdicts {
+      bounds_for_ever(verdict.bounds[verdict.worst_job()].weight, workload.tasks, level)
+    }
+  } by {
+    prove every level, verdict in verdicts {
+      bounds_for_ever(verdict.bounds[verdict.worst_job()].weight, workload.tasks, level)
+    } by {
+      later_jobs_are_no_riskier(
+        verdict.bounds,
+        verdict.bounds[verdict.worst_job()].weight,
+        workload,
+        level,
+      )
+    }
   }
 
   late_runs = simulation.late_counts(workload, options.runs, options.seed)

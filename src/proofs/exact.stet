@@ -54,7 +54,7 @@ pub proof fn raising_bounds(
   }
 }
 
-proof fn raising_bound(weight: Int, raised: Int, tasks: [Task], level: Int, release: Int) {
+pub proof fn raising_bound(weight: Int, raised: Int, tasks: [Task], level: Int, release: Int) {
   require 0 <= level < tasks.size, bounds_lateness(weight, tasks, level, release), raised >= weight
   claim bounds_lateness(raised, tasks, level, release)
 
@@ -69,7 +69,7 @@ proof fn raising_bound(weight: Int, raised: Int, tasks: [Task], level: Int, rele
 }
 
 // The outcomes never run out, so `is_bound` can't hold just because there are none.
-proof fn interval_has_ways(
+pub proof fn interval_has_ways(
   outcomes: [Outcome],
   arrival: Arrival,
   from: Int,
