@@ -5,8 +5,8 @@ part proofs/cycle
 import ./chance { Chance }
 import ./exact {
   Arrival, Outcome, after_instant, after_interval, after_job, all_ways, backlog, bounds_every_job,
-  bounds_for_ever, bounds_lateness, interval_has_ways, is_bound, job_ways, raising_bound,
-  releases_at, runs_past, ways_after,
+  bounds_for_ever, bounds_lateness, interval_has_ways, is_bound, job_ways, releases_at, runs_past,
+  ways_after,
 }
 import ./histogram { Bin, Histogram }
 import ./load { fits_at_worst, worst_share }
@@ -26,9 +26,7 @@ pub fn cycle_of(tasks: [Task]) -> Int? {
   claim if result is some(found) { is_cycle(found, tasks) }
 
   var cycle = 1
-  for i, task in tasks {
-    invariant is_cycle(cycle, tasks[..i])
-
+  for task in tasks {
     cycle = try cycle.checked_mul(task.period / cycle.gcd(task.period))
   }
 

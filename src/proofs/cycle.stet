@@ -27,17 +27,7 @@ proof fn share_of_cycle(tasks: [Task], cycle: Int) {
   claim worst_share(tasks).time > 0
   claim worst_share(tasks).work * cycle == cycle_work(tasks, cycle) * worst_share(tasks).time
 
-  if tasks.last() is some(last) {
-    share_of_cycle(tasks[..tasks.size - 1], cycle)
-    prove cycle == cycle / last.period * last.period
-  }
-}
-
-proof fn fewer_tasks_less_work(tasks: [Task], count: Int, cycle: Int) {
-  require 0 <= count <= tasks.size, cycle > 0
-  claim cycle_work(tasks[..count], cycle) <= cycle_work(tasks, cycle)
-
-  if count < tasks.size { fewer_tasks_less_work(tasks[..tasks.size - 1], count, cycle) }
+  if tasks.last() is some(last) { share_of_cycle(tasks[..tasks.size - 1], cycle) }
 }
 
 proof fn releases_in_cycle(task: Task, cycle: Int, time: Int) {
@@ -90,7 +80,6 @@ proof fn idle_in_each_cycle(tasks: [Task], cycle: Int, end: Int) {
   claim last_idle(tasks, end) > end - cycle
 
   work_in_cycle(tasks, cycle, last_idle(tasks, end))
-  prove slack(tasks, last_idle(tasks, end) + cycle) >= slack(tasks, last_idle(tasks, end))
 }
 
 proof fn idle_a_cycle_earlier(tasks: [Task], cycle: Int, time: Int) {
@@ -100,21 +89,11 @@ proof fn idle_a_cycle_earlier(tasks: [Task], cycle: Int, time: Int) {
   work_in_cycle(tasks, cycle, time)
   prove every earlier in 0..=time { slack(tasks, earlier) <= slack(tasks, time) } by {
     work_in_cycle(tasks, cycle, earlier)
-    prove slack(tasks, earlier + cycle) <= slack(tasks, time + cycle)
   }
 }
 
 spec fn all_finish_by(outcomes: [Outcome], time: Int) -> Bool {
   every outcome in outcomes { outcome.finish <= time }
-}
-
-proof fn job_finishes_by(outcomes: [Outcome], now: Int, histogram: Histogram, end: Int) {
-  require now <= end, all_finish_by(outcomes, end)
-  claim all_finish_by(after_job(outcomes, :queues, now, histogram.bins), end + histogram.worst())
-
-  if outcomes.size > 0 {
-    job_finishes_by(outcomes[..outcomes.size - 1], now, histogram, end)
-  }
 }
 
 proof fn one_more_instant(task: Task, now: Int) {
@@ -132,12 +111,6 @@ proof fn instant_finishes_by(outcomes: [Outcome], now: Int, tasks: [Task], end: 
     rest = tasks[..tasks.size - 1]
     instant_finishes_by(outcomes, now, rest, end)
     one_more_instant(last, now)
-    job_finishes_by(
-      after_instant(outcomes, :queues, now, rest),
-      now,
-      last.histogram,
-      end + worst_work(rest, now + 1) - worst_work(rest, now),
-    )
   }
 }
 
@@ -149,11 +122,8 @@ proof fn backlog_finishes_by(tasks: [Task], now: Int, idle: Int) {
 
   if now > 0 {
     backlog_finishes_by(tasks, now - 1, idle)
-    prove slack(tasks, now - 1) <= slack(tasks, idle)
     end = slack(tasks, idle) + worst_work(tasks, now - 1)
     instant_finishes_by(backlog(tasks, now - 1), now - 1, tasks, end)
-  } else {
-    prove slack(tasks, 0) <= slack(tasks, idle)
   }
 }
 
@@ -215,11 +185,6 @@ proof fn bins_keep_ratio(
     bins_keep_ratio(first, second, arrival, now, bins[..bins.size - 1], t, shift)
     one_more_bin(first, arrival, now, bins, t)
     one_more_bin(second, arrival, now + shift.cycle, bins, t + shift.cycle)
-    prove in_ratio(
-      ways_past(first, arrival, now, last.time, t),
-      ways_past(second, arrival, now + shift.cycle, last.time, t + shift.cycle),
-      shift,
-    )
   }
 }
 
@@ -339,16 +304,16 @@ proof fn backlogs_are_alike(tasks: [Task], idle: Int, cycle: Int, now: Int, due:
 
   (first, second) = (backlog(tasks, idle), backlog(tasks, idle + cycle))
   interval_has_ways([Outcome { finish: 0, ways: 1 }], :queues, 0, idle, tasks)
-  interval_has_ways([Outcome { finish: 0, ways: 1 }], :queues, 0, idle + cycle, tasks)
   idle_a_cycle_earlier(tasks, cycle, idle)
   backlog_finishes_by(tasks, idle, idle)
+
+  // The second has finished too, so neither has any work to carry over.
   backlog_finishes_by(tasks, idle + cycle, idle + cycle)
   prove every t in idle..=due {
     ways_after(first, t) == 0 and ways_after(second, t + cycle) == 0
   }
 
   interval_keeps_alike(first, second, :queues, idle, now, tasks, shift)
-  backlog_goes_on(tasks, idle, now)
   backlog_goes_on(tasks, idle + cycle, now + cycle)
 }
 
@@ -368,7 +333,6 @@ proof fn bound_repeats(weight: Int, tasks: [Task], level: Int, release: Int, cyc
 
   (rivals, above) = (tasks[..level + 1], tasks[..level])
   due = release + tasks[level].deadline
-  fewer_tasks_less_work(tasks, level + 1, cycle)
   idle_in_each_cycle(rivals, cycle, release + cycle)
   idle = last_idle(rivals, release + cycle) - cycle
   backlogs_are_alike(rivals, idle, cycle, release + 1, due)
@@ -403,12 +367,10 @@ proof fn highest_bounds_job(
   decreases job
 
   release = task.offset + job * task.period
-  if job < chances.size {
-    raising_bound(chances[job].weight, weight, workload.tasks, level, release)
-  } else {
-    prove release >= workload.span
+
+  // A job in the span has its own bound, and a later one has that of the job a cycle before it.
+  if job >= chances.size {
     earlier = job - cycle / task.period
-    prove task.offset + earlier * task.period == release - cycle
     highest_bounds_job(chances, weight, workload, level, cycle, earlier)
     bound_repeats(weight, workload.tasks, level, release - cycle, cycle)
   }

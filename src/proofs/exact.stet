@@ -54,7 +54,7 @@ pub proof fn raising_bounds(
   }
 }
 
-pub proof fn raising_bound(weight: Int, raised: Int, tasks: [Task], level: Int, release: Int) {
+proof fn raising_bound(weight: Int, raised: Int, tasks: [Task], level: Int, release: Int) {
   require 0 <= level < tasks.size, bounds_lateness(weight, tasks, level, release), raised >= weight
   claim bounds_lateness(raised, tasks, level, release)
 
