@@ -87,6 +87,11 @@ These hold for every run that finishes, and start from the tasks and options as 
   times, as src/exact.stet defines.
 - A task is acceptable just when it isn't overloaded, it has jobs and all their rounded bounds are
   within the tolerance.
+- A task is overloaded just when the exact loads of it and the tasks above it say so. If the exact
+  loads of all the tasks say so, the report says that work piles up, and the run doesn't exit with 0.
+  That the line appears at no other load is only tested.
+- If the worst load is at most 100% and the report has no warning about the span, each task's highest
+  bound is at least the exact chance of every later job of that task too.
 - The job table has one row for each job, with that job's own times, bound and simulated figure. A
   task's row has its verdict, and the figures of its first job with the highest bound. The proof
   stops at the cells: turning a bound or a count of late runs into digits, and lining up the
@@ -112,6 +117,7 @@ These hold for every run that finishes, and start from the tasks and options as 
   compared with the same scheduler.
 - That luck raises a false contradiction in under one report in a billion, and that a bound which is
   well under the truth raises a real one.
-- Reading the file and the options, the text of the figures, the closing lines with the load and its
-  warning, and the numbers of the exit codes.
+- That a span of two cycles or more gets no warning, and that the suggested span is the least such.
+- Reading the file and the options, the text of the figures, the rest of the closing lines and their
+  order, and the numbers of the exit codes.
 - That the report is the same on any number of cores, and that a run finishes without a panic.

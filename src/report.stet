@@ -133,6 +133,10 @@ pub fn Report.conclusion(self) -> Text {
   // The warning goes by the same exact loads as the verdicts.
   claim every piles_up returned answer { answer == is_overload(@workload.tasks) }
 
+  // Neither an overload nor a short span is passed over in silence.
+  claim if is_overload(@workload.tasks) { result.contains("Work piles up") }
+  claim if has_short_span(@workload) { result.contains("The span is under two cycles") }
+
   (mean, worst) = (Load.mean(@workload.tasks), Load.worst(@workload.tasks))
   var text = "Load: {mean} on average, and {worst} if every job takes its worst.\n"
   if piles_up(mean, worst) {
