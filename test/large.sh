@@ -42,3 +42,13 @@ grep -q '300 of 300 tasks' out
 sed 's/deadline 60000/deadline 1000000000000/' "$(dirname "$0")/../examples/plates.txt" > background
 "$PROGRAM" background --span 60000000 --tolerance 1e-4 --runs 100 --summary > out
 grep -q '^archive  *1500  *[0-9]*  *[0-9.]*e-13 ' out
+
+# 2,000 tasks whose cycle has thousands of digits. Each takes just under a thousandth of the
+# processor, so the first 1,000 fit.
+awk 'BEGIN { for (i = 1; i <= 2000; i++) printf "task t%d period 100000000000%04d\n1000000000000 1\n", i, i }' > crowd
+code=0
+"$PROGRAM" crowd --span 1 --tolerance 1 --runs 10 --summary > out || code=$?
+test "$code" = 1
+test "$(grep -c ' overloaded$' out)" = 1000
+grep -q '^t1000 .* acceptable$' out
+grep -q 'may have worse odds\.$' out
