@@ -7,14 +7,17 @@ None.
 1. No probability is lost or invented: every distribution's integer weights sum to the same whole.
 2. Rounding and merging never make a job look less likely to be late than it is, from reading the
    histogram to printing the figure.
-3. A task is acceptable just when it isn't overloaded, it has jobs, and all their bounds are within
-   my tolerance.
+3. With `--forever`, a task is acceptable just when it isn't overloaded and its forever bound is
+   within my tolerance. Without it, a task is acceptable just when it isn't overloaded, it has jobs,
+   and all their bounds are within my tolerance.
 4. Every job in my span gets a bound, and it counts all the work that can delay that job.
 5. The simulation is a real second opinion: it shares no scheduling or rounding code with the
    analysis, and I'm told if it contradicts a bound.
 6. A report that says that work piles up never exits with 0.
-7. If the worst load is at most 100% and there's no warning about the span, no job after the span is
-   likelier to be late than its task's highest bound says.
+7. Without `--forever`, if none of the three warnings is printed, no job after the span is likelier
+   to be late than its task's highest bound says.
+8. No job, however long the line has run, is likelier to be late than its task's forever bound says.
+   Stopping early, rounding and merging never put it under the truth.
 
 ## Other rules
 - The processor is idle at time 0, and the bounds are for the jobs released in the span. Tasks go on
@@ -43,9 +46,24 @@ None.
 - A task is overloaded if it and the tasks above it meet that same test. Its verdict is `overloaded`
   whatever its bounds and the tolerance, so the run exits with 1, or with 3 for a contradiction. It
   keeps its figures and its worst job, and gets no advice to try more points.
-- A cycle is the least common multiple of all the periods. A span that's under the latest offset
-  plus two cycles gets a warning, which changes no verdict and no exit code. It comes after the load
-  and any "Work piles up", and before the simulation's line, with or without `--summary`.
-- That warning suggests the least span that wouldn't get it, unless that's over 1e18. It does so even
-  if that span would be refused for its deadline and work. No cycle is refused for its size.
+- A cycle is the least common multiple of all the periods, and N is the latest offset plus two
+  cycles. Without `--forever`, a span that's under N gets a warning, which changes no verdict and no
+  exit code. It comes after the load and any "Work piles up", and before the simulation's line, with
+  or without `--summary`.
+- That warning suggests N, unless that's over 1e18. It does so even if that span would be refused
+  for its deadline and work. Without `--forever`, no cycle is refused for its size.
+- Without `--forever`, if the exact worst load is over 100% and work doesn't pile up, the report
+  warns that work can carry over. That comes after any warning of a short span and before the
+  simulation's line, and changes no verdict and no exit code.
+- A forever bound is rounded up like any other, and is never under its task's highest bound in the
+  span. An overloaded task's is 1. If the exact worst load of the task and those above it is at most
+  100%, it's the highest bound over a span of N, or over my span if that's longer. Otherwise it's
+  never 0 and, merging and rounding aside, at most 1e-12 above the least figure that holds for all
+  the task's jobs.
+- If getting that close would take too long, the task gets a safe figure, 1 if need be, and a line
+  that says that it did not settle. Those lines come in order, just before the report's last.
+- With `--forever`, the job table, the other columns, the simulation and the advice to try more
+  points still cover just the span, which is N if it's left out.
+- With `--forever`, a run is refused at once, whatever the span, if N is over 1e18 or over 2,000,000
+  jobs are released before it. So is a workload that would be refused at a span of N.
 - A control character in a task's name is printed as U+FFFD.
