@@ -104,7 +104,7 @@ fn Load.add(edit self, work: i128, time: i128) {
 
 fn Load.is_full(self) -> Bool { @work.compare(@time) >= 0 }
 
-fn Load.is_too_much(self) -> Bool { @work.compare(@time) > 0 }
+pub fn Load.is_too_much(self) -> Bool { @work.compare(@time) > 0 }
 
 pub Load is Shown {
   fn text(self) -> Text {

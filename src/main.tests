@@ -250,6 +250,24 @@ test "an overload over a short span gets both warnings, and no advice on points"
   expect_report(input, "--span 10 --tolerance 0.5 --points 1 --summary", 1, expected)
 }
 
+// Its backlog is a random walk in steps of 5, and is at least k steps with a chance of 1 / 3^k.
+fn walking_task(deadline: Int) -> Text { "task a period 10 deadline {deadline}\n5 3\n15 1\n" }
+
+test "work that can carry over gets a warning, which changes no verdict" with scenarios {
+  expected = """
+    task  jobs  worst job  bound  simulated  verdict
+    a        2          1  0      0          acceptable
+
+    Load: 75.0% on average, and 150.0% if every job takes its worst.
+    The span is under two cycles, so later jobs may have worse odds. Try --span 20.
+    Work can carry over between cycles, so later jobs may have worse odds. Try --forever.
+    Simulation: 10,000 runs, consistent with every bound.
+    Acceptable at a tolerance of 0.01: 1 of 1 task.
+
+    """
+  expect_report(walking_task(20), "--span 15 --tolerance 0.01 --summary", 0, expected)
+}
+
 test "the seed decides the simulation, is 1 unless it's given, and changes no bound"
     with scenarios {
   with_tool(() => {
@@ -373,7 +391,10 @@ test "from the file to the exit code, the command agrees with a tick-by-tick sch
     expect job_rows.is_empty()
     expect rows_of(task_table).map(row => row.join(" ")) == task_lines
     expect conclusion.contains(": {acceptable} of {tiny.tasks.size} task")
-    expect conclusion.contains("Work piles up") == tiny.is_overloaded(tiny.tasks.size - 1)
+    lowest = tiny.tasks.size - 1
+    expect conclusion.contains("Work piles up") == tiny.is_overloaded(lowest)
+    expect conclusion.contains("Work can carry over")
+      == (not tiny.fits_at_worst(lowest) and not tiny.is_overloaded(lowest))
     expect result.exit_code == if acceptable == tiny.tasks.size { 0 } else { 1 }
   })
 }
@@ -401,6 +422,7 @@ test "if the worst case doesn't fit, the odds can go on rising after two cycles"
     input = "task a period 10\n9 9\n15 1"
     two = run_command("- --span 20 --tolerance 0.2 --runs 0", input: input)
     expect two.exit_code == 0 and not two.stdout.contains("two cycles")
+    expect two.stdout.contains("Work can carry over")
     three = run_command("- --span 30 --tolerance 0.2 --runs 0", input: input)
     expect three.exit_code == 1 and job_bounds(three.stdout) == ["0.1", "0.19", "0.271"]
   })

@@ -3,7 +3,7 @@ import printf { replace_control_chars }
 import unicode
 import ./chance { Chance, whole }
 import ./cycle { full_span, has_short_span }
-import ./load { Load, is_overload, piles_up }
+import ./load { Load, fits_at_worst, is_overload, piles_up }
 import ./verdict { Verdict, contradicts }
 import ./workload { Workload }
 
@@ -133,9 +133,12 @@ pub fn Report.conclusion(self) -> Text {
   // The warning goes by the same exact loads as the verdicts.
   claim every piles_up returned answer { answer == is_overload(@workload.tasks) }
 
-  // Neither an overload nor a short span is passed over in silence.
+  // No reason that later jobs may have worse odds is passed over in silence.
   claim if is_overload(@workload.tasks) { result.contains("Work piles up") }
   claim if has_short_span(@workload) { result.contains("The span is under two cycles") }
+  claim if not fits_at_worst(@workload.tasks) and not is_overload(@workload.tasks) {
+    result.contains("Work can carry over")
+  }
 
   (mean, worst) = (Load.mean(@workload.tasks), Load.worst(@workload.tasks))
   var text = "Load: {mean} on average, and {worst} if every job takes its worst.\n"
@@ -147,6 +150,11 @@ pub fn Report.conclusion(self) -> Text {
     text.add("The span is under two cycles, so later jobs may have worse odds.")
     if full_span(@workload.tasks) is some(span) { text.add(" Try --span {span}.") }
     text.add("\n")
+  }
+
+  if worst.is_too_much() and not piles_up(mean, worst) {
+    text.add("Work can carry over between cycles, so later jobs may have worse odds.")
+    text.add(" Try --forever.\n")
   }
 
   if @runs > 0 {
