@@ -5,11 +5,12 @@ limits src/main.stet
   may read args
 
   // The simulation is a second opinion, so it may not use the analysis's scheduling or rounding.
-  only src/main may use src/analysis.stet
+  only src/main, src/report, src/verdict may use src/forever.stet
+  only src/main, src/forever may use src/analysis.stet
   only src/analysis, src/convolution, src/merge_plan may use src/distribution.stet
   only src/distribution may use src/convolution.stet, src/merge_plan.stet
-  only src/analysis may use src/response.stet
-  only src/main, src/report, src/response may use src/cycle.stet
+  only src/analysis, src/forever may use src/response.stet
+  only src/main, src/forever, src/report, src/response may use src/cycle.stet
   only src/analysis may use src/workload.Task.is_released_at, src/workload.Task.release_after
   only src/verdict, src/report may use src/chance.Chance.rounded_up
 

@@ -35,8 +35,14 @@ pub fn bounds(workload: Workload, limit: PointLimit) -> List<List<Chance>> {
   }
 
   tasks = workload.tasks
-  costs = tasks.map(task => cost_of(task.histogram, limit))
+  costs = costs_of(tasks, limit)
   parallel.filled_by(tasks.size, level => task_bounds(tasks, costs, level, workload.span, limit))
+}
+
+pub fn costs_of(tasks: [Task], limit: PointLimit) -> List<Distribution> {
+  claim covers_costs(result, tasks)
+
+  tasks.map(task => cost_of(task.histogram, limit))
 }
 
 fn cost_of(histogram: Histogram, limit: PointLimit) -> Distribution {
@@ -45,7 +51,7 @@ fn cost_of(histogram: Histogram, limit: PointLimit) -> Distribution {
   Distribution.of(histogram).merged(limit)
 }
 
-fn task_bounds(
+pub fn task_bounds(
   tasks: [Task],
   costs: [Distribution],
   level: Size,

@@ -84,6 +84,23 @@ pub fn overloads(tasks: [Task]) -> List<Bool> {
   answers
 }
 
+// Says, for each task, whether the worst load of that task and those above it is at most 100%.
+pub fn worst_case_fits(tasks: [Task]) -> List<Bool> {
+  claim result.size == tasks.size
+  claim every level, answer in result { answer == fits_at_worst(tasks[..level + 1]) }
+
+  var worst = Load.idle(), answers = List<Bool>()
+  for i, task in tasks {
+    invariant worst.share() == worst_share(tasks[..i]) and answers.size == i
+    invariant every level, answer in answers { answer == fits_at_worst(tasks[..level + 1]) }
+
+    worst.add_worst(task)
+    answers.push(not worst.is_too_much())
+  }
+
+  answers
+}
+
 fn Load.idle() -> Load {
   Load { work: Integer.from_int(0), time: Integer.from_int(1) }
 }

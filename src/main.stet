@@ -4,8 +4,9 @@ import io
 import system
 import ./analysis
 import ./chance { Chance }
-import ./cycle { has_short_span, later_jobs_are_no_riskier }
+import ./cycle { full_span, has_short_span, later_jobs_are_no_riskier }
 import ./exact { bounds_every_job, bounds_for_ever, raising_bounds }
+import ./forever { usable_full_span }
 import ./load { fits_at_worst, is_overload }
 import ./merge_plan { PointLimit }
 import ./report { Report }
@@ -21,13 +22,14 @@ import ./workload { Length, Workload }
 // of its histogram.
 data Options {
   file: cli.FileOrDash,
-  span: Length,               // judge the jobs that are released before this time
+  span: Length?,              // judge the jobs released before this time; needed without --forever
+  forever: Bool,              // judge each task by a bound on every job that it will ever release
   tolerance: Chance,          // the highest acceptable chance that a job is late, such as 1e-6
   points: PointLimit = 2000,  // how many points a distribution keeps; more are tighter, but slower
   runs: Size = 10_000,        // how many times to simulate the span
   seed: Int = 1,              // for the simulation's random numbers
   summary: Bool,              // print only each task's worst job
-}
+} where forever or span is not none, "--span is needed"
 
 Options is cli.Cli {
   file as "FILE", span as "--span TIME", tolerance as "--tolerance CHANCE"
@@ -47,7 +49,8 @@ NotUtf8 is Shown {
 }
 
 fn read_workload(options: Options) -> Workload {
-  claim if succeeds { result.span == options.span }
+  claim if succeeds and options.span is some(span) { result.span == span }
+  claim if succeeds and options.span is none { full_span(result.tasks) == result.span }
 
   // No task is dropped, changed or reordered on its way from the parser.
   claim if succeeds {
@@ -56,7 +59,9 @@ fn read_workload(options: Options) -> Workload {
 
   input = io.reader_or_stdin(options.file.path()).read_all()
   text = input.utf8() else fail NotUtf8 {}
-  Workload.new(task_file.parse(text), options.span)
+  tasks = task_file.parse(text)
+  full = if options.forever { usable_full_span(tasks) } else { none }
+  Workload.new(tasks, options.span else full else panic("only --forever needs no span"))
 }
 
 fn assess(take workload: Workload, options: Options) -> Report {
@@ -84,20 +89,19 @@ fn assess(take workload: Workload, options: Options) -> Report {
     verdict.is_overloaded == is_overload((old workload).tasks[..level + 1])
   }
 
-  // A task is acceptable just when it isn't overloaded, and all of those are within the user's
-  // tolerance.
+  // A task is acceptable just when it isn't overloaded and is within the user's tolerance. That
+  // goes by its forever bound with --forever, and otherwise by all its bounds in the span.
+  claim result.is_forever == options.forever
   claim every verdict in result.verdicts {
-    verdict.is_acceptable
-      == (not verdict.is_overloaded
-        and verdict.bounds.size > 0
-        and every bound in verdict.bounds { bound.weight <= options.tolerance.weight })
+    verdict.is_acceptable == (not verdict.is_overloaded and verdict.is_within(options.tolerance))
   }
 
   bounds = analysis.bounds(workload, options.points)
   overloads = load.overloads(workload.tasks)
+  lasting = if options.forever { forever.bounds(workload, bounds, options.points) } else { [] }
   verdicts = List.filled_by(
     bounds.size,
-    level => Verdict.of(bounds[level], options.tolerance, overloads[level]),
+    level => Verdict.of(bounds[level], options.tolerance, overloads[level], lasting.get(level)),
   )
 
   prove every level, verdict in verdicts {
@@ -124,7 +128,14 @@ fn assess(take workload: Workload, options: Options) -> Report {
   }
 
   late_runs = simulation.late_counts(workload, options.runs, options.seed)
-  Report { workload, tolerance: options.tolerance, verdicts, runs: options.runs, late_runs }
+  Report {
+    workload,
+    tolerance: options.tolerance,
+    is_forever: options.forever,
+    verdicts,
+    runs: options.runs,
+    late_runs,
+  }
 }
 
 fn exit_for(report: Report) -> Exit {

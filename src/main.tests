@@ -268,6 +268,42 @@ test "work that can carry over gets a warning, which changes no verdict" with sc
   expect_report(walking_task(20), "--span 15 --tolerance 0.01 --summary", 0, expected)
 }
 
+test "--forever finds the late job that a short span hides" with scenarios {
+  expected = """
+    task  jobs  worst job  bound  simulated  forever  verdict
+    a      100          1  0      0          0        acceptable
+    b      100          1  0      0          1        over tolerance
+
+    Load: 90.0% on average, and 90.0% if every job takes its worst.
+    Simulation: 10,000 runs, consistent with every bound.
+    Acceptable forever at a tolerance of 0: 1 of 2 tasks.
+
+    """
+  expect_report(drifting_tasks, "--forever --span 100000 --tolerance 0 --summary", 1, expected)
+}
+
+test "--span can be left out just with --forever, and is then the full span" with scenarios {
+  with_tool(() => {
+    options = "--forever --tolerance 0.25 --runs 10"
+    result = run_command("in {options}")
+    expect result.exit_code == 0 and result == run_command("in {options} --span 72")
+    expect run_command("in --tolerance 0.25") == refusal("--span is needed (see --help)")
+  })
+}
+
+test "--forever refuses a cycle that's too long, whatever the span" with scenarios {
+  reason = "the cycle is too long for --forever: the latest offset plus two cycles"
+  with_tool(() => {
+    for span in ["", " --span 1", " --span 1000", " --span 1000000000000000000"] {
+      command = "- --forever --tolerance 0{span}"
+      expect run_command(command, input: "task a period 1000003\n10 1\ntask b period 999983\n10 1")
+        == refusal("{reason} has over 2,000,000 jobs")
+      expect run_command(command, input: "task a period 500000000000000000 offset 1\n1 1")
+        == refusal("{reason} ends after time 1e18")
+    }
+  })
+}
+
 test "the seed decides the simulation, is 1 unless it's given, and changes no bound"
     with scenarios {
   with_tool(() => {

@@ -11,12 +11,14 @@ import ./workload { Workload }
 pub data Report {
   workload: Workload,
   tolerance: Chance,
+  is_forever: Bool = false,
   verdicts: List<Verdict>,
   runs: Size,
   late_runs: List<List<Int>>,
 }
   where verdicts.size == workload.tasks.size and late_runs.size == verdicts.size,
-    every level, verdict in verdicts { late_runs[level].size == verdict.bounds.size }
+    every level, verdict in verdicts { late_runs[level].size == verdict.bounds.size },
+    every verdict in verdicts { (verdict.forever is not none) == is_forever }
 
 const job_headings: List<Text> = ["task", "job", "release", "due", "bound", "simulated"]
 const job_columns: List<unicode.Align> = [:left, :right, :right, :right]
@@ -66,6 +68,11 @@ spec fn Report.shows_job(self, row: [Text], level: Int, job: Int) -> Bool {
 }
 
 const task_headings: List<Text> = ["task", "jobs", "worst job", "bound", "simulated", "verdict"]
+
+const forever_headings: List<Text> = [
+  "task", "jobs", "worst job", "bound", "simulated", "forever", "verdict",
+]
+
 const task_columns: List<unicode.Align> = [:left, :right, :right]
 
 pub fn Report.task_table(self) -> Text {
@@ -75,21 +82,24 @@ pub fn Report.task_table(self) -> Text {
 }
 
 fn Report.task_rows(self) -> List<List<Text>> {
-  claim result.size == 1 + @verdicts.size and result[0] == task_headings
+  claim result.size == 1 + @verdicts.size
+  claim result[0] == if @is_forever { forever_headings } else { task_headings }
   claim every level in 0..@verdicts.size { result[1 + level] == @task_row(level) }
 
-  var rows: List<List<Text>> = [task_headings]
+  var rows: List<List<Text>> = [if @is_forever { forever_headings } else { task_headings }]
   for level in 0..@verdicts.size { rows.push(@task_row(level)) }
   rows
 }
 
 fn Report.task_row(self, level: Size) -> List<Text> {
   spec judged = @verdicts[level]
-  claim result.size == 6 and result[0] == @workload.tasks[level].name
+  spec last = if @is_forever { 6 } else { 5 }
+  claim result.size == last + 1 and result[0] == @workload.tasks[level].name
   claim result[1] == "{judged.bounds.size}"
-  claim (result[5] == "acceptable") == judged.is_acceptable
-  claim (result[5] == "overloaded") == judged.is_overloaded
-  claim judged.is_acceptable or judged.is_overloaded or result[5] == "over tolerance"
+  claim if judged.forever is some(shown) { result[5] == "{shown.chance}" }
+  claim (result[last] == "acceptable") == judged.is_acceptable
+  claim (result[last] == "overloaded") == judged.is_overloaded
+  claim judged.is_acceptable or judged.is_overloaded or result[last] == "over tolerance"
 
   // The figures are all one job's, and no job of the task is riskier than they say.
   claim any worst, shown in judged.bounds {
@@ -102,14 +112,17 @@ fn Report.task_row(self, level: Size) -> List<Text> {
 
   verdict = @verdicts[level]
   job = verdict.worst_job()
-  [
+  var row: List<Text> = [
     @workload.tasks[level].name,
     "{verdict.bounds.size}",
     "{job + 1}",
     "{verdict.bounds[job]}",
     @simulated(level, job),
-    word_for(verdict),
   ]
+
+  if verdict.forever is some(shown) { row.push("{shown.chance}") }
+  row.push(word_for(verdict))
+  row
 }
 
 fn word_for(verdict: Verdict) -> Str {
@@ -135,8 +148,13 @@ pub fn Report.conclusion(self) -> Text {
 
   // No reason that later jobs may have worse odds is passed over in silence.
   claim if is_overload(@workload.tasks) { result.contains("Work piles up") }
-  claim if has_short_span(@workload) { result.contains("The span is under two cycles") }
-  claim if not fits_at_worst(@workload.tasks) and not is_overload(@workload.tasks) {
+  claim if not @is_forever and has_short_span(@workload) {
+    result.contains("The span is under two cycles")
+  }
+
+  claim if not @is_forever
+      and not fits_at_worst(@workload.tasks)
+      and not is_overload(@workload.tasks) {
     result.contains("Work can carry over")
   }
 
@@ -146,13 +164,13 @@ pub fn Report.conclusion(self) -> Text {
     text.add("Work piles up at this load, so a longer span would show worse odds.\n")
   }
 
-  if has_short_span(@workload) {
+  if not @is_forever and has_short_span(@workload) {
     text.add("The span is under two cycles, so later jobs may have worse odds.")
     if full_span(@workload.tasks) is some(span) { text.add(" Try --span {span}.") }
     text.add("\n")
   }
 
-  if worst.is_too_much() and not piles_up(mean, worst) {
+  if not @is_forever and worst.is_too_much() and not piles_up(mean, worst) {
     text.add("Work can carry over between cycles, so later jobs may have worse odds.")
     text.add(" Try --forever.\n")
   }
@@ -172,9 +190,16 @@ pub fn Report.conclusion(self) -> Text {
     }
   }
 
+  for level, verdict in @verdicts {
+    if verdict.forever is some(shown) and not shown.has_settled {
+      text.add("The forever bound of {@name_of(level)} did not settle, so it may be loose.\n")
+    }
+  }
+
   acceptable = @verdicts.count(verdict => verdict.is_acceptable)
   tasks = @verdicts.size.with_noun("task")
-  text + "Acceptable at a tolerance of {@tolerance}: {acceptable} of {tasks}.\n"
+  heading = if @is_forever { "Acceptable forever" } else { "Acceptable" }
+  text + "{heading} at a tolerance of {@tolerance}: {acceptable} of {tasks}.\n"
 }
 
 fn Report.name_of(self, level: Size) -> Text { replace_control_chars(@workload.tasks[level].name) }

@@ -1,3 +1,4 @@
+import ./forever { ForeverBound }
 import ./model { workload_of }
 
 fn chance(text: Str) -> Chance { Chance.read(text) else panic("not a chance") }
@@ -114,6 +115,29 @@ test "an overloaded task gets no such advice, though a task above it still does"
   report.verdicts[2] = Verdict.of(report.verdicts[2].bounds, report.tolerance, is_overloaded: true)
   expect report.conclusion().lines().filter(line => line.contains("--points"))
     == ["The bound of a is far above its simulation. Try more --points."]
+}
+
+test "the bounds that didn't settle are named in order, after the advice on points" {
+  report = uneven_report()
+  verdicts = List.filled_by(3, level => {
+    found = ForeverBound { chance: chance("1"), has_settled: level == 1 }
+    Verdict.of(
+      report.verdicts[level].bounds,
+      report.tolerance,
+      is_overloaded: false,
+      forever: found,
+    )
+  })
+
+  // Only c's bound in the span is far above these, though every forever bound is.
+  late_runs: List<List<Int>> = [[0, 288, 0], [0, 21], [0, 200, 0]]
+  expect Report { ..report, is_forever: true, verdicts, late_runs }.conclusion().lines()[1..] == [
+    "Simulation: 1,000 runs, consistent with every bound.",
+    "The bound of c is far above its simulation. Try more --points.",
+    "The forever bound of a did not settle, so it may be loose.",
+    "The forever bound of c did not settle, so it may be loose.",
+    "Acceptable forever at a tolerance of 0.25: 0 of 3 tasks.",
+  ]
 }
 
 fn warns(tasks: Int, period: Int, bins: Str) -> Bool {

@@ -52,6 +52,6 @@ fn work_in(from: Time, until: Time, tasks: [Task], times: [Time]) -> Int {
 }
 
 // The simulation has its own count, so that the two share no scheduling code.
-fn releases_before(task: Task, time: Time) -> Int {
+pub fn releases_before(task: Task, time: Time) -> Int {
   if time <= task.offset { 0 } else { (time - task.offset - 1) / task.period + 1 }
 }

@@ -1,24 +1,38 @@
 // Decides whether a task is acceptable, and whether the simulation contradicts a bound.
 import ./chance { Chance, whole }
+import ./forever { ForeverBound }
 
 // The bounds are as they're printed, so a reader can check the verdict against them.
 pub type Verdict {
   pub readonly bounds: List<Chance>,
+  pub readonly forever: ForeverBound?,
   pub readonly is_overloaded: Bool,
   pub readonly is_acceptable: Bool,
 }
   claim not (@is_overloaded and @is_acceptable)
+  claim if @forever is some(shown) {
+    every bound in @bounds { bound.weight <= shown.chance.weight }
+  }
 
-pub fn Verdict.of(bounds: [Chance], tolerance: Chance, is_overloaded: Bool) -> Verdict {
+// With a forever bound, the task is judged by that, and not by the bounds in the span.
+pub fn Verdict.of(
+  bounds: [Chance],
+  tolerance: Chance,
+  is_overloaded: Bool,
+  forever: ForeverBound? = none,
+) -> Verdict {
   // Every job is reported, and with no less than the chance that the analysis found.
   claim result.bounds.size == bounds.size
   claim every job in 0..bounds.size { result.bounds[job].weight >= bounds[job].weight }
 
+  // The same goes for the forever bound.
+  claim (result.forever is none) == (forever is none)
+  claim if forever is some(found) and result.forever is some(shown) {
+    shown.chance.weight >= found.chance.weight and shown.has_settled == found.has_settled
+  }
+
   claim result.is_overloaded == is_overloaded
-  claim result.is_acceptable
-    == (not is_overloaded
-      and bounds.size > 0
-      and every bound in result.bounds { bound.weight <= tolerance.weight })
+  claim result.is_acceptable == (not is_overloaded and result.is_within(tolerance))
 
   // No job of an acceptable task is riskier than the user allowed.
   claim if result.is_acceptable {
@@ -26,8 +40,29 @@ pub fn Verdict.of(bounds: [Chance], tolerance: Chance, is_overloaded: Bool) -> V
   }
 
   rounded = bounds.map(bound => bound.rounded_up())
-  is_within = rounded.size > 0 and rounded.all(bound => bound.weight <= tolerance.weight)
-  Verdict { bounds: rounded, is_overloaded, is_acceptable: is_within and not is_overloaded }
+  shown = forever.map(found => as_shown(found, rounded))
+  is_within = match shown {
+    some(bound) => bound.chance.weight <= tolerance.weight
+    none => rounded.size > 0 and rounded.all(bound => bound.weight <= tolerance.weight)
+  }
+
+  Verdict {
+    bounds: rounded,
+    forever: shown,
+    is_overloaded,
+    is_acceptable: is_within and not is_overloaded,
+  }
+}
+
+fn as_shown(forever: ForeverBound, rounded: [Chance]) -> ForeverBound {
+  var weight = forever.chance.rounded_up().weight
+  for bound in rounded { weight = max(weight, bound.weight) }
+  ForeverBound { ..forever, chance: Chance { weight } }
+}
+
+pub spec fn Verdict.is_within(self, tolerance: Chance) -> Bool {
+  if @forever is some(shown) { return shown.chance.weight <= tolerance.weight }
+  @bounds.size > 0 and every bound in @bounds { bound.weight <= tolerance.weight }
 }
 
 // Returns the first of the jobs that have the highest bound.

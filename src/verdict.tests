@@ -26,6 +26,19 @@ test "the verdict goes by the printed bound" {
   expect accepts(["0.33331"], "0.3334")
 }
 
+fn judged_forever(in_span: Str, forever: Str, tolerance: Str, is_overloaded: Bool) -> (Text, Bool) {
+  found = ForeverBound { chance: chance(forever), has_settled: true }
+  verdict = Verdict.of([chance(in_span)], chance(tolerance), is_overloaded, found)
+  ("{(verdict.forever else panic("it has one")).chance}", verdict.is_acceptable)
+}
+
+test judged_forever {
+  "0", "0.1", "0.1", false         => ("0.1", true)
+  "0", "0.33331", "0.33335", false => ("0.3334", false)
+  "0.20001", "0.1", "0.15", false  => ("0.2001", false)
+  "0", "1", "1", true              => ("1", false)
+}
+
 test "the worst job is the first with the highest bound" {
   bounds = ["0.1", "0.3", "0.3", "0.2"].map(text => chance(text))
   expect Verdict.of(bounds, chance("1"), is_overloaded: false).worst_job() == 1

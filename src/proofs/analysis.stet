@@ -14,7 +14,7 @@ spec fn covers_cost(cost: Distribution, histogram: Histogram) -> Bool {
   }
 }
 
-spec fn covers_costs(costs: [Distribution], tasks: [Task]) -> Bool {
+pub spec fn covers_costs(costs: [Distribution], tasks: [Task]) -> Bool {
   tasks.size <= costs.size
     and every i in 0..tasks.size { covers_cost(costs[i], tasks[i].histogram) }
 }
