@@ -1,0 +1,119 @@
+// Bounds how much the distant past can add to a job's chance of being late.
+//
+// A line that started idle some cycles ago differs from one that has run for ever only if the
+// processor has been busy ever since. If the mean load is under 100%, Chernoff's bound makes that
+// chance shrink exponentially with the cycles.
+//
+// To apply it, each task is allowed a share of the processor that's somewhat above its mean. A job
+// may overrun its allowance, but so seldom that the chance of all the work running late by any
+// amount falls off at a fixed rate. What the shares leave spare then adds up, cycle after cycle, to
+// an ever larger amount that old work would have to be late by.
+import big { Integer }
+import ./chance { Chance }
+import ./growth { grown, one, shrunk_certainty, steps_per_fold }
+import ./workload { Length, Task }
+
+// Time is measured here in grains, of which a unit of time has this many.
+const grains = 1 << 40
+
+// The grains of each unit of time that a task is allowed.
+type Share = Int where 0 <= it <= grains
+
+// A chance shrinks by one step for each `step` grains of lateness. Each task has a share.
+data Decay { step: i128, shares: List<Share> } where step > 0
+
+// After this many cycles from an idle start, all that came before adds at most `remainder` to the
+// chance that a job is late.
+pub data WarmUp { cycles: Size, remainder: Chance }
+
+// This many steps take a certainty to just under 1e-13.
+const enough_steps = 30 * steps_per_fold
+
+// Plans the fewest cycles that leave the last task a remainder under 1e-13, or else `max_cycles`.
+// Returns none if the mean load is too near 100% for any shares to fit.
+pub fn warm_up(tasks: [Task], cycle: Length, max_cycles: Size) -> WarmUp? {
+  decays = proposed_decays(tasks)
+  needed = decays.filter_map(decay => decay.cycles_needed(tasks, cycle, max_cycles)).min()
+  cycles = needed else max_cycles
+  best = try decays.max_by(decay => decay.steps_after(cycles, tasks, cycle))
+  if not best.holds_for(tasks) { panic("the shares were proposed with a margin") }
+  WarmUp { cycles, remainder: shrunk_certainty(best.steps_after(cycles, tasks, cycle)) }
+}
+
+// The grains of each unit of time that no task is allowed.
+fn Decay.spare(self) -> Int { grains - @shares.sum() }
+
+// How late old work would have to be to make a job late, in grains, with no cycles in between. The
+// job has what the tasks above leave until its deadline, less one more job of each task.
+fn Decay.head_start(self, tasks: [Task]) -> i128 {
+  level = tasks.size - 1
+  var lead = i128(@spare() + @shares[level]) * tasks[level].deadline
+  for i, task in tasks { lead -= i128(@shares[i]) * task.period }
+  lead
+}
+
+fn Decay.steps_after(self, cycles: Size, tasks: [Task], cycle: Length) -> i128 {
+  (@head_start(tasks) + i128(@spare()) * cycle * cycles).floor_div(@step)
+}
+
+fn Decay.cycles_needed(self, tasks: [Task], cycle: Length, max_cycles: Size) -> Size? {
+  missing = max(enough_steps * @step - @head_start(tasks), 0)
+  gain = i128(@spare()) * cycle
+  if missing > gain * max_cycles { none } else { Size((missing + gain - 1) / gain) }
+}
+
+// This check is exact, so no bound depends on the floats that proposed the shares.
+fn Decay.holds_for(self, tasks: [Task]) -> Bool {
+  if @shares.size != tasks.size or @spare() <= 0 { return false }
+  for i, task in tasks {
+    if not is_enough(@shares[i], task, @step) { return false }
+  }
+
+  true
+}
+
+// Says whether a job, on average, doesn't multiply a chance that grows with its overrun.
+fn is_enough(share: Share, task: Task, step: i128) -> Bool {
+  var total = Integer.from_int(0)
+  for bin in task.histogram.bins {
+    unused = i128(share) * task.period - i128(bin.time) * grains
+    total = total.add(grown(-unused.floor_div(step)).mul_int(bin.count))
+  }
+
+  total.compare(Integer.from_i128(one).mul_int(task.histogram.total)) <= 0
+}
+
+// A faster decay needs larger shares, so the best is a compromise. This tries eight to an octave,
+// from 32 folds in a unit of time to far less than one in 1e18.
+fn proposed_decays(tasks: [Task]) -> List<Decay> {
+  var decays = List<Decay>()
+  for octave in 0..72 {
+    for eighths in 8..16 {
+      step = i128(eighths) << octave
+      shares = tasks.filter_map(task => proposed_share(task, step))
+      if shares.size == tasks.size and shares.sum() < grains { decays.push(Decay { step, shares }) }
+    }
+  }
+
+  decays
+}
+
+// Returns about the least share that's enough, or none if that's more than the whole processor.
+fn proposed_share(task: Task, step: i128) -> Share? {
+  step_size = 1.0 / F64(steps_per_fold)
+  folds_per_step = step_size - step_size * step_size / 2.0
+  rate = folds_per_step * F64(grains) / F64(step)
+
+  // Measuring from the worst time keeps the exponentials from overflowing.
+  worst = task.histogram.worst()
+  var mean = 0.0
+  for bin in task.histogram.bins {
+    mean += F64(bin.count) * (rate * F64(bin.time - worst)).exp()
+  }
+
+  mean /= F64(task.histogram.total)
+
+  // The check rounds each overrun up to a step. The other margins are for the floats' own errors.
+  allowance = F64(worst) + (mean.ln() + 2.0 * folds_per_step) / rate
+  (allowance / F64(task.period) * F64(grains) + 1.0).ceil().to_int(0, grains)
+}

@@ -1,0 +1,28 @@
+// An exponential in exact arithmetic: the powers of 1 + 2^-32, in fixed point and rounded up.
+import big { Integer }
+import ./chance { Chance, whole }
+
+// This many steps multiply a number by nearly e.
+pub const steps_per_fold = 1 << 32
+
+const fraction_bits = 126
+pub const one: i128 = i128(1) << fraction_bits
+const step_up: i128 = one + one / steps_per_fold
+const step_down: i128 = one - one / (steps_per_fold + 1)
+
+// Returns `one` after it has grown by this many steps, or shrunk if they're negative.
+pub fn grown(steps: i128) -> Integer {
+  if steps == 0 { return Integer.from_i128(one) }
+  if steps == 1 { return Integer.from_i128(step_up) }
+  if steps == -1 { return Integer.from_i128(step_down) }
+  half = grown(steps / 2)
+  product(product(half, half), grown(steps % 2))
+}
+
+// Returns a certainty after it has shrunk by this many steps. It never reaches 0.
+pub fn shrunk_certainty(steps: i128) -> Chance {
+  weight = product(Integer.from_int(whole), grown(-max(steps, 0))).to_int()
+  Chance { weight: weight else panic("it doesn't grow") }
+}
+
+fn product(a: Integer, b: Integer) -> Integer { a.mul(b).sub_int(1).shr(fraction_bits).add_int(1) }
