@@ -63,40 +63,21 @@ pub fn task_bounds(
 
   task = tasks[level]
   rivals = tasks[..level + 1]
-  var chances = List<Chance>(), busy_until = Distribution.certain(0), now = 0, residue = 0
+  var chances = List<Chance>(), queue = Queue { busy_until: Distribution.certain(0) }, now = 0
   while now < span {
     // The backlog is no earlier than the exact one.
-    invariant covers(busy_until.points, backlog(rivals, now))
+    invariant covers(queue.busy_until.points, backlog(rivals, now))
 
     // Each job so far has its bound.
     invariant bounds_every_job(chances, tasks, level, now)
 
-    spec start = backlog(rivals, now)
-    for i, rival in rivals {
-      invariant covers(busy_until.points, after_instant(start, :queues, now, rivals[..i]))
-
-      if rival.is_released_at(now) {
-        residue += residue_per_release
-        residue_start = busy_until.start_of_tail(residue)
-        ready = busy_until.not_before(now).gathered_after(max(residue_start, now)).merged(limit)
-        spec before = busy_until
-        busy_until = ready.delayed(now, costs[i], limit)
-        proof job_is_covered(
-          before.points,
-          ready.points,
-          busy_until.points,
-          after_instant(start, :queues, now, rivals[..i]),
-          :queues,
-          now,
-          costs[i],
-          rival.histogram,
-        )
-      }
-    }
+    queue.add_jobs(now, rivals, costs, limit, proof_only(backlog(rivals, now)))
 
     spec earlier = chances
     if task.is_released_at(now) {
-      chances.push(job_bound(copy busy_until, tasks, costs, level, now, residue, limit))
+      chances.push(
+        job_bound(queue, tasks, costs, level, now, limit, proof_only(backlog(rivals, now + 1)))
+      )
       proof one_more_job(earlier, chances[chances.size - 1], tasks, level, now)
     }
 
@@ -109,24 +90,128 @@ pub fn task_bounds(
   chances
 }
 
-// `finish` starts as the time at which the job finishes if nothing preempts it.
+// When the work that's been released will be finished, and how much of that distribution's tail
+// may be the residue of rounding.
+pub data Queue { busy_until: Distribution, residue: Size = 0 }
+
+// Adds the jobs that are released at `now`.
+fn Queue.add_jobs(
+  edit self,
+  now: Time,
+  rivals: [Task],
+  costs: [Distribution],
+  limit: PointLimit,
+  exact: ProofOnly<List<Outcome>>,
+) {
+  proved require covers_costs(costs, rivals) and covers(@busy_until.points, exact)
+  claim covers(@busy_until.points, after_instant(exact, :queues, now, rivals))
+
+  for i, rival in rivals {
+    invariant covers(@busy_until.points, after_instant(exact, :queues, now, rivals[..i]))
+
+    if rival.is_released_at(now) {
+      @residue += residue_per_release
+      residue_start = @busy_until.start_of_tail(@residue)
+      ready = @busy_until.not_before(now).gathered_after(max(residue_start, now)).merged(limit)
+      spec before = @busy_until
+      @busy_until = ready.delayed(now, costs[i], limit)
+      proof job_is_covered(
+        before.points,
+        ready.points,
+        @busy_until.points,
+        after_instant(exact, :queues, now, rivals[..i]),
+        :queues,
+        now,
+        costs[i],
+        rival.histogram,
+      )
+    }
+  }
+}
+
+// Adds the jobs that are released in from..until to the work that keeps the processor busy.
+pub fn queue_after(
+  busy_until: Distribution,
+  from: Time,
+  until: Time,
+  rivals: [Task],
+  costs: [Distribution],
+  limit: PointLimit,
+) -> Queue {
+  spec start = outcomes_of(busy_until.points)
+  var queue = Queue { busy_until }, now = from
+  while now < until {
+    queue.add_jobs(
+      now,
+      rivals,
+      costs,
+      limit,
+      proof_only(after_interval(start, :queues, from, now, rivals)),
+    )
+    now = next_release(rivals, now, until)
+  }
+
+  queue
+}
+
+// Returns the highest bound of the task's jobs in from..until, if earlier work keeps the processor
+// busy as given.
+pub fn highest_bound(
+  busy_until: Distribution,
+  from: Time,
+  until: Time,
+  tasks: [Task],
+  costs: [Distribution],
+  level: Size,
+  limit: PointLimit,
+) -> Chance {
+  rivals = tasks[..level + 1]
+  spec start = outcomes_of(busy_until.points)
+  var queue = Queue { busy_until }, now = from, highest = 0
+  while now < until {
+    queue.add_jobs(
+      now,
+      rivals,
+      costs,
+      limit,
+      proof_only(after_interval(start, :queues, from, now, rivals)),
+    )
+    if tasks[level].is_released_at(now) {
+      bound = job_bound(
+        queue,
+        tasks,
+        costs,
+        level,
+        now,
+        limit,
+        proof_only(after_interval(start, :queues, from, now + 1, rivals)),
+      )
+      highest = max(highest, bound.weight)
+    }
+
+    now = next_release(rivals, now, until)
+  }
+
+  Chance { weight: highest }
+}
+
+// The job is the last in the queue, so that says when it finishes if nothing preempts it.
 fn job_bound(
-  take finish: Distribution,
+  queue: Queue,
   tasks: [Task],
   costs: [Distribution],
   level: Size,
   release: Time,
-  backlog_residue: Size,
   limit: PointLimit,
+  unpreempted: ProofOnly<List<Outcome>>,
 ) -> Chance {
   proved require level < tasks.size and covers_costs(costs, tasks)
-  proved require covers(finish.points, backlog(tasks[..level + 1], release + 1))
-  claim bounds_lateness(result.weight, tasks, level, release)
+  proved require covers(queue.busy_until.points, unpreempted)
+  claim bounds_job(result.weight, unpreempted, tasks, level, release)
 
   above = tasks[..level]
   due: Time = release + tasks[level].deadline
-  var now = next_release(above, release, due)
-  spec unpreempted = backlog(tasks[..level + 1], release + 1)
+  var finish = queue.busy_until, now = next_release(above, release, due)
   proof quiet_interval(unpreempted, :preempts, release + 1, release + 1, now, above)
 
   // The extremes may settle it, however many preemptions there are before the deadline.
@@ -141,7 +226,7 @@ fn job_bound(
   can_be_on_time = finish_by(due, finish.earliest(), now, above, least_times) is not none
 
   // Only the outcomes that are neither finished nor late can still lower the answer.
-  var residue = backlog_residue
+  var residue = queue.residue
   while can_be_on_time and finish.weight_between(now, due) > residue {
     // The finish is no earlier than the exact one, given the preemptions so far.
     invariant covers(finish.points, after_interval(unpreempted, :preempts, release + 1, now, above))

@@ -96,6 +96,37 @@ pub fn Distribution.not_before(self, time: Time) -> Distribution {
   Distribution { points }
 }
 
+// Moves all the times after `time` to 0. Unlike the other changes, this one lowers the chance of
+// exceeding a limit, so the caller has to add `chance_after(time)` to its bounds.
+pub fn Distribution.cut_after(self, time: Time) -> Distribution {
+  claim every t: Int {
+    tail(result.points, t) + tail(@points, time) >= tail(@points, t)
+  }
+
+  cut = @chance_after(time).weight
+  var points = List<Point>()
+  if cut > 0 { add_last(edit points, 0, cut) }
+  for point in @points {
+    if point.time <= time { add_last(edit points, point.time, point.weight) }
+  }
+
+  Distribution { points }
+}
+
+// Counts the times from a later origin. Those before it become 0.
+pub fn Distribution.earlier_by(self, length: Time) -> Distribution {
+  claim every t: Int {
+    if t >= 0 { tail(result.points, t) == tail(@points, t + length) }
+  }
+
+  var points = List<Point>()
+  for point in @points {
+    add_last(edit points, max(point.time - length, 0), point.weight)
+  }
+
+  Distribution { points }
+}
+
 // Merges all the times after `time` into the latest of them.
 pub fn Distribution.gathered_after(self, time: Time) -> Distribution {
   claim every t: Int { tail(result.points, t) >= tail(@points, t) }

@@ -160,3 +160,12 @@ test "a tail starts at the last point that doesn't fit in it" {
   expect [0, 1, 2, 3, 6, whole].map(weight => Int(distribution.start_of_tail(weight)))
     == [4, 3, 3, 2, 1, 1]
 }
+
+test "a tail that's cut off goes to 0, and so do the times before a new origin" {
+  distribution = from_pairs([(3, 1), (5, 1), (8, 2)])
+  quarter = whole / 4
+  expect distribution.cut_after(5).pairs() == [(0, 2 * quarter), (3, quarter), (5, quarter)]
+  expect distribution.cut_after(8) == distribution
+  expect distribution.cut_after(2) == Distribution.certain(0)
+  expect distribution.earlier_by(5).pairs() == [(0, 2 * quarter), (3, 2 * quarter)]
+}

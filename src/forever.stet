@@ -1,11 +1,18 @@
 // One bound for each task, on the chance of lateness of every job that it will ever release.
+//
+// If the worst case fits, two cycles show every case. Otherwise work carries over, and the odds
+// rise from cycle to cycle toward a limit. Then this follows the backlog through enough cycles to
+// come close to that limit, judges the jobs of one more, and adds a bound on the rest of the way.
 import parallel
-import ./analysis { costs_of, task_bounds }
+import ./analysis { costs_of, highest_bound, queue_after, task_bounds }
 import ./chance { Chance, whole }
-import ./cycle { full_span }
+import ./cycle { cycle_of, full_span, latest_offset }
+import ./decay { WarmUp, warm_up }
+import ./distribution { Distribution }
+import ./histogram { Time, max_time }
 import ./load
 import ./merge_plan { PointLimit }
-import ./response { releases_before }
+import ./response { releases_before, work_in }
 import ./workload { Length, Task, Workload }
 
 // A bound that hasn't settled is safe, but may be more than 1e-12 above the least that would be.
@@ -47,13 +54,80 @@ pub fn bounds(
   (overloads, fits) = (load.overloads(tasks), load.worst_case_fits(tasks))
   parallel.filled_by(tasks.size, level => {
     if overloads[level] { return settled_at(whole) }
-    if not fits[level] {
-      return ForeverBound { chance: Chance { weight: whole }, has_settled: false }
-    }
-
-    if workload.span >= full { return highest(span_bounds[level]) }
+    in_span = highest(span_bounds[level])
+    if in_span.chance.weight == whole { return in_span }
+    if not fits[level] { return steady_bound(tasks, costs, level, limit, max_effort) }
+    if workload.span >= full { return in_span }
     highest(task_bounds(tasks, costs, level, full, limit))
   })
+}
+
+// A bound has settled if stopping adds no more than this to it.
+const settled_excess = whole / 1_000_000_000_000
+
+// Following a job counts as this much effort, and one more for each point of its cost.
+const effort_per_job = 100
+const max_effort = 30_000_000
+
+// This many cycles are allowed whatever their effort, so that a huge cycle can still settle.
+const min_cycles = 4
+
+const unsettled = ForeverBound { chance: Chance { weight: whole }, has_settled: false }
+
+fn steady_bound(
+  tasks: [Task],
+  costs: [Distribution],
+  level: Size,
+  limit: PointLimit,
+  effort: Size,
+) -> ForeverBound {
+  rivals = tasks[..level + 1]
+  cycle: Length = cycle_of(rivals) else panic("it divides the cycle of all the tasks")
+  plan = affordable_warm_up(rivals, costs, cycle, effort) else return unsettled
+  if plan.remainder.weight == whole { return unsettled }
+
+  // Every cycle is followed as if it were the first after the tasks have all started.
+  start: Time = latest_offset(rivals)
+  end: Time = start + cycle
+  worst_times = costs[..level + 1].map(cost => cost.latest())
+  latest: Time = max_time - work_in(start, end + tasks[level].deadline, rivals, worst_times)
+
+  // The residue of rounding would get later with every cycle, so it's cut off and counted as late.
+  // So is any backlog that leaves no room for another cycle's times.
+  var busy_until = Distribution.certain(0), cut = 0, residue = 0
+  for _ in 0..plan.cycles {
+    queue = queue_after(busy_until, start, end, rivals, costs, limit)
+    carried = queue.busy_until.earlier_by(cycle)
+    last = min(carried.start_of_tail(queue.residue), latest)
+    cut = min(cut + carried.chance_after(last).weight, whole)
+    residue += queue.residue
+    busy_until = carried.cut_after(last)
+  }
+
+  found = highest_bound(busy_until, start, end, tasks, costs, level, limit)
+  ForeverBound {
+    chance: Chance { weight: min(found.weight + cut + plan.remainder.weight, whole) },
+    has_settled: max(cut - residue, 0) + plan.remainder.weight <= settled_excess,
+  }
+}
+
+fn affordable_warm_up(
+  rivals: [Task],
+  costs: [Distribution],
+  cycle: Length,
+  effort: Size,
+) -> WarmUp? {
+  var cycle_effort = 0
+  for i, rival in rivals {
+    cycle_effort += cycle / rival.period * (effort_per_job + costs[i].points.size)
+  }
+
+  plan = try warm_up(rivals, cycle, max(effort / cycle_effort, min_cycles))
+  if plan.remainder.weight <= settled_excess { return plan }
+
+  // It won't settle, so the time is only spent if that takes off nearly all of the remainder.
+  at_once = try warm_up(rivals, cycle, 0)
+  if plan.remainder.weight <= at_once.remainder.weight / 100 { plan } else { at_once }
 }
 
 fn highest(chances: [Chance]) -> ForeverBound {

@@ -1,3 +1,4 @@
+import ./model { Tiny }
 import ./task_file { parse }
 
 test "a full span can have 2,000,000 jobs, and no more" {
@@ -10,4 +11,79 @@ test "a full span can have 2,000,000 jobs, and no more" {
 test "a full span that would be refused as a span isn't usable" {
   expect usable_full_span(parse("task a period {whole / 2}\n1 1")) fails :too_long
   expect usable_full_span([]) fails :no_tasks
+}
+
+fn ForeverBound.float(self) -> F64 { F64(@chance.weight) / F64(whole) }
+
+// The bound of the last task, whose work has to carry over.
+fn steady_bound_of(text: Str, limit: PointLimit = 2000, effort: Size = max_effort) -> ForeverBound {
+  tasks = parse(text)
+  steady_bound(tasks, costs_of(tasks, limit), tasks.size - 1, limit, effort)
+}
+
+// After k more steps of slack in its deadline, this task's jobs are late with a chance that rises
+// toward 1 / 3^(k + 1).
+fn walking_task(k: Int, unit: Int = 1) -> Text {
+  "task a period {10 * unit} deadline {(10 + 5 * k) * unit}\n{5 * unit} 3\n{15 * unit} 1"
+}
+
+fn walking_limit(k: Int) -> Int { whole.ceil_div(Int(3).pow(k + 1)) }
+
+test "a bound is within 1e-12 above a limit that's known, in any unit of time" {
+  (k, unit) = (each(0, 2, 11, 24, 35), each(1, 1_000_000_007, whole / 500))
+  found = steady_bound_of(walking_task(k, unit))
+  expect found.has_settled and 0 <= found.chance.weight - walking_limit(k) <= 1_000_000
+}
+
+test "a bound is safe wherever it has to stop, and says whether it has settled" {
+  (k, cycles) = (each(0, 11), each(0, 30, 60, 120, 180, 250))
+  found = steady_bound_of(walking_task(k), effort: cycles * (effort_per_job + 2))
+  excess = found.chance.weight - walking_limit(k)
+  expect excess >= 0 and (excess <= 1_000_000 or not found.has_settled)
+  expect found.has_settled == (cycles >= if k == 0 { 200 } else { 150 })
+  if cycles >= 60 { expect excess < whole / 1000 }
+}
+
+test "a backlog that would run past the last Time is counted as late, and doesn't settle" {
+  found = steady_bound_of(walking_task(0, whole / 100))
+  expect not found.has_settled and walking_limit(0) < found.chance.weight < whole / 2
+}
+
+test "a deadline that's far out of reach still doesn't get 0" {
+  found = steady_bound_of(walking_task(each(1000, 1_000_000_000_000_000)))
+  expect found.has_settled and 1 <= found.chance.weight <= 1_000_000
+}
+
+test "a task that starts long after the others changes nothing in the long run" {
+  text = "task a period 4 offset 3\n1 9\n4 1\ntask b period 6 deadline 9"
+  early = steady_bound_of("{text} offset 12\n2 4\n5 1")
+  expect steady_bound_of("{text} offset 12000000\n2 4\n5 1") == early
+}
+
+test "no job of a long run is riskier than the bound, which is tight if it has the points" (
+  tiny: Tiny,
+) {
+  set_time_limit(120s)
+  workload = tiny.workload()
+  for level in 0..tiny.tasks.size {
+    if tiny.is_overloaded(level) { break }
+
+    // At a load of 90%, this many ticks bring the odds within 1e-13 of their limit.
+    highest = tiny.highest_chance(level, if tiny.fits_at_worst(level) { 1000 } else { 12_000 })
+    for limit in [2, 20, 2000] {
+      found = if tiny.fits_at_worst(level) {
+        above = Workload.new(copy workload.tasks[..level + 1], workload.span)
+        bounds(above, analysis.bounds(above, limit), limit)[level]
+      } else {
+        steady_bound(workload.tasks, costs_of(workload.tasks, limit), level, limit, 1_000_000)
+      }
+
+      // The floats' own errors are under 1e-12 of the chance.
+      expect found.float() >= highest * (1.0 - 1e-12)
+      expect (found.chance.weight == 0) == (tiny.fits_at_worst(level) and highest == 0.0)
+      if limit == 2000 and (tiny.fits_at_worst(level) or tiny.mean_percent(level) <= 90) {
+        expect found.has_settled and found.float() <= highest + 1e-12
+      }
+    }
+  }
 }

@@ -149,3 +149,60 @@ pub fn Tiny.exact_chances(self) -> List<List<Ratio>> {
 
   chances
 }
+
+// The chance of each amount of unfinished work. More than it has room for is forgotten, so a chance
+// of lateness can be a little low, but never high.
+fn with_job(chances: [F64], task: TinyTask, from: Int) -> List<F64> {
+  var next = List.filled(chances.size, 0.0)
+  second = 1.0 / F64(task.odds + 1)
+  for work, chance in chances {
+    if work < from {
+      next[work] += chance
+    } else {
+      next[min(work + task.costs[0], next.size - 1)] += chance * (1.0 - second)
+      next[min(work + task.costs[1], next.size - 1)] += chance * second
+    }
+  }
+
+  next
+}
+
+fn tick(edit chances: List<F64>) {
+  idle = chances.remove(0)
+  chances[0] += idle
+  chances.push(0.0)
+}
+
+fn TinyTask.releases(self, now: Int) -> Bool { now >= @offset and (now - @offset) % @period == 0 }
+
+// Returns the highest chance of lateness among a task's jobs before `end`, in floats. It can go far
+// beyond the span, since it follows only how much work is left.
+pub fn Tiny.highest_chance(self, level: Int, end: Int) -> F64 {
+  var backlog = List.filled(300, 0.0), highest = 0.0
+  backlog[0] = 1.0
+  for now in 0..end {
+    for task in @tasks[..level + 1] {
+      if task.releases(now) { backlog = with_job(backlog, task, 0) }
+    }
+
+    if @tasks[level].releases(now) {
+      // A job with 20 ticks to go is as late as one with more.
+      var left = copy backlog[..20]
+      left.push(backlog[20..].sum())
+      for later in now + 1..=now + @tasks[level].deadline {
+        tick(edit left)
+        for task in @tasks[..level] {
+          if task.releases(later) { left = with_job(left, task, 1) }
+        }
+      }
+
+      highest = max(highest, left[1..].sum())
+    }
+
+    tick(edit backlog)
+  }
+
+  highest
+}
+
+pub fn Tiny.mean_percent(self, level: Int) -> Int { (100 * @work(level).0).ceil_div(ticks) }

@@ -35,7 +35,7 @@ fn starves_after(now: Time, due: Time, above: [Task], times: [Time]) -> Time? {
   if work_in(start, start + cycle, above, times) >= cycle { start + cycle } else { none }
 }
 
-fn work_in(from: Time, until: Time, tasks: [Task], times: [Time]) -> Int {
+pub fn work_in(from: Time, until: Time, tasks: [Task], times: [Time]) -> Int {
   require from <= until
   claim result == work_between(from, until, tasks, times)
 

@@ -7,7 +7,26 @@ spec fn covers(points: [Point], outcomes: [Outcome]) -> Bool {
     and every t: Int { is_bound(tail(points, t), outcomes, t) }
 }
 
-// The same, for a cost and the histogram that it came from.
+// The points as outcomes, so that the exact schedule can go on from them.
+pub spec fn outcomes_of(points: [Point]) -> [Outcome] {
+  points.map(point => Outcome { finish: point.time, ways: point.weight })
+}
+
+// Says that weight / whole is at least the chance that the job which tasks[level] releases at
+// `release` is late, if these are its outcomes when nothing preempts it.
+pub spec fn bounds_job(
+  weight: Int,
+  unpreempted: [Outcome],
+  tasks: [Task],
+  level: Int,
+  release: Int,
+) -> Bool {
+  if not (0 <= level < tasks.size) { return false }
+  due = release + tasks[level].deadline
+  is_bound(weight, after_interval(unpreempted, :preempts, release + 1, due, tasks[..level]), due)
+}
+
+// Says that a cost bounds the histogram that it came from, in the way that `covers` does.
 spec fn covers_cost(cost: Distribution, histogram: Histogram) -> Bool {
   every t: Int {
     histogram.total * tail(cost.points, t) >= whole * runs_over(histogram.bins, t)
