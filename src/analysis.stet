@@ -23,7 +23,7 @@ import ./workload { Task, Workload }
 // the processor, those units never come back, and left apart they would use up all the points. So
 // this much of the backlog's tail, for each release so far, is kept as one point. And when no more
 // than that of a job is still undecided, it's counted as late.
-const residue_per_release = 8
+pub const residue_per_release = 8
 
 // Returns a list for each task, with a bound for each of its jobs in the span. No more than `limit`
 // points of a distribution go into a convolution.
@@ -94,6 +94,19 @@ pub fn task_bounds(
 // may be the residue of rounding.
 pub data Queue { busy_until: Distribution, residue: Size = 0 }
 
+// The latest time that isn't just residue.
+pub fn Queue.reach(self) -> Time { @busy_until.start_of_tail(@residue) }
+
+// Keeps one point for the times up to `now`, one for the residue, and no more than `limit` in all.
+pub fn Queue.compact(edit self, now: Time, limit: PointLimit) {
+  claim every t: Int {
+    tail(@busy_until.points, t)
+      >= if t < now { whole } else { tail((old self).busy_until.points, t) }
+  }
+
+  @busy_until = @busy_until.not_before(now).gathered_after(max(@reach(), now)).merged(limit)
+}
+
 // Adds the jobs that are released at `now`.
 fn Queue.add_jobs(
   edit self,
@@ -111,10 +124,10 @@ fn Queue.add_jobs(
 
     if rival.is_released_at(now) {
       @residue += residue_per_release
-      residue_start = @busy_until.start_of_tail(@residue)
-      ready = @busy_until.not_before(now).gathered_after(max(residue_start, now)).merged(limit)
       spec before = @busy_until
-      @busy_until = ready.delayed(now, costs[i], limit)
+      @compact(now, limit)
+      spec ready = @busy_until
+      @busy_until = @busy_until.delayed(now, costs[i], limit)
       proof job_is_covered(
         before.points,
         ready.points,
@@ -129,29 +142,27 @@ fn Queue.add_jobs(
   }
 }
 
-// Adds the jobs that are released in from..until to the work that keeps the processor busy.
-pub fn queue_after(
-  busy_until: Distribution,
+// Adds the jobs that are released in from..until.
+pub fn Queue.add_interval(
+  edit self,
   from: Time,
   until: Time,
   rivals: [Task],
   costs: [Distribution],
   limit: PointLimit,
-) -> Queue {
-  spec start = outcomes_of(busy_until.points)
-  var queue = Queue { busy_until }, now = from
+  exact: ProofOnly<List<Outcome>>,
+) {
+  var now = from
   while now < until {
-    queue.add_jobs(
+    @add_jobs(
       now,
       rivals,
       costs,
       limit,
-      proof_only(after_interval(start, :queues, from, now, rivals)),
+      proof_only(after_interval(exact, :queues, from, now, rivals)),
     )
     now = next_release(rivals, now, until)
   }
-
-  queue
 }
 
 // Returns the highest bound of the task's jobs in from..until, if earlier work keeps the processor

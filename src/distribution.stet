@@ -187,6 +187,41 @@ pub fn Distribution.delayed(
   Distribution { points }
 }
 
+// Returns the distribution of the times up to `time`, given that it's one of those.
+pub fn Distribution.given_at_most(self, time: Time) -> Distribution {
+  require @earliest() <= time
+
+  early = @points[..@count_at_most(time)]
+  var points = List<Point>()
+  add_rounded(edit points, masses_of(early, whole), early.sum(point => point.weight))
+  Distribution { points }
+}
+
+// Adds an independent cost to the times after `time`, and shares out the weight of the others as
+// `early` does.
+pub fn Distribution.recombined(
+  self,
+  time: Time,
+  cost: Distribution,
+  early: Distribution,
+  limit: PointLimit,
+) -> Distribution {
+  split = @count_at_most(time)
+  var masses = convolve(cost.points, @points[split..], limit), points = List<Point>()
+  masses.append(masses_of(early.points, @points[..split].sum(point => point.weight)))
+  masses.sort_by(mass => mass.time)
+  add_rounded(edit points, masses, whole)
+  Distribution { points }
+}
+
+pub fn Distribution.count_at_most(self, time: Time) -> Size {
+  @points.partition_point(point => point.time <= time)
+}
+
+fn masses_of(points: [Point], factor: Weight) -> List<Mass> {
+  points.map(point => Mass { time: point.time, amount: i128(point.weight) * factor })
+}
+
 // Says that `after` has at least the weight after t that an exact delay would give it.
 pub spec fn keeps_tail(before: [Point], from: Int, costs: [Point], after: [Point], t: Int) -> Bool {
   if t < from {

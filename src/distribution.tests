@@ -169,3 +169,11 @@ test "a tail that's cut off goes to 0, and so do the times before a new origin" 
   expect distribution.cut_after(2) == Distribution.certain(0)
   expect distribution.earlier_by(5).pairs() == [(0, 2 * quarter), (3, 2 * quarter)]
 }
+
+test "the early times can be followed by themselves, and put back with the weight that they had" {
+  distribution = from_pairs([(3, 1), (5, 1), (8, 2)])
+  expect distribution.given_at_most(5) == from_pairs([(3, 1), (5, 1)])
+  (cost, early) = (from_pairs([(1, 1), (2, 1)]), from_pairs([(7, 1), (9, 3)]))
+  expect distribution.recombined(5, cost, early, 10) == from_pairs([(7, 1), (9, 5), (10, 2)])
+  expect distribution.recombined(2, Distribution.certain(0), early, 10) == distribution
+}

@@ -4,7 +4,8 @@
 // rise from cycle to cycle toward a limit. Then this follows the backlog through enough cycles to
 // come close to that limit, judges the jobs of one more, and adds a bound on the rest of the way.
 import parallel
-import ./analysis { costs_of, highest_bound, queue_after, task_bounds }
+import ./analysis { Queue, costs_of, highest_bound, task_bounds }
+import ./stretch { stretches_of }
 import ./chance { Chance, whole }
 import ./cycle { cycle_of, full_span, latest_offset }
 import ./decay { WarmUp, warm_up }
@@ -92,11 +93,14 @@ fn steady_bound(
   worst_times = costs[..level + 1].map(cost => cost.latest())
   latest: Time = max_time - work_in(start, end + tasks[level].deadline, rivals, worst_times)
 
+  stretches = if plan.cycles > 0 { stretches_of(start, cycle, rivals, costs, limit) } else { [] }
+
   // The residue of rounding would get later with every cycle, so it's cut off and counted as late.
   // So is any backlog that leaves no room for another cycle's times.
   var busy_until = Distribution.certain(0), cut = 0, residue = 0
   for _ in 0..plan.cycles {
-    queue = queue_after(busy_until, start, end, rivals, costs, limit)
+    var queue = Queue { busy_until }
+    for stretch in stretches { stretch.add_to(edit queue, rivals, costs, limit) }
     carried = queue.busy_until.earlier_by(cycle)
     last = min(carried.start_of_tail(queue.residue), latest)
     cut = min(cut + carried.chance_after(last).weight, whole)
