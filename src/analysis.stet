@@ -12,7 +12,8 @@ import ./chance { Chance, whole }
 import ./distribution { Distribution, Point, keeps_tail, tail, total }
 import ./exact {
   Arrival, Outcome, after_instant, after_interval, after_job, all_ways, backlog, bounds_every_job,
-  bounds_lateness, finish_after, is_bound, job_ways, releases_at, runs_past, ways_after,
+  bounds_lateness, finish_after, interval_has_ways, is_bound, job_keeps_ways_positive, job_ways,
+  releases_at, runs_past, ways_after,
 }
 import ./histogram { Bin, Histogram, Time, max_time, runs_over }
 import ./merge_plan { PointLimit }
@@ -152,8 +153,14 @@ pub fn Queue.add_interval(
   limit: PointLimit,
   exact: ProofOnly<List<Outcome>>,
 ) {
+  proved require from <= until and covers_costs(costs, rivals) and covers(@busy_until.points, exact)
+  claim covers(@busy_until.points, after_interval(exact, :queues, from, until, rivals))
+
   var now = from
   while now < until {
+    invariant from <= now <= until
+    invariant covers(@busy_until.points, after_interval(exact, :queues, from, now, rivals))
+
     @add_jobs(
       now,
       rivals,
@@ -161,7 +168,9 @@ pub fn Queue.add_interval(
       limit,
       proof_only(after_interval(exact, :queues, from, now, rivals)),
     )
-    now = next_release(rivals, now, until)
+    next = next_release(rivals, now, until)
+    proof quiet_interval(exact, :queues, from, now + 1, next, rivals)
+    now = next
   }
 }
 
@@ -176,10 +185,19 @@ pub fn highest_bound(
   level: Size,
   limit: PointLimit,
 ) -> Chance {
-  rivals = tasks[..level + 1]
+  proved require from <= until and level < tasks.size and covers_costs(costs, tasks)
+
   spec start = outcomes_of(busy_until.points)
+  claim bounds_jobs_from(result.weight, start, from, until, tasks, level)
+
+  rivals = tasks[..level + 1]
+  proof covers_itself(busy_until)
   var queue = Queue { busy_until }, now = from, highest = 0
   while now < until {
+    invariant from <= now <= until
+    invariant covers(queue.busy_until.points, after_interval(start, :queues, from, now, rivals))
+    invariant bounds_jobs_from(highest, start, from, now, tasks, level)
+
     queue.add_jobs(
       now,
       rivals,
@@ -197,10 +215,13 @@ pub fn highest_bound(
         limit,
         proof_only(after_interval(start, :queues, from, now + 1, rivals)),
       )
+      proof one_more_bound(highest, bound.weight, start, from, now, tasks, level)
       highest = max(highest, bound.weight)
     }
 
-    now = next_release(rivals, now, until)
+    next = next_release(rivals, now, until)
+    proof quiet_interval(start, :queues, from, now + 1, next, rivals)
+    now = next
   }
 
   Chance { weight: highest }

@@ -115,9 +115,7 @@ pub fn Distribution.cut_after(self, time: Time) -> Distribution {
 
 // Counts the times from a later origin. Those before it become 0.
 pub fn Distribution.earlier_by(self, length: Time) -> Distribution {
-  claim every t: Int {
-    if t >= 0 { tail(result.points, t) == tail(@points, t + length) }
-  }
+  claim every t: Int { tail(result.points, t) >= tail(@points, t + length) }
 
   var points = List<Point>()
   for point in @points {
@@ -191,6 +189,11 @@ pub fn Distribution.delayed(
 pub fn Distribution.given_at_most(self, time: Time) -> Distribution {
   require @earliest() <= time
 
+  spec given = @points[..@count_at_most(time)]
+  claim every t: Int {
+    total(given) * tail(result.points, t) >= whole * tail(given, t)
+  }
+
   early = @points[..@count_at_most(time)]
   var points = List<Point>()
   add_rounded(edit points, masses_of(early, whole), early.sum(point => point.weight))
@@ -206,6 +209,13 @@ pub fn Distribution.recombined(
   early: Distribution,
   limit: PointLimit,
 ) -> Distribution {
+  spec count = @count_at_most(time)
+  claim every t: Int {
+    whole * tail(result.points, t)
+      >= total(@points[..count]) * tail(early.points, t)
+        + pairs_after(cost.points, @points[count..], t)
+  }
+
   split = @count_at_most(time)
   var masses = convolve(cost.points, @points[split..], limit), points = List<Point>()
   masses.append(masses_of(early.points, @points[..split].sum(point => point.weight)))
@@ -215,10 +225,17 @@ pub fn Distribution.recombined(
 }
 
 pub fn Distribution.count_at_most(self, time: Time) -> Size {
+  claim result <= @points.size
+  claim every point in @points[..result] { point.time <= time }
+  claim every point in @points[result..] { point.time > time }
+
   @points.partition_point(point => point.time <= time)
 }
 
 fn masses_of(points: [Point], factor: Weight) -> List<Mass> {
+  claim mass_total(result) == factor * total(points)
+  claim every t: Int { mass_tail(result, t) == factor * tail(points, t) }
+
   points.map(point => Mass { time: point.time, amount: i128(point.weight) * factor })
 }
 

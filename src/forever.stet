@@ -4,7 +4,7 @@
 // rise from cycle to cycle toward a limit. Then this follows the backlog through enough cycles to
 // come close to that limit, judges the jobs of one more, and adds a bound on the rest of the way.
 import parallel
-import ./analysis { Queue, costs_of, highest_bound, task_bounds }
+import ./analysis { Queue, costs_of, covers_costs, highest_bound, task_bounds }
 import ./stretch { stretches_of }
 import ./chance { Chance, whole }
 import ./cycle { cycle_of, full_span, latest_offset }
@@ -82,6 +82,8 @@ fn steady_bound(
   limit: PointLimit,
   effort: Size,
 ) -> ForeverBound {
+  proved require level < tasks.size and covers_costs(costs, tasks)
+
   rivals = tasks[..level + 1]
   cycle: Length = cycle_of(rivals) else panic("it divides the cycle of all the tasks")
   plan = affordable_warm_up(rivals, costs, cycle, effort) else return unsettled

@@ -2,7 +2,7 @@
 part of analysis
 
 // Says that the points bound the outcomes' chance of finishing after any time.
-spec fn covers(points: [Point], outcomes: [Outcome]) -> Bool {
+pub spec fn covers(points: [Point], outcomes: [Outcome]) -> Bool {
   (every outcome in outcomes { outcome.ways > 0 })
     and every t: Int { is_bound(tail(points, t), outcomes, t) }
 }
@@ -26,6 +26,29 @@ pub spec fn bounds_job(
   is_bound(weight, after_interval(unpreempted, :preempts, release + 1, due, tasks[..level]), due)
 }
 
+// Says the same of each job that it releases in from..until, if `start` is the backlog before them.
+pub spec fn bounds_jobs_from(
+  weight: Int,
+  start: [Outcome],
+  from: Int,
+  until: Int,
+  tasks: [Task],
+  level: Int,
+) -> Bool {
+  if not (0 <= level < tasks.size) { return false }
+  every release in from..until {
+    if releases_at(tasks[level], release) {
+      bounds_job(
+        weight,
+        after_interval(start, :queues, from, release + 1, tasks[..level + 1]),
+        tasks,
+        level,
+        release,
+      )
+    }
+  }
+}
+
 // Says that a cost bounds the histogram that it came from, in the way that `covers` does.
 spec fn covers_cost(cost: Distribution, histogram: Histogram) -> Bool {
   every t: Int {
@@ -40,16 +63,6 @@ pub spec fn covers_costs(costs: [Distribution], tasks: [Task]) -> Bool {
 
 spec fn weight_past(finish: Int, arrival: Arrival, now: Int, costs: [Point], t: Int) -> Int {
   costs.sum(cost => if finish_after(finish, arrival, now, cost.time) > t { cost.weight } else { 0 })
-}
-
-proof fn job_keeps_ways_positive(outcomes: [Outcome], arrival: Arrival, now: Int, bins: [Bin]) {
-  require every outcome in outcomes { outcome.ways > 0 }
-  claim every outcome in after_job(outcomes, arrival, now, bins) { outcome.ways > 0 }
-
-  if outcomes.last() is some(last) {
-    rest = outcomes[..outcomes.size - 1]
-    job_keeps_ways_positive(rest, arrival, now, bins)
-  }
 }
 
 // A cost that covers its histogram is at least as likely to take any one outcome past t.
@@ -322,6 +335,111 @@ proof fn one_more_job(chances: [Chance], chance: Chance, tasks: [Task], level: I
   require 0 <= level < tasks.size, bounds_every_job(chances, tasks, level, now)
   require releases_at(tasks[level], now), bounds_lateness(chance.weight, tasks, level, now)
   claim bounds_every_job(chances + [chance], tasks, level, now + 1)
+}
+
+proof fn one_more_bound(
+  highest: Int,
+  weight: Int,
+  start: [Outcome],
+  from: Int,
+  now: Int,
+  tasks: [Task],
+  level: Int,
+) {
+  require 0 <= level < tasks.size,
+    all_ways(start) > 0,
+    bounds_jobs_from(highest, start, from, now, tasks, level)
+  require bounds_job(
+    weight,
+    after_interval(start, :queues, from, now + 1, tasks[..level + 1]),
+    tasks,
+    level,
+    now,
+  )
+  claim bounds_jobs_from(max(highest, weight), start, from, now + 1, tasks, level)
+
+  prove every release in from..now + 1 {
+    if releases_at(tasks[level], release) {
+      bounds_job(
+        max(highest, weight),
+        after_interval(start, :queues, from, release + 1, tasks[..level + 1]),
+        tasks,
+        level,
+        release,
+      )
+    }
+  } by {
+    interval_has_ways(start, :queues, from, release + 1, tasks[..level + 1])
+    raising_job_bound(
+      if release < now { highest } else { weight },
+      max(highest, weight),
+      after_interval(start, :queues, from, release + 1, tasks[..level + 1]),
+      tasks,
+      level,
+      release,
+    )
+  }
+}
+
+proof fn raising_job_bound(
+  weight: Int,
+  raised: Int,
+  unpreempted: [Outcome],
+  tasks: [Task],
+  level: Int,
+  release: Int,
+) {
+  require 0 <= level < tasks.size, weight <= raised, all_ways(unpreempted) > 0
+  claim if bounds_job(weight, unpreempted, tasks, level, release) {
+    bounds_job(raised, unpreempted, tasks, level, release)
+  }
+
+  interval_has_ways(
+    unpreempted,
+    :preempts,
+    release + 1,
+    release + tasks[level].deadline,
+    tasks[..level],
+  )
+}
+
+pub proof fn points_as_outcomes(points: [Point], t: Int) {
+  claim all_ways(outcomes_of(points)) == total(points)
+  claim ways_after(outcomes_of(points), t) == tail(points, t)
+}
+
+pub proof fn covers_itself(distribution: Distribution) {
+  spec outcomes = outcomes_of(distribution.points)
+  claim covers(distribution.points, outcomes) and all_ways(outcomes) == whole
+
+  points_as_outcomes(distribution.points, 0)
+  prove every t: Int { is_bound(tail(distribution.points, t), outcomes, t) } by {
+    points_as_outcomes(distribution.points, t)
+  }
+}
+
+// `covers` speaks only of the times that fit in an Int.
+pub proof fn covers_any_time(distribution: Distribution, outcomes: [Outcome], t: Int) {
+  require covers(distribution.points, outcomes)
+  claim is_bound(tail(distribution.points, t), outcomes, t)
+
+  if t > max_time {
+    prove tail(distribution.points, max_time) == 0 and tail(distribution.points, t) == 0
+    prove ways_after(outcomes, t) <= ways_after(outcomes, max_time)
+  } else if t < 0 {
+    prove tail(distribution.points, t) == whole
+    prove ways_after(outcomes, t) <= all_ways(outcomes)
+  }
+}
+
+// Points that are later than some that cover the outcomes cover them too.
+pub proof fn later_points_cover(points: [Point], later: [Point], outcomes: [Outcome]) {
+  require covers(points, outcomes), every t: Int { tail(later, t) >= tail(points, t) }
+  claim covers(later, outcomes)
+
+  prove every t: Int { is_bound(tail(later, t), outcomes, t) } by {
+    scale(all_ways(outcomes), tail(later, t), tail(points, t))
+  }
 }
 
 proof fn no_more_jobs(chances: [Chance], tasks: [Task], level: Int, now: Int, next: Int) {

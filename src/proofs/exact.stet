@@ -106,3 +106,56 @@ proof fn instant_has_ways(outcomes: [Outcome], arrival: Arrival, now: Int, tasks
     )
   }
 }
+
+pub proof fn job_keeps_ways_positive(outcomes: [Outcome], arrival: Arrival, now: Int, bins: [Bin]) {
+  require every outcome in outcomes { outcome.ways > 0 }
+  claim every outcome in after_job(outcomes, arrival, now, bins) { outcome.ways > 0 }
+
+  if outcomes.last() is some(last) {
+    rest = outcomes[..outcomes.size - 1]
+    job_keeps_ways_positive(rest, arrival, now, bins)
+  }
+}
+
+pub proof fn instant_keeps_ways_positive(
+  outcomes: [Outcome],
+  arrival: Arrival,
+  now: Int,
+  tasks: [Task],
+) {
+  require every outcome in outcomes { outcome.ways > 0 }
+  claim every outcome in after_instant(outcomes, arrival, now, tasks) { outcome.ways > 0 }
+
+  if tasks.last() is some(last) {
+    rest = tasks[..tasks.size - 1]
+    instant_keeps_ways_positive(outcomes, arrival, now, rest)
+    job_keeps_ways_positive(
+      after_instant(outcomes, arrival, now, rest),
+      arrival,
+      now,
+      last.histogram.bins,
+    )
+  }
+}
+
+pub proof fn interval_keeps_ways_positive(
+  outcomes: [Outcome],
+  arrival: Arrival,
+  from: Int,
+  until: Int,
+  tasks: [Task],
+) {
+  require every outcome in outcomes { outcome.ways > 0 }
+  claim every outcome in after_interval(outcomes, arrival, from, until, tasks) { outcome.ways > 0 }
+  decreases until - from
+
+  if from < until {
+    interval_keeps_ways_positive(outcomes, arrival, from, until - 1, tasks)
+    instant_keeps_ways_positive(
+      after_interval(outcomes, arrival, from, until - 1, tasks),
+      arrival,
+      until - 1,
+      tasks,
+    )
+  }
+}
