@@ -5,8 +5,8 @@ part proofs/cycle
 import ./chance { Chance }
 import ./exact {
   Arrival, Outcome, after_instant, after_interval, after_job, all_ways, backlog, bounds_every_job,
-  bounds_for_ever, bounds_lateness, interval_has_ways, is_bound, job_ways, releases_at, runs_past,
-  ways_after,
+  bounds_for_ever, bounds_lateness, interval_has_ways, is_bound, job_past, job_ways, one_more_bin,
+  releases_at, ways_after,
 }
 import ./histogram { Bin, Histogram }
 import ./load { fits_at_worst, worst_share }

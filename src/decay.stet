@@ -8,9 +8,22 @@
 // may overrun its allowance, but so seldom that the chance of all the work running late by any
 // amount falls off at a fixed rate. What the shares leave spare then adds up, cycle after cycle, to
 // an ever larger amount that old work would have to be late by.
+
+part proofs/decay
+
 import big { Integer }
-import ./chance { Chance }
-import ./growth { grown, one, shrunk_certainty, steps_per_fold }
+import ./chance { Chance, whole }
+import ./cycle { have_started, is_cycle }
+import ./exact {
+  Arrival, Outcome, after_instant, after_interval, after_job, all_ways, backlog, instant_has_ways,
+  instant_keeps_ways_positive, interval_has_ways, interval_keeps_ways_positive, is_bound,
+  job_by_bins, job_ways, releases_at, ways_after, ways_past,
+}
+import ./growth {
+  cancel, growth_adds, growth_chains, growth_is_enough, growth_scales, growth_weakens, grown,
+  no_growth, one, plainly_under, rounded_growth, shrunk_certainty, stays_under, steps_per_fold,
+}
+import ./histogram { Bin, Histogram }
 import ./workload { Length, Task }
 
 // Time is measured here in grains, of which a unit of time has this many.
@@ -24,7 +37,11 @@ data Decay { step: i128, shares: List<Share> } where step > 0
 
 // After this many cycles from an idle start, all that came before adds at most `remainder` to the
 // chance that a job is late.
-pub data WarmUp { cycles: Size, remainder: Chance }
+pub type WarmUp {
+  pub readonly cycles: Size,
+  pub readonly remainder: Chance,
+  decay: ProofOnly<Decay>,
+}
 
 // This many steps take a certainty to just under 1e-13.
 const enough_steps = 30 * steps_per_fold
@@ -32,12 +49,18 @@ const enough_steps = 30 * steps_per_fold
 // Plans the fewest cycles that leave the last task a remainder under 1e-13, or else `max_cycles`.
 // Returns none if the mean load is too near 100% for any shares to fit.
 pub fn warm_up(tasks: [Task], cycle: Length, max_cycles: Size) -> WarmUp? {
+  claim if result is some(plan) { plan.is_for(tasks, cycle) }
+
   decays = proposed_decays(tasks)
   needed = decays.filter_map(decay => decay.cycles_needed(tasks, cycle, max_cycles)).min()
   cycles = needed else max_cycles
   best = try decays.max_by(decay => decay.steps_after(cycles, tasks, cycle))
   if not best.holds_for(tasks) { panic("the shares were proposed with a margin") }
-  WarmUp { cycles, remainder: shrunk_certainty(best.steps_after(cycles, tasks, cycle)) }
+  WarmUp {
+    cycles,
+    remainder: shrunk_certainty(best.steps_after(cycles, tasks, cycle)),
+    decay: proof_only(best),
+  }
 }
 
 // The grains of each unit of time that no task is allowed.
@@ -46,9 +69,18 @@ fn Decay.spare(self) -> Int { grains - @shares.sum() }
 // How late old work would have to be to make a job late, in grains, with no cycles in between. The
 // job has what the tasks above leave until its deadline, less one more job of each task.
 fn Decay.head_start(self, tasks: [Task]) -> i128 {
+  require @shares.size == tasks.size
+  claim result == @exact_head_start(tasks)
+
   level = tasks.size - 1
   var lead = i128(@spare() + @shares[level]) * tasks[level].deadline
-  for i, task in tasks { lead -= i128(@shares[i]) * task.period }
+  for i, task in tasks {
+    invariant lead
+      == (@spare() + @shares[level]) * tasks[level].deadline - @one_job_each(tasks[..i])
+
+    lead -= i128(@shares[i]) * task.period
+  }
+
   lead
 }
 
@@ -64,6 +96,10 @@ fn Decay.cycles_needed(self, tasks: [Task], cycle: Length, max_cycles: Size) -> 
 
 // This check is exact, so no bound depends on the floats that proposed the shares.
 fn Decay.holds_for(self, tasks: [Task]) -> Bool {
+  claim if result {
+    @shares.size == tasks.size and @shares.sum() <= grains and @allows(tasks)
+  }
+
   if @shares.size != tasks.size or @spare() <= 0 { return false }
   for i, task in tasks {
     if not is_enough(@shares[i], task, @step) { return false }
@@ -74,8 +110,13 @@ fn Decay.holds_for(self, tasks: [Task]) -> Bool {
 
 // Says whether a job, on average, doesn't multiply a chance that grows with its overrun.
 fn is_enough(share: Share, task: Task, step: i128) -> Bool {
+  require step > 0
+  claim result == allows(share * task.period, task.histogram, step)
+
   var total = Integer.from_int(0)
-  for bin in task.histogram.bins {
+  for at, bin in task.histogram.bins {
+    invariant total.value() == total_growth(task.histogram.bins[..at], share * task.period, step)
+
     unused = i128(share) * task.period - i128(bin.time) * grains
     total = total.add(grown(-unused.floor_div(step)).mul_int(bin.count))
   }

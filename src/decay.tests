@@ -1,6 +1,4 @@
-import ./chance { whole }
 import ./cycle { cycle_of }
-import ./histogram { Bin, Histogram }
 import ./model { Tiny }
 import ./task_file { parse }
 
@@ -28,8 +26,8 @@ test "with too few cycles, the remainder is as large as that bound says" {
 }
 
 test "a distant deadline needs no cycles, and still has a remainder" {
-  expect warm_up_for("task a period 10 deadline 1000\n5 3\n15 1", 1000)
-    == WarmUp { cycles: 0, remainder: Chance { weight: 1 } }
+  plan = warm_up_for("task a period 10 deadline 1000\n5 3\n15 1", 1000) else panic("it fits")
+  expect plan.cycles == 0 and plan.remainder.weight == 1
 }
 
 test "no shares fit a mean load of 100%, or one that's a hair under" {

@@ -52,7 +52,7 @@ proof fn work_in_cycle(tasks: [Task], cycle: Int, time: Int) {
   }
 }
 
-spec fn have_started(tasks: [Task], time: Int) -> Bool {
+pub spec fn have_started(tasks: [Task], time: Int) -> Bool {
   every task in tasks { task.offset <= time }
 }
 
@@ -139,29 +139,6 @@ spec fn in_ratio(first: Int, second: Int, shift: Shift) -> Bool {
 spec fn are_alike(first: [Outcome], second: [Outcome], now: Int, shift: Shift) -> Bool {
   in_ratio(all_ways(first), all_ways(second), shift) and every t in now..=shift.due {
     in_ratio(ways_after(first, t), ways_after(second, t + shift.cycle), shift)
-  }
-}
-
-// The ways that one more job of this cost takes past t, which isn't before `now`.
-spec fn ways_past(outcomes: [Outcome], arrival: Arrival, now: Int, cost: Int, t: Int) -> Int {
-  if arrival is :queues and now + cost > t { return all_ways(outcomes) }
-  ways_after(outcomes, max(t - cost, now))
-}
-
-spec fn job_past(outcomes: [Outcome], arrival: Arrival, now: Int, bins: [Bin], t: Int) -> Int {
-  outcomes.sum(outcome => outcome.ways * runs_past(outcome.finish, arrival, now, bins, t))
-}
-
-proof fn one_more_bin(outcomes: [Outcome], arrival: Arrival, now: Int, bins: [Bin], t: Int) {
-  require now <= t, bins.size > 0
-
-  spec last = bins[bins.size - 1]
-  claim job_past(outcomes, arrival, now, bins, t)
-    == job_past(outcomes, arrival, now, bins[..bins.size - 1], t)
-      + last.count * ways_past(outcomes, arrival, now, last.time, t)
-
-  if outcomes.size > 0 {
-    one_more_bin(outcomes[..outcomes.size - 1], arrival, now, bins, t)
   }
 }
 

@@ -91,7 +91,7 @@ pub proof fn interval_has_ways(
   }
 }
 
-proof fn instant_has_ways(outcomes: [Outcome], arrival: Arrival, now: Int, tasks: [Task]) {
+pub proof fn instant_has_ways(outcomes: [Outcome], arrival: Arrival, now: Int, tasks: [Task]) {
   require all_ways(outcomes) > 0
   claim all_ways(after_instant(outcomes, arrival, now, tasks)) > 0
 
@@ -157,5 +157,40 @@ pub proof fn interval_keeps_ways_positive(
       until - 1,
       tasks,
     )
+  }
+}
+
+// The ways that one more job of this cost takes past t, which isn't before `now`.
+pub spec fn ways_past(outcomes: [Outcome], arrival: Arrival, now: Int, cost: Int, t: Int) -> Int {
+  if arrival is :queues and now + cost > t { return all_ways(outcomes) }
+  ways_after(outcomes, max(t - cost, now))
+}
+
+pub spec fn job_past(outcomes: [Outcome], arrival: Arrival, now: Int, bins: [Bin], t: Int) -> Int {
+  outcomes.sum(outcome => outcome.ways * runs_past(outcome.finish, arrival, now, bins, t))
+}
+
+pub proof fn one_more_bin(outcomes: [Outcome], arrival: Arrival, now: Int, bins: [Bin], t: Int) {
+  require now <= t, bins.size > 0
+
+  spec last = bins[bins.size - 1]
+  claim job_past(outcomes, arrival, now, bins, t)
+    == job_past(outcomes, arrival, now, bins[..bins.size - 1], t)
+      + last.count * ways_past(outcomes, arrival, now, last.time, t)
+
+  if outcomes.size > 0 {
+    one_more_bin(outcomes[..outcomes.size - 1], arrival, now, bins, t)
+  }
+}
+
+// The ways past t after one more job, added up bin by bin.
+pub proof fn job_by_bins(outcomes: [Outcome], arrival: Arrival, now: Int, bins: [Bin], t: Int) {
+  require now <= t
+  claim job_past(outcomes, arrival, now, bins, t)
+    == bins.sum(bin => bin.count * ways_past(outcomes, arrival, now, bin.time, t))
+
+  if bins.size > 0 {
+    job_by_bins(outcomes, arrival, now, bins[..bins.size - 1], t)
+    one_more_bin(outcomes, arrival, now, bins, t)
   }
 }
