@@ -9,15 +9,17 @@
 // amount falls off at a fixed rate. What the shares leave spare then adds up, cycle after cycle, to
 // an ever larger amount that old work would have to be late by.
 
-part proofs/decay
+part proofs/decay, proofs/tracking, proofs/warm_up
 
 import big { Integer }
+import ./analysis { bounds_job, bounds_jobs_from }
 import ./chance { Chance, whole }
 import ./cycle { have_started, is_cycle }
 import ./exact {
-  Arrival, Outcome, after_instant, after_interval, after_job, all_ways, backlog, instant_has_ways,
-  instant_keeps_ways_positive, interval_has_ways, interval_keeps_ways_positive, is_bound,
-  job_by_bins, job_ways, releases_at, ways_after, ways_past,
+  Arrival, Outcome, after_instant, after_interval, after_job, all_ways, backlog, bounds_for_ever,
+  bounds_lateness, instant_has_ways, instant_keeps_ways_positive, interval_has_ways,
+  interval_keeps_ways_positive, is_bound, job_by_bins, job_keeps_ways_positive, job_ways,
+  releases_at, ways_after, ways_past,
 }
 import ./growth {
   cancel, growth_adds, growth_chains, growth_is_enough, growth_scales, growth_weakens, grown,

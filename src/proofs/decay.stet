@@ -309,7 +309,7 @@ spec fn Decay.front(self, tasks: [Task], now: Int, since: Int) -> Int {
 }
 
 // Kingman's bound: however long the line has run, its backlog is light.
-pub proof fn backlog_is_light(decay: Decay, tasks: [Task], now: Int, due: Int) {
+proof fn backlog_is_light(decay: Decay, tasks: [Task], now: Int, due: Int) {
   require decay.allows(tasks), decay.shares.size == tasks.size, decay.shares.sum() <= grains
   claim is_light(backlog(tasks, now), now, decay.front(tasks, now, now), due, decay.step)
   decreases now
