@@ -16,9 +16,8 @@ pub spec fn is_cycle(cycle: Int, tasks: [Task]) -> Bool {
   cycle > 0 and every task in tasks { cycle % task.period == 0 }
 }
 
-pub spec fn spans_two(cycle: Int, workload: Workload) -> Bool {
-  is_cycle(cycle, workload.tasks)
-    and every task in workload.tasks { task.offset + 2 * cycle <= workload.span }
+pub spec fn spans_two(cycle: Int, tasks: [Task], span: Int) -> Bool {
+  is_cycle(cycle, tasks) and every task in tasks { task.offset + 2 * cycle <= span }
 }
 
 // Returns the least common multiple of the periods, or none if it doesn't fit in an Int.
@@ -33,45 +32,56 @@ pub fn cycle_of(tasks: [Task]) -> Int? {
   cycle
 }
 
-pub fn latest_offset(tasks: [Task]) -> Int { tasks.map(task => task.offset).max() else 0 }
+pub fn latest_offset(tasks: [Task]) -> Int {
+  claim have_started(tasks, result)
+
+  tasks.map(task => task.offset).max() else 0
+}
 
 // Once the tasks have all started, it takes one cycle for their backlog to build up, and another to
 // judge each job with that backlog. Returns the end of the second, or none if no span is that long.
 pub fn full_span(tasks: [Task]) -> Length? {
+  claim if result is some(span) {
+    cycle_of(tasks) is some(cycle) and spans_two(cycle, tasks, span)
+  }
+
   cycle = try Length.of(try cycle_of(tasks))
   Length.of(latest_offset(tasks) + 2 * cycle)
 }
 
 pub fn has_short_span(workload: Workload) -> Bool {
   claim if not result {
-    cycle_of(workload.tasks) is some(cycle) and spans_two(cycle, workload)
+    cycle_of(workload.tasks) is some(cycle) and spans_two(cycle, workload.tasks, workload.span)
   }
 
   needed = full_span(workload.tasks) else return true
   workload.span < needed
 }
 
-// If the worst case fits and the span isn't short, a task's highest bound holds for all its jobs.
+// If the worst case fits down to a task, and the span has two cycles, the task's highest bound
+// holds for all its jobs.
 pub proof fn later_jobs_are_no_riskier(
   chances: [Chance],
   weight: Int,
-  workload: Workload,
+  tasks: [Task],
+  span: Int,
   level: Int,
 ) {
-  require fits_at_worst(workload.tasks), not has_short_span(workload)
-  require bounds_every_job(chances, workload.tasks, level, workload.span)
+  require 0 <= level < tasks.size, fits_at_worst(tasks[..level + 1])
+  require cycle_of(tasks) is some(cycle) and spans_two(cycle, tasks, span)
+  require bounds_every_job(chances, tasks, level, span)
   require every chance in chances { chance.weight <= weight }
-  claim bounds_for_ever(weight, workload.tasks, level)
+  claim bounds_for_ever(weight, tasks, level)
 
-  if cycle_of(workload.tasks) is some(cycle) {
-    share_of_cycle(workload.tasks, cycle)
-    task = workload.tasks[level]
+  if cycle_of(tasks) is some(cycle) {
+    share_of_cycle(tasks[..level + 1], cycle)
+    task = tasks[level]
     prove every job: Int {
       if job >= 0 {
-        bounds_lateness(weight, workload.tasks, level, task.offset + job * task.period)
+        bounds_lateness(weight, tasks, level, task.offset + job * task.period)
       }
     } by {
-      highest_bounds_job(chances, weight, workload, level, cycle, job)
+      highest_bounds_job(chances, weight, tasks, span, level, cycle, job)
     }
   }
 }

@@ -51,7 +51,7 @@ const enough_steps = 30 * steps_per_fold
 // Plans the fewest cycles that leave the last task a remainder under 1e-13, or else `max_cycles`.
 // Returns none if the mean load is too near 100% for any shares to fit.
 pub fn warm_up(tasks: [Task], cycle: Length, max_cycles: Size) -> WarmUp? {
-  claim if result is some(plan) { plan.is_for(tasks, cycle) }
+  claim if result is some(plan) { plan.is_for(tasks, cycle) and plan.remainder.weight > 0 }
 
   decays = proposed_decays(tasks)
   needed = decays.filter_map(decay => decay.cycles_needed(tasks, cycle, max_cycles)).min()

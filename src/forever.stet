@@ -3,21 +3,41 @@
 // If the worst case fits, two cycles show every case. Otherwise work carries over, and the odds
 // rise from cycle to cycle toward a limit. Then this follows the backlog through enough cycles to
 // come close to that limit, judges the jobs of one more, and adds a bound on the rest of the way.
+
+part proofs/forever
+
 import parallel
-import ./analysis { Queue, costs_of, covers_costs, highest_bound, task_bounds }
-import ./stretch { stretches_of }
+import ./analysis {
+  Queue, costs_of, covers, covers_any_time, covers_costs, covers_itself, highest_bound, outcomes_of,
+  points_as_outcomes, task_bounds,
+}
 import ./chance { Chance, whole }
-import ./cycle { cycle_of, full_span, latest_offset }
-import ./decay { WarmUp, warm_up }
-import ./distribution { Distribution }
+import ./cycle { cycle_of, full_span, later_jobs_are_no_riskier, latest_offset }
+import ./decay {
+  Setting, WarmUp, late_ways, later_model_tracks, tracking_bounds_all, tracking_goes_on,
+  tracks_at_first, warm_up,
+}
+import ./distribution { Distribution, tail }
+import ./exact {
+  after_interval, all_ways, bounds_every_job, bounds_for_ever, certainty_is_a_bound,
+  interval_has_ways, lower_tasks_change_nothing,
+}
 import ./histogram { Time, max_time }
-import ./load
+import ./load { fits_at_worst, is_overload }
 import ./merge_plan { PointLimit }
 import ./response { releases_before, work_in }
+import ./stretch { are_stretches, end_of, stretches_of }
 import ./workload { Length, Task, Workload }
 
 // A bound that hasn't settled is safe, but may be more than 1e-12 above the least that would be.
 pub data ForeverBound { chance: Chance, has_settled: Bool }
+
+pub spec fn ForeverBound.is_right_for(self, tasks: [Task], level: Int) -> Bool {
+  // No job of the task, however long the line has run, is likelier to be late.
+  bounds_for_ever(@chance.weight, tasks, level)
+    and (not is_overload(tasks[..level + 1]) or @chance.weight == whole)
+    and (fits_at_worst(tasks[..level + 1]) or @chance.weight > 0)
+}
 
 const max_jobs = 2_000_000
 
@@ -42,25 +62,69 @@ pub fn usable_full_span(tasks: [Task]) -> Length {
   Workload.new(copy tasks, span).span
 }
 
-// `span_bounds` has the bounds of each task's jobs in the span. The tasks' full span must be
-// usable.
+// `span_bounds` has the bounds of each task's jobs in the span. The full span has to be usable.
 pub fn bounds(
   workload: Workload,
   span_bounds: [List<Chance>],
   limit: PointLimit,
 ) -> List<ForeverBound> {
+  proved require span_bounds.size == workload.tasks.size and every level, chances in span_bounds {
+    bounds_every_job(chances, workload.tasks, level, workload.span)
+  }
+
+  claim result.size == workload.tasks.size
+  claim every level, bound in result { bound.is_right_for(workload.tasks, level) }
+
   tasks = workload.tasks
-  full = full_span(tasks) else panic("the full span is usable")
   costs = costs_of(tasks, limit)
   (overloads, fits) = (load.overloads(tasks), load.worst_case_fits(tasks))
   parallel.filled_by(tasks.size, level => {
-    if overloads[level] { return settled_at(whole) }
-    in_span = highest(span_bounds[level])
-    if in_span.chance.weight == whole { return in_span }
-    if not fits[level] { return steady_bound(tasks, costs, level, limit, max_effort) }
-    if workload.span >= full { return in_span }
-    highest(task_bounds(tasks, costs, level, full, limit))
+    proof certainty_is_a_bound(tasks, level)
+    if overloads[level] or highest(span_bounds[level]).weight == whole {
+      ForeverBound { chance: certainty, has_settled: true }
+    } else if fits[level] {
+      ForeverBound {
+        chance: repeating_bound(workload, span_bounds[level], costs, level, limit),
+        has_settled: true,
+      }
+    } else {
+      steady_bound(tasks, costs, level, limit, max_effort)
+    }
   })
+}
+
+const certainty = Chance { weight: whole }
+
+// The bound of a task whose worst case fits.
+fn repeating_bound(
+  workload: Workload,
+  in_span: [Chance],
+  costs: [Distribution],
+  level: Size,
+  limit: PointLimit,
+) -> Chance {
+  proved require level < workload.tasks.size and fits_at_worst(workload.tasks[..level + 1])
+  proved require covers_costs(costs, workload.tasks)
+    and bounds_every_job(in_span, workload.tasks, level, workload.span)
+  claim bounds_for_ever(result.weight, workload.tasks, level)
+
+  tasks = workload.tasks
+  full = full_span(tasks) else panic("the full span is usable")
+  chances = if workload.span >= full {
+    copy in_span
+  } else {
+    task_bounds(tasks, costs, level, full, limit)
+  }
+
+  bound = highest(chances)
+  proof later_jobs_are_no_riskier(chances, bound.weight, tasks, max(workload.span, full), level)
+  bound
+}
+
+fn highest(chances: [Chance]) -> Chance {
+  claim every chance in chances { chance.weight <= result.weight }
+
+  chances.max_by(chance => chance.weight) else panic("each task has a job")
 }
 
 // A bound has settled if stopping adds no more than this to it.
@@ -73,8 +137,9 @@ const max_effort = 30_000_000
 // This many cycles are allowed whatever their effort, so that a huge cycle can still settle.
 const min_cycles = 4
 
-const unsettled = ForeverBound { chance: Chance { weight: whole }, has_settled: false }
+const unsettled = ForeverBound { chance: certainty, has_settled: false }
 
+// The bound of a task whose work can carry over, but doesn't pile up.
 fn steady_bound(
   tasks: [Task],
   costs: [Distribution],
@@ -83,38 +148,104 @@ fn steady_bound(
   effort: Size,
 ) -> ForeverBound {
   proved require level < tasks.size and covers_costs(costs, tasks)
+  claim bounds_for_ever(result.chance.weight, tasks, level) and result.chance.weight > 0
 
+  proof certainty_is_a_bound(tasks, level)
   rivals = tasks[..level + 1]
+  start: Time = latest_offset(rivals)
   cycle: Length = cycle_of(rivals) else panic("it divides the cycle of all the tasks")
   plan = affordable_warm_up(rivals, costs, cycle, effort) else return unsettled
-  if plan.remainder.weight == whole { return unsettled }
+  if plan.remainder == certainty { return unsettled }
 
-  // Every cycle is followed as if it were the first after the tasks have all started.
-  start: Time = latest_offset(rivals)
-  end: Time = start + cycle
-  worst_times = costs[..level + 1].map(cost => cost.latest())
-  latest: Time = max_time - work_in(start, end + tasks[level].deadline, rivals, worst_times)
+  backlog = warmed_backlog(plan, rivals, costs, start, cycle, limit)
+  found = highest_bound(backlog.busy_until, start, start + cycle, rivals, costs, level, limit)
+  weight = backlog.cut + found.weight + plan.remainder.weight
+  proof tracking_bounds_all(
+    Setting { plan, tasks: rivals, start, cycle },
+    outcomes_of(backlog.busy_until.points),
+    backlog.cut,
+    found.weight,
+  )
+  proof lower_tasks_change_nothing(weight, tasks, level)
+  ForeverBound {
+    chance: Chance { weight: Int(min(weight, whole)) },
+    has_settled: max(backlog.cut - backlog.residue, 0) + plan.remainder.weight <= settled_excess,
+  }
+}
 
-  stretches = if plan.cycles > 0 { stretches_of(start, cycle, rivals, costs, limit) } else { [] }
+// The residue of rounding would get later with every cycle, so it's cut off, and so is any backlog
+// that leaves no room for another cycle's times. `cut` is all that weight, which counts as late,
+// and `residue` is as much of it as rounding can explain.
+data Backlog { busy_until: Distribution, cut: i128 = 0, residue: Size = 0 } where cut >= 0
 
-  // The residue of rounding would get later with every cycle, so it's cut off and counted as late.
-  // So is any backlog that leaves no room for another cycle's times.
-  var busy_until = Distribution.certain(0), cut = 0, residue = 0
-  for _ in 0..plan.cycles {
-    var queue = Queue { busy_until }
-    for stretch in stretches { stretch.add_to(edit queue, rivals, costs, limit) }
+// Follows the planned cycles from an idle processor, each as if it were the one from `start`.
+fn warmed_backlog(
+  plan: WarmUp,
+  rivals: [Task],
+  costs: [Distribution],
+  start: Time,
+  cycle: Length,
+  limit: PointLimit,
+) -> Backlog {
+  spec setting = Setting { plan, tasks: rivals, start, cycle }
+  proved require setting.is_sound() and covers_costs(costs, rivals)
+  claim tracks(setting, result.busy_until, result.cut, start, 0)
+
+  var backlog = Backlog { busy_until: Distribution.certain(0) }
+  proof idle_tracks(setting, backlog.busy_until)
+  if plan.cycles == 0 { return backlog }
+
+  stretches = stretches_of(start, cycle, rivals, costs, limit)
+  worst_times = rivals.map(rival => rival.histogram.worst())
+  last_due: Time = start + cycle + rivals[rivals.size - 1].deadline
+  latest: Time = max_time - work_in(start, last_due, rivals, worst_times)
+  for done in 0..plan.cycles {
+    invariant tracks(setting, backlog.busy_until, backlog.cut, start, plan.cycles - done)
+
+    spec earlier_cut = backlog.cut
+    var queue = Queue { busy_until: backlog.busy_until }
+    for i, stretch in stretches {
+      invariant end_of(stretches[..i], start) >= start
+      invariant tracks(
+        setting,
+        queue.busy_until,
+        earlier_cut,
+        end_of(stretches[..i], start),
+        plan.cycles - done,
+      )
+
+      spec before = queue.busy_until
+      stretch.add_to(edit queue, rivals, costs, limit)
+      proof stretch_tracks(
+        setting,
+        before,
+        queue.busy_until,
+        earlier_cut,
+        stretch.from,
+        stretch.until,
+        plan.cycles - done,
+      )
+    }
+
     carried = queue.busy_until.earlier_by(cycle)
     last = min(carried.start_of_tail(queue.residue), latest)
-    cut = min(cut + carried.chance_after(last).weight, whole)
-    residue += queue.residue
-    busy_until = carried.cut_after(last)
+    backlog = Backlog {
+      busy_until: carried.cut_after(last),
+      cut: backlog.cut + carried.chance_after(last).weight,
+      residue: backlog.residue + queue.residue,
+    }
+
+    proof next_cycle_tracks(
+      setting,
+      queue.busy_until,
+      earlier_cut,
+      backlog.busy_until,
+      backlog.cut,
+      plan.cycles - done - 1,
+    )
   }
 
-  found = highest_bound(busy_until, start, end, tasks, costs, level, limit)
-  ForeverBound {
-    chance: Chance { weight: min(found.weight + cut + plan.remainder.weight, whole) },
-    has_settled: max(cut - residue, 0) + plan.remainder.weight <= settled_excess,
-  }
+  backlog
 }
 
 fn affordable_warm_up(
@@ -123,6 +254,8 @@ fn affordable_warm_up(
   cycle: Length,
   effort: Size,
 ) -> WarmUp? {
+  claim if result is some(plan) { plan.is_for(rivals, cycle) and plan.remainder.weight > 0 }
+
   var cycle_effort = 0
   for i, rival in rivals {
     cycle_effort += cycle / rival.period * (effort_per_job + costs[i].points.size)
@@ -134,12 +267,4 @@ fn affordable_warm_up(
   // It won't settle, so the time is only spent if that takes off nearly all of the remainder.
   at_once = try warm_up(rivals, cycle, 0)
   if plan.remainder.weight <= at_once.remainder.weight / 100 { plan } else { at_once }
-}
-
-fn highest(chances: [Chance]) -> ForeverBound {
-  settled_at(chances.map(chance => chance.weight).max() else panic("each task has a job"))
-}
-
-fn settled_at(weight: Int) -> ForeverBound {
-  ForeverBound { chance: Chance { weight }, has_settled: true }
 }

@@ -69,7 +69,7 @@ test "no job of a long run is riskier than the bound, which is tight if it has t
     if tiny.is_overloaded(level) { break }
 
     // At a load of 90%, this many ticks bring the odds within 1e-13 of their limit.
-    highest = tiny.highest_chance(level, if tiny.fits_at_worst(level) { 1000 } else { 12_000 })
+    truth = tiny.highest_chance(level, if tiny.fits_at_worst(level) { 1000 } else { 12_000 })
     for limit in [2, 20, 2000] {
       found = if tiny.fits_at_worst(level) {
         above = Workload.new(copy workload.tasks[..level + 1], workload.span)
@@ -79,10 +79,10 @@ test "no job of a long run is riskier than the bound, which is tight if it has t
       }
 
       // The floats' own errors are under 1e-12 of the chance.
-      expect found.float() >= highest * (1.0 - 1e-12)
-      expect (found.chance.weight == 0) == (tiny.fits_at_worst(level) and highest == 0.0)
+      expect found.float() >= truth * (1.0 - 1e-12)
+      expect (found.chance.weight == 0) == (tiny.fits_at_worst(level) and truth == 0.0)
       if limit == 2000 and (tiny.fits_at_worst(level) or tiny.mean_percent(level) <= 90) {
-        expect found.has_settled and found.float() <= highest + 1e-12
+        expect found.has_settled and found.float() <= truth + 1e-12
       }
     }
   }

@@ -39,6 +39,7 @@ pub fn grown(steps: i128) -> Integer {
 
 // Returns a certainty after it has shrunk by this many steps. It never reaches 0.
 pub fn shrunk_certainty(steps: i128) -> Chance {
+  claim result.weight > 0
   claim result.weight == whole or stays_under(whole, result.weight, -steps)
 
   proof growth_is_enough(-max(steps, 0))

@@ -27,6 +27,18 @@ pub spec fn fits_at_worst(tasks: [Task]) -> Bool {
   worst_share(tasks).work <= worst_share(tasks).time
 }
 
+pub proof fn fewer_tasks_fit(tasks: [Task], count: Int) {
+  require 0 <= count <= tasks.size, fits_at_worst(tasks)
+  claim fits_at_worst(tasks[..count])
+
+  if count < tasks.size {
+    time_is_positive(tasks[..tasks.size - 1])
+    fewer_tasks_fit(tasks[..tasks.size - 1], count)
+  }
+}
+
+proof fn time_is_positive(tasks: [Task]) { claim worst_share(tasks).time > 0 }
+
 pub spec fn is_overload(tasks: [Task]) -> Bool {
   mean_share(tasks).work >= mean_share(tasks).time and not fits_at_worst(tasks)
 }

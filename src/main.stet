@@ -5,9 +5,9 @@ import system
 import ./analysis
 import ./chance { Chance }
 import ./cycle { full_span, has_short_span, later_jobs_are_no_riskier }
-import ./exact { bounds_every_job, bounds_for_ever, raising_bounds }
+import ./exact { bounds_every_job, bounds_for_ever, raising_bounds, raising_for_ever }
 import ./forever { usable_full_span }
-import ./load { fits_at_worst, is_overload }
+import ./load { fewer_tasks_fit, fits_at_worst, is_overload }
 import ./merge_plan { PointLimit }
 import ./report { Report }
 import ./simulation
@@ -84,6 +84,11 @@ fn assess(take workload: Workload, options: Options) -> Report {
     }
   }
 
+  // No job, however long the line has run, is likelier to be late than its task's forever bound.
+  claim every level, verdict in result.verdicts {
+    if verdict.forever is some(shown) { shown.is_right_for((old workload).tasks, level) }
+  }
+
   // A task is overloaded just when its work and that of the tasks above it piles up.
   claim every level, verdict in result.verdicts {
     verdict.is_overloaded == is_overload((old workload).tasks[..level + 1])
@@ -118,12 +123,22 @@ fn assess(take workload: Workload, options: Options) -> Report {
     prove every level, verdict in verdicts {
       bounds_for_ever(verdict.bounds[verdict.worst_job()].weight, workload.tasks, level)
     } by {
+      fewer_tasks_fit(workload.tasks, level + 1)
       later_jobs_are_no_riskier(
         verdict.bounds,
         verdict.bounds[verdict.worst_job()].weight,
-        workload,
+        workload.tasks,
+        workload.span,
         level,
       )
+    }
+  }
+
+  prove every level, verdict in verdicts {
+    if verdict.forever is some(shown) { shown.is_right_for(workload.tasks, level) }
+  } by {
+    if verdict.forever is some(shown) {
+      raising_for_ever(lasting[level].chance.weight, shown.chance.weight, workload.tasks, level)
     }
   }
 

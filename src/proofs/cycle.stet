@@ -304,7 +304,9 @@ proof fn alike_keeps_bound(weight: Int, first: [Outcome], second: [Outcome], shi
 
 // The main step: a bound on a job after the first cycle is a bound on the job a cycle later.
 proof fn bound_repeats(weight: Int, tasks: [Task], level: Int, release: Int, cycle: Int) {
-  require 0 <= level < tasks.size, is_cycle(cycle, tasks), cycle_work(tasks, cycle) <= cycle
+  require 0 <= level < tasks.size,
+    is_cycle(cycle, tasks),
+    cycle_work(tasks[..level + 1], cycle) <= cycle
   require have_started(tasks, release - cycle), bounds_lateness(weight, tasks, level, release)
   claim bounds_lateness(weight, tasks, level, release + cycle)
 
@@ -328,18 +330,19 @@ proof fn bound_repeats(weight: Int, tasks: [Task], level: Int, release: Int, cyc
 proof fn highest_bounds_job(
   chances: [Chance],
   weight: Int,
-  workload: Workload,
+  tasks: [Task],
+  span: Int,
   level: Int,
   cycle: Int,
   job: Int,
 ) {
-  require 0 <= level < workload.tasks.size, job >= 0, spans_two(cycle, workload)
-  require cycle_work(workload.tasks, cycle) <= cycle
-  require bounds_every_job(chances, workload.tasks, level, workload.span)
+  require 0 <= level < tasks.size, job >= 0, spans_two(cycle, tasks, span)
+  require cycle_work(tasks[..level + 1], cycle) <= cycle
+  require bounds_every_job(chances, tasks, level, span)
   require every chance in chances { chance.weight <= weight }
 
-  spec task = workload.tasks[level]
-  claim bounds_lateness(weight, workload.tasks, level, task.offset + job * task.period)
+  spec task = tasks[level]
+  claim bounds_lateness(weight, tasks, level, task.offset + job * task.period)
 
   decreases job
 
@@ -348,7 +351,7 @@ proof fn highest_bounds_job(
   // A job in the span has its own bound, and a later one has that of the job a cycle before it.
   if job >= chances.size {
     earlier = job - cycle / task.period
-    highest_bounds_job(chances, weight, workload, level, cycle, earlier)
-    bound_repeats(weight, workload.tasks, level, release - cycle, cycle)
+    highest_bounds_job(chances, weight, tasks, span, level, cycle, earlier)
+    bound_repeats(weight, tasks, level, release - cycle, cycle)
   }
 }
