@@ -25,7 +25,11 @@ expect_text out 'inspect    4    62000   80000  1.001e-5'
 expect_text out 'consistent with every bound'
 expect_text out 'Try --span 82000.'
 
-# README.md's example gets no warning about its span.
+# README.md's example.
+expect_exit 0 "$PROGRAM" "$plates" --forever --tolerance 1e-4
+expect_text out 'archive     3          3  1.885e-7  0          1.885e-7  acceptable'
+
+# Its full span gets no warning about its length.
 expect_exit 0 "$PROGRAM" "$plates" --span 82000 --tolerance 1e-4
 test "$(grep -c 'two cycles' out)" = 0
 
