@@ -61,7 +61,8 @@ None.
   never 0 and, merging and rounding aside, at most 1e-12 above the least figure that holds for all
   the task's jobs.
 - If getting that close would take too long, the task gets a safe figure, 1 if need be, and a line
-  that says that it did not settle. Those lines come in order, just before the report's last.
+  that says that it did not settle. Those lines come in order, just before the report's last. A task
+  with a bound of 1 in the span gets 1 and no such line.
 - With `--forever`, the job table, the other columns, the simulation and the advice to try more
   points still cover just the span, which is N if it's left out.
 - With `--forever`, a run is refused at once, whatever the span, if N is over 1e18 or over 2,000,000

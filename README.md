@@ -6,7 +6,7 @@ release and preemption, and prints each bound beside how often a simulated kerne
 times are assumed to be independent.
 
     stet build -o tmp/odds
-    tmp/odds examples/plates.txt --span 82000 --tolerance 1e-4 --runs 1000000
+    tmp/odds examples/plates.txt --forever --tolerance 1e-4 --runs 1000000
 
 That prints a line for each job, and then one for each task:
 
@@ -17,18 +17,19 @@ That prints a line for each job, and then one for each task:
     archive    2    40000  100000  1.884e-7  0
     archive    3    80000  140000  1.885e-7  0
 
-    task     jobs  worst job  bound     simulated  verdict
-    belt       41          1  0         0          acceptable
-    capture     9          1  0         0          acceptable
-    inspect     4          1  1.001e-5  4e-6 (4)   acceptable
-    archive     3          3  1.885e-7  0          acceptable
+    task     jobs  worst job  bound     simulated  forever   verdict
+    belt       41          1  0         0          0         acceptable
+    capture     9          1  0         0          0         acceptable
+    inspect     4          1  1.001e-5  4e-6 (4)   1.001e-5  acceptable
+    archive     3          3  1.885e-7  0          1.885e-7  acceptable
 
     Load: 56.7% on average, and 183.0% if every job takes its worst.
     Simulation: 1,000,000 runs, consistent with every bound.
-    Acceptable at a tolerance of 1e-4: 4 of 4 tasks.
+    Acceptable forever at a tolerance of 1e-4: 4 of 4 tasks.
 
 `simulated` is the share of the runs in which the job was late, with their number. Luck can put it
-a little above the bound.
+a little above the bound. `forever` bounds every job that the task will ever release, and decides
+its verdict. The other columns cover just the span.
 
 ## Input
 List the tasks from the highest priority down. Times are whole numbers up to 1e18, in any one unit.
@@ -42,7 +43,8 @@ left out. The offset is the first release, or 0. Give each bin its upper edge.
 
 | Option | Meaning |
 |-|-|
-| `--span TIME` | Judge the jobs released before this time, starting from an idle processor. Required |
+| `--span TIME` | Judge the jobs released before this time, starting from an idle processor. Required without `--forever` |
+| `--forever` | Judge each task by a bound on all its jobs, however long the line runs |
 | `--tolerance CHANCE` | The highest acceptable chance that a job is late. Required |
 | `--points N` | How many points of a distribution go into each convolution (2000) |
 | `--runs N`, `--seed N` | How many times to simulate the span (10000, or 0 for none), and the seed (1) |
@@ -51,25 +53,47 @@ left out. The offset is the first release, or 0. Give each bin its upper edge.
 A task is `overloaded` if it and the tasks above it have a mean load of 100% or more, and a worst
 load of over 100%. Their work piles up, so it's never acceptable, whatever its bounds.
 
-The bounds are for the jobs in the span, and one just after a short span can be far riskier than any
-in it. So the report warns if the span is under the latest offset plus two cycles, where a cycle is
-the least common multiple of the periods. The warning changes no verdict and no exit code.
-- If the worst load is at most 100% and there's no such warning, no later job is likelier to be late
-  than its task's highest bound says.
-- Where the worst load is over 100%, as in the example, work can carry over from cycle to cycle, so
-  the odds can go on rising after two. Try a longer span to see how far.
+Without `--forever`, the bounds are only for the jobs in the span, and a later one can be far
+riskier. A cycle is the least common multiple of the periods, and the *full span* is the latest
+offset plus two cycles. The report warns if work piles up, if the span is under the full span, and
+if the worst load is over 100%, so that work can carry over between cycles. The last two change no
+verdict and no exit code. With none of the three, no later job is likelier to be late than its
+task's highest bound says.
 
 It exits with 0 if every task is acceptable, 1 if one isn't, 2 for bad input or lost output, and 3
 if the simulation contradicts a bound, which would be a bug. If its reader stops early, as `head`
 does, it exits with 141.
 
+## The forever bound
+With `--forever`, the span is the full span unless you give one. The run is refused if the full span
+is over 1e18 or has over 2,000,000 jobs. A task's forever bound is never under its bounds in the
+span, and otherwise goes by the loads of that task and those above it.
+- If it's overloaded, the bound is 1.
+- If their worst load is at most 100%, it's the task's highest bound over the full span, or over
+  yours if that's longer.
+- Otherwise the odds rise from cycle to cycle toward a limit, which is never 0. The command follows
+  the backlog until Chernoff's bound shows that it's near that limit, and adds what could be left.
+  Merging and rounding aside, the figure is at most 1e-12 too high.
+
+The nearer the mean load is to 100%, the more cycles that takes, so there's a limit for each task.
+In a cycle of that task and those above it, each job counts 100, plus 1 for each different time in
+its histogram (up to `--points`). The command follows as many cycles as fit in 30,000,000, or four
+if that's more. That's about 290,000 jobs of two bins, or 75,000 of 300, which takes up to a minute
+or so at 2000 points. If it isn't enough, the report says that the bound did not settle. The figure
+is still safe, and may be 1. A bound also fails to settle if the backlog could pass time 1e18, and a
+larger unit of time cures that.
+
+One task at a mean load of 95%, with bins of 1 and 18 in a period of 10, settles in a second. It
+stops settling at about 99%. Six tasks at 88%, with 300 bins each and 300 jobs in a cycle, take 4 to
+20 seconds.
+
 ## Tightness and speed
 Weights are integers that sum to 10^18. A distribution with too many points is merged toward later
 times, so too few points give a loose bound, and never a low one. `--points 1` is the classic
-worst-case analysis. Under a heavy load, a loose bound can climb to 1 as the span goes on. The cure is
-more points, and the report says so if the simulation has enough runs to show the gap. Rounding can
-add about 1e-17 for each release from time 0 until the job ends, which matters only for the very
-smallest tolerances.
+worst-case analysis. Under a heavy load, a loose bound can climb to 1 as the span goes on, and so can
+a forever bound. The cure is more points, and the report says so if the simulation shows the gap in
+the span. Rounding can add about 1e-17 for each release that's followed until the job ends, which
+matters only for the very smallest tolerances.
 
 Time grows with the jobs, the tasks, the points and the bins. On four cores, a minute of the example
 (40,500 jobs) takes 8 seconds. A second of ten tasks at 77% load, with 40 bins each (2,270 jobs),
@@ -77,7 +101,8 @@ takes 6 seconds. There the lowest task's bound is 0.003, and its simulation give
 
 A distant deadline, as for a background task, adds little time. The exception is a task that can
 starve, because those above it fill the processor on average, or seem to with too few points. Each
-of its jobs is then followed to its deadline, so keep that as short as you can.
+of its jobs is then followed to its deadline, with or without `--forever`, so keep that as short as
+you can.
 
 ## What's proved
 These hold for every run that finishes, and start from the tasks and options as they were read.
@@ -85,17 +110,21 @@ These hold for every run that finishes, and start from the tasks and options as 
 - Every job in the span gets a bound, and after rounding up to four digits it's at least the job's
   exact chance of being late. "Exact" means counting every combination of the histograms' running
   times, as src/exact.stet defines.
-- A task is acceptable just when it isn't overloaded, it has jobs and all their rounded bounds are
-  within the tolerance.
+- With `--forever`, each task's rounded forever bound is at least the exact chance of every job that
+  it will ever release, whether or not it has settled. It's never under a bound in the span, it's 1
+  for an overloaded task, and it isn't 0 if the worst load down to that task is over 100%.
+- With `--forever`, a task is acceptable just when it isn't overloaded and that bound is within the
+  tolerance. Without it, a task is acceptable just when it isn't overloaded, it has jobs and all
+  their rounded bounds are within the tolerance.
 - A task is overloaded just when the exact loads of it and the tasks above it say so. If the exact
   loads of all the tasks say so, the report says that work piles up, and the run doesn't exit with 0.
   That the line appears at no other load is only tested.
-- If the worst load is at most 100% and the report has no warning about the span, each task's highest
-  bound is at least the exact chance of every later job of that task too.
+- Without `--forever`, if the report has none of the three warnings, each task's highest bound is at
+  least the exact chance of every later job of that task too.
 - The job table has one row for each job, with that job's own times, bound and simulated figure. A
-  task's row has its verdict, and the figures of its first job with the highest bound. The proof
-  stops at the cells: turning a bound or a count of late runs into digits, and lining up the
-  columns, are only tested.
+  task's row has its verdict, any forever bound, and the figures of its first job with the highest
+  bound. The proof stops at the cells: turning a bound or a count of late runs into digits, and
+  lining up the columns, are only tested.
 - The simulation is given your workload, `--runs` and `--seed`, and every job's late runs are
   checked against that job's own bound. A job with a bound of 0 that was ever late is always a
   contradiction, and a share within its bound never is. Where the line falls between those is
@@ -105,6 +134,7 @@ These hold for every run that finishes, and start from the tasks and options as 
 
 ## What's checked in other ways
 - The proof relies on a convolution's sums being in order of time, which is checked on every call.
+- Floats propose the terms of Chernoff's bound, and exact arithmetic checks them on every call.
 - The build fails if the simulation calls the analysis's scheduling or rounding, or the other way
   round. package.stet lists that code by name, so add any new helper to it.
 
@@ -115,6 +145,10 @@ These hold for every run that finishes, and start from the tasks and options as 
 - That the bounds are tight, that a job which can't be late gets 0, and that the simulated kernel
   and its random costs are right. These, and the whole command from its file to its exit code, are
   compared with the same scheduler.
+- That a forever bound which has settled is within 1e-12 of the truth, that one which hasn't gets
+  its line, and that it's just the highest bound over the full span if the worst case fits. It's
+  compared with limits that are known exactly, and with a model that runs for 12,000 ticks.
+- The limits on `--forever`, and that work which can't carry over gets no warning that it can.
 - That luck raises a false contradiction in under one report in a billion, and that a bound which is
   well under the truth raises a real one.
 - That a span of two cycles or more gets no warning, and that the suggested span is the least such.
