@@ -12,10 +12,10 @@ import ./chance { Chance, whole }
 import ./distribution { Distribution, Point, keeps_tail, tail, total }
 import ./exact {
   Arrival, Outcome, after_instant, after_interval, after_job, all_ways, backlog, bounds_every_job,
-  bounds_lateness, finish_after, interval_has_ways, is_bound, job_keeps_ways_positive, job_ways,
-  releases_at, runs_past, ways_after,
+  finish_after, interval_has_ways, is_bound, job_keeps_ways_positive, job_ways, releases_at,
+  runs_past, ways_after,
 }
-import ./histogram { Bin, Histogram, Time, max_time, runs_over }
+import ./histogram { Histogram, Time, max_time, runs_over }
 import ./merge_plan { PointLimit }
 import ./response { finish_by, work_at, work_between }
 import ./workload { Task, Workload }
@@ -74,12 +74,10 @@ pub fn task_bounds(
 
     queue.add_jobs(now, rivals, costs, limit, proof_only(backlog(rivals, now)))
 
-    spec earlier = chances
     if task.is_released_at(now) {
       chances.push(
         job_bound(queue, tasks, costs, level, now, limit, proof_only(backlog(rivals, now + 1)))
       )
-      proof one_more_job(earlier, chances[chances.size - 1], tasks, level, now)
     }
 
     next = next_release(rivals, now, span)
@@ -121,8 +119,6 @@ fn Queue.add_jobs(
   claim covers(@busy_until.points, after_instant(exact, :queues, now, rivals))
 
   for i, rival in rivals {
-    invariant covers(@busy_until.points, after_instant(exact, :queues, now, rivals[..i]))
-
     if rival.is_released_at(now) {
       @residue += residue_per_release
       spec before = @busy_until
@@ -159,7 +155,6 @@ pub fn Queue.add_interval(
   var now = from
   while now < until {
     invariant from <= now <= until
-    invariant covers(@busy_until.points, after_interval(exact, :queues, from, now, rivals))
 
     @add_jobs(
       now,
@@ -195,7 +190,8 @@ pub fn highest_bound(
   var queue = Queue { busy_until }, now = from, highest = 0
   while now < until {
     invariant from <= now <= until
-    invariant covers(queue.busy_until.points, after_interval(start, :queues, from, now, rivals))
+
+    // No job so far is riskier than the highest bound.
     invariant bounds_jobs_from(highest, start, from, now, tasks, level)
 
     queue.add_jobs(

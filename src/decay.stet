@@ -17,13 +17,12 @@ import ./chance { Chance, whole }
 import ./cycle { have_started, is_cycle }
 import ./exact {
   Arrival, Outcome, after_instant, after_interval, after_job, all_ways, backlog, bounds_for_ever,
-  bounds_lateness, instant_has_ways, instant_keeps_ways_positive, interval_has_ways,
-  interval_keeps_ways_positive, is_bound, job_by_bins, job_keeps_ways_positive, job_ways,
-  releases_at, ways_after, ways_past,
+  bounds_lateness, instant_has_ways, interval_has_ways, interval_keeps_ways_positive, job_by_bins,
+  job_ways, releases_at, ways_after, ways_past,
 }
 import ./growth {
-  cancel, growth_adds, growth_chains, growth_is_enough, growth_scales, growth_weakens, grown,
-  no_growth, one, plainly_under, rounded_growth, shrunk_certainty, stays_under, steps_per_fold,
+  growth_adds, growth_chains, growth_is_enough, growth_scales, growth_weakens, grown, no_growth,
+  one, plainly_under, rounded_growth, shrunk_certainty, stays_under, steps_per_fold,
 }
 import ./histogram { Bin, Histogram }
 import ./workload { Length, Task }

@@ -8,7 +8,7 @@ part proofs/forever
 
 import parallel
 import ./analysis {
-  Queue, costs_of, covers, covers_any_time, covers_costs, covers_itself, highest_bound, outcomes_of,
+  Queue, costs_of, covers, covers_any_time, covers_costs, highest_bound, outcomes_of,
   points_as_outcomes, task_bounds,
 }
 import ./chance { Chance, whole }
@@ -20,13 +20,13 @@ import ./decay {
 import ./distribution { Distribution, tail }
 import ./exact {
   after_interval, all_ways, bounds_every_job, bounds_for_ever, certainty_is_a_bound,
-  interval_has_ways, lower_tasks_change_nothing,
+  lower_tasks_change_nothing,
 }
 import ./histogram { Time, max_time }
 import ./load { fits_at_worst, is_overload }
 import ./merge_plan { PointLimit }
 import ./response { releases_before, work_in }
-import ./stretch { are_stretches, end_of, stretches_of }
+import ./stretch { end_of, stretches_of }
 import ./workload { Length, Task, Workload }
 
 // A bound that hasn't settled is safe, but may be more than 1e-12 above the least that would be.
@@ -200,12 +200,12 @@ fn warmed_backlog(
   last_due: Time = start + cycle + rivals[rivals.size - 1].deadline
   latest: Time = max_time - work_in(start, last_due, rivals, worst_times)
   for done in 0..plan.cycles {
+    // This backlog stays near the real line's, on its way to any one of its cycles.
     invariant tracks(setting, backlog.busy_until, backlog.cut, start, plan.cycles - done)
 
     spec earlier_cut = backlog.cut
     var queue = Queue { busy_until: backlog.busy_until }
     for i, stretch in stretches {
-      invariant end_of(stretches[..i], start) >= start
       invariant tracks(
         setting,
         queue.busy_until,

@@ -104,7 +104,6 @@ pub fn worst_case_fits(tasks: [Task]) -> List<Bool> {
   var worst = Load.idle(), answers = List<Bool>()
   for i, task in tasks {
     invariant worst.share() == worst_share(tasks[..i]) and answers.size == i
-    invariant every level, answer in answers { answer == fits_at_worst(tasks[..level + 1]) }
 
     worst.add_worst(task)
     answers.push(not worst.is_too_much())

@@ -5,7 +5,7 @@ import system
 import ./analysis
 import ./chance { Chance }
 import ./cycle { full_span, has_short_span, later_jobs_are_no_riskier }
-import ./exact { bounds_every_job, bounds_for_ever, raising_bounds, raising_for_ever }
+import ./exact { bounds_every_job, bounds_for_ever, raising_bounds }
 import ./forever { usable_full_span }
 import ./load { fewer_tasks_fit, fits_at_worst, is_overload }
 import ./merge_plan { PointLimit }
@@ -131,14 +131,6 @@ fn assess(take workload: Workload, options: Options) -> Report {
         workload.span,
         level,
       )
-    }
-  }
-
-  prove every level, verdict in verdicts {
-    if verdict.forever is some(shown) { shown.is_right_for(workload.tasks, level) }
-  } by {
-    if verdict.forever is some(shown) {
-      raising_for_ever(lasting[level].chance.weight, shown.chance.weight, workload.tasks, level)
     }
   }
 

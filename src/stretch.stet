@@ -8,8 +8,8 @@
 part proofs/stretch
 
 import ./analysis {
-  Queue, covers, covers_any_time, covers_costs, covers_itself, later_points_cover, outcomes_of,
-  points_as_outcomes, residue_per_release,
+  Queue, covers, covers_any_time, covers_costs, later_points_cover, outcomes_of,
+  residue_per_release,
 }
 import ./chance { whole }
 import ./convolution { pairs_after }
@@ -61,8 +61,6 @@ pub fn stretches_of(
   length: Length = cycle.ceil_div(jobs.isqrt())
   var stretches = List<Stretch>(), from = start
   while from < end {
-    invariant from <= end and are_stretches(stretches, start, from, rivals)
-
     until: Time = min(from + length, end)
     stretches.push(Stretch { from, until, work: work_of(from, until, rivals, costs, limit) })
     from = until
@@ -112,7 +110,6 @@ pub fn Stretch.add_to(
   if @work is some(work) and queue.reach() > @until {
     @add_at_once(edit queue, work, rivals, costs, limit)
   } else {
-    proof covers_itself(queue.busy_until)
     queue.add_interval(@from, @until, rivals, costs, limit, proof_only(start))
   }
 }
@@ -170,7 +167,6 @@ fn Stretch.after_early_times(
   proof no_points(@from, @until, rivals)
   if busy_until.earliest() > @until { return Distribution.certain(0) }
   var queue = Queue { busy_until: busy_until.given_at_most(@until) }
-  proof given_points_cover(given, queue.busy_until.points)
   queue.add_interval(@from, @until, rivals, costs, limit, proof_only(outcomes_of(given)))
   queue.busy_until
 }

@@ -331,12 +331,6 @@ proof fn quiet_interval(
   }
 }
 
-proof fn one_more_job(chances: [Chance], chance: Chance, tasks: [Task], level: Int, now: Int) {
-  require 0 <= level < tasks.size, bounds_every_job(chances, tasks, level, now)
-  require releases_at(tasks[level], now), bounds_lateness(chance.weight, tasks, level, now)
-  claim bounds_every_job(chances + [chance], tasks, level, now + 1)
-}
-
 proof fn one_more_bound(
   highest: Int,
   weight: Int,
@@ -370,37 +364,7 @@ proof fn one_more_bound(
     }
   } by {
     interval_has_ways(start, :queues, from, release + 1, tasks[..level + 1])
-    raising_job_bound(
-      if release < now { highest } else { weight },
-      max(highest, weight),
-      after_interval(start, :queues, from, release + 1, tasks[..level + 1]),
-      tasks,
-      level,
-      release,
-    )
   }
-}
-
-proof fn raising_job_bound(
-  weight: Int,
-  raised: Int,
-  unpreempted: [Outcome],
-  tasks: [Task],
-  level: Int,
-  release: Int,
-) {
-  require 0 <= level < tasks.size, weight <= raised, all_ways(unpreempted) > 0
-  claim if bounds_job(weight, unpreempted, tasks, level, release) {
-    bounds_job(raised, unpreempted, tasks, level, release)
-  }
-
-  interval_has_ways(
-    unpreempted,
-    :preempts,
-    release + 1,
-    release + tasks[level].deadline,
-    tasks[..level],
-  )
 }
 
 pub proof fn points_as_outcomes(points: [Point], t: Int) {
@@ -411,11 +375,6 @@ pub proof fn points_as_outcomes(points: [Point], t: Int) {
 pub proof fn covers_itself(distribution: Distribution) {
   spec outcomes = outcomes_of(distribution.points)
   claim covers(distribution.points, outcomes) and all_ways(outcomes) == whole
-
-  points_as_outcomes(distribution.points, 0)
-  prove every t: Int { is_bound(tail(distribution.points, t), outcomes, t) } by {
-    points_as_outcomes(distribution.points, t)
-  }
 }
 
 // `covers` speaks only of the times that fit in an Int.
@@ -425,10 +384,6 @@ pub proof fn covers_any_time(distribution: Distribution, outcomes: [Outcome], t:
 
   if t > max_time {
     prove tail(distribution.points, max_time) == 0 and tail(distribution.points, t) == 0
-    prove ways_after(outcomes, t) <= ways_after(outcomes, max_time)
-  } else if t < 0 {
-    prove tail(distribution.points, t) == whole
-    prove ways_after(outcomes, t) <= all_ways(outcomes)
   }
 }
 
@@ -436,10 +391,6 @@ pub proof fn covers_any_time(distribution: Distribution, outcomes: [Outcome], t:
 pub proof fn later_points_cover(points: [Point], later: [Point], outcomes: [Outcome]) {
   require covers(points, outcomes), every t: Int { tail(later, t) >= tail(points, t) }
   claim covers(later, outcomes)
-
-  prove every t: Int { is_bound(tail(later, t), outcomes, t) } by {
-    scale(all_ways(outcomes), tail(later, t), tail(points, t))
-  }
 }
 
 proof fn no_more_jobs(chances: [Chance], tasks: [Task], level: Int, now: Int, next: Int) {

@@ -62,11 +62,6 @@ proof fn rare_weakens(part: Int, all: Int, lateness: Int, step: Int, smaller: In
   growth_weakens(part, all, lateness.floor_div(step), smaller, all, sooner.floor_div(step))
 }
 
-proof fn floors_add(a: Int, b: Int, step: Int) {
-  require step > 0
-  claim a.floor_div(step) + b.floor_div(step) <= (a + b).floor_div(step)
-}
-
 proof fn one_bin(bin: Bin, part: Int, all: Int, lateness: Int, allowance: Int, step: Int) {
   require all > 0, is_rare(part, all, lateness + allowance - bin.time * grains, step)
   claim stays_under(
@@ -78,11 +73,8 @@ proof fn one_bin(bin: Bin, part: Int, all: Int, lateness: Int, allowance: Int, s
   unused = allowance - bin.time * grains
   (steps, saved) = (lateness.floor_div(step), unused.floor_div(step))
   growth = rounded_growth(-saved)
-  floors_add(lateness, unused, step)
   growth_weakens(part, all, (lateness + unused).floor_div(step), part, all, steps + saved)
-  growth_scales(part, all, steps + saved, one)
   growth_is_enough(-saved)
-  growth_scales(one, growth, -saved, all)
   growth_chains(part * one, all * one, growth * all, steps + saved, -saved)
   growth_scales(part * one, growth * all, steps, bin.count)
 }
@@ -117,8 +109,6 @@ proof fn each_bin(
       overrun_growth(last, allowance, step) * all * last.count,
       lateness.floor_div(step),
     )
-  } else {
-    plainly_under(0, 0, lateness.floor_div(step))
   }
 }
 
@@ -141,10 +131,7 @@ proof fn job_is_allowed(
 
   (growth, steps) = (total_growth(histogram.bins, allowance, step), lateness.floor_div(step))
   each_bin(histogram.bins, part, all, lateness, allowance, step)
-  prove growth >= 0
-  mul_monotonic(growth, one * histogram.total, all)
   growth_weakens(parts * one, growth * all, steps, parts * one, all * histogram.total * one, steps)
-  growth_scales(parts, all * histogram.total, steps, one)
 }
 
 // The first time from `now` on at which the task would release a job, if it had always been
@@ -172,13 +159,7 @@ proof fn allowed_is_in_step(decay: Decay, tasks: [Task], now: Int) {
   spec steady = decay.shares[..tasks.size].sum() * now
   claim steady <= decay.allowed(tasks, now) <= steady + decay.one_job_each(tasks)
 
-  if tasks.last() is some(last) {
-    share = decay.share(tasks.size - 1)
-    allowed_is_in_step(decay, tasks[..tasks.size - 1], now)
-    prove decay.shares[..tasks.size].sum() == decay.shares[..tasks.size - 1].sum() + share
-    mul_monotonic(now, next_turn(last, now), share)
-    mul_monotonic(next_turn(last, now), now + last.period, share)
-  }
+  if tasks.last() is some(last) { allowed_is_in_step(decay, tasks[..tasks.size - 1], now) }
 }
 
 pub spec fn are_possible(outcomes: [Outcome]) -> Bool {
@@ -286,7 +267,6 @@ proof fn instant_stays_light(
   claim moved >= front and are_possible(next) and is_light(next, now, moved, due, decay.step)
 
   instant_has_ways(outcomes, :queues, now, tasks)
-  instant_keeps_ways_positive(outcomes, :queues, now, tasks)
   if tasks.last() is some(last) {
     (rest, share) = (tasks[..tasks.size - 1], decay.share(tasks.size - 1))
     instant_stays_light(outcomes, now, front, due, decay, rest)
@@ -294,7 +274,6 @@ proof fn instant_stays_light(
     reached = front + decay.allowed(rest, now + 1) - decay.allowed(rest, now)
     added = if releases_at(last, now) { last.period } else { 0 }
     turns_rise(last, now)
-    mul_monotonic(next_turn(last, now) + added, next_turn(last, now + 1), share)
     if releases_at(last, now) {
       job_stays_light(before, now, reached, due, decay.step, last.histogram, share * last.period)
     }
@@ -315,11 +294,7 @@ proof fn backlog_is_light(decay: Decay, tasks: [Task], now: Int, due: Int) {
   decreases now
 
   front = decay.front(tasks, now, now)
-  if now <= 0 {
-    prove every t in 0..=due { is_rare(0, 1, t * grains - front, decay.step) } by {
-      plainly_under(0, 1, (t * grains - front).floor_div(decay.step))
-    }
-  } else {
+  if now > 0 {
     (before, last_front) = (backlog(tasks, now - 1), decay.front(tasks, now - 1, now - 1))
     backlog_is_light(decay, tasks, now - 1, due)
     backlog_is_possible(tasks, now - 1)

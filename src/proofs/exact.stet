@@ -54,22 +54,6 @@ pub proof fn raising_bounds(
   }
 }
 
-pub proof fn raising_for_ever(weight: Int, raised: Int, tasks: [Task], level: Int) {
-  require bounds_for_ever(weight, tasks, level), raised >= weight
-  claim bounds_for_ever(raised, tasks, level)
-
-  task = tasks[level]
-  prove every job: Int {
-    if job >= 0 {
-      bounds_lateness(raised, tasks, level, task.offset + job * task.period)
-    }
-  } by {
-    if job >= 0 {
-      raising_bound(weight, raised, tasks, level, task.offset + job * task.period)
-    }
-  }
-}
-
 pub proof fn certainty_is_a_bound(tasks: [Task], level: Int) {
   require 0 <= level < tasks.size
   claim bounds_for_ever(whole, tasks, level)
@@ -86,23 +70,13 @@ proof fn certainty_bounds_job(tasks: [Task], level: Int, release: Int) {
   require 0 <= level < tasks.size
   claim bounds_lateness(whole, tasks, level, release)
 
-  (rivals, due) = (tasks[..level + 1], release + tasks[level].deadline)
+  rivals = tasks[..level + 1]
   interval_keeps_ways_positive([Outcome { finish: 0, ways: 1 }], :queues, 0, release + 1, rivals)
-  interval_keeps_ways_positive(
-    backlog(rivals, release + 1),
-    :preempts,
-    release + 1,
-    due,
-    tasks[..level],
-  )
 }
 
 pub proof fn lower_tasks_change_nothing(weight: Int, tasks: [Task], level: Int) {
   require 0 <= level < tasks.size, bounds_for_ever(weight, tasks[..level + 1], level)
   claim bounds_for_ever(weight, tasks, level)
-
-  rivals = tasks[..level + 1]
-  prove rivals[..level + 1] == rivals and rivals[..level] == tasks[..level]
 }
 
 proof fn raising_bound(weight: Int, raised: Int, tasks: [Task], level: Int, release: Int) {
@@ -180,12 +154,6 @@ pub proof fn instant_keeps_ways_positive(
   if tasks.last() is some(last) {
     rest = tasks[..tasks.size - 1]
     instant_keeps_ways_positive(outcomes, arrival, now, rest)
-    job_keeps_ways_positive(
-      after_instant(outcomes, arrival, now, rest),
-      arrival,
-      now,
-      last.histogram.bins,
-    )
   }
 }
 

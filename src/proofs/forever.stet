@@ -10,7 +10,6 @@ proof fn idle_tracks(setting: Setting, idle: Distribution) {
   require setting.is_sound()
   claim tracks(setting, idle, 0, setting.start, setting.plan.cycles)
 
-  covers_itself(idle)
   tracks_at_first(setting, outcomes_of(idle.points))
 }
 
@@ -32,12 +31,10 @@ proof fn stretch_tracks(
 
   model = outcomes_of(after.points)
   tracking_goes_on(setting, outcomes_of(before.points), cut, from, until, left)
-  covers_itself(after)
   prove every t in until..=setting.horizon(left) {
     late_ways(model, cut, t) * all_ways(exact) >= late_ways(exact, cut, t) * whole
   } by {
     covers_any_time(after, exact, t)
-    points_as_outcomes(after.points, t)
   }
 
   later_model_tracks(setting, exact, cut, model, cut, until, left, 0)
@@ -60,16 +57,10 @@ proof fn next_cycle_tracks(
   claim tracks(setting, after, more_cut, setting.start, left)
 
   (last, model) = (outcomes_of(before.points), outcomes_of(after.points))
-  covers_itself(before)
-  covers_itself(after)
   prove every t in setting.start..=setting.horizon(left) {
     late_ways(model, more_cut, t) >= late_ways(last, cut, t + setting.cycle)
   } by {
     points_as_outcomes(before.points, t + setting.cycle)
-    points_as_outcomes(after.points, t)
-    if t > max_time {
-      prove tail(before.points, t + setting.cycle) == 0 and tail(after.points, t) == 0
-    }
   }
 
   later_model_tracks(setting, last, cut, model, more_cut, setting.start, left, 1)

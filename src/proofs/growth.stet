@@ -23,7 +23,6 @@ proof fn exponents_add(base: Int, x: Int, y: Int) {
   power_of_sum(base, max(x + y, 0), max(-x, 0) + max(-y, 0))
   power_of_sum(base, max(x, 0), max(y, 0))
   power_of_sum(base, max(-x - y, 0), max(x, 0) + max(y, 0))
-  prove every n in [x, y, -x, -y, x + y, -x - y] { base.power(n) == base.power(max(n, 0)) }
 }
 
 proof fn rises_add(x: Int, y: Int) {
@@ -47,17 +46,6 @@ proof fn fractions_chain(
   require up_x > 0, down_x > 0, up_y > 0, down_y > 0, up > 0, down > 0
   require a * up_x <= b * down_x, b * up_y <= c * down_y, up * down_x * down_y == down * up_x * up_y
   claim a * up <= c * down
-
-  mul_monotonic(a * up_x, b * down_x, up_y)
-  mul_monotonic(b * up_y, c * down_y, down_x)
-  mul_monotonic(a * up_x * up_y, c * down_x * down_y, down)
-  prove a * up * (down_x * down_y) <= c * down * (down_x * down_y)
-  cancel(a * up, c * down, down_x * down_y)
-}
-
-pub proof fn cancel(a: Int, b: Int, factor: Int) {
-  require factor > 0
-  claim (a * factor <= b * factor) == (a <= b)
 }
 
 pub proof fn growth_chains(a: Int, b: Int, c: Int, x: Int, y: Int) {
@@ -71,8 +59,6 @@ pub proof fn growth_chains(a: Int, b: Int, c: Int, x: Int, y: Int) {
 pub proof fn growth_scales(small: Int, large: Int, steps: Int, factor: Int) {
   require factor > 0
   claim stays_under(small * factor, large * factor, steps) == stays_under(small, large, steps)
-
-  cancel(small * rise(steps), large * rise(-steps), factor)
 }
 
 pub proof fn growth_adds(a: Int, b: Int, c: Int, d: Int, steps: Int) {
@@ -92,8 +78,6 @@ pub proof fn plainly_under(small: Int, large: Int, steps: Int) {
   if small > 0 {
     power_grows_with_base(steps_per_fold, steps_per_fold + 1, -steps)
     prove rise(steps) <= rise(-steps)
-    mul_monotonic(rise(steps), rise(-steps), small)
-    mul_monotonic(small, large, rise(-steps))
   }
 }
 
@@ -108,21 +92,16 @@ pub proof fn growth_weakens(
   require stays_under(small, large, steps), smaller <= small, 0 <= large <= larger, fewer <= steps
   claim stays_under(smaller, larger, fewer)
 
-  no_growth(smaller, small)
   growth_chains(smaller, small, large, 0, steps)
   plainly_under(large, larger, fewer - steps)
-  growth_chains(smaller, large, larger, steps, fewer - steps)
 }
 
 proof fn product_is_enough(start: Int, a: Int, x: Int, b: Int, y: Int) {
   require a > 0, b > 0, stays_under(start, a, x), stays_under(one, b, y)
   claim stays_under(start, rounded_product(a, b), x + y)
 
-  growth_scales(start, a, x, one)
-  growth_scales(one, b, y, a)
   growth_chains(start * one, a * one, b * a, x, y)
   growth_weakens(start * one, b * a, x + y, start * one, rounded_product(a, b) * one, x + y)
-  growth_scales(start, rounded_product(a, b), x + y, one)
 }
 
 pub proof fn growth_is_enough(steps: Int) {
@@ -134,14 +113,5 @@ pub proof fn growth_is_enough(steps: Int) {
     growth_is_enough(steps / 2)
     growth_is_enough(steps % 2)
     product_is_enough(one, half, steps / 2, half, steps / 2)
-    product_is_enough(
-      one,
-      rounded_product(half, half),
-      2 * (steps / 2),
-      rounded_growth(steps % 2),
-      steps % 2,
-    )
-  } else {
-    prove rise(0) == 1 and rise(1) == steps_per_fold + 1 and rise(-1) == steps_per_fold
   }
 }

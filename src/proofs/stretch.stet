@@ -41,11 +41,7 @@ proof fn later_work_is_bounded(
   require bounds_work(work, from, until, rivals), every t: Int { tail(later, t) >= tail(work, t) }
   claim bounds_work(later, from, until, rivals)
 
-  outcomes = kept_busy(from, until, rivals)
   interval_has_ways([Outcome { finish: until, ways: 1 }], :queues, from, until, rivals)
-  prove every t: Int { is_bound(tail(later, t), outcomes, t + until) } by {
-    mul_monotonic(tail(work, t), tail(later, t), all_ways(outcomes))
-  }
 }
 
 proof fn instant_splits(some_of: [Outcome], rest: [Outcome], now: Int, tasks: [Task]) {
@@ -223,7 +219,6 @@ proof fn points_multiply(points: [Point], from: Int, until: Int, rivals: [Task])
   claim all_ways(after_points(points, from, until, rivals))
     == total(points) * all_ways(kept_busy(from, until, rivals))
 
-  points_as_outcomes(points, 0)
   interval_multiplies(
     outcomes_of(points),
     [Outcome { finish: until, ways: 1 }],
@@ -239,8 +234,6 @@ proof fn points_split(points: [Point], count: Int, from: Int, until: Int, rivals
   claim ways_after(after_points(points, from, until, rivals), t)
     == ways_after(after_points(points[..count], from, until, rivals), t)
       + ways_after(after_points(points[count..], from, until, rivals), t)
-
-  prove outcomes_of(points) == outcomes_of(points[..count]) + outcomes_of(points[count..])
 
   interval_splits(outcomes_of(points[..count]), outcomes_of(points[count..]), from, until, rivals)
 }
@@ -259,16 +252,9 @@ proof fn one_late_point(
 
   (start, delay) = ([Outcome { finish: until, ways: 1 }], point.time - until)
   busy = kept_busy(from, until, rivals)
-  prove outcomes_of([point]) == moved(start, delay, point.weight)
   interval_moves(start, delay, point.weight, from, until, until, rivals)
   moved_ways(busy, delay, point.weight, t)
-  if t < point.time {
-    interval_keeps_ways_positive(start, :queues, from, until, rivals)
-    prove tail(work.points, t - point.time) == whole
-      and ways_after(busy, t - delay) <= all_ways(busy)
-  }
 
-  prove is_bound(tail(work.points, t - point.time), busy, t - delay)
   mul_monotonic(
     whole * ways_after(busy, t - delay),
     tail(work.points, t - point.time) * all_ways(busy),
@@ -293,24 +279,11 @@ proof fn late_points(
   if points.last() is some(last) {
     late_points(points[..points.size - 1], work, from, until, rivals, t)
     one_late_point(last, work, from, until, rivals, t)
-    prove points[points.size - 1..] == [last]
-  }
-}
-
-proof fn given_points_cover(given: [Point], scaled: [Point]) {
-  require every point in given { point.weight > 0 }
-  require every t: Int { total(given) * tail(scaled, t) >= whole * tail(given, t) }
-  claim covers(scaled, outcomes_of(given))
-
-  prove every t: Int { is_bound(tail(scaled, t), outcomes_of(given), t) } by {
-    points_as_outcomes(given, t)
   }
 }
 
 proof fn no_points(from: Int, until: Int, rivals: [Task]) {
   claim after_points([], from, until, rivals).size == 0
-
-  prove outcomes_of([]) + outcomes_of([]) == outcomes_of([])
 
   interval_splits(outcomes_of([]), outcomes_of([]), from, until, rivals)
 }
@@ -340,13 +313,11 @@ proof fn parts_cover(
 
   (first, rest) = (before.points[..count], before.points[count..])
   interval_keeps_ways_positive(outcomes_of(before.points), :queues, from, until, rivals)
-  interval_has_ways([Outcome { finish: until, ways: 1 }], :queues, from, until, rivals)
   points_multiply(before.points, from, until, rivals)
   points_multiply(first, from, until, rivals)
   prove every t: Int { is_bound(tail(after, t), outcomes, t) } by {
     points_split(before.points, count, from, until, rivals, t)
     late_points(rest, work, from, until, rivals, t)
-    prove is_bound(tail(early, t), after_points(first, from, until, rivals), t)
     mul_monotonic(
       total(first) * tail(early, t) + pairs_after(work.points, rest, t),
       whole * tail(after, t),

@@ -66,30 +66,7 @@ proof fn backlog_goes_on_from_any_time(tasks: [Task], from: Int, until: Int) {
   claim backlog(tasks, until) == after_interval(backlog(tasks, from), :queues, from, until, tasks)
   decreases until - from
 
-  if from < until {
-    backlog_goes_on_from_any_time(tasks, from, until - 1)
-    if until <= 0 {
-      nothing_before_time_0(backlog(tasks, until - 1), until - 1, tasks)
-    }
-  }
-}
-
-proof fn nothing_before_time_0(outcomes: [Outcome], now: Int, tasks: [Task]) {
-  require now < 0
-  claim after_instant(outcomes, :queues, now, tasks) == outcomes
-
-  if tasks.size > 0 {
-    nothing_before_time_0(outcomes, now, tasks[..tasks.size - 1])
-  }
-}
-
-proof fn cycles_keep_step(tasks: [Task], cycle: Int, count: Int, at: Int) {
-  require is_cycle(cycle, tasks), have_started(tasks, at)
-  claim is_in_step(tasks, at + count * cycle, count * cycle)
-
-  prove every task in tasks { count * cycle % task.period == 0 } by {
-    prove count * cycle == count * (cycle / task.period) * task.period
-  }
+  if from < until { backlog_goes_on_from_any_time(tasks, from, until - 1) }
 }
 
 proof fn round_goes_on(
@@ -114,7 +91,6 @@ proof fn round_goes_on(
 
   (gap, tasks) = (setting.gap(cut, left, round), setting.tasks)
   now = from + gap.shift
-  cycles_keep_step(tasks, setting.cycle, round - left, from)
   backlog_goes_on_from_any_time(tasks, now, until + gap.shift)
   interval_stays_near(
     model,
@@ -172,14 +148,6 @@ pub proof fn later_model_tracks(
     (gap, later_gap) = (setting.gap(cut, left + back, round), setting.gap(later_cut, left, round))
     now = at + later_gap.shift
     front = setting.front(now, round)
-    prove setting.tracks_round(model, cut, at + back * setting.cycle, left + back, round)
-    prove later_gap.shift == gap.shift + back * setting.cycle
-    prove every t in now..=gap.due {
-      late_ways(later, later_cut, t - later_gap.shift) * all_ways(model)
-        >= late_ways(model, cut, t - gap.shift) * all_ways(later)
-    } by {
-      prove at <= t - later_gap.shift <= setting.horizon(left)
-    }
 
     near_weakens(model, backlog(setting.tasks, now), now, front, gap, later, now, front, later_gap)
   }
@@ -199,10 +167,7 @@ proof fn front_is_behind(setting: Setting, release: Int, round: Int) {
   claim due * grains - front
     >= decay.exact_head_start(tasks) + spare * setting.cycle * setting.plan.cycles
 
-  (task, share) = (tasks[tasks.size - 1], decay.share(tasks.size - 1))
   allowed_is_in_step(decay, above, due)
-  prove decay.shares.sum() == decay.shares[..above.size].sum() + share
-  mul_monotonic(next_turn(task, release + 1), release + task.period, share)
   mul_monotonic(setting.start + round * setting.cycle, release, spare)
 }
 
@@ -225,11 +190,8 @@ proof fn close_is_bounded(
 
   (excess, both) = (whole * past * model_ways - late * all, model_ways * all)
   growth_weakens(excess, whole * both, lateness.floor_div(step), excess, whole * both, steps)
-  growth_scales(whole, remainder, -steps, both)
   growth_chains(excess, whole * both, remainder * both, steps, -steps)
   no_growth(excess, remainder * both)
-  mul_monotonic(late, weight * model_ways, all)
-  cancel(whole * past, (weight + remainder) * all, model_ways)
 }
 
 // A bound on the model's job at `at` gives one on the real job that's `round` cycles later.
@@ -255,8 +217,6 @@ proof fn model_bounds_job(
 
   (decay, gap, above) = (setting.plan.decay, setting.gap(cut, 0, round), tasks[..level])
   due = release + tasks[level].deadline
-  prove tasks[..level + 1] == tasks
-  cycles_keep_step(above, setting.cycle, round, at + 1)
   interval_stays_near(
     model,
     backlog(tasks, release + 1),
@@ -303,16 +263,9 @@ proof fn tracking_bounds_job(setting: Setting, model: [Outcome], cut: Int, weigh
   spec release = tasks[level].offset + job * tasks[level].period
   claim bounds_lateness(weight + cut + setting.plan.remainder.weight, tasks, level, release)
 
-  task = tasks[level]
   round = (release - start).floor_div(setting.cycle)
   at = release - round * setting.cycle
-  prove task.period <= setting.cycle and -start <= round <= job
-  prove setting.tracks_round(model, cut, start, 0, round)
   round_goes_on(setting, model, cut, start, at + 1, 0, round)
-  cycles_keep_step(tasks, setting.cycle, round, at)
-  prove releases_at(task, release)
-  turns_are_releases(task, release, round * setting.cycle)
-  prove tasks[..level + 1] == tasks
   model_bounds_job(
     setting,
     after_interval(model, :queues, start, at + 1, tasks),

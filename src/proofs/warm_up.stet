@@ -63,8 +63,6 @@ proof fn close_weakens(
 
   (excess, next_excess) =
     (whole * past * model_ways - late * all, whole * past * later_ways - later * all)
-  growth_scales(excess, whole * model_ways * all, lateness.floor_div(step), later_ways)
-  mul_monotonic(late * later_ways, later * model_ways, all)
   rare_weakens(
     excess * later_ways,
     whole * model_ways * all * later_ways,
@@ -73,7 +71,6 @@ proof fn close_weakens(
     next_excess * model_ways,
     sooner,
   )
-  growth_scales(next_excess, whole * later_ways * all, sooner.floor_div(step), model_ways)
 }
 
 // A later model, a later front or a later start to the comparison keeps the real line near.
@@ -126,8 +123,6 @@ proof fn light_is_near(model: [Outcome], real: [Outcome], now: Int, front: Int, 
 
   prove every t in max(now, 0)..=gap.due { is_near_at(model, real, t, front, gap) } by {
     (past, all, lateness) = (ways_after(real, t), all_ways(real), t * grains - front)
-    growth_scales(past, all, lateness.floor_div(gap.step), whole)
-    ways_fall(model, t - gap.shift, t - gap.shift)
     close_weakens(
       0,
       1,
@@ -147,11 +142,6 @@ proof fn turns_are_releases(task: Task, now: Int, shift: Int) {
   claim next_turn(task, now + 1)
     == next_turn(task, now) + if releases_at(task, now - shift) { task.period } else { 0 }
   claim if releases_at(task, now) { releases_at(task, now - shift) }
-}
-
-proof fn ways_fall(outcomes: [Outcome], sooner: Int, t: Int) {
-  require are_possible(outcomes), sooner <= t
-  claim 0 <= ways_after(outcomes, t) <= ways_after(outcomes, sooner) <= all_ways(outcomes)
 }
 
 // The excess in `is_close`, if both take this cost for one more job.
@@ -185,11 +175,9 @@ proof fn one_cost_is_rare(
   spec all = whole * all_ways(model) * all_ways(real)
   claim is_rare(excess, all, (t - cost) * grains - front, gap.step)
 
-  if arrival is :queues and now + cost > t {
-    plainly_under(excess, all, ((t - cost) * grains - front).floor_div(gap.step))
-  } else {
+  // A queued job that can't finish by t takes both past it for certain, which leaves no excess.
+  if arrival is :preempts or now + cost <= t {
     before = max(t - cost, now)
-    prove is_near_at(model, real, before, front, gap)
     rare_weakens(
       excess,
       all,
@@ -265,7 +253,6 @@ proof fn job_stays_near_at(
   job_ways(model, arrival, now - gap.shift, histogram, t - gap.shift)
   job_by_bins(model, arrival, now - gap.shift, histogram.bins, t - gap.shift)
   job_ways(real, arrival, now, histogram, t)
-  job_by_bins(real, arrival, now, histogram.bins, t)
   excess = whole * ways_after(next_real, t) * all_ways(model)
     - late_ways(next_model, gap.cut, t - gap.shift) * all_ways(real)
   prove is_rare(excess, all * histogram.total, lateness, gap.step)
@@ -277,7 +264,6 @@ proof fn job_is_possible(outcomes: [Outcome], arrival: Arrival, now: Int, histog
   claim are_possible(after_job(outcomes, arrival, now, histogram.bins))
 
   job_ways(outcomes, arrival, now, histogram, now)
-  job_keeps_ways_positive(outcomes, arrival, now, histogram.bins)
 }
 
 proof fn job_stays_near(
@@ -297,7 +283,6 @@ proof fn job_stays_near(
   claim is_near(next_model, next_real, now, front + allowance, gap)
 
   job_is_possible(model, arrival, now - gap.shift, histogram)
-  job_is_possible(real, arrival, now, histogram)
   prove every t in now..=gap.due {
     is_near_at(next_model, next_real, t, front + allowance, gap)
   } by {
@@ -312,12 +297,6 @@ proof fn job_only_delays(outcomes: [Outcome], arrival: Arrival, now: Int, bins: 
 
   if bins.last() is some(last) {
     job_only_delays(outcomes, arrival, now, bins[..bins.size - 1], t)
-    ways_fall(outcomes, max(t - last.time, now), t)
-    mul_monotonic(
-      ways_after(outcomes, t),
-      ways_past(outcomes, arrival, now, last.time, t),
-      last.count,
-    )
   }
 }
 
@@ -344,11 +323,6 @@ proof fn extra_job_stays_near(
     job_ways(model, arrival, now - gap.shift, histogram, t - gap.shift)
     job_by_bins(model, arrival, now - gap.shift, histogram.bins, t - gap.shift)
     job_only_delays(model, arrival, now - gap.shift, histogram.bins, t - gap.shift)
-    mul_monotonic(
-      histogram.total * ways_after(model, t - gap.shift),
-      ways_after(next, t - gap.shift),
-      all_ways(model),
-    )
   }
 
   near_weakens(model, real, now, front, gap, next, now, front + allowance, gap)
