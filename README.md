@@ -85,7 +85,8 @@ larger unit of time cures that.
 
 One task at a mean load of 95%, with bins of 1 and 18 in a period of 10, settles in a second. It
 stops settling at about 99%. Six tasks at 88%, with 300 bins each and 300 jobs in a cycle, take 4 to
-20 seconds.
+25 seconds if the worst load is under 500%. Longer tails need more cycles: a worst load of 700% took
+37 seconds, and one of 2,500% didn't settle.
 
 ## Tightness and speed
 Weights are integers that sum to 10^18. A distribution with too many points is merged toward later
