@@ -18,6 +18,10 @@ None.
    to be late than its task's highest bound says.
 8. No job, however long the line has run, is likelier to be late than its task's forever bound says.
    Stopping early, rounding and merging never put it under the truth.
+9. Without `--speed`, or at 100, the report and the exit code are those of the measured computer,
+   with no line about the speed.
+10. The bounds, the simulation and the loads in one report are all about the same computer, the one
+    that I asked for.
 
 ## Other rules
 - The processor is idle at time 0, and the bounds are for the jobs released in the span. Tasks go on
@@ -32,8 +36,15 @@ None.
 - A line of the file, and so a comment, ends at LF, CR LF or a lone CR.
 - A histogram's bins may come in any order, repeat a time or have a count of 0. Its counts have to
   add up to between 1 and 1e18.
+- `--speed` is a whole number from 1 to 10000. It multiplies each running time by 100 and divides it
+  by the speed, and changes no period, deadline, offset, count or span. Every time that's printed,
+  and every limit on a time, is in my unit.
+- A new running time may be a fraction of my unit, or over 1e18, and is never rounded. Three jobs
+  of 10 at a speed of 300 take just 10. If the new times are all whole, the figures are just those
+  of a file that has them.
+- Unless the speed is 100, a line gives it just before the load, with or without `--summary`.
 - A span that ends before some task's first release is refused. So is a workload whose span, longest
-  deadline and worst-case work add up to more than 1e18.
+  deadline and worst-case work, at the speed that I asked for, add up to more than 1e18.
 - A tolerance has at most 18 decimal places, and a bound that equals it is within it.
 - A job that can't be late has a bound of 0, so a tolerance of 0 asks for the worst case. Any other
   job's bound is at least 1e-18.
