@@ -15,7 +15,7 @@ import ./exact {
   finish_after, interval_has_ways, is_bound, job_keeps_ways_positive, job_ways, releases_at,
   runs_past, ways_after,
 }
-import ./histogram { Histogram, Time, max_time, runs_over }
+import ./histogram { Histogram, Time, max_ticks, runs_over }
 import ./merge_plan { PointLimit }
 import ./response { finish_by, work_at, work_between }
 import ./workload { Task, Workload }
@@ -64,7 +64,8 @@ pub fn task_bounds(
 
   task = tasks[level]
   rivals = tasks[..level + 1]
-  var chances = List<Chance>(), queue = Queue { busy_until: Distribution.certain(0) }, now = 0
+  var chances = List<Chance>(), queue = Queue { busy_until: Distribution.certain(0) }
+  var now: Time = 0
   while now < span {
     // The backlog is no earlier than the exact one.
     invariant covers(queue.busy_until.points, backlog(rivals, now))
@@ -98,7 +99,7 @@ pub fn Queue.reach(self) -> Time { @busy_until.start_of_tail(@residue) }
 
 // Keeps one point for the times up to `now`, one for the residue, and no more than `limit` in all.
 pub fn Queue.compact(edit self, now: Time, limit: PointLimit) {
-  claim every t: Int {
+  claim every t: i128 {
     tail(@busy_until.points, t)
       >= if t < now { whole } else { tail((old self).busy_until.points, t) }
   }

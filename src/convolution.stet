@@ -3,6 +3,7 @@
 import ./distribution { Mass, Point, mass_tail, mass_total, tail, total }
 import ./histogram { Time }
 import ./merge_plan { PointLimit }
+import ./wide
 
 // The exact weight of the pairs whose sum is after t.
 pub spec fn pairs_after(starts: [Point], costs: [Point], t: Int) -> Int {
@@ -13,7 +14,7 @@ pub spec fn pairs_after(starts: [Point], costs: [Point], t: Int) -> Int {
 // each is exact. Otherwise sums that are close together are merged into the latest of them.
 pub fn convolve(starts: [Point], costs: [Point], limit: PointLimit) -> List<Mass> {
   claim mass_total(result) == total(starts) * total(costs)
-  claim every t: Int { mass_tail(result, t) >= pairs_after(starts, costs, t) }
+  claim every t: i128 { mass_tail(result, t) >= pairs_after(starts, costs, t) }
 
   if starts.size * costs.size <= limit { return each_sum(starts, costs) }
 
@@ -23,7 +24,7 @@ pub fn convolve(starts: [Point], costs: [Point], limit: PointLimit) -> List<Mass
 
 fn each_sum(starts: [Point], costs: [Point]) -> List<Mass> {
   claim mass_total(result) == total(starts) * total(costs)
-  claim every t: Int { mass_tail(result, t) >= pairs_after(starts, costs, t) }
+  claim every t: i128 { mass_tail(result, t) >= pairs_after(starts, costs, t) }
 
   var masses = List<Mass>()
   masses.reserve(starts.size * costs.size)
@@ -45,11 +46,11 @@ fn each_sum(starts: [Point], costs: [Point]) -> List<Mass> {
 // Adds each product straight into a slot, so there's nothing to sort.
 fn slotted_sums(starts: [Point], costs: [Point], bits: Bits) -> List<Mass> {
   claim mass_total(result) == total(starts) * total(costs)
-  claim every t: Int { mass_tail(result, t) >= pairs_after(starts, costs, t) }
+  claim every t: i128 { mass_tail(result, t) >= pairs_after(starts, costs, t) }
 
   grid = Grid {
     origin: starts[0].time + costs[0].time,
-    finest: max(spacing(starts).gcd(spacing(costs)).bit_width() - 1, 0),
+    finest: max(wide.bit_width(wide.gcd(spacing(starts), spacing(costs))) - 1, 0),
     bits,
   }
 
@@ -57,7 +58,7 @@ fn slotted_sums(starts: [Point], costs: [Point], bits: Bits) -> List<Mass> {
   var slots = List.filled(grid.slot_of(latest) + 1, Mass { time: 0, amount: 0 })
   for i, cost in costs {
     invariant mass_total(slots) == total(starts) * total(costs[..i])
-    invariant every t: Int { mass_tail(slots, t) >= pairs_after(starts, costs[..i], t) }
+    invariant every t: i128 { mass_tail(slots, t) >= pairs_after(starts, costs[..i], t) }
 
     add_products(edit slots, grid, starts, cost)
   }
@@ -91,7 +92,7 @@ fn add_in_band(edit slots: [Mass], origin: Time, band: Band, starts: [Point], co
     invariant is_not_negative(slots) and adds_products(old slots, slots, starts[..at], cost)
 
     time = start.time + cost_time
-    edit slot = slots[base + ((time - origin) >> shift)]
+    edit slot = slots[base + Int((time - origin) >> shift)]
     slot.time = max(slot.time, time)
     slot.amount += i128(start.weight) * cost_weight
   }
@@ -99,7 +100,7 @@ fn add_in_band(edit slots: [Mass], origin: Time, band: Band, starts: [Point], co
 
 // Says that the masses gained each start's product with the cost, at its own time or a later one.
 spec fn adds_products(before: [Mass], after: [Mass], starts: [Point], cost: Point) -> Bool {
-  mass_total(after) == mass_total(before) + cost.weight * total(starts) and every t: Int {
+  mass_total(after) == mass_total(before) + cost.weight * total(starts) and every t: i128 {
     mass_tail(after, t) >= mass_tail(before, t) + cost.weight * tail(starts, t - cost.time)
   }
 }
@@ -110,18 +111,21 @@ spec fn is_not_negative(masses: [Mass]) -> Bool {
 
 // Returns the largest step that all the points are apart by, or 0 for a single point.
 fn spacing(points: [Point]) -> Time {
-  var step = 0
+  var step = i128(0)
   for i in 1..points.size {
     gap = points[i].time - points[i - 1].time
-    if gap != step { step = step.gcd(gap) }
+    if gap != step { step = wide.gcd(step, gap) }
     if step == 1 { break }
   }
 
   step
 }
 
+// Every Time is under 2^time_bits.
+const time_bits = 74
+
 type Bits = Int where 1 <= it <= 60
-type Shift = Int where 0 <= it <= 60
+type Shift = Int where 0 <= it <= time_bits
 
 // Slots are spaced like floats: two times share one only if the leading `bits` bits of their
 // offsets from the origin agree. So a far outlier adds a few slots, and doesn't blur the other
@@ -133,12 +137,12 @@ data Grid { origin: Time, finest: Shift, bits: Bits }
 data Band { base: Int, shift: Shift, end: i128 }
 
 fn Grid.band_of(self, time: Time) -> Band {
-  doublings = max(((time - @origin) >> @finest).bit_width() - @bits, 0)
+  doublings = max(wide.bit_width((time - @origin) >> @finest) - @bits, 0)
   shift = @finest + doublings
-  Band { base: doublings << (@bits - 1), shift, end: i128(1) << (shift + @bits) }
+  Band { base: doublings << (@bits - 1), shift, end: i128(1) << min(shift + @bits, time_bits) }
 }
 
 fn Grid.slot_of(self, time: Time) -> Int {
   band = @band_of(time)
-  band.base + ((time - @origin) >> band.shift)
+  band.base + Int((time - @origin) >> band.shift)
 }

@@ -9,7 +9,7 @@ test "a later time never has an earlier slot" (finest: Shift, bits: Bits, a: Tim
   expect grid.slot_of(min(a, b)) <= grid.slot_of(max(a, b))
 }
 
-fn filled(masses: [Mass]) -> List<(Int, i128)> {
+fn filled(masses: [Mass]) -> List<(i128, i128)> {
   masses.filter(mass => mass.amount > 0).map(mass => (mass.time, mass.amount))
 }
 

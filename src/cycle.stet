@@ -8,8 +8,9 @@ import ./exact {
   bounds_for_ever, bounds_lateness, interval_has_ways, is_bound, job_past, job_ways, one_more_bin,
   releases_at, ways_after,
 }
-import ./histogram { Bin, Histogram }
+import ./histogram { Bin, Histogram, Time, max_time }
 import ./load { fits_at_worst, worst_share }
+import ./wide
 import ./workload { Length, Task, Workload }
 
 pub spec fn is_cycle(cycle: Int, tasks: [Task]) -> Bool {
@@ -20,19 +21,19 @@ pub spec fn spans_two(cycle: Int, tasks: [Task], span: Int) -> Bool {
   is_cycle(cycle, tasks) and every task in tasks { task.offset + 2 * cycle <= span }
 }
 
-// Returns the least common multiple of the periods, or none if it doesn't fit in an Int.
-pub fn cycle_of(tasks: [Task]) -> Int? {
+// Returns the least common multiple of the periods, or none if it doesn't fit in an i128.
+pub fn cycle_of(tasks: [Task]) -> i128? {
   claim if result is some(found) { is_cycle(found, tasks) }
 
-  var cycle = 1
+  var cycle = i128(1)
   for task in tasks {
-    cycle = try cycle.checked_mul(task.period / cycle.gcd(task.period))
+    cycle = try cycle.checked_mul(task.period / wide.gcd(cycle, task.period))
   }
 
   cycle
 }
 
-pub fn latest_offset(tasks: [Task]) -> Int {
+pub fn latest_offset(tasks: [Task]) -> Time {
   claim have_started(tasks, result)
 
   tasks.map(task => task.offset).max() else 0
@@ -46,7 +47,8 @@ pub fn full_span(tasks: [Task]) -> Length? {
   }
 
   cycle = try Length.of(try cycle_of(tasks))
-  Length.of(latest_offset(tasks) + 2 * cycle)
+  span = latest_offset(tasks) + 2 * cycle
+  if span <= max_time { span } else { none }
 }
 
 pub fn has_short_span(workload: Workload) -> Bool {

@@ -4,7 +4,7 @@ import ./model { Tiny }
 import ./task_file { parse }
 
 // Each task is a period and an offset.
-fn full_span_of(tasks: [(Int, Int)]) -> Int? {
+fn full_span_of(tasks: [(Int, Int)]) -> Length? {
   lines = List.filled_by(tasks.size, i => "task t{i} period {tasks[i].0} offset {tasks[i].1}\n0 1")
   full_span(parse(lines.join("\n")))
 }
@@ -29,7 +29,7 @@ test "no cycle is too large to get an answer" {
 
 test "a span is short just if it's under the full span" (tiny: Tiny) {
   tasks = tiny.workload().tasks
-  var cycle = 1, needed = 0
+  var cycle = 1, needed = i128(0)
   while tasks.any(task => cycle % task.period != 0) { cycle += 1 }
   for task in tasks { needed = max(needed, task.offset + 2 * cycle) }
   expect full_span(tasks) == needed

@@ -92,7 +92,8 @@ fn Decay.steps_after(self, cycles: Size, tasks: [Task], cycle: Length) -> i128 {
 fn Decay.cycles_needed(self, tasks: [Task], cycle: Length, max_cycles: Size) -> Size? {
   missing = max(enough_steps * @step - @head_start(tasks), 0)
   gain = i128(@spare()) * cycle
-  if missing > gain * max_cycles { none } else { Size((missing + gain - 1) / gain) }
+  needed = (missing + gain - 1) / gain
+  if needed > max_cycles { none } else { Size(needed) }
 }
 
 // This check is exact, so no bound depends on the floats that proposed the shares.
@@ -118,7 +119,7 @@ fn is_enough(share: Share, task: Task, step: i128) -> Bool {
   for at, bin in task.histogram.bins {
     invariant total.value() == total_growth(task.histogram.bins[..at], share * task.period, step)
 
-    unused = i128(share) * task.period - i128(bin.time) * grains
+    unused = i128(share) * task.period - bin.time * grains
     total = total.add(grown(-unused.floor_div(step)).mul_int(bin.count))
   }
 

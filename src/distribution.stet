@@ -31,14 +31,14 @@ pub fn Distribution.certain(time: Time) -> Distribution {
 }
 
 pub fn Distribution.of(histogram: Histogram) -> Distribution {
-  claim every t: Int {
+  claim every t: i128 {
     histogram.total * tail(result.points, t) >= whole * runs_over(histogram.bins, t)
   }
 
   var masses = List<Mass>(), points = List<Point>()
   for at, bin in histogram.bins {
     invariant mass_total(masses) == whole * histogram.bins[..at].sum(done => done.count)
-    invariant every t: Int {
+    invariant every t: i128 {
       mass_tail(masses, t) == whole * runs_over(histogram.bins[..at], t)
     }
 
@@ -77,14 +77,14 @@ pub fn Distribution.start_of_tail(self, weight: Int) -> Time {
 
 // Moves every earlier time up to this one.
 pub fn Distribution.not_before(self, time: Time) -> Distribution {
-  claim every t: Int {
+  claim every t: i128 {
     tail(result.points, t) == if t < time { whole } else { tail(@points, t) }
   }
 
   var points = List<Point>()
   points.reserve(@points.size)
   for at, point in @points {
-    invariant every t: Int {
+    invariant every t: i128 {
       tail(points, t) == if t < time { total(@points[..at]) } else { tail(@points[..at], t) }
     }
 
@@ -99,7 +99,7 @@ pub fn Distribution.not_before(self, time: Time) -> Distribution {
 // Moves all the times after `time` to 0. Unlike the other changes, this one lowers the chance of
 // exceeding a limit, so the caller has to add `chance_after(time)` to its bounds.
 pub fn Distribution.cut_after(self, time: Time) -> Distribution {
-  claim every t: Int {
+  claim every t: i128 {
     tail(result.points, t) + tail(@points, time) >= tail(@points, t)
   }
 
@@ -115,7 +115,7 @@ pub fn Distribution.cut_after(self, time: Time) -> Distribution {
 
 // Counts the times from a later origin. Those before it become 0.
 pub fn Distribution.earlier_by(self, length: Time) -> Distribution {
-  claim every t: Int { tail(result.points, t) >= tail(@points, t + length) }
+  claim every t: i128 { tail(result.points, t) >= tail(@points, t + length) }
 
   var points = List<Point>()
   for point in @points {
@@ -127,7 +127,7 @@ pub fn Distribution.earlier_by(self, length: Time) -> Distribution {
 
 // Merges all the times after `time` into the latest of them.
 pub fn Distribution.gathered_after(self, time: Time) -> Distribution {
-  claim every t: Int { tail(result.points, t) >= tail(@points, t) }
+  claim every t: i128 { tail(result.points, t) >= tail(@points, t) }
 
   latest = @latest()
   var points = List<Point>()
@@ -142,7 +142,7 @@ pub fn Distribution.gathered_after(self, time: Time) -> Distribution {
 // Keeps at most `limit` points, and moves each other point's weight to the next one that's kept.
 pub fn Distribution.merged(take self, limit: PointLimit) -> Distribution {
   claim result.points.size <= limit
-  claim every t: Int { tail(result.points, t) >= tail((old self).points, t) }
+  claim every t: i128 { tail(result.points, t) >= tail((old self).points, t) }
 
   if @points.size <= limit { return self }
   kept = points_to_keep(@points, limit)
@@ -151,11 +151,11 @@ pub fn Distribution.merged(take self, limit: PointLimit) -> Distribution {
     invariant points.size == at and from == if at == 0 { 0 } else { kept[at - 1] + 1 }
     invariant total(points) == total(@points[..from]) and is_tidy(points)
     invariant every added in points { from > 0 and added.time <= @points[from - 1].time }
-    invariant every t: Int { tail(points, t) >= tail(@points[..from], t) }
+    invariant every t: i128 { tail(points, t) >= tail(@points[..from], t) }
 
     run = @points[from..index + 1]
     time = @points[index].time
-    prove every t: Int {
+    prove every t: i128 {
       tail(run, t) <= if time > t { total(run) } else { 0 }
     }
 
@@ -173,12 +173,12 @@ pub fn Distribution.delayed(
   cost: Distribution,
   limit: PointLimit,
 ) -> Distribution {
-  claim every t: Int { keeps_tail(@points, from, cost.points, result.points, t) }
+  claim every t: i128 { keeps_tail(@points, from, cost.points, result.points, t) }
 
   split = @points.partition_point(point => point.time < from)
   var points = copy @points[..split]
   add_rounded(edit points, convolve(@points[split..], cost.points, limit), whole)
-  prove every t: Int { keeps_tail(@points, from, cost.points, points, t) } by {
+  prove every t: i128 { keeps_tail(@points, from, cost.points, points, t) } by {
     split_tail(@points, split, from, cost.points, t)
   }
 
@@ -190,7 +190,7 @@ pub fn Distribution.given_at_most(self, time: Time) -> Distribution {
   require @earliest() <= time
 
   spec given = @points[..@count_at_most(time)]
-  claim every t: Int {
+  claim every t: i128 {
     total(given) * tail(result.points, t) >= whole * tail(given, t)
   }
 
@@ -210,7 +210,7 @@ pub fn Distribution.recombined(
   limit: PointLimit,
 ) -> Distribution {
   spec count = @count_at_most(time)
-  claim every t: Int {
+  claim every t: i128 {
     whole * tail(result.points, t)
       >= total(@points[..count]) * tail(early.points, t)
         + pairs_after(cost.points, @points[count..], t)
@@ -234,7 +234,7 @@ pub fn Distribution.count_at_most(self, time: Time) -> Size {
 
 fn masses_of(points: [Point], factor: Weight) -> List<Mass> {
   claim mass_total(result) == factor * total(points)
-  claim every t: Int { mass_tail(result, t) == factor * tail(points, t) }
+  claim every t: i128 { mass_tail(result, t) == factor * tail(points, t) }
 
   points.map(point => Mass { time: point.time, amount: i128(point.weight) * factor })
 }
@@ -250,7 +250,7 @@ pub spec fn keeps_tail(before: [Point], from: Int, costs: [Point], after: [Point
 }
 
 // A weight that hasn't been rounded yet. It stands for amount / divisor.
-pub data Mass { time: Int, amount: i128 }
+pub data Mass { time: i128, amount: i128 }
 
 pub spec fn mass_total(masses: [Mass]) -> Int { masses.sum(mass => mass.amount) }
 
@@ -264,7 +264,7 @@ fn add_rounded(edit points: List<Point>, masses: [Mass], divisor: Count) {
   proved require is_tidy(points) and mass_total(masses) % divisor == 0
   claim is_tidy(points)
   claim divisor * (total(points) - total(old points)) == mass_total(masses)
-  claim every t: Int {
+  claim every t: i128 {
     divisor * (tail(points, t) - tail(old points, t)) >= mass_tail(masses, t)
   }
 
@@ -274,7 +274,7 @@ fn add_rounded(edit points: List<Point>, masses: [Mass], divisor: Count) {
     invariant is_tidy(points) and every point in points { point.time <= reached }
     invariant 0 <= carry < divisor
     invariant divisor * (total(points) - total(old points)) + carry == mass_total(masses[..at])
-    invariant every t: Int {
+    invariant every t: i128 {
       divisor * (tail(points, t) - tail(old points, t)) + (if reached > t { carry } else { 0 })
         >= mass_tail(masses[..at], t)
     }
@@ -296,7 +296,7 @@ inline fn add_last(edit points: List<Point>, time: Time, weight: Weight) {
   proved require weight > 0 and is_tidy(points) and every point in points { point.time <= time }
   claim is_tidy(points) and every point in points { point.time <= time }
   claim total(points) == total(old points) + weight
-  claim every t: Int {
+  claim every t: i128 {
     tail(points, t) == tail(old points, t) + if time > t { weight } else { 0 }
   }
 

@@ -13,7 +13,9 @@ fn from_pairs(pairs: [(Time, Count)]) -> Distribution {
   Distribution.of(Histogram.of(bins) else panic("no bins"))
 }
 
-fn Distribution.pairs(self) -> List<(Int, Int)> { @points.map(point => (point.time, point.weight)) }
+fn Distribution.pairs(self) -> List<(i128, Int)> {
+  @points.map(point => (point.time, point.weight))
+}
 
 fn Distribution.is_well_formed(self) -> Bool {
   @points.sum(point => point.weight) == whole
@@ -97,7 +99,7 @@ test "a product too small for the fixed point still counts" {
 }
 
 // The plain version: the weight of every pair that ends after the limit, rounded up once.
-fn plain_chance(starts: Distribution, from: Int, costs: Distribution, limit: Int) -> i128 {
+fn plain_chance(starts: Distribution, from: Time, costs: Distribution, limit: Time) -> i128 {
   var sum = i128(0)
   for start in starts.points {
     for cost in costs.points {

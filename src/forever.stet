@@ -57,7 +57,7 @@ pub LongCycle is Shown {
 // Returns the latest offset plus two cycles, or fails if a span of that can't be analyzed.
 pub fn usable_full_span(tasks: [Task]) -> Length {
   span = full_span(tasks) else fail LongCycle.too_much_time
-  jobs = tasks.sum(task => i128(releases_before(task, span)))
+  jobs = tasks.sum(task => releases_before(task, span))
   if jobs > max_jobs { fail LongCycle.too_many_jobs }
   Workload.new(copy tasks, span).span
 }
@@ -258,7 +258,7 @@ fn affordable_warm_up(
 
   var cycle_effort = 0
   for i, rival in rivals {
-    cycle_effort += cycle / rival.period * (effort_per_job + costs[i].points.size)
+    cycle_effort += Int(cycle / rival.period) * (effort_per_job + costs[i].points.size)
   }
 
   plan = try warm_up(rivals, cycle, max(effort / cycle_effort, min_cycles))

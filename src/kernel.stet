@@ -2,28 +2,28 @@
 // analysis, so it keeps its own time and uses only the tasks' fields.
 import ./workload { Workload }
 
-data Timer { at: Int, level: Size }
+data Timer { at: i128, level: Size }
 
 // A task's jobs run in order, so only the oldest unfinished one has any state.
 data Thread {
   released: Size = 0,
   finished: Size = 0,
-  work_left: Int = 0,  // of the oldest unfinished job
+  work_left: i128 = 0,  // of the oldest unfinished job
 }
 
 // Runs the tasks once, from an idle processor. `cost_of(level, job)` is asked how long a job takes
 // just before it can first run, and `on_time(level, job)` is called for each job in the span that
 // meets its deadline. It stops when those jobs have finished or their deadlines have passed.
-pub inline fn run(workload: Workload, cost_of: fn(Size, Size) -> Int, on_time: fn(Size, Size)) {
+pub inline fn run(workload: Workload, cost_of: fn(Size, Size) -> i128, on_time: fn(Size, Size)) {
   tasks = workload.tasks
   var threads = List.filled(tasks.size, Thread {}), timers = Heap<Timer>()
   for level, task in tasks { timers.push(Timer { at: task.offset, level }, is_sooner) }
 
   // The running task is the highest that has a job, or is tasks.size if the processor is idle.
-  var now = 0, running: Size = tasks.size
+  var now = i128(0), running: Size = tasks.size
 
   // These are about the span's jobs that have been released.
-  var unfinished = 0, last_due = 0
+  var unfinished = 0, last_due = i128(0)
 
   loop {
     timer = copy (timers.peek() else panic("each task has a timer"))

@@ -117,17 +117,19 @@ fn Load.idle() -> Load {
 }
 
 fn Load.add_mean(edit self, task: Task) {
-  work = task.histogram.bins.sum(bin => i128(bin.time) * bin.count)
-  @add(work, i128(task.histogram.total) * task.period)
+  work = task.histogram.bins.sum(bin => bin.time * bin.count)
+  @add(work, Integer.from_i128(task.period).mul_int(task.histogram.total))
 }
 
-fn Load.add_worst(edit self, task: Task) { @add(task.histogram.worst(), task.period) }
+fn Load.add_worst(edit self, task: Task) {
+  @add(task.histogram.worst(), Integer.from_i128(task.period))
+}
 
-fn Load.add(edit self, work: i128, time: i128) {
-  claim @share() == plus((old self).share(), work, time)
+fn Load.add(edit self, work: i128, time: Integer) {
+  claim @share() == plus((old self).share(), work, time.value())
 
-  @work = @work.mul(Integer.from_i128(time)).add(@time.mul(Integer.from_i128(work)))
-  @time = @time.mul(Integer.from_i128(time))
+  @work = @work.mul(time).add(@time.mul(Integer.from_i128(work)))
+  @time = @time.mul(time)
 }
 
 fn Load.is_full(self) -> Bool { @work.compare(@time) >= 0 }

@@ -13,7 +13,7 @@ import ./report { Report }
 import ./simulation
 import ./task_file
 import ./verdict { Verdict }
-import ./workload { Length, Workload }
+import ./workload { Span, Workload }
 
 // Bounds each job's chance of missing its deadline, and checks the bounds by simulation.
 //
@@ -22,7 +22,7 @@ import ./workload { Length, Workload }
 // of its histogram.
 data Options {
   file: cli.FileOrDash,
-  span: Length?,              // judge the jobs released before this time; needed without --forever
+  span: Span?,                // judge the jobs released before this time; needed without --forever
   forever: Bool,              // judge each task by a bound on every job that it will ever release
   tolerance: Chance,          // the highest acceptable chance that a job is late, such as 1e-6
   points: PointLimit = 2000,  // how many points a distribution keeps; more are tighter, but slower

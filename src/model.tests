@@ -76,8 +76,8 @@ pub fn jobs_of(workload: Workload) -> List<Job> {
   end = workload.span + (workload.tasks.map(task => task.deadline).max() else 0)
   var jobs = List<Job>()
   for level, task in workload.tasks {
-    for release in task.offset..end by task.period {
-      jobs.push(Job { level, release, due: release + task.deadline })
+    for release in Int(task.offset)..Int(end) by Int(task.period) {
+      jobs.push(Job { level, release, due: release + Int(task.deadline) })
     }
   }
 

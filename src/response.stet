@@ -5,7 +5,7 @@ part proofs/response
 
 import ./cycle { cycle_of, latest_offset }
 import ./exact { releases_at }
-import ./histogram { Time, max_time }
+import ./histogram { Time, max_ticks }
 import ./workload { Task }
 
 // Returns a time by which the job has finished, or none if it's late. It would finish at
@@ -35,11 +35,11 @@ fn starves_after(now: Time, due: Time, above: [Task], times: [Time]) -> Time? {
   if work_in(start, start + cycle, above, times) >= cycle { start + cycle } else { none }
 }
 
-pub fn work_in(from: Time, until: Time, tasks: [Task], times: [Time]) -> Int {
+pub fn work_in(from: Time, until: Time, tasks: [Task], times: [Time]) -> i128 {
   require from <= until
   claim result == work_between(from, until, tasks, times)
 
-  var work = 0
+  var work = i128(0)
   for i, task in tasks {
     // Each task's count of releases adds just what its instants would.
     invariant work == work_between(from, until, tasks[..i], times)
@@ -52,6 +52,6 @@ pub fn work_in(from: Time, until: Time, tasks: [Task], times: [Time]) -> Int {
 }
 
 // The simulation has its own count, so that the two share no scheduling code.
-pub fn releases_before(task: Task, time: Time) -> Int {
+pub fn releases_before(task: Task, time: Time) -> i128 {
   if time <= task.offset { 0 } else { (time - task.offset - 1) / task.period + 1 }
 }

@@ -12,7 +12,7 @@ test "a job finishes just when it would if it were followed a tick at a time" (
   above = tiny.workload().tasks
   times = tiny.tasks.map(task => Time(task.costs[0]))
   due = now + wait
-  var finish = max(Int(unpreempted), now)
+  var finish = i128(max(unpreempted, now))
   for tick in now..due {
     for i, task in above {
       if finish > tick and tick >= task.offset and (tick - task.offset) % task.period == 0 {

@@ -55,10 +55,11 @@ pub fn stretches_of(
   claim are_stretches(result, start, start + cycle, rivals)
 
   end: Time = start + cycle
-  jobs = rivals.sum(rival => cycle / rival.period)
+  jobs = rivals.sum(rival => Int(cycle / rival.period))
   if jobs < min_jobs { return [Stretch { from: start, until: end, work: none }] }
 
-  length: Length = cycle.ceil_div(jobs.isqrt())
+  count = jobs.isqrt()
+  length: Length = (cycle + count - 1) / count
   var stretches = List<Stretch>(), from = start
   while from < end {
     until: Time = min(from + length, end)
@@ -172,7 +173,7 @@ fn Stretch.after_early_times(
 }
 
 // How many points make a merge over a short range do no more harm than one over the full range.
-fn points_for(short: Int, full: Int, limit: PointLimit) -> PointLimit {
+fn points_for(short: i128, full: i128, limit: PointLimit) -> PointLimit {
   wanted = F64(limit) * (F64(short) / F64(full)).sqrt()
   wanted.ceil().to_int_clamped(limit.ceil_div(8), limit)
 }

@@ -40,9 +40,17 @@ test "numbers may reach the limit, and not pass it" {
 
 // Small enough that the counts of all the bins fit, along with a last one of 1.
 type WrittenCount = Int where 0 <= it <= 100_000_000_000_000_000
-type WrittenBins = List<(Time, WrittenCount)> where it.size <= 9
+type WrittenTime = Int where 0 <= it <= max_time
+type WrittenLength = Int where 1 <= it <= max_time
+type WrittenBins = List<(WrittenTime, WrittenCount)> where it.size <= 9
 
-data WrittenTask { period: Length, deadline: Length?, offset: Time?, bins: WrittenBins, last: Time }
+data WrittenTask {
+  period: WrittenLength,
+  deadline: WrittenLength?,
+  offset: WrittenTime?,
+  bins: WrittenBins,
+  last: WrittenTime,
+}
 
 fn WrittenTask.lines(self, name: Str, edit rng: random.Rng) -> List<Text> {
   var properties: List<Text> = ["period {@period}"]

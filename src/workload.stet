@@ -1,8 +1,11 @@
 // Periodic tasks, and the span over which their jobs are judged.
 import ./exact { releases_at }
-import ./histogram { Histogram, Time, max_time }
+import ./histogram { Histogram, Time, max_ticks, max_time }
 
-pub type Length = Int where 1 <= it <= max_time
+pub type Length = i128 where 1 <= it <= max_ticks
+
+// A span as the user gives it.
+pub type Span = Int where 1 <= it <= max_time
 
 // It releases a job at `offset`, and again after each `period`. A job is late if it finishes more
 // than `deadline` after its release.
@@ -37,9 +40,9 @@ pub fn Workload.new(take tasks: List<Task>, span: Length) -> Workload {
   // No job that's released after the horizon matters. Even if all those before it were released at
   // the horizon, and took their worst time, they would have to finish at a Time.
   horizon = span + longest_deadline
-  var end = i128(horizon)
+  var end = horizon
   for task in tasks {
-    end += i128(task.jobs_before(horizon)) * task.histogram.worst()
+    end += task.jobs_before(horizon) * task.histogram.worst()
     if end > max_time { fail Unusable.too_long }
   }
 
@@ -47,21 +50,21 @@ pub fn Workload.new(take tasks: List<Task>, span: Length) -> Workload {
 }
 
 // Counts the jobs that are released before `time`.
-pub fn Task.jobs_before(self, time: Int) -> Int {
-  if time <= @offset { 0 } else { (time - @offset).ceil_div(@period) }
+pub fn Task.jobs_before(self, time: i128) -> Int {
+  if time <= @offset { 0 } else { Int((time - @offset + @period - 1) / @period) }
 }
 
 // Returns when a job is released. The first is job 0.
-pub fn Task.release_of(self, job: Int) -> Int { @offset + job * @period }
+pub fn Task.release_of(self, job: Int) -> i128 { @offset + job * @period }
 
-pub fn Task.is_released_at(self, time: Int) -> Bool {
+pub fn Task.is_released_at(self, time: Time) -> Bool {
   claim result == releases_at(self, time)
 
   time >= @offset and (time - @offset) % @period == 0
 }
 
 // Returns the time of the first release after `now`.
-pub fn Task.release_after(self, now: Time) -> Int {
+pub fn Task.release_after(self, now: Time) -> i128 {
   claim result > now
   claim every time in now + 1..result { not releases_at(self, time) }
 

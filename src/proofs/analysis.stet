@@ -4,7 +4,7 @@ part of analysis
 // Says that the points bound the outcomes' chance of finishing after any time.
 pub spec fn covers(points: [Point], outcomes: [Outcome]) -> Bool {
   (every outcome in outcomes { outcome.ways > 0 })
-    and every t: Int { is_bound(tail(points, t), outcomes, t) }
+    and every t: i128 { is_bound(tail(points, t), outcomes, t) }
 }
 
 // The points as outcomes, so that the exact schedule can go on from them.
@@ -51,7 +51,7 @@ pub spec fn bounds_jobs_from(
 
 // Says that a cost bounds the histogram that it came from, in the way that `covers` does.
 spec fn covers_cost(cost: Distribution, histogram: Histogram) -> Bool {
-  every t: Int {
+  every t: i128 {
     histogram.total * tail(cost.points, t) >= whole * runs_over(histogram.bins, t)
   }
 }
@@ -80,9 +80,9 @@ proof fn cost_goes_further(
 
   // The most that the job can take without passing t.
   room = if arrival is :preempts and finish <= now {
-    if finish > t { -1 } else { max_time }
+    if finish > t { -1 } else { max_ticks }
   } else {
-    min(max(t - max(finish, now), -1), max_time)
+    min(max(t - max(finish, now), -1), max_ticks)
   }
 
   prove weight_past(finish, arrival, now, cost.points, t) == tail(cost.points, room)
@@ -104,7 +104,7 @@ spec fn first_delayed(arrival: Arrival, now: Int) -> Int {
 
 // Says that the points are ready for a job that's released at `now`.
 spec fn is_ready(points: [Point], outcomes: [Outcome], now: Int) -> Bool {
-  covers(points, outcomes) and every t: Int {
+  covers(points, outcomes) and every t: i128 {
     if t < now { tail(points, t) >= whole }
   }
 }
@@ -117,7 +117,7 @@ proof fn one_cost(
   cost: Time,
   t: Int,
 ) {
-  require is_ready(points, outcomes, now), first_delayed(arrival, now) <= t <= Int.max_value()
+  require is_ready(points, outcomes, now), first_delayed(arrival, now) <= t <= i128.max_value()
   claim tail(points, max(t - cost, first_delayed(arrival, now) - 1)) * all_ways(outcomes)
     >= whole * ways_past(outcomes, arrival, now, cost, t)
 }
@@ -130,7 +130,7 @@ proof fn each_cost(
   costs: [Point],
   t: Int,
 ) {
-  require is_ready(points, outcomes, now), first_delayed(arrival, now) <= t <= Int.max_value()
+  require is_ready(points, outcomes, now), first_delayed(arrival, now) <= t <= i128.max_value()
   claim costs.sum(
     cost => cost.weight * tail(points, max(t - cost.time, first_delayed(arrival, now) - 1))
   ) * all_ways(outcomes)
@@ -250,7 +250,7 @@ proof fn delay_keeps_bound(
   t: Int,
 ) {
   require is_ready(before, outcomes, now), covers_cost(cost, histogram)
-  require Int.min_value() <= t <= Int.max_value()
+  require i128.min_value() <= t <= i128.max_value()
   require keeps_tail(before, first_delayed(arrival, now), cost.points, after, t)
   claim is_bound(tail(after, t), after_job(outcomes, arrival, now, histogram.bins), t)
 
@@ -290,18 +290,18 @@ proof fn job_is_covered(
   histogram: Histogram,
 ) {
   require covers(before, outcomes), covers_cost(cost, histogram), total(before) == whole
-  require every t: Int {
+  require every t: i128 {
     tail(ready, t) >= if t < now { whole } else { tail(before, t) }
   }
 
-  require every t: Int {
+  require every t: i128 {
     keeps_tail(ready, first_delayed(arrival, now), cost.points, after, t)
   }
 
   claim covers(after, after_job(outcomes, arrival, now, histogram.bins))
 
   job_keeps_ways_positive(outcomes, arrival, now, histogram.bins)
-  prove every t: Int {
+  prove every t: i128 {
     is_bound(tail(after, t), after_job(outcomes, arrival, now, histogram.bins), t)
   } by {
     delay_keeps_bound(ready, after, outcomes, arrival, now, cost, histogram, t)
@@ -377,19 +377,19 @@ pub proof fn covers_itself(distribution: Distribution) {
   claim covers(distribution.points, outcomes) and all_ways(outcomes) == whole
 }
 
-// `covers` speaks only of the times that fit in an Int.
+// `covers` speaks only of the times that fit in an i128.
 pub proof fn covers_any_time(distribution: Distribution, outcomes: [Outcome], t: Int) {
   require covers(distribution.points, outcomes)
   claim is_bound(tail(distribution.points, t), outcomes, t)
 
-  if t > max_time {
-    prove tail(distribution.points, max_time) == 0 and tail(distribution.points, t) == 0
+  if t > max_ticks {
+    prove tail(distribution.points, max_ticks) == 0 and tail(distribution.points, t) == 0
   }
 }
 
 // Points that are later than some that cover the outcomes cover them too.
 pub proof fn later_points_cover(points: [Point], later: [Point], outcomes: [Outcome]) {
-  require covers(points, outcomes), every t: Int { tail(later, t) >= tail(points, t) }
+  require covers(points, outcomes), every t: i128 { tail(later, t) >= tail(points, t) }
   claim covers(later, outcomes)
 }
 

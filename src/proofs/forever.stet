@@ -50,7 +50,7 @@ proof fn next_cycle_tracks(
 ) {
   require setting.start >= 0, setting.cycle > 0, more_cut >= cut >= 0
   require tracks(setting, before, cut, setting.start + setting.cycle, left + 1)
-  require every t: Int {
+  require every t: i128 {
     tail(after.points, t) + more_cut >= tail(before.points, t + setting.cycle) + cut
   }
 

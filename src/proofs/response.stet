@@ -18,7 +18,7 @@ pub spec fn work_between(from: Int, until: Int, tasks: [Task], times: [Time]) ->
 }
 
 proof fn one_more_instant(task: Task, now: Time) {
-  require now < max_time
+  require now < max_ticks
   claim releases_before(task, now + 1)
     == releases_before(task, now) + if releases_at(task, now) { 1 } else { 0 }
 }

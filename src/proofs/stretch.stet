@@ -8,7 +8,7 @@ spec fn kept_busy(from: Int, until: Int, rivals: [Task]) -> [Outcome] {
 
 // Says that the points bound the total cost of the jobs that are released in from..until.
 spec fn bounds_work(points: [Point], from: Int, until: Int, rivals: [Task]) -> Bool {
-  every t: Int {
+  every t: i128 {
     is_bound(tail(points, t), kept_busy(from, until, rivals), t + until)
   }
 }
@@ -21,11 +21,11 @@ proof fn work_is_bounded(
   rivals: [Task],
 ) {
   require covers(busy_until.points, kept_busy(from, until, rivals))
-  require every t: Int { tail(work, t) >= tail(busy_until.points, t + until) }
+  require every t: i128 { tail(work, t) >= tail(busy_until.points, t + until) }
   claim bounds_work(work, from, until, rivals)
 
   outcomes = kept_busy(from, until, rivals)
-  prove every t: Int { is_bound(tail(work, t), outcomes, t + until) } by {
+  prove every t: i128 { is_bound(tail(work, t), outcomes, t + until) } by {
     covers_any_time(busy_until, outcomes, t + until)
     mul_monotonic(tail(busy_until.points, t + until), tail(work, t), all_ways(outcomes))
   }
@@ -38,7 +38,7 @@ proof fn later_work_is_bounded(
   until: Time,
   rivals: [Task],
 ) {
-  require bounds_work(work, from, until, rivals), every t: Int { tail(later, t) >= tail(work, t) }
+  require bounds_work(work, from, until, rivals), every t: i128 { tail(later, t) >= tail(work, t) }
   claim bounds_work(later, from, until, rivals)
 
   interval_has_ways([Outcome { finish: until, ways: 1 }], :queues, from, until, rivals)
@@ -246,7 +246,7 @@ proof fn one_late_point(
   rivals: [Task],
   t: Int,
 ) {
-  require point.time >= until, bounds_work(work.points, from, until, rivals), t <= Int.max_value()
+  require point.time >= until, bounds_work(work.points, from, until, rivals), t <= i128.max_value()
   claim whole * ways_after(after_points([point], from, until, rivals), t)
     <= point.weight * tail(work.points, t - point.time) * all_ways(kept_busy(from, until, rivals))
 
@@ -271,7 +271,7 @@ proof fn late_points(
   t: Int,
 ) {
   require every point in points { point.time >= until }
-  require bounds_work(work.points, from, until, rivals), t <= Int.max_value()
+  require bounds_work(work.points, from, until, rivals), t <= i128.max_value()
   claim whole * ways_after(after_points(points, from, until, rivals), t)
     <= pairs_after(work.points, points, t) * all_ways(kept_busy(from, until, rivals))
 
@@ -302,7 +302,7 @@ proof fn parts_cover(
   require 0 <= count <= before.points.size, bounds_work(work.points, from, until, rivals)
   require every point in before.points[count..] { point.time >= until }
   require covers(early, after_points(before.points[..count], from, until, rivals))
-  require every t: Int {
+  require every t: i128 {
     whole * tail(after, t)
       >= total(before.points[..count]) * tail(early, t)
         + pairs_after(work.points, before.points[count..], t)
@@ -315,7 +315,7 @@ proof fn parts_cover(
   interval_keeps_ways_positive(outcomes_of(before.points), :queues, from, until, rivals)
   points_multiply(before.points, from, until, rivals)
   points_multiply(first, from, until, rivals)
-  prove every t: Int { is_bound(tail(after, t), outcomes, t) } by {
+  prove every t: i128 { is_bound(tail(after, t), outcomes, t) } by {
     points_split(before.points, count, from, until, rivals, t)
     late_points(rest, work, from, until, rivals, t)
     mul_monotonic(

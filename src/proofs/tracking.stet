@@ -257,7 +257,7 @@ proof fn tracking_bounds_job(setting: Setting, model: [Outcome], cut: Int, weigh
     setting.plan.remainder.weight < whole,
     setting.tracks(model, cut, start, 0)
   require 0 <= job <= Int.max_value(),
-    start <= Int.max_value(),
+    start <= i128.max_value(),
     bounds_jobs_from(weight, model, start, start + setting.cycle, tasks, level)
 
   spec release = tasks[level].offset + job * tasks[level].period
@@ -284,7 +284,7 @@ pub proof fn tracking_bounds_all(setting: Setting, model: [Outcome], cut: Int, w
   require setting.is_sound(),
     setting.plan.remainder.weight < whole,
     setting.tracks(model, cut, start, 0)
-  require start <= Int.max_value(),
+  require start <= i128.max_value(),
     bounds_jobs_from(weight, model, start, start + setting.cycle, tasks, level)
 
   spec total = weight + cut + setting.plan.remainder.weight
