@@ -8,8 +8,9 @@ import ./exact {
   bounds_for_ever, bounds_lateness, interval_has_ways, is_bound, job_past, job_ways, one_more_bin,
   releases_at, ways_after,
 }
-import ./histogram { Bin, Histogram, Time, max_time }
+import ./histogram { Bin, Histogram, Time }
 import ./load { fits_at_worst, worst_share }
+import ./speed { Unit, end_of_time }
 import ./wide
 import ./workload { Length, Task, Workload }
 
@@ -41,14 +42,14 @@ pub fn latest_offset(tasks: [Task]) -> Time {
 
 // Once the tasks have all started, it takes one cycle for their backlog to build up, and another to
 // judge each job with that backlog. Returns the end of the second, or none if no span is that long.
-pub fn full_span(tasks: [Task]) -> Length? {
+pub fn full_span(tasks: [Task], unit: Unit = 1) -> Length? {
   claim if result is some(span) {
     cycle_of(tasks) is some(cycle) and spans_two(cycle, tasks, span)
   }
 
   cycle = try Length.of(try cycle_of(tasks))
   span = latest_offset(tasks) + 2 * cycle
-  if span <= max_time { span } else { none }
+  if span <= end_of_time(unit) { span } else { none }
 }
 
 pub fn has_short_span(workload: Workload) -> Bool {
@@ -56,7 +57,7 @@ pub fn has_short_span(workload: Workload) -> Bool {
     cycle_of(workload.tasks) is some(cycle) and spans_two(cycle, workload.tasks, workload.span)
   }
 
-  needed = full_span(workload.tasks) else return true
+  needed = full_span(workload.tasks, workload.unit) else return true
   workload.span < needed
 }
 

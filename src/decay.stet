@@ -25,12 +25,13 @@ import ./growth {
   one, plainly_under, rounded_growth, shrunk_certainty, stays_under, steps_per_fold,
 }
 import ./histogram { Bin, Histogram }
+import ./speed { Unit }
 import ./workload { Length, Task }
 
-// Time is measured here in grains, of which a unit of time has this many.
+// Time is measured here in grains, of which a tick has this many.
 const grains = 1 << 40
 
-// The grains of each unit of time that a task is allowed.
+// The grains of each tick that a task is allowed.
 type Share = Int where 0 <= it <= grains
 
 // A chance shrinks by one step for each `step` grains of lateness. Each task has a share.
@@ -49,10 +50,10 @@ const enough_steps = 30 * steps_per_fold
 
 // Plans the fewest cycles that leave the last task a remainder under 1e-13, or else `max_cycles`.
 // Returns none if the mean load is too near 100% for any shares to fit.
-pub fn warm_up(tasks: [Task], cycle: Length, max_cycles: Size) -> WarmUp? {
+pub fn warm_up(tasks: [Task], unit: Unit, cycle: Length, max_cycles: Size) -> WarmUp? {
   claim if result is some(plan) { plan.is_for(tasks, cycle) and plan.remainder.weight > 0 }
 
-  decays = proposed_decays(tasks)
+  decays = proposed_decays(tasks, unit)
   needed = decays.filter_map(decay => decay.cycles_needed(tasks, cycle, max_cycles)).min()
   cycles = needed else max_cycles
   best = try decays.max_by(decay => decay.steps_after(cycles, tasks, cycle))
@@ -64,7 +65,7 @@ pub fn warm_up(tasks: [Task], cycle: Length, max_cycles: Size) -> WarmUp? {
   }
 }
 
-// The grains of each unit of time that no task is allowed.
+// The grains of each tick that no task is allowed.
 fn Decay.spare(self) -> Int { grains - @shares.sum() }
 
 // How late old work would have to be to make a job late, in grains, with no cycles in between. The
@@ -127,10 +128,10 @@ fn is_enough(share: Share, task: Task, step: i128) -> Bool {
 }
 
 // A faster decay needs larger shares, so the best is a compromise. This tries eight to an octave,
-// from 32 folds in a unit of time to far less than one in 1e18.
-fn proposed_decays(tasks: [Task]) -> List<Decay> {
+// from 32 folds in a tick to far less than one in 1e18 of the user's unit.
+fn proposed_decays(tasks: [Task], unit: Unit) -> List<Decay> {
   var decays = List<Decay>()
-  for octave in 0..72 {
+  for octave in 0..72 + (unit - 1).bit_width() {
     for eighths in 8..16 {
       step = i128(eighths) << octave
       shares = tasks.filter_map(task => proposed_share(task, step))

@@ -4,7 +4,7 @@ import ./task_file { parse }
 
 fn warm_up_for(text: Str, max_cycles: Size) -> WarmUp? {
   tasks = parse(text)
-  warm_up(tasks, cycle_of(tasks) else panic("it's short"), max_cycles)
+  warm_up(tasks, 1, cycle_of(tasks) else panic("it's short"), max_cycles)
 }
 
 // Chernoff's best bound for this task shrinks by a factor of sqrt(3) / 2 a cycle, so 30 folds take
@@ -48,11 +48,11 @@ test "the check accepts what the floats propose, whatever the times and counts" 
 ) {
   histogram = Histogram.of(bins.first_items(3)) else return
   task = Task { name: "a", period, deadline: period, offset: 0, histogram }
-  for decay in proposed_decays([task]) { expect decay.holds_for([task]) }
+  for decay in proposed_decays([task], 10_000) { expect decay.holds_for([task]) }
 }
 
 test "shares fit a small workload just if its mean load is under 100%" (tiny: Tiny) {
   level = tiny.tasks.size - 1
   if tiny.fits_at_worst(level) { return }
-  expect (warm_up(tiny.workload().tasks, 420, 1000) is none) == tiny.is_overloaded(level)
+  expect (warm_up(tiny.workload().tasks, 1, 420, 1000) is none) == tiny.is_overloaded(level)
 }

@@ -22,10 +22,11 @@ import ./exact {
   after_interval, all_ways, bounds_every_job, bounds_for_ever, certainty_is_a_bound,
   lower_tasks_change_nothing,
 }
-import ./histogram { Time, max_time }
+import ./histogram { Time }
 import ./load { fits_at_worst, is_overload }
 import ./merge_plan { PointLimit }
 import ./response { releases_before, work_in }
+import ./speed { Speed, Unit, end_of_time }
 import ./stretch { end_of, stretches_of }
 import ./workload { Length, Task, Workload }
 
@@ -55,11 +56,13 @@ pub LongCycle is Shown {
 }
 
 // Returns the latest offset plus two cycles, or fails if a span of that can't be analyzed.
-pub fn usable_full_span(tasks: [Task]) -> Length {
+// The tasks are the measured ones, so it's in the user's unit.
+pub fn usable_full_span(tasks: [Task], speed: Speed) -> Length {
   span = full_span(tasks) else fail LongCycle.too_much_time
   jobs = tasks.sum(task => releases_before(task, span))
   if jobs > max_jobs { fail LongCycle.too_many_jobs }
-  Workload.new(copy tasks, span).span
+  _ = Workload.new(tasks, span, speed)
+  span
 }
 
 // `span_bounds` has the bounds of each task's jobs in the span. The full span has to be usable.
@@ -88,7 +91,7 @@ pub fn bounds(
         has_settled: true,
       }
     } else {
-      steady_bound(tasks, costs, level, limit, max_effort)
+      steady_bound(tasks, workload.unit, costs, level, limit, max_effort)
     }
   })
 }
@@ -109,7 +112,7 @@ fn repeating_bound(
   claim bounds_for_ever(result.weight, workload.tasks, level)
 
   tasks = workload.tasks
-  full = full_span(tasks) else panic("the full span is usable")
+  full = full_span(tasks, workload.unit) else panic("the full span is usable")
   chances = if workload.span >= full {
     copy in_span
   } else {
@@ -142,6 +145,7 @@ const unsettled = ForeverBound { chance: certainty, has_settled: false }
 // The bound of a task whose work can carry over, but doesn't pile up.
 fn steady_bound(
   tasks: [Task],
+  unit: Unit,
   costs: [Distribution],
   level: Size,
   limit: PointLimit,
@@ -154,10 +158,10 @@ fn steady_bound(
   rivals = tasks[..level + 1]
   start: Time = latest_offset(rivals)
   cycle: Length = cycle_of(rivals) else panic("it divides the cycle of all the tasks")
-  plan = affordable_warm_up(rivals, costs, cycle, effort) else return unsettled
+  plan = affordable_warm_up(rivals, unit, costs, cycle, effort) else return unsettled
   if plan.remainder == certainty { return unsettled }
 
-  backlog = warmed_backlog(plan, rivals, costs, start, cycle, limit)
+  backlog = warmed_backlog(plan, rivals, unit, costs, start, cycle, limit)
   found = highest_bound(backlog.busy_until, start, start + cycle, rivals, costs, level, limit)
   weight = backlog.cut + found.weight + plan.remainder.weight
   proof tracking_bounds_all(
@@ -182,6 +186,7 @@ data Backlog { busy_until: Distribution, cut: i128 = 0, residue: Size = 0 } wher
 fn warmed_backlog(
   plan: WarmUp,
   rivals: [Task],
+  unit: Unit,
   costs: [Distribution],
   start: Time,
   cycle: Length,
@@ -198,7 +203,7 @@ fn warmed_backlog(
   stretches = stretches_of(start, cycle, rivals, costs, limit)
   worst_times = rivals.map(rival => rival.histogram.worst())
   last_due: Time = start + cycle + rivals[rivals.size - 1].deadline
-  latest: Time = max_time - work_in(start, last_due, rivals, worst_times)
+  latest: Time = end_of_time(unit) - work_in(start, last_due, rivals, worst_times)
   for done in 0..plan.cycles {
     // This backlog stays near the real line's, on its way to any one of its cycles.
     invariant tracks(setting, backlog.busy_until, backlog.cut, start, plan.cycles - done)
@@ -250,6 +255,7 @@ fn warmed_backlog(
 
 fn affordable_warm_up(
   rivals: [Task],
+  unit: Unit,
   costs: [Distribution],
   cycle: Length,
   effort: Size,
@@ -261,10 +267,10 @@ fn affordable_warm_up(
     cycle_effort += Int(cycle / rival.period) * (effort_per_job + costs[i].points.size)
   }
 
-  plan = try warm_up(rivals, cycle, max(effort / cycle_effort, min_cycles))
+  plan = try warm_up(rivals, unit, cycle, max(effort / cycle_effort, min_cycles))
   if plan.remainder.weight <= settled_excess { return plan }
 
   // It won't settle, so the time is only spent if that takes off nearly all of the remainder.
-  at_once = try warm_up(rivals, cycle, 0)
+  at_once = try warm_up(rivals, unit, cycle, 0)
   if plan.remainder.weight <= at_once.remainder.weight / 100 { plan } else { at_once }
 }

@@ -1,24 +1,42 @@
 import ./model { Tiny }
+import ./speed { at_speed }
 import ./task_file { parse }
 
 test "a full span can have 2,000,000 jobs, and no more" {
-  expect usable_full_span(parse("task a period 1\n0 1\ntask b period 999999\n0 1")) == 1_999_998
+  expect usable_full_span(parse("task a period 1\n0 1\ntask b period 999999\n0 1"), 100)
+    == 1_999_998
   expect usable_full_span(
-    parse("task a period 1\n0 1\ntask b period 999999 offset 1\n0 1")
+    parse("task a period 1\n0 1\ntask b period 999999 offset 1\n0 1"),
+    100,
   ) fails :too_many_jobs
 }
 
 test "a full span that would be refused as a span isn't usable" {
-  expect usable_full_span(parse("task a period {whole / 2}\n1 1")) fails :too_long
-  expect usable_full_span([]) fails :no_tasks
+  expect usable_full_span(parse("task a period {whole / 2}\n1 1"), 100) fails :too_long
+  expect usable_full_span([], 100) fails :no_tasks
+}
+
+test "whether a full span is usable goes by the new running times, and it's in the user's unit" {
+  tasks = parse("task a period {whole / 10}\n{whole / 2} 1")
+  expect usable_full_span(tasks, 214) fails :too_long
+  expect usable_full_span(tasks, 215) == whole / 5
+  expect usable_full_span(
+    parse("task a period {whole / 2} offset 1\n1 1"),
+    9999,
+  ) fails :too_much_time
 }
 
 fn ForeverBound.float(self) -> F64 { F64(@chance.weight) / F64(whole) }
 
 // The bound of the last task, whose work has to carry over.
-fn steady_bound_of(text: Str, limit: PointLimit = 2000, effort: Size = max_effort) -> ForeverBound {
-  tasks = parse(text)
-  steady_bound(tasks, costs_of(tasks, limit), tasks.size - 1, limit, effort)
+fn steady_bound_of(
+  text: Str,
+  limit: PointLimit = 2000,
+  effort: Size = max_effort,
+  speed: Speed = 100,
+) -> ForeverBound {
+  (tasks, unit) = at_speed(parse(text), speed)
+  steady_bound(tasks, unit, costs_of(tasks, limit), tasks.size - 1, limit, effort)
 }
 
 // After k more steps of slack in its deadline, this task's jobs are late with a chance that rises
@@ -49,6 +67,23 @@ test "a backlog that would run past the last Time is counted as late, and doesn'
   expect not found.has_settled and walking_limit(0) < found.chance.weight < whole / 2
 }
 
+// At a speed of 9999, it's a hair quicker than the walking task. The unit has 9999 ticks.
+fn sped_up_walking_task(unit: Int) -> Text {
+  (short, long) = (i128(5 * unit) * 9999 / 100, i128(15 * unit) * 9999 / 100)
+  "task a period {10 * unit}\n{short - 1} 3\n{long - 1} 1"
+}
+
+test "the limit on a backlog is in the user's unit, however many ticks that is" {
+  // A quicker walk can't be later, and one that's only a hair quicker is late just as often.
+  found = steady_bound_of(sped_up_walking_task(whole / 2000), speed: 9999)
+  expect found.has_settled and 0 <= found.chance.weight - walking_limit(0) <= 1_000_000
+
+  // Its long jobs take nearly three periods, so 25 of them can take the backlog past 1e18.
+  period = each(whole / 5000, whole / 50)
+  text = "task a period {period}\n1 3\n{9 * period} 1"
+  expect steady_bound_of(text, speed: 301).has_settled == (period == whole / 5000)
+}
+
 test "a deadline that's far out of reach still doesn't get 0" {
   found = steady_bound_of(walking_task(each(1000, 1_000_000_000_000_000)))
   expect found.has_settled and 1 <= found.chance.weight <= 1_000_000
@@ -75,7 +110,7 @@ test "no job of a long run is riskier than the bound, which is tight if it has t
         above = Workload.new(copy workload.tasks[..level + 1], workload.span)
         bounds(above, analysis.bounds(above, limit), limit)[level]
       } else {
-        steady_bound(workload.tasks, costs_of(workload.tasks, limit), level, limit, 1_000_000)
+        steady_bound(workload.tasks, 1, costs_of(workload.tasks, limit), level, limit, 1_000_000)
       }
 
       // The floats' own errors are under 1e-12 of the chance.

@@ -117,6 +117,7 @@ fn Load.idle() -> Load {
 }
 
 fn Load.add_mean(edit self, task: Task) {
+  // A running time is at most 1e20 ticks at any speed, so this fits.
   work = task.histogram.bins.sum(bin => bin.time * bin.count)
   @add(work, Integer.from_i128(task.period).mul_int(task.histogram.total))
 }

@@ -11,6 +11,7 @@ import ./load { fewer_tasks_fit, fits_at_worst, is_overload }
 import ./merge_plan { PointLimit }
 import ./report { Report }
 import ./simulation
+import ./speed { measured_speed }
 import ./task_file
 import ./verdict { Verdict }
 import ./workload { Span, Workload }
@@ -60,7 +61,7 @@ fn read_workload(options: Options) -> Workload {
   input = io.reader_or_stdin(options.file.path()).read_all()
   text = input.utf8() else fail NotUtf8 {}
   tasks = task_file.parse(text)
-  full = if options.forever { usable_full_span(tasks) } else { none }
+  full = if options.forever { usable_full_span(tasks, measured_speed) } else { none }
   Workload.new(tasks, options.span else full else panic("only --forever needs no span"))
 }
 

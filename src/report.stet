@@ -4,6 +4,7 @@ import unicode
 import ./chance { Chance, whole }
 import ./cycle { full_span, has_short_span }
 import ./load { Load, fits_at_worst, is_overload, piles_up }
+import ./speed { measured_speed }
 import ./verdict { Verdict, contradicts }
 import ./workload { Workload }
 
@@ -42,8 +43,8 @@ fn Report.job_rows(self) -> List<List<Text>> {
   for level, verdict in @verdicts {
     task = @workload.tasks[level]
     for job, bound in verdict.bounds {
-      release = task.release_of(job)
-      due = release + task.deadline
+      release = task.release_of(job) / @workload.unit
+      due = release + task.deadline / @workload.unit
       rows.push([task.name, "{job + 1}", "{release}", "{due}", "{bound}", @simulated(level, job)])
     }
   }
@@ -56,13 +57,13 @@ spec fn Report.first_row_of(self, level: Int) -> Int {
 }
 
 spec fn Report.shows_job(self, row: [Text], level: Int, job: Int) -> Bool {
-  task = @workload.tasks[level]
-  release = task.offset + job * task.period
+  (task, unit) = (@workload.tasks[level], @workload.unit)
+  release = (task.offset + job * task.period) / unit
   row.size == 6
     and row[0] == task.name
     and row[1] == signed_decimal(job + 1)
     and row[2] == signed_decimal(release)
-    and row[3] == signed_decimal(release + task.deadline)
+    and row[3] == signed_decimal(release + task.deadline / unit)
     and row[4] == @verdicts[level].bounds[job].text()
     and row[5] == share_of_runs(@late_runs[level][job], @runs)
 }
@@ -143,6 +144,11 @@ fn share_of_runs(late: Int, runs: Size) -> Text {
 }
 
 pub fn Report.conclusion(self) -> Text {
+  // A report about another computer says so.
+  claim if @workload.speed != measured_speed {
+    result.contains("Speed: {@workload.speed}% of the measured computer.\n")
+  }
+
   // The warning goes by the same exact loads as the verdicts.
   claim every piles_up returned answer { answer == is_overload(@workload.tasks) }
 
@@ -159,14 +165,22 @@ pub fn Report.conclusion(self) -> Text {
   }
 
   (mean, worst) = (Load.mean(@workload.tasks), Load.worst(@workload.tasks))
-  var text = "Load: {mean} on average, and {worst} if every job takes its worst.\n"
+  var text = ""
+  if @workload.speed != measured_speed {
+    text.add("Speed: {@workload.speed}% of the measured computer.\n")
+  }
+
+  text.add("Load: {mean} on average, and {worst} if every job takes its worst.\n")
   if piles_up(mean, worst) {
     text.add("Work piles up at this load, so a longer span would show worse odds.\n")
   }
 
   if not @is_forever and has_short_span(@workload) {
     text.add("The span is under two cycles, so later jobs may have worse odds.")
-    if full_span(@workload.tasks) is some(span) { text.add(" Try --span {span}.") }
+    if full_span(@workload.tasks, @workload.unit) is some(span) {
+      text.add(" Try --span {span / @workload.unit}.")
+    }
+
     text.add("\n")
   }
 

@@ -1,5 +1,6 @@
 import ./forever { ForeverBound }
 import ./model { workload_of }
+import ./task_file
 
 fn chance(text: Str) -> Chance { Chance.read(text) else panic("not a chance") }
 
@@ -137,6 +138,25 @@ test "the bounds that didn't settle are named in order, after the advice on poin
     "The forever bound of a did not settle, so it may be loose.",
     "The forever bound of c did not settle, so it may be loose.",
     "Acceptable forever at a tolerance of 0.25: 0 of 3 tasks.",
+  ]
+}
+
+test "a report about another computer says so, and keeps its times in the user's unit" {
+  tasks = task_file.parse("task a period 10 deadline 7 offset 3\n1 1")
+  never_late = chance("0")
+  report = Report {
+    workload: Workload.new(tasks, 14, 300),
+    tolerance: never_late,
+    verdicts: [Verdict.of([never_late, never_late], never_late, is_overloaded: false)],
+    runs: 0,
+    late_runs: [[0, 0]],
+  }
+
+  expect report.job_table().lines()[2] == "a       2       13   20  0      -"
+  expect report.conclusion().lines()[..3] == [
+    "Speed: 300% of the measured computer.",
+    "Load: 3.3% on average, and 3.3% if every job takes its worst.",
+    "The span is under two cycles, so later jobs may have worse odds. Try --span 23.",
   ]
 }
 

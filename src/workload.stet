@@ -1,6 +1,7 @@
 // Periodic tasks, and the span over which their jobs are judged.
 import ./exact { releases_at }
 import ./histogram { Histogram, Time, max_ticks, max_time }
+import ./speed { Speed, Unit, are_at_speed, at_speed, end_of_time, measured_speed }
 
 pub type Length = i128 where 1 <= it <= max_ticks
 
@@ -11,8 +12,14 @@ pub type Span = Int where 1 <= it <= max_time
 // than `deadline` after its release.
 pub data Task { name: Text, period: Length, deadline: Length, offset: Time, histogram: Histogram }
 
-// The tasks are in order of priority, highest first.
-pub type Workload { pub readonly tasks: List<Task>, pub readonly span: Length }
+// The tasks are in order of priority, highest first, and are those of a computer of this speed. All
+// the times are in ticks.
+pub type Workload {
+  pub readonly tasks: List<Task>,
+  pub readonly span: Length,
+  pub readonly speed: Speed,
+  pub readonly unit: Unit,
+}
   // A task with no jobs would pass any tolerance.
   claim @tasks.size > 0 and every task in @tasks { task.offset < @span }
 
@@ -28,25 +35,35 @@ pub Unusable is Shown {
   }
 }
 
-pub fn Workload.new(take tasks: List<Task>, span: Length) -> Workload {
-  // No task is dropped or changes its priority.
-  claim if succeeds { result.tasks == old tasks and result.span == span }
+// The measured tasks and the span are in the user's unit.
+pub fn Workload.new(measured: [Task], span: Length, speed: Speed = measured_speed) -> Workload {
+  // No task is dropped or changes its priority, and only the running times change.
+  claim if succeeds { result.is_of(measured, span, speed) }
+  claim if succeeds and speed == measured_speed {
+    result.tasks == measured and result.span == span and result.unit == 1
+  }
 
+  (tasks, unit) = at_speed(measured, speed)
   longest_deadline = tasks.map(task => task.deadline).max() else fail Unusable.no_tasks
-  if tasks.first_where(task => task.offset >= span) is some(idle) {
+  if tasks.first_where(task => task.offset >= span * unit) is some(idle) {
     fail Unusable.no_jobs(idle.name)
   }
 
   // No job that's released after the horizon matters. Even if all those before it were released at
-  // the horizon, and took their worst time, they would have to finish at a Time.
-  horizon = span + longest_deadline
-  var end = horizon
+  // the horizon, and took their worst time, they would have to finish by the end of time.
+  horizon = span * unit + longest_deadline
+  var room = end_of_time(unit) - horizon
   for task in tasks {
-    end += task.jobs_before(horizon) * task.histogram.worst()
-    if end > max_time { fail Unusable.too_long }
+    work = task.histogram.worst().checked_mul(task.jobs_before(horizon)) else fail Unusable.too_long
+    if work > room { fail Unusable.too_long }
+    room -= work
   }
 
-  Workload { tasks, span }
+  Workload { tasks, span: span * unit, speed, unit }
+}
+
+pub spec fn Workload.is_of(self, measured: [Task], span: Int, speed: Int) -> Bool {
+  @speed == speed and @span == span * @unit and are_at_speed(@tasks, measured, speed, @unit)
 }
 
 // Counts the jobs that are released before `time`.

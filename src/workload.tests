@@ -18,3 +18,20 @@ test "work that could pile up past the last Time is refused" {
   expect Workload.new(tasks, 8).span == 8
   expect Workload.new(tasks, 9) fails :too_long
 }
+
+test "that limit goes by the new running times, which aren't rounded" {
+  // At a speed of 300, its three jobs take just what's left, or one unit less or more.
+  (period, left) = (max_time / 10, max_time / 10 * 7)
+  expect Workload.new(parse("task a period {period}\n{left} 1"), 2 * period, 300).unit == 3
+  expect Workload.new(parse("task a period {period}\n{left - 1} 1"), 2 * period, 300).unit == 1
+  expect Workload.new(
+    parse("task a period {period}\n{left + 1} 1"),
+    2 * period,
+    300,
+  ) fails :too_long
+}
+
+test "the most work that a file can ask for is refused at any speed" (speed: Speed) {
+  tasks = parse("task a period 1 deadline {max_time}\n1 1\n{max_time} 1")
+  expect Workload.new(tasks, max_time, speed) fails :too_long
+}
