@@ -11,7 +11,7 @@ import ./load { fewer_tasks_fit, fits_at_worst, is_overload }
 import ./merge_plan { PointLimit }
 import ./report { Report }
 import ./simulation
-import ./speed { measured_speed }
+import ./speed { Speed, are_at_speed }
 import ./task_file
 import ./verdict { Verdict }
 import ./workload { Span, Workload }
@@ -26,6 +26,7 @@ data Options {
   span: Span?,                // judge the jobs released before this time; needed without --forever
   forever: Bool,              // judge each task by a bound on every job that it will ever release
   tolerance: Chance,          // the highest acceptable chance that a job is late, such as 1e-6
+  speed: Speed = 100,         // of the computer to try, as a percentage of the measured one
   points: PointLimit = 2000,  // how many points a distribution keeps; more are tighter, but slower
   runs: Size = 10_000,        // how many times to simulate the span
   seed: Int = 1,              // for the simulation's random numbers
@@ -33,7 +34,10 @@ data Options {
 } where forever or span is not none, "--span is needed"
 
 Options is cli.Cli {
-  file as "FILE", span as "--span TIME", tolerance as "--tolerance CHANCE"
+  file as "FILE",
+  span as "--span TIME",
+  tolerance as "--tolerance CHANCE",
+  speed as "--speed PERCENT"
 }
 
 table Exit       | code: u8 {
@@ -50,19 +54,34 @@ NotUtf8 is Shown {
 }
 
 fn read_workload(options: Options) -> Workload {
-  claim if succeeds and options.span is some(span) { result.span == span }
-  claim if succeeds and options.span is none { full_span(result.tasks) == result.span }
+  claim if succeeds { result.speed == options.speed }
+  claim if succeeds and options.span is some(span) { result.span == span * result.unit }
+  claim if succeeds and options.span is none {
+    last task_file.parse returned tasks
+      and full_span(tasks) is some(full)
+      and result.span == full * result.unit
+  }
 
-  // No task is dropped, changed or reordered on its way from the parser.
+  // No task is dropped or reordered on its way from the parser, and only its running times change.
   claim if succeeds {
-    last task_file.parse returned tasks and result.tasks == tasks
+    last task_file.parse returned tasks
+      and are_at_speed(result.tasks, tasks, options.speed, result.unit)
+  }
+
+  // On the measured computer, nothing changes at all.
+  claim if succeeds and options.speed == 100 {
+    last task_file.parse returned tasks and result.tasks == tasks and result.unit == 1
   }
 
   input = io.reader_or_stdin(options.file.path()).read_all()
   text = input.utf8() else fail NotUtf8 {}
   tasks = task_file.parse(text)
-  full = if options.forever { usable_full_span(tasks, measured_speed) } else { none }
-  Workload.new(tasks, options.span else full else panic("only --forever needs no span"))
+  full = if options.forever { usable_full_span(tasks, options.speed) } else { none }
+  Workload.new(
+    tasks,
+    options.span else full else panic("only --forever needs no span"),
+    options.speed,
+  )
 }
 
 fn assess(take workload: Workload, options: Options) -> Report {

@@ -38,10 +38,9 @@ pub Unusable is Shown {
 // The measured tasks and the span are in the user's unit.
 pub fn Workload.new(measured: [Task], span: Length, speed: Speed = measured_speed) -> Workload {
   // No task is dropped or changes its priority, and only the running times change.
-  claim if succeeds { result.is_of(measured, span, speed) }
-  claim if succeeds and speed == measured_speed {
-    result.tasks == measured and result.span == span and result.unit == 1
-  }
+  claim if succeeds { result.speed == speed and result.span == span * result.unit }
+  claim if succeeds { are_at_speed(result.tasks, measured, speed, result.unit) }
+  claim if succeeds and speed == measured_speed { result.tasks == measured and result.unit == 1 }
 
   (tasks, unit) = at_speed(measured, speed)
   longest_deadline = tasks.map(task => task.deadline).max() else fail Unusable.no_tasks
@@ -60,10 +59,6 @@ pub fn Workload.new(measured: [Task], span: Length, speed: Speed = measured_spee
   }
 
   Workload { tasks, span: span * unit, speed, unit }
-}
-
-pub spec fn Workload.is_of(self, measured: [Task], span: Int, speed: Int) -> Bool {
-  @speed == speed and @span == span * @unit and are_at_speed(@tasks, measured, speed, @unit)
 }
 
 // Counts the jobs that are released before `time`.
