@@ -47,6 +47,18 @@ pub fn Tiny.file(self) -> Text {
   text
 }
 
+// A computer that does `work` of the measured one's work in `time`.
+pub table Computer | work: Int | time: Int {
+  measured         | 1         | 1
+  half             | 1         | 2
+  slower           | 3         | 4
+  quicker          | 5         | 4
+  double           | 2         | 1
+  triple           | 3         | 1
+}
+
+pub fn Computer.percent(self) -> Int { 100 * @work / @time }
+
 // Every period times its task's count of runs divides this.
 const ticks = 5040
 
@@ -62,12 +74,20 @@ fn Tiny.work(self, level: Int) -> (Int, Int) {
   (mean, worst)
 }
 
-pub fn Tiny.is_overloaded(self, level: Int) -> Bool {
-  (mean, worst) = @work(level)
-  mean >= ticks and worst > ticks
+pub fn Tiny.is_overloaded(self, level: Int, computer: Computer = :measured) -> Bool {
+  @work(level).0 * computer.time >= ticks * computer.work and not @fits_at_worst(level, computer)
 }
 
-pub fn Tiny.fits_at_worst(self, level: Int) -> Bool { @work(level).1 <= ticks }
+pub fn Tiny.fits_at_worst(self, level: Int, computer: Computer = :measured) -> Bool {
+  @work(level).1 * computer.time <= ticks * computer.work
+}
+
+// The mean and the worst load of all the tasks, as percentages.
+pub fn Tiny.loads(self, computer: Computer) -> (F64, F64) {
+  (mean, worst) = @work(@tasks.size - 1)
+  full = F64(ticks * computer.work)
+  (F64(100 * mean * computer.time) / full, F64(100 * worst * computer.time) / full)
+}
 
 pub data Job { level: Int, release: Int, due: Int }
 
@@ -123,14 +143,16 @@ pub fn Ratio.explains(self, late: Int) -> Bool {
 }
 
 // Returns, for each task, the exact chance that each of its jobs in the span is late.
-pub fn Tiny.exact_chances(self) -> List<List<Ratio>> {
+pub fn Tiny.exact_chances(self, computer: Computer = :measured) -> List<List<Ratio>> {
+  // Each unit of time is split into `work` ticks, and a unit of measured work takes `time` of them.
   jobs = @jobs()
+    .map(job => Job { ..job, release: job.release * computer.work, due: job.due * computer.work })
   var late_ways = jobs.map(_ => 0), all_ways = 0
   for choices in 0..1 << jobs.size {
     var costs = List<Int>(), ways = 1
     for i, job in jobs {
       choice = (choices >> i) & 1
-      costs.push(@tasks[job.level].costs[choice])
+      costs.push(@tasks[job.level].costs[choice] * computer.time)
       if choice == 0 { ways *= @tasks[job.level].odds }
     }
 
@@ -142,7 +164,7 @@ pub fn Tiny.exact_chances(self) -> List<List<Ratio>> {
 
   var chances = @tasks.map(_ => List<Ratio>())
   for i, job in jobs {
-    if job.release < @span {
+    if job.release < @span * computer.work {
       chances[job.level].push(Ratio { part: late_ways[i], total: all_ways })
     }
   }
