@@ -1,6 +1,7 @@
 // The inner loop: every sum of a time from one list and a time from another, with the product of
 // their weights. The products are exact, so nothing is rounded here.
-import ./distribution { Mass, Point, mass_tail, mass_total, tail, total }
+import hint
+import ./distribution { Mass, Point, is_tidy, mass_tail, mass_total, tail, total }
 import ./histogram { Time }
 import ./merge_plan { PointLimit }
 import ./wide
@@ -13,6 +14,7 @@ pub spec fn pairs_after(starts: [Point], costs: [Point], t: Int) -> Int {
 // Returns the sums in order of time, among some empty masses. If there are at most `limit` pairs,
 // each is exact. Otherwise sums that are close together are merged into the latest of them.
 pub fn convolve(starts: [Point], costs: [Point], limit: PointLimit) -> List<Mass> {
+  proved require is_tidy(starts) and is_tidy(costs)
   claim mass_total(result) == total(starts) * total(costs)
   claim every t: i128 { mass_tail(result, t) >= pairs_after(starts, costs, t) }
 
@@ -45,6 +47,7 @@ fn each_sum(starts: [Point], costs: [Point]) -> List<Mass> {
 
 // Adds each product straight into a slot, so there's nothing to sort.
 fn slotted_sums(starts: [Point], costs: [Point], bits: Bits) -> List<Mass> {
+  proved require is_tidy(starts) and is_tidy(costs)
   claim mass_total(result) == total(starts) * total(costs)
   claim every t: i128 { mass_tail(result, t) >= pairs_after(starts, costs, t) }
 
@@ -58,42 +61,91 @@ fn slotted_sums(starts: [Point], costs: [Point], bits: Bits) -> List<Mass> {
   var slots = List.filled(grid.slot_of(latest) + 1, Mass { time: 0, amount: 0 })
   for i, cost in costs {
     invariant mass_total(slots) == total(starts) * total(costs[..i])
+    invariant are_up_to(slots, latest)
     invariant every t: i128 { mass_tail(slots, t) >= pairs_after(starts, costs[..i], t) }
 
-    add_products(edit slots, grid, starts, cost)
+    add_products(edit slots, grid, latest, starts, cost)
   }
 
   slots
 }
 
 // The sums rise, so they pass through each band once, and most need only a shift to find a slot.
-fn add_products(edit slots: [Mass], grid: Grid, starts: [Point], cost: Point) {
-  proved require is_not_negative(slots)
-  claim is_not_negative(slots) and adds_products(old slots, slots, starts, cost)
+fn add_products(edit slots: [Mass], grid: Grid, latest: Time, starts: [Point], cost: Point) {
+  proved require are_up_to(slots, latest)
+    and every start in starts { start.time + cost.time <= latest }
+  claim are_up_to(slots, latest) and adds_products(old slots, slots, starts, cost)
 
   var done: Size = 0
   while done < starts.size {
-    invariant adds_products(old slots, slots, starts[..done], cost)
+    invariant are_up_to(slots, latest) and adds_products(old slots, slots, starts[..done], cost)
 
     band = grid.band_of(starts[done].time + cost.time)
-    rest = starts[done..]
-    count = rest.partition_point(start => start.time + cost.time - grid.origin < band.end)
-    add_in_band(edit slots, grid.origin, band, rest[..count], cost)
+    (rest, end) = (starts[done..], grid.origin + band.end - cost.time)
+    count = rest.partition_point(start => start.time < end)
+    if latest <= Int.max_value() {
+      add_in_narrow_band(
+        edit slots,
+        Int(grid.origin),
+        proof_only(latest),
+        band,
+        rest[..count],
+        cost,
+      )
+    } else {
+      add_in_band(edit slots, grid.origin, proof_only(latest), band, rest[..count], cost)
+    }
+
     done += count
   }
 }
 
-fn add_in_band(edit slots: [Mass], origin: Time, band: Band, starts: [Point], cost: Point) {
-  proved require is_not_negative(slots)
-  claim is_not_negative(slots) and adds_products(old slots, slots, starts, cost)
+fn add_in_band(
+  edit slots: [Mass],
+  origin: Time,
+  latest: ProofOnly<Time>,
+  band: Band,
+  starts: [Point],
+  cost: Point,
+) {
+  proved require are_up_to(slots, latest)
+    and every start in starts { start.time + cost.time <= latest }
+  claim are_up_to(slots, latest) and adds_products(old slots, slots, starts, cost)
 
-  (cost_time, cost_weight, base, shift) = (cost.time, cost.weight, band.base, band.shift)
   for at, start in starts {
-    invariant is_not_negative(slots) and adds_products(old slots, slots, starts[..at], cost)
+    invariant are_up_to(slots, latest) and adds_products(old slots, slots, starts[..at], cost)
 
-    time = start.time + cost_time
-    edit slot = slots[base + Int((time - origin) >> shift)]
+    time = start.time + cost.time
+    edit slot = slots[band.base + Int((time - origin) >> band.shift)]
     slot.time = max(slot.time, time)
+    slot.amount += i128(start.weight) * cost.weight
+  }
+}
+
+// Does the same in two thirds of the time, if every time fits in an Int. Nothing here ever wraps,
+// and guards to check that would cost all that it gains.
+fn add_in_narrow_band(
+  edit slots: [Mass],
+  origin: Int,
+  latest: ProofOnly<Time>,
+  band: Band,
+  starts: [Point],
+  cost: Point,
+) {
+  require band.shift < 63
+  proved require latest <= Int.max_value()
+  proved require are_up_to(slots, latest)
+    and every start in starts { start.time + cost.time <= latest }
+  claim are_up_to(slots, latest) and adds_products(old slots, slots, starts, cost)
+
+  hint.no_inline()
+  (cost_time, cost_weight, base, shift) = (Int(cost.time), cost.weight, band.base, band.shift)
+  for at, start in starts {
+    invariant are_up_to(slots, latest) and adds_products(old slots, slots, starts[..at], cost)
+
+    time = Int.wrap(start.time + cost_time)
+    edit slot = slots[base + ((time - origin) >> shift)]
+    slot.time = max(Int.wrap(slot.time), time)
     slot.amount += i128(start.weight) * cost_weight
   }
 }
@@ -105,8 +157,8 @@ spec fn adds_products(before: [Mass], after: [Mass], starts: [Point], cost: Poin
   }
 }
 
-spec fn is_not_negative(masses: [Mass]) -> Bool {
-  every mass in masses { mass.amount >= 0 }
+spec fn are_up_to(masses: [Mass], latest: Int) -> Bool {
+  every mass in masses { mass.amount >= 0 and 0 <= mass.time <= latest }
 }
 
 // Returns the largest step that all the points are apart by, or 0 for a single point.

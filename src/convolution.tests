@@ -29,3 +29,12 @@ test "a finer unit of time takes no more slots, and merges no more sums" {
   expect filled(slots) == filled(each_sum(starts, costs))
   expect slots.size <= 120
 }
+
+test "sums are merged alike on either side of the largest Int" {
+  (delay, bits) = (i128(Int.max_value()) - each(0..140), each(2, 4))
+  starts = List.filled_by(5, i => Point { time: 100 + i * i, weight: 2 + i })
+  later = starts.map(start => Point { ..start, time: start.time + delay })
+  costs = [Point { time: 10, weight: 5 }, Point { time: 11, weight: 7 }]
+  expect filled(slotted_sums(later, costs, bits))
+    == filled(slotted_sums(starts, costs, bits)).map(((time, amount)) => (time + delay, amount))
+}

@@ -105,6 +105,7 @@ pub fn Distribution.cut_after(self, time: Time) -> Distribution {
 
   cut = @chance_after(time).weight
   var points = List<Point>()
+  points.reserve(@points.size)
   if cut > 0 { add_last(edit points, 0, cut) }
   for point in @points {
     if point.time <= time { add_last(edit points, point.time, point.weight) }
@@ -118,6 +119,7 @@ pub fn Distribution.earlier_by(self, length: Time) -> Distribution {
   claim every t: i128 { tail(result.points, t) >= tail(@points, t + length) }
 
   var points = List<Point>()
+  points.reserve(@points.size)
   for point in @points {
     add_last(edit points, max(point.time - length, 0), point.weight)
   }
@@ -268,7 +270,7 @@ fn add_rounded(edit points: List<Point>, masses: [Mass], divisor: Count) {
     divisor * (tail(points, t) - tail(old points, t)) >= mass_tail(masses, t)
   }
 
-  var carry = i128(0), reached = points.last()?.time else 0
+  var carry = 0, reached = points.last()?.time else 0
   points.reserve(masses.size)
   for at, mass in masses {
     invariant is_tidy(points) and every point in points { point.time <= reached }
@@ -282,10 +284,14 @@ fn add_rounded(edit points: List<Point>, masses: [Mass], divisor: Count) {
     if mass.amount == 0 { continue }
     if mass.time < reached { panic("the masses are out of order") }
     reached = mass.time
-    carry += mass.amount
-    (weight, remainder) = u64(carry >> 64).div_wide(u64.wrap(carry), u64(divisor))
-    carry = remainder
-    if weight > 0 { add_last(edit points, mass.time, Int(weight)) }
+
+    // The carry is added afterward, so that one division doesn't have to wait for the last.
+    (units, rest) = u64(mass.amount >> 64).div_wide(u64.wrap(mass.amount), u64(divisor))
+    carry += Int(rest)
+    extra = Int(carry >= divisor)
+    carry -= extra * divisor
+    weight = Int(units) + extra
+    if weight > 0 { add_last(edit points, mass.time, weight) }
   }
 
   prove carry == 0

@@ -136,11 +136,11 @@ test "a convolution matches the plain one, or with few points errs toward later"
 
 // A time of any magnitude, so that the sums fall in many bands of slots.
 data WideBin { digits: u8, shift: WideShift, count: SmallCount }
-type WideShift = Int where 0 <= it <= 50
+type WideShift = Int where 0 <= it <= 64
 type WideBins = List<WideBin> where 1 <= it.size <= 12
 
 fn wide_distribution(bins: WideBins) -> Distribution {
-  from_pairs(bins.map(bin => (Time(Int(bin.digits) << bin.shift), Count(bin.count))))
+  from_pairs(bins.map(bin => (Time(i128(bin.digits) << bin.shift), Count(bin.count))))
 }
 
 test "times of very different sizes keep their order through the slots" (
