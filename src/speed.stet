@@ -2,7 +2,7 @@
 //
 // A new running time may be a fraction of the user's unit. Rounding it would describe some other
 // computer, so the unit is split into ticks that are fine enough to keep every time whole.
-import ./histogram { Time, max_time }
+import ./histogram { Bin, Time, max_time }
 import ./wide
 import ./workload { Task }
 
@@ -41,20 +41,48 @@ pub fn at_speed(measured: [Task], speed: Speed) -> (List<Task>, Unit) {
   claim are_at_speed(result.0, measured, speed, result.1)
   claim if speed == measured_speed { result.0 == measured and result.1 == 1 }
 
-  // Each new time is a fraction over `speed`, and this is what cancels out of them all.
+  common = common_factor(measured, speed)
+  (measured.map(task => scaled(task, speed, common)), speed / common)
+}
+
+// Each new time is a fraction over `speed`. Returns what cancels out of them all.
+fn common_factor(measured: [Task], speed: Speed) -> Speed {
+  claim speed % result == 0
+  claim every task in measured { cancels(result, task.histogram.bins) }
+  claim if speed == measured_speed { result == speed }
+
   var common: Speed = speed
-  for task in measured {
-    for bin in task.histogram.bins { common = Int(wide.gcd(common, bin.time * measured_speed)) }
+  for level, task in measured {
+    invariant speed % common == 0 and (speed != measured_speed or common == speed)
+    invariant every done in measured[..level] { cancels(common, done.histogram.bins) }
+
+    spec before = common
+    for at, bin in task.histogram.bins {
+      invariant before % common == 0 and (speed != measured_speed or common == speed)
+      invariant cancels(common, task.histogram.bins[..at])
+
+      common = Int(wide.gcd(common, bin.time * measured_speed))
+    }
   }
 
+  common
+}
+
+spec fn cancels(factor: Speed, bins: [Bin]) -> Bool {
+  every bin in bins { bin.time * measured_speed % factor == 0 }
+}
+
+fn scaled(task: Task, speed: Speed, common: Speed) -> Task {
+  proved require speed % common == 0 and cancels(common, task.histogram.bins)
+  claim is_at_speed(result, task, speed, speed / common)
+  claim if speed == measured_speed and common == speed { result == task }
+
   unit = speed / common
-  tasks = measured.map(task => Task {
+  Task {
     name: task.name,
     period: task.period * unit,
     deadline: task.deadline * unit,
     offset: task.offset * unit,
     histogram: task.histogram.scaled(measured_speed, common),
-  })
-
-  (tasks, unit)
+  }
 }

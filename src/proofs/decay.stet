@@ -13,7 +13,7 @@ spec fn is_rare(part: Int, all: Int, lateness: Int, step: Int) -> Bool {
 
 spec fn overrun_growth(bin: Bin, allowance: Int, step: Int) -> Int {
   if step <= 0 { return 0 }
-  rounded_growth(-(allowance - bin.time * grains).floor_div(step))
+  rounded_growth(-(allowance - Int(bin.time) * grains).floor_div(step))
 }
 
 spec fn total_growth(bins: [Bin], allowance: Int, step: Int) -> Int {
@@ -70,7 +70,7 @@ proof fn one_bin(bin: Bin, part: Int, all: Int, lateness: Int, allowance: Int, s
     lateness.floor_div(step),
   )
 
-  unused = allowance - bin.time * grains
+  unused = allowance - Int(bin.time) * grains
   (steps, saved) = (lateness.floor_div(step), unused.floor_div(step))
   growth = rounded_growth(-saved)
   growth_weakens(part, all, (lateness + unused).floor_div(step), part, all, steps + saved)
@@ -139,7 +139,7 @@ proof fn job_is_allowed(
 spec fn next_turn(task: Task, now: Int) -> Int {
   claim now <= result < now + task.period
 
-  now + (task.offset - now).floor_mod(task.period)
+  now + (Int(task.offset) - now).floor_mod(Int(task.period))
 }
 
 proof fn turns_rise(task: Task, now: Int) {
@@ -232,7 +232,7 @@ proof fn job_stays_light(
       )
     } by {
       if now + bin.time > t {
-        plainly_under(all, all, ((t - bin.time) * grains - front).floor_div(step))
+        plainly_under(all, all, ((t - Int(bin.time)) * grains - front).floor_div(step))
       }
     }
 

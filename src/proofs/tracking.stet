@@ -43,14 +43,14 @@ spec fn Setting.tracks_round(
 // line that long before any of its cycles.
 pub spec fn Setting.tracks(self, model: [Outcome], cut: Int, at: Int, left: Int) -> Bool {
   opaque
-  every round: Int { @tracks_round(model, cut, at, left, round) }
+  every round: i128 { @tracks_round(model, cut, at, left, round) }
 }
 
 pub proof fn tracks_at_first(setting: Setting, model: [Outcome]) {
   require setting.is_sound(), are_possible(model)
   claim setting.tracks(model, 0, setting.start, setting.plan.cycles)
 
-  prove every round: Int {
+  prove every round: i128 {
     setting.tracks_round(model, 0, setting.start, setting.plan.cycles, round)
   } by {
     gap = setting.gap(0, setting.plan.cycles, round)
@@ -118,7 +118,7 @@ pub proof fn tracking_goes_on(
   spec next = after_interval(model, :queues, from, until, setting.tasks)
   claim setting.tracks(next, cut, until, left)
 
-  prove every round: Int { setting.tracks_round(next, cut, until, left, round) } by {
+  prove every round: i128 { setting.tracks_round(next, cut, until, left, round) } by {
     round_goes_on(setting, model, cut, from, until, left, round)
   }
 }
@@ -144,7 +144,7 @@ pub proof fn later_model_tracks(
 
   claim setting.tracks(later, later_cut, at, left)
 
-  prove every round: Int { setting.tracks_round(later, later_cut, at, left, round) } by {
+  prove every round: i128 { setting.tracks_round(later, later_cut, at, left, round) } by {
     (gap, later_gap) = (setting.gap(cut, left + back, round), setting.gap(later_cut, left, round))
     now = at + later_gap.shift
     front = setting.front(now, round)
@@ -260,11 +260,14 @@ proof fn tracking_bounds_job(setting: Setting, model: [Outcome], cut: Int, weigh
     start <= i128.max_value(),
     bounds_jobs_from(weight, model, start, start + setting.cycle, tasks, level)
 
-  spec release = tasks[level].offset + job * tasks[level].period
+  spec release = Int(tasks[level].offset) + job * Int(tasks[level].period)
   claim bounds_lateness(weight + cut + setting.plan.remainder.weight, tasks, level, release)
 
   round = (release - start).floor_div(setting.cycle)
   at = release - round * setting.cycle
+  prove setting.cycle >= tasks[level].period
+  prove i128.min_value() <= round <= job
+  prove setting.tracks_round(model, cut, start, 0, i128(round))
   round_goes_on(setting, model, cut, start, at + 1, 0, round)
   model_bounds_job(
     setting,
