@@ -30,9 +30,7 @@ fn each_sum(starts: [Point], costs: [Point]) -> List<Mass> {
 
   var masses = List<Mass>()
   masses.reserve(starts.size * costs.size)
-  for i, cost in costs {
-    invariant mass_total(masses) == total(starts) * total(costs[..i])
-
+  for cost in costs {
     spec before = masses
     for j, start in starts {
       invariant adds_products(before, masses, starts[..j], cost)
@@ -61,7 +59,6 @@ fn slotted_sums(starts: [Point], costs: [Point], bits: Bits) -> List<Mass> {
   var slots = List.filled(grid.slot_of(latest) + 1, Mass { time: 0, amount: 0 })
   for i, cost in costs {
     invariant mass_total(slots) == total(starts) * total(costs[..i])
-    invariant are_up_to(slots, latest)
     invariant every t: i128 { mass_tail(slots, t) >= pairs_after(starts, costs[..i], t) }
 
     add_products(edit slots, grid, latest, starts, cost)

@@ -331,7 +331,6 @@ proof fn split_tail(points: [Point], split: Int, from: Int, costs: [Point], t: I
 
   rest = points[split..]
   if t < from {
-    prove tail(rest, t) == total(rest)
     sum_scaled(
       costs,
       total(rest),

@@ -85,6 +85,8 @@ pub fn overloads(tasks: [Task]) -> List<Bool> {
   var mean = Load.idle(), worst = Load.idle(), answers = List<Bool>()
   for i, task in tasks {
     invariant mean.share() == mean_share(tasks[..i]) and worst.share() == worst_share(tasks[..i])
+
+    // Each task so far has its answer.
     invariant answers.size == i
     invariant every level, answer in answers { answer == is_overload(tasks[..level + 1]) }
 

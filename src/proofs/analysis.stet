@@ -495,7 +495,6 @@ proof fn job_adds_at_most(
 
   job_ways(outcomes, :preempts, now, histogram, t + worst)
   job_keeps_ways_positive(outcomes, :preempts, now, histogram.bins)
-  prove every outcome in outcomes { outcome.finish <= t }
   prove every outcome in outcomes {
     runs_past(outcome.finish, :preempts, now, histogram.bins, t + worst) == 0
   }

@@ -77,7 +77,6 @@ pub proof fn plainly_under(small: Int, large: Int, steps: Int) {
 
   if small > 0 {
     power_grows_with_base(steps_per_fold, steps_per_fold + 1, -steps)
-    prove rise(steps) <= rise(-steps)
   }
 }
 

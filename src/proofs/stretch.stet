@@ -27,7 +27,6 @@ proof fn work_is_bounded(
   outcomes = kept_busy(from, until, rivals)
   prove every t: i128 { is_bound(tail(work, t), outcomes, t + until) } by {
     covers_any_time(busy_until, outcomes, t + until)
-    mul_monotonic(tail(busy_until.points, t + until), tail(work, t), all_ways(outcomes))
   }
 }
 

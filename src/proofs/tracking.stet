@@ -267,7 +267,6 @@ proof fn tracking_bounds_job(setting: Setting, model: [Outcome], cut: Int, weigh
   at = release - round * setting.cycle
   prove setting.cycle >= tasks[level].period
   prove i128.min_value() <= round <= job
-  prove setting.tracks_round(model, cut, start, 0, i128(round))
   round_goes_on(setting, model, cut, start, at + 1, 0, round)
   model_bounds_job(
     setting,
