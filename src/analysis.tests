@@ -1,5 +1,6 @@
 import ./chance { whole }
 import ./model { Tiny, jobs_of, lateness, workload_of }
+import ./speed { Speed }
 
 fn printed_bounds(text: Str, span: Int) -> Text {
   bounds(workload_of(text, span), 100)
@@ -53,6 +54,18 @@ test "with too few points, no bound is below the exact chance" (tiny: Tiny) {
         // Merging never makes the worst case worse.
         expect (chance.weight == 0) == (ratio.part == 0)
       }
+    }
+  }
+}
+
+test "a faster computer never makes a job likelier to be late" (tiny: Tiny, a: Speed, b: Speed) {
+  tasks = tiny.workload().tasks
+  slower = bounds(Workload.new(tasks, tiny.span, min(a, b)), 2000)
+  for level, chances in bounds(Workload.new(tasks, tiny.span, max(a, b)), 2000) {
+    for job, chance in chances {
+      // Each job's histogram and convolution may round up by one unit, but never from 0.
+      most = slower[level][job].weight
+      expect chance.weight <= most + if most == 0 { 0 } else { 2 * tiny.jobs().size }
     }
   }
 }

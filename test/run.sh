@@ -29,6 +29,12 @@ expect_text out 'Try --span 82000.'
 expect_exit 0 "$PROGRAM" "$plates" --forever --tolerance 1e-4
 expect_text out 'archive     3          3  1.885e-7  0          1.885e-7  acceptable'
 
+# And its example of a slower computer.
+expect_exit 0 "$PROGRAM" "$plates" --forever --tolerance 1e-4 --speed 90 --summary
+expect_text out 'archive     3          3  5.441e-5  0          5.441e-5  acceptable'
+expect_text out 'Speed: 90% of the measured computer.'
+expect_exit 1 "$PROGRAM" "$plates" --forever --tolerance 1e-4 --speed 80 --summary
+
 # Its full span gets no warning about its length.
 expect_exit 0 "$PROGRAM" "$plates" --span 82000 --tolerance 1e-4
 test "$(grep -c 'two cycles' out)" = 0
