@@ -19,3 +19,7 @@ limits src/main.stet
   // Nor may the analysis use the simulation's.
   only src/main may use src/simulation.stet
   only src/simulation may use src/kernel.stet, src/workload.Task.jobs_before
+
+  // Both get their running times from the one workload, so nothing else may rescale them.
+  only src/workload may use src/speed.at_speed
+  only src/speed may use src/histogram.Histogram.scaled
