@@ -36,12 +36,9 @@ None.
 - A line of the file, and so a comment, ends at LF, CR LF or a lone CR.
 - A histogram's bins may come in any order, repeat a time or have a count of 0. Its counts have to
   add up to between 1 and 1e18.
-- `--speed` is a whole number from 1 to 10000. It multiplies each running time by 100 and divides it
-  by the speed, and changes no period, deadline, offset, count or span. Every time that's printed,
-  and every limit on a time, is in my unit.
-- A new running time may be a fraction of my unit, or over 1e18, and is never rounded. Three jobs
-  of 10 at a speed of 300 take just 10. If the new times are all whole, the figures are just those
-  of a file that has them.
+- `--speed` never rounds a running time, which may become a fraction of my unit. If the new times are
+  all whole, the figures are just those of a file that has them.
+- The numbers in the file, and the limits of `--forever`, are the same at any speed.
 - Unless the speed is 100, a line gives it just before the load, with or without `--summary`.
 - A span that ends before some task's first release is refused. So is a workload whose span, longest
   deadline and worst-case work, at the speed that I asked for, add up to more than 1e18.

@@ -46,6 +46,7 @@ left out. The offset is the first release, or 0. Give each bin its upper edge.
 | `--span TIME` | Judge the jobs released before this time, starting from an idle processor. Required without `--forever` |
 | `--forever` | Judge each task by a bound on all its jobs, however long the line runs |
 | `--tolerance CHANCE` | The highest acceptable chance that a job is late. Required |
+| `--speed PERCENT` | The speed of the computer to try, against the measured one, from 1 to 10000 (100) |
 | `--points N` | How many points of a distribution go into each convolution (2000) |
 | `--runs N`, `--seed N` | How many times to simulate the span (10000, or 0 for none), and the seed (1) |
 | `--summary` | Leave out the line for each job |
@@ -63,6 +64,30 @@ task's highest bound says.
 It exits with 0 if every task is acceptable, 1 if one isn't, 2 for bad input or lost output, and 3
 if the simulation contradicts a bound, which would be a bug. If its reader stops early, as `head`
 does, it exits with 141.
+
+## Trying another computer
+`--speed` multiplies every running time by 100 and divides it by PERCENT. Periods, deadlines,
+offsets and the span stay as they are, and the whole report is about that computer. The example
+would still do on one that's a tenth slower, though not at `--speed 80`:
+
+    tmp/odds examples/plates.txt --forever --tolerance 1e-4 --speed 90 --summary
+
+    task     jobs  worst job  bound     simulated  forever   verdict
+    belt       41          1  0         0          0         acceptable
+    capture     9          1  0         0          0         acceptable
+    inspect     4          2  1.249e-5  0          1.249e-5  acceptable
+    archive     3          3  5.441e-5  0          5.441e-5  acceptable
+
+    Speed: 90% of the measured computer.
+    Load: 63.0% on average, and 203.3% if every job takes its worst.
+    Simulation: 10,000 runs, consistent with every bound.
+    Acceptable forever at a tolerance of 1e-4: 4 of 4 tasks.
+
+Every job is assumed to speed up alike, which isn't so for one that waits on memory or a device.
+
+The new running times aren't rounded, so three jobs of 10 at `--speed 300` take just 10. The report's
+times and the limit of 1e18 stay in your unit. Whether a schedule could run past that limit goes by
+the new running times.
 
 ## The forever bound
 With `--forever`, the span is the full span unless you give one. The run is refused if the full span
@@ -107,6 +132,10 @@ you can.
 
 ## What's proved
 These hold for every run that finishes, and start from the tasks and options as they were read.
+- The bounds, the simulation and the overloads are all worked out from one set of tasks. Each of its
+  running times is exactly the measured one times 100 over `--speed`, and its periods, deadlines,
+  offsets, counts and span are yours. At 100, they're just the tasks that were read. At any other
+  speed, the report has the line that gives it. The rest of this list is about those tasks.
 - Every distribution's weights sum to exactly 10^18.
 - Every job in the span gets a bound, and after rounding up to four digits it's at least the job's
   exact chance of being late. "Exact" means counting every combination of the histograms' running
@@ -149,6 +178,9 @@ These hold for every run that finishes, and start from the tasks and options as 
 - That a forever bound which has settled is within 1e-12 of the truth, that one which hasn't gets
   its line, and that it's just the highest bound over the full span if the worst case fits. It's
   compared with limits that are known exactly, and with a model that runs for 12,000 ticks.
+- That the printed loads are those of the computer that you asked for, and that the limit of 1e18
+  goes by its running times. That a report at a speed of 100 has no line about it, and is otherwise
+  just as it was before there was a `--speed`.
 - The limits on `--forever`, and that work which can't carry over gets no warning that it can.
 - That luck raises a false contradiction in under one report in a billion, and that a bound which is
   well under the truth raises a real one.

@@ -26,7 +26,7 @@ data Options {
   span: Span?,                // judge the jobs released before this time; needed without --forever
   forever: Bool,              // judge each task by a bound on every job that it will ever release
   tolerance: Chance,          // the highest acceptable chance that a job is late, such as 1e-6
-  speed: Speed = 100,         // of the computer to try, as a percentage of the measured one
+  speed: Speed = 100,         // the speed of the computer to try, against the measured one
   points: PointLimit = 2000,  // how many points a distribution keeps; more are tighter, but slower
   runs: Size = 10_000,        // how many times to simulate the span
   seed: Int = 1,              // for the simulation's random numbers
