@@ -643,6 +643,26 @@ test "a far deadline doesn't blur short jobs, though its ticks don't fit in an I
   })
 }
 
+test "a hundredth of a unit decides a job, even 1e20 ticks into the schedule" with scenarios {
+  // At a speed of 9999, the period has room for just 999,900,000,000,000,000 of measured work.
+  input = """
+    task a period 10000000000000000
+      499900000000000001 1
+    task b period 10000000000000000
+      1 2
+      499999999999999999 1
+      500000000000000000 1
+    """
+  with_tool(() => {
+    result = run_command("- --span 1 --tolerance 0.25 --speed 9999 --runs 2000", input: input)
+    expect result.exit_code == 0 and job_bounds(result.stdout) == ["0", "0.25"]
+    expect result.stdout.contains("Work can carry over")
+
+    // The range is four standard deviations each way.
+    expect 422 <= late_runs_in(rows_of(result.stdout.cut_text("\n\n").0)[1]) <= 578
+  })
+}
+
 test "the full span, and the limit on it, are the same at any speed" with scenarios {
   with_tool(() => {
     options = "--span 1 --tolerance 1 --runs 0 --speed {each(3, 300, 9999)}"
