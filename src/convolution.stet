@@ -1,6 +1,5 @@
 // The inner loop: every sum of a time from one list and a time from another, with the product of
 // their weights. The products are exact, so nothing is rounded here.
-import hint
 import ./distribution { Mass, Point, is_tidy, mass_tail, mass_total, tail, total }
 import ./histogram { Time }
 import ./merge_plan { PointLimit }
@@ -120,8 +119,9 @@ fn add_in_band(
 }
 
 // Does the same in two thirds of the time, if every time fits in an Int. Nothing here ever wraps,
-// and guards to check that would cost all that it gains.
-fn add_in_narrow_band(
+// and guards to check that would cost all that it gains. Nothing is vectorized either, but
+// `simd` keeps this out of its caller's loop, where it would run short of registers.
+simd fn add_in_narrow_band(
   edit slots: [Mass],
   origin: Int,
   latest: ProofOnly<Time>,
@@ -135,7 +135,6 @@ fn add_in_narrow_band(
     and every start in starts { start.time + cost.time <= latest }
   claim are_up_to(slots, latest) and adds_products(old slots, slots, starts, cost)
 
-  hint.no_inline()
   (cost_time, cost_weight, base, shift) = (Int(cost.time), cost.weight, band.base, band.shift)
   for at, start in starts {
     invariant are_up_to(slots, latest) and adds_products(old slots, slots, starts[..at], cost)
