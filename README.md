@@ -131,15 +131,16 @@ of its jobs is then followed to its deadline, with or without `--forever`, so ke
 you can.
 
 ## What's proved
-These hold for every run that finishes, and start from the tasks and options as they were read.
-- The bounds, the simulation and the overloads are all worked out from one set of tasks. Each of its
-  running times is exactly the measured one times 100 over `--speed`, and its periods, deadlines,
-  offsets, counts and span are yours. At 100, they're just the tasks that were read. At any other
-  speed, the report has the line that gives it. The rest of this list is about those tasks.
+These hold for every run that finishes, and start from the tasks and options as they were read. A
+job's "exact chance" counts every combination of the histograms' running times, taken as
+independent, as src/exact.stet defines. A bound is proved never to be too low, but it can be far too
+high, so a task that's `over tolerance` isn't proved to be too risky.
+- The bounds, the simulation and the `overloaded` verdicts are all about the computer that you asked
+  for. Each running time is exactly the measured one times 100 over `--speed`, and nothing else
+  about the tasks or the span changes. Unless the speed is 100, the report gives it.
 - Every distribution's weights sum to exactly 10^18.
 - Every job in the span gets a bound, and after rounding up to four digits it's at least the job's
-  exact chance of being late. "Exact" means counting every combination of the histograms' running
-  times, as src/exact.stet defines.
+  exact chance of being late.
 - With `--forever`, each task's rounded forever bound is at least the exact chance of every job that
   it will ever release, whether or not it has settled. It's never under a bound in the span, it's 1
   for an overloaded task, and it isn't 0 if the worst load down to that task is over 100%.
@@ -172,12 +173,14 @@ These hold for every run that finishes, and start from the tasks and options as 
 - That src/exact.stet describes a real scheduler. On small workloads, its own definitions are run,
   and must give just the chances of a scheduler that moves a tick at a time through every
   combination.
-- That the bounds are tight, that a job which can't be late gets 0, and that the simulated kernel
-  and its random costs are right. These, and the whole command from its file to its exit code, are
-  compared with the same scheduler.
-- That a forever bound which has settled is within 1e-12 of the truth, that one which hasn't gets
-  its line, and that it's just the highest bound over the full span if the worst case fits. It's
-  compared with limits that are known exactly, and with a model that runs for 12,000 ticks.
+- That the bounds are tight if there are enough points, that a job which can't be late gets 0, and
+  that the simulated kernel and its random costs are right. These, and the whole command from its
+  file to its exit code, are compared with the same scheduler.
+- That a forever bound which has settled is within 1e-12 of the truth, merging and rounding aside.
+  With too few points it can still be far too high, even 1, and the report may not say so.
+- That a forever bound which hasn't settled gets its line, and that it's just the highest bound over
+  the full span if the worst case fits. Forever bounds are compared with limits that are known
+  exactly, and with a model that runs for 12,000 ticks.
 - That the printed loads are those of the computer that you asked for, and that the limit of 1e18
   goes by its running times. That a report at a speed of 100 has no line about it, and is otherwise
   just as it was before there was a `--speed`.
