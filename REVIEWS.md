@@ -76,3 +76,77 @@ README.md or NOTES.md names each of these, so none is counted as a bug.
   cycle as too long. No run can then judge all of that line's jobs.
 - **A tolerance of five or more digits can refuse a task that meets it.** A chance of exactly 0.12345
   is rounded up to 0.1235, and is over `--tolerance 0.12345`.
+
+## 2027-01-09, second review, at d500d71
+I found no bound that's too low, no wrong exit code and no panic. I found one more bug of speed, and
+one small bug in the report. The code is as it was at the first review, so its bugs still stand.
+
+### What I tried
+- 2,407 random `--forever` runs with 25 or more jobs in a cycle, at seven speeds, against a separate
+  model in floats. No task's bound was too low. With `--points 100000`, none was more than about
+  0.1% plus 1e-12 too high.
+- 390 workloads like measured ones, with up to 1,000 bins and rare stalls, and 500 with a long job
+  under short ones. Where a run was quick enough, I tried it again 1% faster, and the first kind
+  with twice the points too. The slowest that I followed to its end took 175 s, at a mean load of 88%.
+- 595 runs against the program as it was before `--speed` (8c0d211), on one to three cores, with and
+  without `--speed 100`. Every report and exit code was the same.
+- The simulation's spread over 400 seeds, odd tolerances, repeated and misspelled options, closed
+  input and output, a link, a pipe, the same file twice, and the report piped back in.
+
+### Bugs
+**1. One measured stall makes a distant deadline take minutes, even at a light load.** The first
+review's bugs had a mean load of over 90%, or a worst load of just 100%. This has neither, and no
+`--speed`. Make the example's `archive` a background task, and add one run in which its disk stalled
+for 0.2 s:
+
+    (sed 's/deadline 60000/deadline 1000000000/' examples/plates.txt; echo '200000 1') > stall.txt
+    odds stall.txt --span 10000000 --tolerance 1e-4 --summary
+
+It should answer in seconds, since README.md says that a distant deadline "adds little time" unless
+the task can starve. This is ten seconds of the line, at a mean load of 57%, and `archive` is
+acceptable with a bound of 6.202e-14. It took 92 s. These times are on four cores:
+
+| The added bin | Deadline of 60000 | Deadline of 1000000000 |
+|-|-|-|
+| `200000 1` | 4 s | 92 s |
+| `1000000 1` | 4 s | stopped after 400 s |
+
+**2. A task with a bound of 1 in the span can be told that its forever bound did not settle.**
+
+    task a period 10 deadline 1
+      1 1
+      2 100000
+      18 99000
+
+Run that with `--forever --tolerance 0.5`. NOTES.md says that "a task with a bound of 1 in the span
+gets 1 and no such line". Its jobs are late with a chance of at least 0.999994, and the report gives
+their bound as 1. Yet it adds "The forever bound of a did not settle, so it may be loose", of a
+figure that can't be any lower. The verdict and the exit code are right.
+
+### For the owner to decide
+README.md says that a bound can be far too high, so neither is counted as a bug. The first review
+saw that with `--forever` at a mean load of 98%. It also happens within a span, at ordinary loads, if
+a long job is preempted thousands of times. Neither report advises more points. Should a refusal say
+whether merging could have caused it?
+- **A faster computer can be refused where a slower one is accepted.** So a search for the cheapest
+  `--speed` can stop at the wrong one. This has a mean load of 74%:
+
+      task t0 period 5 deadline 100
+        1 1476
+        2 100
+        3 20
+      task t1 period 20 deadline 40
+        8 429
+        18 11
+      task t2 period 10000 deadline 50000
+        955 501
+        6856 11
+
+  With `--span 20000 --tolerance 1e-9`, it exits with 0 at speeds 100 and 103, and with 1 at 101 and
+  102. The bound of `t2` is 1.467e-13 at 100 and 4.06e-7 at 101. With `--points 8000`, it's
+  6.539e-14 at 101. This was the only such case among the 500.
+- **A safe task can be refused by a factor of billions.** Add `task report period 10000000` to the
+  example, with bins `500000 9990` and `4000000 10`, for a mean load of 62%. With
+  `--span 10000000 --tolerance 1e-4`, it gets 0.001001 and `over tolerance`. My model gives 3.5e-14,
+  and `--points 8000` gives 8.654e-7 and `acceptable`. At the default `--runs`, no bound of 0.003 or
+  less gets the advice, however loose it is.
