@@ -21,6 +21,10 @@ expect_exit 1 slow --tolerance 0
 grep -q '^a  *2  *1  *0  *0  *0\.2711  *over tolerance$' out
 expect_settled
 
+# With too few points its bound is 1, and only the merging can tell why.
+expect_exit 1 slow --tolerance 0.3 --points 100
+grep -q '^The bound of a comes from merged points' out
+
 # Six tasks at a mean load of 88%, with 300 bins each and 300 jobs in a cycle. If every job were
 # followed by itself, merging would take the lowest task's bound to 1.
 awk 'BEGIN {

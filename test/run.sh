@@ -42,6 +42,12 @@ test "$(grep -c 'two cycles' out)" = 0
 expect_exit 1 "$PROGRAM" - --span 80000 --tolerance 1e-6 < "$plates"
 expect_text out '3 of 4 tasks'
 
+# A long job under short ones is refused for want of points, and is told so.
+{ cat "$plates"; printf 'task report period 10000000\n500000 9990\n4000000 10\n'; } > long-job
+expect_exit 1 "$PROGRAM" long-job --span 10000000 --tolerance 1e-4 --runs 100 --summary
+expect_text out 'The bound of report comes from merged points, so it may be loose. Try more --points.'
+expect_exit 0 "$PROGRAM" long-job --span 10000000 --tolerance 1e-4 --runs 100 --summary --points 8000
+
 # The report is the same on any number of cores.
 for cores in 1 3; do
   expect_exit 0 env STET_CORES=$cores "$PROGRAM" "$plates" --span 80000 --tolerance 1e-4 --runs 500000 --seed 7
