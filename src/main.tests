@@ -844,6 +844,41 @@ test "a forever bound that comes from merged points says so" with scenarios {
   expect_report(walking_task(20), "--forever --tolerance 0.05 --points 1 --summary", 1, expected)
 }
 
+// Its rare costs spread the work over enough times for each kind of merge to happen first. Up to
+// three of these never overload the processor.
+data SpreadTask { period_tens: Tens, deadline: SpreadTime, offset: FewTicks, rare: [SpreadTime; 2] }
+type Tens = Int where 1 <= it <= 3
+type SpreadTime = Int where 1 <= it <= 30
+type FewTicks = Int where 0 <= it <= 3
+type SpreadTasks = List<SpreadTask> where 1 <= it.size <= 3
+type FewPoints = Int where 1 <= it <= 40
+
+test "a refusal that more points would lift gets advice, and enough points get none" (
+  tasks: SpreadTasks,
+  points: FewPoints,
+  is_forever: Bool,
+) with scenarios {
+  set_time_limit(120s)
+  var input = ""
+  for level, task in tasks {
+    input.add("task t{level} period {10 * task.period_tens} deadline {task.deadline}")
+    input.add(" offset {task.offset}\n1 98\n{task.rare[0]} 1\n{task.rare[1]} 1\n")
+  }
+
+  command = "- --span 60 --runs 0 --summary{if is_forever { " --forever" } else { "" }}"
+  with_tool(() => {
+    enough = run_command("{command} --tolerance 0 --points 100000", input: input).stdout
+    expect not enough.contains("--points")
+    for level, row in rows_of(enough.cut_text("\n\n").0) {
+      // This is the least tolerance at which the task is acceptable with enough points.
+      tolerance = row[if is_forever { 5 } else { 3 }]
+      few = run_command("{command} --tolerance {tolerance} --points {points}", input: input).stdout
+      is_refused = rows_of(few.cut_text("\n\n").0)[level].last() != "acceptable"
+      expect few.contains("The bound of t{level} comes from merged points") == is_refused
+    }
+  })
+}
+
 test "a task's name can't send an escape to the terminal, and rewrite a verdict" with scenarios {
   with_tool(() => {
     input = "task a\u{1b}[2K period 5\n1 9\n6 1"
