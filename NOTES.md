@@ -22,6 +22,8 @@ None.
    with no line about the speed.
 10. The bounds, the simulation and the loads in one report are all about the same computer, the one
     that I asked for.
+11. If a task is `over tolerance` and gets no advice to try more points, more points wouldn't make
+    it acceptable.
 
 ## Other rules
 - The processor is idle at time 0, and the bounds are for the jobs released in the span. Tasks go on
@@ -29,6 +31,12 @@ None.
 - A late job runs to its end, and delays what waits behind it.
 - A job that starves is followed to its deadline, however long that takes.
 - The command never adds points by itself. It only suggests them.
+- A task that's `over tolerance` is told that its bound "comes from merged points" just if any were
+  merged for want of `--points` on the way to its worst job's bound, or with `--forever` to its
+  forever bound. A merged histogram of that task or one above it always counts. Merges that only
+  its other jobs in the span needed don't. The line changes no figure, verdict or exit code.
+- A task whose bound is far above its simulation gets only that line. The two kinds of advice come
+  together, in the order of the tasks, after the simulation's line.
 - No two tasks share a priority or a name, and a task's own jobs run in the order of their release.
 - A job that finishes at its deadline is on time. One that finishes just as a higher job is released
   isn't preempted.
@@ -71,8 +79,8 @@ None.
 - If getting that close would take too long, the task gets a safe figure, 1 if need be, and a line
   that says that it did not settle. Those lines come in order, just before the report's last. A task
   with a bound of 1 in the span gets 1 and no such line.
-- With `--forever`, the job table, the other columns, the simulation and the advice to try more
-  points still cover just the span, which is N if it's left out.
+- With `--forever`, the job table, the other columns, the simulation and the line that a bound is
+  far above it still cover just the span, which is N if it's left out.
 - With `--forever`, a run is refused at once, whatever the span, if N is over 1e18 or over 2,000,000
   jobs are released before it. So is a workload that would be refused at a span of N.
 - A control character in a task's name is printed as U+FFFD.

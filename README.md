@@ -117,9 +117,17 @@ stops settling at about 99%. Six tasks at 88%, with 300 bins each and 300 jobs i
 Weights are integers that sum to 10^18. A distribution with too many points is merged toward later
 times, so too few points give a loose bound, and never a low one. `--points 1` is the classic
 worst-case analysis. Under a heavy load, a loose bound can climb to 1 as the span goes on, and so can
-a forever bound. The cure is more points, and the report says so if the simulation shows the gap in
-the span. Rounding can add about 1e-17 for each release that's followed until the job ends, which
-matters only for the very smallest tolerances.
+a forever bound. The cure is more points. Rounding can add about 1e-17 for each release that's
+followed until the job ends, which matters only for the very smallest tolerances.
+
+A task that's `over tolerance` gets this line if any points, its own or those of a task above, were
+merged on the way to its worst job's bound, or with `--forever` to its forever bound:
+
+    The bound of report comes from merged points, so it may be loose. Try more --points.
+
+The line can also appear when the refusal is right, since it doesn't measure what merging added. If
+the simulation shows a gap in the span, the report says that the bound is far above its simulation
+instead. With neither line, more points wouldn't make the task acceptable.
 
 Time grows with the jobs, the tasks, the points and the bins. On four cores, a minute of the example
 (40,500 jobs) takes 8 seconds. A second of ten tasks at 77% load, with 40 bins each (2,270 jobs),
@@ -177,7 +185,9 @@ high, so a task that's `over tolerance` isn't proved to be too risky.
   that the simulated kernel and its random costs are right. These, and the whole command from its
   file to its exit code, are compared with the same scheduler.
 - That a forever bound which has settled is within 1e-12 of the truth, merging and rounding aside.
-  With too few points it can still be far too high, even 1, and the report may not say so.
+  With too few points it can still be far too high, even 1.
+- That a refusal which more points would lift gets advice to try them, and that the line about
+  merged points appears only if some were merged.
 - That a forever bound which hasn't settled gets its line, and that it's just the highest bound over
   the full span if the worst case fits. Forever bounds are compared with limits that are known
   exactly, and with a model that runs for 12,000 ticks.

@@ -8,7 +8,7 @@
 part proofs/analysis
 
 import parallel
-import ./chance { Chance, whole }
+import ./chance { Bound, Chance, chances_of, whole }
 import ./distribution { Distribution, Point, keeps_tail, tail, total }
 import ./exact {
   Arrival, Outcome, after_instant, after_interval, after_job, all_ways, backlog, bounds_every_job,
@@ -28,11 +28,11 @@ pub const residue_per_release = 8
 
 // Returns a list for each task, with a bound for each of its jobs in the span. No more than `limit`
 // points of a distribution go into a convolution.
-pub fn bounds(workload: Workload, limit: PointLimit) -> List<List<Chance>> {
+pub fn bounds(workload: Workload, limit: PointLimit) -> List<List<Bound>> {
   // Every job in the span has a bound, and none is below the job's exact chance of being late.
   claim result.size == workload.tasks.size
-  claim every level, chances in result {
-    bounds_every_job(chances, workload.tasks, level, workload.span)
+  claim every level, jobs in result {
+    bounds_every_job(chances_of(jobs), workload.tasks, level, workload.span)
   }
 
   tasks = workload.tasks
@@ -58,36 +58,41 @@ pub fn task_bounds(
   level: Size,
   span: Time,
   limit: PointLimit,
-) -> List<Chance> {
+) -> List<Bound> {
   proved require covers_costs(costs, tasks)
-  claim bounds_every_job(result, tasks, level, span)
+  claim bounds_every_job(chances_of(result), tasks, level, span)
 
   task = tasks[level]
   rivals = tasks[..level + 1]
-  var chances = List<Chance>(), queue = Queue { busy_until: Distribution.certain(0) }
+  var jobs = List<Bound>(), queue = Queue { busy_until: Distribution.certain(0) }
   var now: Time = 0
   while now < span {
     // The backlog is no earlier than the exact one.
     invariant covers(queue.busy_until.points, backlog(rivals, now))
 
     // Each job so far has its bound.
-    invariant bounds_every_job(chances, tasks, level, now)
+    invariant bounds_every_job(chances_of(jobs), tasks, level, now)
 
     queue.add_jobs(now, rivals, costs, limit, proof_only(backlog(rivals, now)))
 
     if task.is_released_at(now) {
-      chances.push(
+      jobs.push(
         job_bound(queue, tasks, costs, level, now, limit, proof_only(backlog(rivals, now + 1)))
       )
     }
 
     next = next_release(rivals, now, span)
     proof quiet_interval([Outcome { finish: 0, ways: 1 }], :queues, 0, now + 1, next, rivals)
-    proof no_more_jobs(chances, tasks, level, now + 1, next)
+    proof no_more_jobs(chances_of(jobs), tasks, level, now + 1, next)
     now = next
   }
 
-  chances
+  jobs
+}
+
+// Says whether a histogram of this task, or of one above it, has been merged.
+pub fn has_merged_cost(costs: [Distribution], level: Size) -> Bool {
+  costs[..level + 1].any(cost => cost.is_merged)
 }
 
 // When the work that's been released will be finished, and how much of that distribution's tail
@@ -180,15 +185,15 @@ pub fn highest_bound(
   costs: [Distribution],
   level: Size,
   limit: PointLimit,
-) -> Chance {
+) -> Bound {
   proved require from <= until and level < tasks.size and covers_costs(costs, tasks)
 
   spec start = outcomes_of(busy_until.points)
-  claim bounds_jobs_from(result.weight, start, from, until, tasks, level)
+  claim bounds_jobs_from(result.chance.weight, start, from, until, tasks, level)
 
   rivals = tasks[..level + 1]
   proof covers_itself(busy_until)
-  var queue = Queue { busy_until }, now = from, highest = 0
+  var queue = Queue { busy_until }, now = from, highest = 0, is_merged = false
   while now < until {
     invariant from <= now <= until
 
@@ -212,8 +217,9 @@ pub fn highest_bound(
         limit,
         proof_only(after_interval(start, :queues, from, now + 1, rivals)),
       )
-      proof one_more_bound(highest, bound.weight, start, from, now, tasks, level)
-      highest = max(highest, bound.weight)
+      proof one_more_bound(highest, bound.chance.weight, start, from, now, tasks, level)
+      highest = max(highest, bound.chance.weight)
+      is_merged = is_merged or bound.is_merged
     }
 
     next = next_release(rivals, now, until)
@@ -221,7 +227,7 @@ pub fn highest_bound(
     now = next
   }
 
-  Chance { weight: highest }
+  Bound { chance: Chance { weight: highest }, is_merged }
 }
 
 // The job is the last in the queue, so that says when it finishes if nothing preempts it.
@@ -233,22 +239,24 @@ fn job_bound(
   release: Time,
   limit: PointLimit,
   unpreempted: ProofOnly<List<Outcome>>,
-) -> Chance {
+) -> Bound {
   proved require level < tasks.size and covers_costs(costs, tasks)
   proved require covers(queue.busy_until.points, unpreempted)
-  claim bounds_job(result.weight, unpreempted, tasks, level, release)
+  claim bounds_job(result.chance.weight, unpreempted, tasks, level, release)
 
   above = tasks[..level]
   due: Time = release + tasks[level].deadline
   var finish = queue.busy_until, now = next_release(above, release, due)
   proof quiet_interval(unpreempted, :preempts, release + 1, release + 1, now, above)
 
-  // The extremes may settle it, however many preemptions there are before the deadline.
+  // The extremes may settle it, however many preemptions there are before the deadline. So a merged
+  // cost can matter without ever being added.
+  is_merged = finish.is_merged or has_merged_cost(costs, level)
   worst_times = costs[..level].map(cost => cost.latest())
   if finish_by(due, finish.latest(), now, above, worst_times) is some(end) {
     proof latest_is_worst(tasks, costs, level, worst_times)
     proof worst_case_on_time(finish, unpreempted, release + 1, now, end, due, above, worst_times)
-    return Chance { weight: 0 }
+    return Bound { chance: Chance { weight: 0 }, is_merged }
   }
 
   least_times = costs[..level].map(cost => cost.earliest())
@@ -288,7 +296,7 @@ fn job_bound(
   }
 
   proof stopping_early(finish.points, unpreempted, release + 1, now, due, above)
-  finish.chance_after(now)
+  Bound { chance: finish.chance_after(now), is_merged: is_merged or finish.is_merged }
 }
 
 // Returns the first time after `now` at which a task releases a job, or `end` if that's sooner.

@@ -2,8 +2,12 @@ import ./chance { whole }
 import ./model { Tiny, jobs_of, lateness, workload_of }
 import ./speed { Speed }
 
+fn chances(workload: Workload, limit: PointLimit) -> List<List<Chance>> {
+  bounds(workload, limit).map(jobs => jobs.map(job => job.chance))
+}
+
 fn printed_bounds(text: Str, span: Int) -> Text {
-  bounds(workload_of(text, span), 100)
+  chances(workload_of(text, span), 100)
     .map(task => task.map(bound => "{bound}").join(" "))
     .join("; ")
 }
@@ -29,7 +33,7 @@ test printed_bounds {
 test "with enough points, each bound is the exact chance, give or take upward rounding" (
   tiny: Tiny,
 ) {
-  found = bounds(tiny.workload(), 1000)
+  found = chances(tiny.workload(), 1000)
   exact = tiny.exact_chances()
   expect found.map(task => task.size) == exact.map(task => task.size)
   for level, ratios in exact {
@@ -46,8 +50,8 @@ test "with enough points, each bound is the exact chance, give or take upward ro
 test "with too few points, no bound is below the exact chance" (tiny: Tiny) {
   exact = tiny.exact_chances()
   for limit in 1..=4 {
-    for level, chances in bounds(tiny.workload(), limit) {
-      for job, chance in chances {
+    for level, found in chances(tiny.workload(), limit) {
+      for job, chance in found {
         ratio = exact[level][job]
         expect i128(chance.weight) * ratio.total >= i128(whole) * ratio.part
 
@@ -60,9 +64,9 @@ test "with too few points, no bound is below the exact chance" (tiny: Tiny) {
 
 test "a faster computer never makes a job likelier to be late" (tiny: Tiny, a: Speed, b: Speed) {
   tasks = tiny.workload().tasks
-  slower = bounds(Workload.new(tasks, tiny.span, min(a, b)), 2000)
-  for level, chances in bounds(Workload.new(tasks, tiny.span, max(a, b)), 2000) {
-    for job, chance in chances {
+  slower = chances(Workload.new(tasks, tiny.span, min(a, b)), 2000)
+  for level, found in chances(Workload.new(tasks, tiny.span, max(a, b)), 2000) {
+    for job, chance in found {
       // Each job's histogram and convolution may round up by one unit, but never from 0.
       most = slower[level][job].weight
       expect chance.weight <= most + if most == 0 { 0 } else { 2 * tiny.jobs().size }
@@ -87,12 +91,12 @@ test "a distant deadline is quick, even if the worst case above overloads the pr
   text = "task a period 10\n2 99\n11 1\ntask b period 20 deadline 1000000000000\n4 1"
 
   // It's only late if a nearly always takes its worst, which is possible but too rare to show.
-  expect 1 <= bounds(workload_of(text, 1), 100)[1][0].weight <= 1000
+  expect 1 <= chances(workload_of(text, 1), 100)[1][0].weight <= 1000
 }
 
 test "a distant deadline is quick over a long span, in which the worst case falls behind" {
   text = "task a period 10\n2 9\n5 1\ntask b period 20 deadline 1000000000000\n4 99\n30 1"
-  expect bounds(workload_of(text, 40_000), 2000)[1] == List.filled(2000, Chance { weight: 0 })
+  expect chances(workload_of(text, 40_000), 2000)[1] == List.filled(2000, Chance { weight: 0 })
 }
 
 // The same tasks with one deadline for all. Each takes its longer cost once in a thousand runs, and
@@ -118,7 +122,7 @@ test "whatever the worst case's load, a distant deadline is quick, and 0 means n
   can_starve = lateness(jobs, jobs.map(job => Int(near.tasks[job.level].histogram.worst())))
 
   far = tiny.rarely_slow(1_000_000_000_000_000)
-  (fine, worst_case) = (bounds(far, 100), bounds(far, 1))
+  (fine, worst_case) = (chances(far, 100), chances(far, 1))
   for i, job in jobs {
     if job.release >= tiny.span { continue }
     task = tiny.tasks[job.level]

@@ -8,6 +8,11 @@ pub type Weight = Int where 0 <= it <= whole
 // A probability of weight / whole.
 pub data Chance { weight: Weight }
 
+// An upper bound on a chance. If no points were merged on the way to it, more wouldn't change it.
+pub data Bound { chance: Chance, is_merged: Bool }
+
+pub spec fn chances_of(bounds: [Bound]) -> [Chance] { bounds.map(bound => bound.chance) }
+
 // A Decimal whose units are weights.
 type Fraction = Decimal(18)
 

@@ -10,14 +10,19 @@ pub spec fn pairs_after(starts: [Point], costs: [Point], t: Int) -> Int {
   costs.sum(cost => cost.weight * tail(starts, t - cost.time))
 }
 
-// Returns the sums in order of time, among some empty masses. If there are at most `limit` pairs,
-// each is exact. Otherwise sums that are close together are merged into the latest of them.
-pub fn convolve(starts: [Point], costs: [Point], limit: PointLimit) -> List<Mass> {
-  proved require is_tidy(starts) and is_tidy(costs)
-  claim mass_total(result) == total(starts) * total(costs)
-  claim every t: i128 { mass_tail(result, t) >= pairs_after(starts, costs, t) }
+// The sums in order of time, among some empty masses, and whether any was moved to a later time.
+pub data Sums { masses: List<Mass>, is_merged: Bool }
 
-  if starts.size * costs.size <= limit { return each_sum(starts, costs) }
+// If there are at most `limit` pairs, each sum is exact. Otherwise sums that are close together are
+// merged into the latest of them.
+pub fn convolve(starts: [Point], costs: [Point], limit: PointLimit) -> Sums {
+  proved require is_tidy(starts) and is_tidy(costs)
+  claim mass_total(result.masses) == total(starts) * total(costs)
+  claim every t: i128 { mass_tail(result.masses, t) >= pairs_after(starts, costs, t) }
+
+  if starts.size * costs.size <= limit {
+    return Sums { masses: each_sum(starts, costs), is_merged: false }
+  }
 
   // The slots are finer than `limit` points could be, so the next merge has a choice.
   slotted_sums(starts, costs, limit.bit_width() + 1)
@@ -43,10 +48,10 @@ fn each_sum(starts: [Point], costs: [Point]) -> List<Mass> {
 }
 
 // Adds each product straight into a slot, so there's nothing to sort.
-fn slotted_sums(starts: [Point], costs: [Point], bits: Bits) -> List<Mass> {
+fn slotted_sums(starts: [Point], costs: [Point], bits: Bits) -> Sums {
   proved require is_tidy(starts) and is_tidy(costs)
-  claim mass_total(result) == total(starts) * total(costs)
-  claim every t: i128 { mass_tail(result, t) >= pairs_after(starts, costs, t) }
+  claim mass_total(result.masses) == total(starts) * total(costs)
+  claim every t: i128 { mass_tail(result.masses, t) >= pairs_after(starts, costs, t) }
 
   grid = Grid {
     origin: starts[0].time + costs[0].time,
@@ -63,7 +68,17 @@ fn slotted_sums(starts: [Point], costs: [Point], bits: Bits) -> List<Mass> {
     add_products(edit slots, grid, latest, starts, cost)
   }
 
-  slots
+  is_merged = costs.any(cost => has_moved_sum(slots, grid, starts, cost.time))
+  Sums { masses: slots, is_merged }
+}
+
+// Says whether a later sum took the slot of one of these. It's kept out of the inner loop, since
+// the first few sums usually settle it.
+fn has_moved_sum(slots: [Mass], grid: Grid, starts: [Point], cost: Time) -> Bool {
+  // No two different sums share a slot in the first band.
+  end = grid.origin + grid.band_of(grid.origin).end - cost
+  beyond = starts[starts.partition_point(start => start.time < end)..]
+  beyond.any(start => slots[grid.slot_of(start.time + cost)].time != start.time + cost)
 }
 
 // The sums rise, so they pass through each band once, and most need only a shift to find a slot.

@@ -46,9 +46,9 @@ test "if the worst case fits, no job after the full span is riskier than all in 
 
   // These bounds are exact but for 1e-17 for each release, and there are under 1,300 releases.
   rounding = 13_000
-  for level, chances in longer {
+  for level, jobs in longer {
     if not tiny.fits_at_worst(level) { break }
-    highest = judged[level].map(chance => chance.weight).max() else panic("it has a job")
-    expect chances.all(chance => chance.weight <= highest + rounding)
+    highest = judged[level].map(job => job.chance.weight).max() else panic("it has a job")
+    expect jobs.all(job => job.chance.weight <= highest + rounding)
   }
 }

@@ -7,7 +7,8 @@ import ./merge_plan { PointLimit, points_to_keep }
 
 pub data Point { time: Time, weight: Weight }
 
-pub type Distribution { pub readonly points: List<Point> }
+// It's merged if it, or any that it was made from, had to move weight for want of points.
+pub type Distribution { pub readonly points: List<Point>, pub readonly is_merged: Bool }
   // No probability is lost or invented.
   claim total(@points) == whole
   claim is_tidy(@points)
@@ -27,7 +28,7 @@ pub spec fn is_tidy(points: [Point]) -> Bool {
 }
 
 pub fn Distribution.certain(time: Time) -> Distribution {
-  Distribution { points: [Point { time, weight: whole }] }
+  Distribution { points: [Point { time, weight: whole }], is_merged: false }
 }
 
 pub fn Distribution.of(histogram: Histogram) -> Distribution {
@@ -46,7 +47,7 @@ pub fn Distribution.of(histogram: Histogram) -> Distribution {
   }
 
   add_rounded(edit points, masses, histogram.total)
-  Distribution { points }
+  Distribution { points, is_merged: false }
 }
 
 pub fn Distribution.earliest(self) -> Time { @points[0].time }
@@ -93,7 +94,7 @@ pub fn Distribution.not_before(self, time: Time) -> Distribution {
     add_last(edit points, max(point.time, time), point.weight)
   }
 
-  Distribution { points }
+  Distribution { points, is_merged: @is_merged }
 }
 
 // Moves all the times after `time` to 0. Unlike the other changes, this one lowers the chance of
@@ -111,7 +112,7 @@ pub fn Distribution.cut_after(self, time: Time) -> Distribution {
     if point.time <= time { add_last(edit points, point.time, point.weight) }
   }
 
-  Distribution { points }
+  Distribution { points, is_merged: @is_merged }
 }
 
 // Counts the times from a later origin. Those before it become 0.
@@ -124,7 +125,7 @@ pub fn Distribution.earlier_by(self, length: Time) -> Distribution {
     add_last(edit points, max(point.time - length, 0), point.weight)
   }
 
-  Distribution { points }
+  Distribution { points, is_merged: @is_merged }
 }
 
 // Merges all the times after `time` into the latest of them.
@@ -138,7 +139,7 @@ pub fn Distribution.gathered_after(self, time: Time) -> Distribution {
     add_last(edit points, if point.time > time { latest } else { point.time }, point.weight)
   }
 
-  Distribution { points }
+  Distribution { points, is_merged: @is_merged }
 }
 
 // Keeps at most `limit` points, and moves each other point's weight to the next one that's kept.
@@ -165,7 +166,7 @@ pub fn Distribution.merged(take self, limit: PointLimit) -> Distribution {
     from = index + 1
   }
 
-  Distribution { points }
+  Distribution { points, is_merged: true }
 }
 
 // Adds an independent cost to the times that are at least `from`, and leaves the earlier ones.
@@ -179,12 +180,13 @@ pub fn Distribution.delayed(
 
   split = @points.partition_point(point => point.time < from)
   var points = copy @points[..split]
-  add_rounded(edit points, convolve(@points[split..], cost.points, limit), whole)
+  sums = convolve(@points[split..], cost.points, limit)
+  add_rounded(edit points, sums.masses, whole)
   prove every t: i128 { keeps_tail(@points, from, cost.points, points, t) } by {
     split_tail(@points, split, from, cost.points, t)
   }
 
-  Distribution { points }
+  Distribution { points, is_merged: @is_merged or cost.is_merged or sums.is_merged }
 }
 
 // Returns the distribution of the times up to `time`, given that it's one of those.
@@ -199,7 +201,7 @@ pub fn Distribution.given_at_most(self, time: Time) -> Distribution {
   early = @points[..@count_at_most(time)]
   var points = List<Point>()
   add_rounded(edit points, masses_of(early, whole), early.sum(point => point.weight))
-  Distribution { points }
+  Distribution { points, is_merged: @is_merged }
 }
 
 // Adds an independent cost to the times after `time`, and shares out the weight of the others as
@@ -219,11 +221,14 @@ pub fn Distribution.recombined(
   }
 
   split = @count_at_most(time)
-  var masses = convolve(cost.points, @points[split..], limit), points = List<Point>()
-  masses.append(masses_of(early.points, @points[..split].sum(point => point.weight)))
-  masses.sort_by(mass => mass.time)
-  add_rounded(edit points, masses, whole)
-  Distribution { points }
+  var sums = convolve(cost.points, @points[split..], limit), points = List<Point>()
+  sums.masses.append(masses_of(early.points, @points[..split].sum(point => point.weight)))
+  sums.masses.sort_by(mass => mass.time)
+  add_rounded(edit points, sums.masses, whole)
+  Distribution {
+    points,
+    is_merged: @is_merged or cost.is_merged or early.is_merged or sums.is_merged,
+  }
 }
 
 pub fn Distribution.count_at_most(self, time: Time) -> Size {

@@ -65,6 +65,7 @@ test "merging keeps the whole and the worst case, and lowers no chance" (
   after = before.merged(limit)
   expect after.is_well_formed() and after.points.size <= limit
   expect after.latest() == before.latest()
+  expect after.is_merged == (after.points != before.points)
   for point in before.points {
     expect after.chance_after(point.time - min(point.time, 1)).weight
       >= before.chance_after(point.time - min(point.time, 1)).weight
@@ -125,6 +126,7 @@ test "a convolution matches the plain one, or with few points errs toward later"
   rough = starts.delayed(from, costs, few)
   expect exact.is_well_formed() and rough.is_well_formed()
   expect rough.latest() == exact.latest()
+  expect not exact.is_merged and (rough.is_merged or rough == exact)
   for point in exact.points {
     for limit in max(point.time - 1, 0)..=point.time {
       expected = plain_chance(starts, from, costs, limit)
@@ -178,4 +180,23 @@ test "the early times can be followed by themselves, and put back with the weigh
   (cost, early) = (from_pairs([(1, 1), (2, 1)]), from_pairs([(7, 1), (9, 3)]))
   expect distribution.recombined(5, cost, early, 10) == from_pairs([(7, 1), (9, 5), (10, 2)])
   expect distribution.recombined(2, Distribution.certain(0), early, 10) == distribution
+}
+
+test "whatever is made from a merged distribution is merged" {
+  (plain, merged) = (Distribution.certain(5), from_pairs([(3, 1), (5, 1)]).merged(1))
+  made = [
+    merged.not_before(9),
+    merged.cut_after(2),
+    merged.earlier_by(9),
+    merged.gathered_after(2),
+    merged.merged(9),
+    merged.given_at_most(5),
+    merged.delayed(0, plain, 9),
+    plain.delayed(0, merged, 9),
+    merged.recombined(2, plain, plain, 9),
+    plain.recombined(2, merged, plain, 9),
+    plain.recombined(9, plain, merged, 9),
+  ]
+
+  expect made.all(distribution => distribution.is_merged)
 }

@@ -8,10 +8,10 @@ part proofs/forever
 
 import parallel
 import ./analysis {
-  Queue, costs_of, covers, covers_any_time, covers_costs, highest_bound, outcomes_of,
-  points_as_outcomes, task_bounds,
+  Queue, costs_of, covers, covers_any_time, covers_costs, has_merged_cost, highest_bound,
+  outcomes_of, points_as_outcomes, task_bounds,
 }
-import ./chance { Chance, whole }
+import ./chance { Bound, Chance, chances_of, whole }
 import ./cycle { cycle_of, full_span, later_jobs_are_no_riskier, latest_offset }
 import ./decay {
   Setting, WarmUp, late_ways, later_model_tracks, tracking_bounds_all, tracking_goes_on,
@@ -31,7 +31,7 @@ import ./stretch { end_of, stretches_of }
 import ./workload { Length, Task, Workload }
 
 // A bound that hasn't settled is safe, but may be more than 1e-12 above the least that would be.
-pub data ForeverBound { chance: Chance, has_settled: Bool }
+pub data ForeverBound { chance: Chance, has_settled: Bool, is_merged: Bool }
 
 pub spec fn ForeverBound.is_right_for(self, tasks: [Task], level: Int) -> Bool {
   // No job of the task, however long the line has run, is likelier to be late.
@@ -68,11 +68,11 @@ pub fn usable_full_span(tasks: [Task], speed: Speed) -> Length {
 // `span_bounds` has the bounds of each task's jobs in the span. The full span has to be usable.
 pub fn bounds(
   workload: Workload,
-  span_bounds: [List<Chance>],
+  span_bounds: [List<Bound>],
   limit: PointLimit,
 ) -> List<ForeverBound> {
-  proved require span_bounds.size == workload.tasks.size and every level, chances in span_bounds {
-    bounds_every_job(chances, workload.tasks, level, workload.span)
+  proved require span_bounds.size == workload.tasks.size and every level, jobs in span_bounds {
+    bounds_every_job(chances_of(jobs), workload.tasks, level, workload.span)
   }
 
   claim result.size == workload.tasks.size
@@ -83,13 +83,13 @@ pub fn bounds(
   (overloads, fits) = (load.overloads(tasks), load.worst_case_fits(tasks))
   parallel.filled_by(tasks.size, level => {
     proof certainty_is_a_bound(tasks, level)
-    if overloads[level] or highest(span_bounds[level]).weight == whole {
-      ForeverBound { chance: certainty, has_settled: true }
+    in_span = highest(span_bounds[level])
+    if overloads[level] {
+      settled(Bound { chance: certainty, is_merged: false })
+    } else if in_span.chance == certainty {
+      settled(in_span)
     } else if fits[level] {
-      ForeverBound {
-        chance: repeating_bound(workload, span_bounds[level], costs, level, limit),
-        has_settled: true,
-      }
+      settled(repeating_bound(workload, span_bounds[level], costs, level, limit))
     } else {
       steady_bound(tasks, workload.unit, costs, level, limit, max_effort)
     }
@@ -98,36 +98,46 @@ pub fn bounds(
 
 const certainty = Chance { weight: whole }
 
+fn settled(bound: Bound) -> ForeverBound {
+  ForeverBound { chance: bound.chance, has_settled: true, is_merged: bound.is_merged }
+}
+
 // The bound of a task whose worst case fits.
 fn repeating_bound(
   workload: Workload,
-  in_span: [Chance],
+  in_span: [Bound],
   costs: [Distribution],
   level: Size,
   limit: PointLimit,
-) -> Chance {
+) -> Bound {
   proved require level < workload.tasks.size and fits_at_worst(workload.tasks[..level + 1])
   proved require covers_costs(costs, workload.tasks)
-    and bounds_every_job(in_span, workload.tasks, level, workload.span)
-  claim bounds_for_ever(result.weight, workload.tasks, level)
+    and bounds_every_job(chances_of(in_span), workload.tasks, level, workload.span)
+  claim bounds_for_ever(result.chance.weight, workload.tasks, level)
 
   tasks = workload.tasks
   full = full_span(tasks, workload.unit) else panic("the full span is usable")
-  chances = if workload.span >= full {
+  jobs = if workload.span >= full {
     copy in_span
   } else {
     task_bounds(tasks, costs, level, full, limit)
   }
 
-  bound = highest(chances)
-  proof later_jobs_are_no_riskier(chances, bound.weight, tasks, max(workload.span, full), level)
+  bound = highest(jobs)
+  proof later_jobs_are_no_riskier(
+    chances_of(jobs),
+    bound.chance.weight,
+    tasks,
+    max(workload.span, full),
+    level,
+  )
   bound
 }
 
-fn highest(chances: [Chance]) -> Chance {
-  claim every chance in chances { chance.weight <= result.weight }
+fn highest(jobs: [Bound]) -> Bound {
+  claim every job in jobs { job.chance.weight <= result.chance.weight }
 
-  chances.max_by(chance => chance.weight) else panic("each task has a job")
+  jobs.max_by(job => job.chance.weight) else panic("each task has a job")
 }
 
 // A bound has settled if stopping adds no more than this to it.
@@ -139,8 +149,6 @@ const max_effort = 30_000_000
 
 // This many cycles are allowed whatever their effort, so that a huge cycle can still settle.
 const min_cycles = 4
-
-const unsettled = ForeverBound { chance: certainty, has_settled: false }
 
 // The bound of a task whose work can carry over, but doesn't pile up.
 fn steady_bound(
@@ -158,22 +166,29 @@ fn steady_bound(
   rivals = tasks[..level + 1]
   start: Time = latest_offset(rivals)
   cycle: Length = cycle_of(rivals) else panic("it divides the cycle of all the tasks")
+  unsettled = ForeverBound {
+    chance: certainty,
+    has_settled: false,
+    is_merged: has_merged_cost(costs, level),
+  }
+
   plan = affordable_warm_up(rivals, unit, costs, cycle, effort) else return unsettled
   if plan.remainder == certainty { return unsettled }
 
   backlog = warmed_backlog(plan, rivals, unit, costs, start, cycle, limit)
   found = highest_bound(backlog.busy_until, start, start + cycle, rivals, costs, level, limit)
-  weight = backlog.cut + found.weight + plan.remainder.weight
+  weight = backlog.cut + found.chance.weight + plan.remainder.weight
   proof tracking_bounds_all(
     Setting { plan, tasks: rivals, start, cycle },
     outcomes_of(backlog.busy_until.points),
     backlog.cut,
-    found.weight,
+    found.chance.weight,
   )
   proof lower_tasks_change_nothing(weight, tasks, level)
   ForeverBound {
     chance: Chance { weight: Int(min(weight, whole)) },
     has_settled: max(backlog.cut - backlog.residue, 0) + plan.remainder.weight <= settled_excess,
+    is_merged: found.is_merged,
   }
 }
 

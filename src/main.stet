@@ -3,7 +3,7 @@ import cli
 import io
 import system
 import ./analysis
-import ./chance { Chance }
+import ./chance { Chance, chances_of }
 import ./cycle { full_span, has_short_span, later_jobs_are_no_riskier }
 import ./exact { bounds_every_job, bounds_for_ever, raising_bounds }
 import ./forever { usable_full_span }
@@ -132,7 +132,7 @@ fn assess(take workload: Workload, options: Options) -> Report {
   prove every level, verdict in verdicts {
     bounds_every_job(verdict.bounds, workload.tasks, level, workload.span)
   } by {
-    raising_bounds(bounds[level], verdict.bounds, workload.tasks, level, workload.span)
+    raising_bounds(chances_of(bounds[level]), verdict.bounds, workload.tasks, level, workload.span)
   }
 
   prove if fits_at_worst(workload.tasks) and not has_short_span(workload) {

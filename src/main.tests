@@ -2,7 +2,7 @@
 import server/scenarios { CommandResult, run_command }
 import ./chance { whole }
 import ./histogram { Bin, Histogram }
-import ./model { Computer, Tiny }
+import ./model { Computer, Tiny, unmerged }
 import ./workload { Task }
 
 // The first job of b is late if it takes 3, since a preempts it at time 4.
@@ -729,7 +729,9 @@ test "a comment doesn't hide the lines after it, if they end in a carriage retur
 test "a simulation that contradicts a bound is reported, and outranks the verdicts" {
   workload = Workload.new(task_file.parse("task a period 5\n1 1"), 10)
   never_late = Chance { weight: 0 }
-  verdicts = [Verdict.of([never_late, never_late], never_late, is_overloaded: each(false, true))]
+  verdicts = [
+    Verdict.of(unmerged([never_late, never_late]), never_late, is_overloaded: each(false, true)),
+  ]
   report = Report { workload, tolerance: never_late, verdicts, runs: 9, late_runs: [[0, 1]] }
   expect report.conclusion().contains("CONTRADICTING the bound of job 2 of a")
   expect exit_for(report).code == 3
@@ -1017,8 +1019,8 @@ test "a finer unit of time changes no figure, even with times near the limit" (t
   // With few points the grid's rounding differs, but what's impossible stays so.
   exact = tiny.exact_chances()
   for limit in [1, 3] {
-    for level, chances in analysis.bounds(fine, limit) {
-      expect chances.map(chance => chance.weight == 0) == exact[level].map(ratio => ratio.part == 0)
+    for level, jobs in analysis.bounds(fine, limit) {
+      expect jobs.map(job => job.chance.weight == 0) == exact[level].map(ratio => ratio.part == 0)
     }
   }
 }

@@ -199,8 +199,8 @@ pub fn Report.conclusion(self) -> Text {
   }
 
   for level in 0..@verdicts.size {
-    if @looks_loose(level) {
-      text.add("The bound of {@name_of(level)} is far above its simulation. Try more --points.\n")
+    if @reason_for_more_points(level) is some(reason) {
+      text.add("The bound of {@name_of(level)} {reason}. Try more --points.\n")
     }
   }
 
@@ -218,15 +218,19 @@ pub fn Report.conclusion(self) -> Text {
 
 fn Report.name_of(self, level: Size) -> Text { replace_control_chars(@workload.tasks[level].name) }
 
-// Says whether a task was refused on a bound that the simulation shows to be well over the truth.
-fn Report.looks_loose(self, level: Size) -> Bool {
+// Says why the bound of a task that's over tolerance may be well over the truth.
+fn Report.reason_for_more_points(self, level: Size) -> Str? {
   verdict = @verdicts[level]
-  if verdict.is_overloaded { return false }
+  if verdict.is_acceptable or verdict.is_overloaded { return none }
   job = verdict.worst_job()
   expected_late = F64(verdict.bounds[job].weight) / F64(whole) * F64(@runs)
 
   // The margin keeps luck from deciding it when there are few late runs.
-  not verdict.is_acceptable and expected_late > 2.0 * F64(@late_runs[level][job]) + 30.0
+  if expected_late > 2.0 * F64(@late_runs[level][job]) + 30.0 {
+    return "is far above its simulation"
+  }
+
+  if verdict.is_merged { "comes from merged points, so it may be loose" } else { none }
 }
 
 // Finds the first job that was late more often than its bound can explain.

@@ -1,5 +1,5 @@
 import ./forever { ForeverBound }
-import ./model { workload_of }
+import ./model { unmerged, workload_of }
 import ./task_file
 
 fn chance(text: Str) -> Chance { Chance.read(text) else panic("not a chance") }
@@ -21,7 +21,11 @@ fn uneven_report() -> Report {
     workload: workload_of(text, 30),
     tolerance,
     verdicts: bounds.map(
-      jobs => Verdict.of(jobs.map(bound => chance(bound)), tolerance, is_overloaded: false)
+      jobs => Verdict.of(
+        unmerged(jobs.map(bound => chance(bound))),
+        tolerance,
+        is_overloaded: false,
+      )
     ),
     runs: 1000,
     late_runs: [[98, 288, 291], [23, 21], [0, 490, 505]],
@@ -113,7 +117,8 @@ test "there's no such advice for an acceptable task, or on too few runs to tell"
 test "an overloaded task gets no such advice, though a task above it still does" {
   var report = uneven_report()
   report.late_runs = [[0, 0, 0], [0, 0], [0, 0, 0]]
-  report.verdicts[2] = Verdict.of(report.verdicts[2].bounds, report.tolerance, is_overloaded: true)
+  report.verdicts[2] =
+    Verdict.of(unmerged(report.verdicts[2].bounds), report.tolerance, is_overloaded: true)
   expect report.conclusion().lines().filter(line => line.contains("--points"))
     == ["The bound of a is far above its simulation. Try more --points."]
 }
@@ -121,9 +126,9 @@ test "an overloaded task gets no such advice, though a task above it still does"
 test "the bounds that didn't settle are named in order, after the advice on points" {
   report = uneven_report()
   verdicts = List.filled_by(3, level => {
-    found = ForeverBound { chance: chance("1"), has_settled: level == 1 }
+    found = ForeverBound { chance: chance("1"), has_settled: level == 1, is_merged: false }
     Verdict.of(
-      report.verdicts[level].bounds,
+      unmerged(report.verdicts[level].bounds),
       report.tolerance,
       is_overloaded: false,
       forever: found,
@@ -147,7 +152,7 @@ test "a report about another computer says so, and keeps its times in the user's
   report = Report {
     workload: Workload.new(tasks, 14, 300),
     tolerance: never_late,
-    verdicts: [Verdict.of([never_late, never_late], never_late, is_overloaded: false)],
+    verdicts: [Verdict.of(unmerged([never_late, never_late]), never_late, is_overloaded: false)],
     runs: 0,
     late_runs: [[0, 0]],
   }
@@ -166,7 +171,10 @@ fn warns(tasks: Int, period: Int, bins: Str) -> Bool {
   report = Report {
     workload: workload_of(text, 1),
     tolerance,
-    verdicts: List.filled(tasks, Verdict.of([tolerance], tolerance, is_overloaded: false)),
+    verdicts: List.filled(
+      tasks,
+      Verdict.of(unmerged([tolerance]), tolerance, is_overloaded: false),
+    ),
     runs: 0,
     late_runs: List.filled(tasks, [0]),
   }

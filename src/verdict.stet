@@ -1,5 +1,5 @@
 // Decides whether a task is acceptable, and whether the simulation contradicts a bound.
-import ./chance { Chance, whole }
+import ./chance { Bound, Chance, whole }
 import ./forever { ForeverBound }
 
 // The bounds are as they're printed, so a reader can check the verdict against them.
@@ -8,6 +8,7 @@ pub type Verdict {
   pub readonly forever: ForeverBound?,
   pub readonly is_overloaded: Bool,
   pub readonly is_acceptable: Bool,
+  pub readonly is_merged: Bool,  // of the forever bound, or else of the worst job's
 }
   claim not (@is_overloaded and @is_acceptable)
   claim if @forever is some(shown) {
@@ -16,14 +17,14 @@ pub type Verdict {
 
 // With a forever bound, the task is judged by that, and not by the bounds in the span.
 pub fn Verdict.of(
-  bounds: [Chance],
+  bounds: [Bound],
   tolerance: Chance,
   is_overloaded: Bool,
   forever: ForeverBound? = none,
 ) -> Verdict {
   // Every job is reported, and with no less than the chance that the analysis found.
   claim result.bounds.size == bounds.size
-  claim every job in 0..bounds.size { result.bounds[job].weight >= bounds[job].weight }
+  claim every job in 0..bounds.size { result.bounds[job].weight >= bounds[job].chance.weight }
 
   // The same goes for the forever bound.
   claim (result.forever is none) == (forever is none)
@@ -36,28 +37,34 @@ pub fn Verdict.of(
 
   // No job of an acceptable task is riskier than the user allowed.
   claim if result.is_acceptable {
-    every bound in bounds { bound.weight <= tolerance.weight }
+    every bound in bounds { bound.chance.weight <= tolerance.weight }
   }
 
-  rounded = bounds.map(bound => bound.rounded_up())
-  shown = forever.map(found => as_shown(found, rounded))
-  is_within = match shown {
-    some(bound) => bound.chance.weight <= tolerance.weight
-    none => rounded.size > 0 and rounded.all(bound => bound.weight <= tolerance.weight)
+  rounded = bounds.map(bound => Bound { ..bound, chance: bound.chance.rounded_up() })
+  worst = rounded.max_by(bound => bound.chance.weight)
+  shown = forever.map(found => as_shown(found, worst))
+  (is_within, is_merged) = match (shown, worst) {
+    (some(bound), _) => (bound.chance.weight <= tolerance.weight, bound.is_merged)
+    (none, some(bound)) => (bound.chance.weight <= tolerance.weight, bound.is_merged)
+    (none, none) => (false, false)
   }
 
   Verdict {
-    bounds: rounded,
+    bounds: rounded.map(bound => bound.chance),
     forever: shown,
     is_overloaded,
     is_acceptable: is_within and not is_overloaded,
+    is_merged,
   }
 }
 
-fn as_shown(forever: ForeverBound, rounded: [Chance]) -> ForeverBound {
-  var weight = forever.chance.rounded_up().weight
-  for bound in rounded { weight = max(weight, bound.weight) }
-  ForeverBound { ..forever, chance: Chance { weight } }
+fn as_shown(forever: ForeverBound, worst_in_span: Bound?) -> ForeverBound {
+  chance = forever.chance.rounded_up()
+  if worst_in_span is some(worst) and worst.chance.weight > chance.weight {
+    return ForeverBound { ..forever, chance: worst.chance, is_merged: worst.is_merged }
+  }
+
+  ForeverBound { ..forever, chance }
 }
 
 pub spec fn Verdict.is_within(self, tolerance: Chance) -> Bool {

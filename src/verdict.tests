@@ -1,8 +1,10 @@
+import ./model { unmerged }
+
 fn chance(text: Str) -> Chance { Chance.read(text) else panic("not a chance") }
 
 fn accepts(bounds: [Str], tolerance: Str) -> Bool {
   Verdict.of(
-    bounds.map(bound => chance(bound)),
+    unmerged(bounds.map(bound => chance(bound))),
     chance(tolerance),
     is_overloaded: false,
   ).is_acceptable
@@ -17,7 +19,7 @@ test "one job over the tolerance is enough, and a tie is within it" {
 
 test "an overloaded task isn't acceptable, whatever its bounds and the tolerance" {
   bounds = [chance(each("0", "0.5", "1"))]
-  verdict = Verdict.of(bounds, chance(each("0", "1")), is_overloaded: true)
+  verdict = Verdict.of(unmerged(bounds), chance(each("0", "1")), is_overloaded: true)
   expect verdict.is_overloaded and not verdict.is_acceptable and verdict.bounds == bounds
 }
 
@@ -27,8 +29,8 @@ test "the verdict goes by the printed bound" {
 }
 
 fn judged_forever(in_span: Str, forever: Str, tolerance: Str, is_overloaded: Bool) -> (Text, Bool) {
-  found = ForeverBound { chance: chance(forever), has_settled: true }
-  verdict = Verdict.of([chance(in_span)], chance(tolerance), is_overloaded, found)
+  found = ForeverBound { chance: chance(forever), has_settled: true, is_merged: false }
+  verdict = Verdict.of(unmerged([chance(in_span)]), chance(tolerance), is_overloaded, found)
   ("{(verdict.forever else panic("it has one")).chance}", verdict.is_acceptable)
 }
 
@@ -41,7 +43,26 @@ test judged_forever {
 
 test "the worst job is the first with the highest bound" {
   bounds = ["0.1", "0.3", "0.3", "0.2"].map(text => chance(text))
-  expect Verdict.of(bounds, chance("1"), is_overloaded: false).worst_job() == 1
+  expect Verdict.of(unmerged(bounds), chance("1"), is_overloaded: false).worst_job() == 1
+}
+
+test "a verdict comes from merged points just if the figure that decides it does" {
+  // The second job is the worst, though the third's bound is higher before they're rounded.
+  merged = each(0..4)
+  jobs = List.filled_by(3, job => Bound {
+    chance: chance(["0.1", "0.29998", "0.29999"][job]),
+    is_merged: job == merged,
+  })
+
+  tolerance = chance("0")
+  expect Verdict.of(jobs, tolerance, false).is_merged == (merged == 1)
+
+  found = ForeverBound { chance: chance("0.3"), has_settled: true, is_merged: merged == 3 }
+  expect Verdict.of(jobs, tolerance, false, found).is_merged == (merged == 3)
+
+  // This one is raised to the worst job's bound.
+  lower = ForeverBound { ..found, chance: chance("0.2") }
+  expect Verdict.of(jobs, tolerance, false, lower).is_merged == (merged == 1)
 }
 
 fn is_alarm(bound: Str, late_runs: Int, runs: Int, jobs: Int) -> Bool {
