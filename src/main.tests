@@ -745,6 +745,29 @@ test "a refusal that's due to too few points says so" with scenarios {
   })
 }
 
+test "a distant deadline is still missed by a job that's too long for it" with scenarios {
+  expected = """
+    task  jobs  worst job  bound   simulated  verdict
+    a        1          1  0.5     -          acceptable
+    log      1          1  0.3334  -          acceptable
+
+    Load: 66.7% on average, and 130.0% if every job takes its worst.
+    The span is under two cycles, so later jobs may have worse odds. Try --span 20000000000.
+    Work can carry over between cycles, so later jobs may have worse odds. Try --forever.
+    Acceptable at a tolerance of 0.5: 2 of 2 tasks.
+
+    """
+  input = """
+    task a period 10
+      1 1
+      11 1
+    task log period 10000000000 deadline 1000000000
+      5 2
+      2000000000 1
+    """
+  expect_report(input, "--span 10 --tolerance 0.5 --runs 0 --summary", 0, expected)
+}
+
 test "a refusal that comes from merged points says so, with no simulation" with scenarios {
   expected = """
     task  job  release  due  bound  simulated
