@@ -134,3 +134,23 @@ test "whatever the worst case's load, a distant deadline is quick, and 0 means n
     expect if can_starve[i] { 1 <= weight <= 1000 } else { weight == 0 }
   }
 }
+
+type Stall = Int where 1000 <= it <= 100_000_000
+
+test "a deadline that's far beyond a job's work and backlog is quick, however long those are" (
+  tiny: Tiny,
+  stall: Stall,
+  is_always_stalled: Bool,
+) {
+  // Two of these leave a third of the processor on average. At worst, they leave nothing or at
+  // least one tick in 42.
+  above = tiny.rarely_slow(1).tasks.first_items(2)
+  can_starve = above.sum(task => 420 / task.period * task.histogram.worst()) >= 420
+
+  usual = if is_always_stalled { stall } else { 1 }
+  text = "task log period 3 deadline 20000000000\n{usual} 999\n{stall} 1"
+  workload = Workload.new(above + workload_of(text, 1).tasks, tiny.span)
+  for chance in chances(workload, 100)[above.size] {
+    expect if can_starve { 1 <= chance.weight <= 1000 } else { chance.weight == 0 }
+  }
+}
