@@ -29,7 +29,9 @@ None.
 - The processor is idle at time 0, and the bounds are for the jobs released in the span. Tasks go on
   releasing jobs after it, so its last jobs are preempted like any others.
 - A late job runs to its end, and delays what waits behind it.
-- A job that starves is followed to its deadline, however long that takes.
+- A job that starves is followed to its deadline, however long that takes. One with time to spare
+  before a distant deadline isn't followed to its end. That adds at most 1e-12 to what following it
+  would give, before rounding, and never takes its bound under the truth.
 - The command never adds points by itself. It only suggests them.
 - A task that's `over tolerance` is told that its bound "comes from merged points" just if any were
   merged for want of `--points` on the way to its worst job's bound, or with `--forever` to its

@@ -133,10 +133,16 @@ Time grows with the jobs, the tasks, the points and the bins. On four cores, a m
 (40,500 jobs) takes 8 seconds. A second of ten tasks at 77% load, with 40 bins each (2,270 jobs),
 takes 6 seconds. There the lowest task's bound is 0.003, and its simulation gives 0.001.
 
-A distant deadline, as for a background task, adds little time. The exception is a task that can
-starve, because those above it fill the processor on average, or seem to with too few points. Each
-of its jobs is then followed to its deadline, with or without `--forever`, so keep that as short as
-you can.
+A distant deadline, as for a background task, adds little time. If it's 200 or more releases away,
+a job is only followed until Chernoff's bound shows that the tasks above leave it enough time. That
+adds at most 1e-12 to what following it to its end would give, and often gives less. These cases
+are still slow, with or without `--forever`, so keep their deadlines as short as you can:
+- A task can starve, because those above it fill the processor on average, or seem to with too few
+  points. Each of its jobs is then followed to its deadline.
+- A job, with its backlog, has more than a tiny chance (about 1e-12 or less) of needing nearly all
+  the time that the tasks above leave before its deadline, or more. It's then followed until it has
+  finished or is late, which takes a step for each release. A stall in a task above can do the same,
+  if a few dozen of them would fill that time.
 
 ## What's proved
 These hold for every run that finishes, and start from the tasks and options as they were read. A
@@ -184,6 +190,7 @@ high, so a task that's `over tolerance` isn't proved to be too risky.
 - That the bounds are tight if there are enough points, that a job which can't be late gets 0, and
   that the simulated kernel and its random costs are right. These, and the whole command from its
   file to its exit code, are compared with the same scheduler.
+- That a distant deadline is quick, and that stopping early adds at most 1e-12 to a bound.
 - That a forever bound which has settled is within 1e-12 of the truth, merging and rounding aside.
   With too few points it can still be far too high, even 1.
 - That a refusal which more points would lift gets advice to try them, and that the line about

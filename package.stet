@@ -6,7 +6,8 @@ limits src/main.stet
 
   // The simulation is a second opinion, so it may not use the analysis's scheduling or rounding.
   only src/main, src/report, src/verdict may use src/forever.stet
-  only src/forever may use src/decay.stet, src/stretch.stet
+  only src/forever may use src/stretch.stet
+  only src/analysis, src/forever may use src/decay.stet
   only src/decay may use src/growth.stet
   only src/main, src/forever, src/stretch may use src/analysis.stet
   only src/analysis, src/convolution, src/forever, src/merge_plan, src/stretch may use src/distribution.stet

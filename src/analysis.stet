@@ -9,6 +9,7 @@ part proofs/analysis
 
 import parallel
 import ./chance { Bound, Chance, chances_of, whole }
+import ./decay { Headroom }
 import ./distribution { Distribution, Point, keeps_tail, tail, total }
 import ./exact {
   Arrival, Outcome, after_instant, after_interval, after_job, all_ways, backlog, bounds_every_job,
@@ -65,7 +66,7 @@ pub fn task_bounds(
   task = tasks[level]
   rivals = tasks[..level + 1]
   var jobs = List<Bound>(), queue = Queue { busy_until: Distribution.certain(0) }
-  var now: Time = 0
+  var now: Time = 0, headroom: Headroom? = none
   while now < span {
     // The backlog is no earlier than the exact one.
     invariant covers(queue.busy_until.points, backlog(rivals, now))
@@ -77,7 +78,16 @@ pub fn task_bounds(
 
     if task.is_released_at(now) {
       jobs.push(
-        job_bound(queue, tasks, costs, level, now, limit, proof_only(backlog(rivals, now + 1)))
+        job_bound(
+          queue,
+          tasks,
+          costs,
+          level,
+          now,
+          limit,
+          edit headroom,
+          proof_only(backlog(rivals, now + 1)),
+        )
       )
     }
 
@@ -194,6 +204,7 @@ pub fn highest_bound(
   rivals = tasks[..level + 1]
   proof covers_itself(busy_until)
   var queue = Queue { busy_until }, now = from, highest = 0, is_merged = false
+  var headroom: Headroom? = none
   while now < until {
     invariant from <= now <= until
 
@@ -215,6 +226,7 @@ pub fn highest_bound(
         level,
         now,
         limit,
+        edit headroom,
         proof_only(after_interval(start, :queues, from, now + 1, rivals)),
       )
       proof one_more_bound(highest, bound.chance.weight, start, from, now, tasks, level)
@@ -230,7 +242,13 @@ pub fn highest_bound(
   Bound { chance: Chance { weight: highest }, is_merged }
 }
 
-// The job is the last in the queue, so that says when it finishes if nothing preempts it.
+// Stopping early takes some planning, and adds a unit of weight to what may be an exact figure. So
+// it's only tried for a deadline that's many releases away, and a job that outlasts the first few.
+const distant_releases = 200
+const first_releases = 8
+
+// The job is the last in the queue, so that says when it finishes if nothing preempts it. The first
+// of the task's jobs that needs `headroom` fills it in.
 fn job_bound(
   queue: Queue,
   tasks: [Task],
@@ -238,6 +256,7 @@ fn job_bound(
   level: Size,
   release: Time,
   limit: PointLimit,
+  edit headroom: Headroom?,
   unpreempted: ProofOnly<List<Outcome>>,
 ) -> Bound {
   proved require level < tasks.size and covers_costs(costs, tasks)
@@ -262,15 +281,26 @@ fn job_bound(
   least_times = costs[..level].map(cost => cost.earliest())
   can_be_on_time = finish_by(due, finish.earliest(), now, above, least_times) is not none
 
+  is_distant = above.sum(task => tasks[level].deadline / task.period) >= distant_releases
+
   // Only the outcomes that are neither finished nor late can still lower the answer.
-  var residue = queue.residue
+  var residue = queue.residue, preemptions = 0
   while can_be_on_time and finish.weight_between(now, due) > residue {
     // The finish is no earlier than the exact one, given the preemptions so far.
     invariant covers(finish.points, after_interval(unpreempted, :preempts, release + 1, now, above))
 
     spec start = after_interval(unpreempted, :preempts, release + 1, now, above)
+    if is_distant and preemptions >= first_releases {
+      if headroom is none { headroom = Headroom.under(above, tasks[level].deadline) }
+      if headroom is some(room)
+          and early_bound(finish, residue, now, due, above, room) is some(chance) {
+        return Bound { chance, is_merged: is_merged or finish.is_merged }
+      }
+    }
+
     for i, rival in above {
       if rival.is_released_at(now) {
+        preemptions += 1
         residue += residue_per_release
 
         // Finished and late outcomes get a point each, which leaves the rest for undecided ones.
@@ -297,6 +327,33 @@ fn job_bound(
 
   proof stopping_early(finish.points, unpreempted, release + 1, now, due, above)
   Bound { chance: finish.chance_after(now), is_merged: is_merged or finish.is_merged }
+}
+
+// Stopping early may add no more than this to what following the job to its end would give.
+const max_excess = whole / 1_000_000_000_000
+
+// Bounds an unfinished job, if its outcomes are nearly all either late or have the headroom to be
+// on time. The rest count as late, and the risk to those with headroom is one unit of weight.
+fn early_bound(
+  finish: Distribution,
+  residue: Size,
+  now: Time,
+  due: Time,
+  above: [Task],
+  headroom: Headroom,
+) -> Chance? {
+  safe = headroom.latest_safe(above, now, due)
+  doubtful = finish.weight_between(safe, due)
+  if doubtful > residue { return none }
+
+  // A long span's residue can be too much to add. But if all else finishes by `safe`, following the
+  // job would stop there, and count it as late too.
+  if doubtful >= max_excess
+      and finish.weight_between(headroom.latest_safe(above, now, safe), due) > residue {
+    return none
+  }
+
+  Chance { weight: finish.chance_after(safe).weight + 1 }
 }
 
 // Returns the first time after `now` at which a task releases a job, or `end` if that's sooner.

@@ -1,4 +1,5 @@
 import ./chance { whole }
+import ./histogram { Bin }
 import ./model { Tiny, jobs_of, lateness, workload_of }
 import ./speed { Speed }
 
@@ -153,4 +154,70 @@ test "a deadline that's far beyond a job's work and backlog is quick, however lo
   for chance in chances(workload, 100)[above.size] {
     expect if can_starve { 1 <= chance.weight <= 1000 } else { chance.weight == 0 }
   }
+}
+
+// The chance that a job with this much work at time 0 is late, in floats and a tick at a time.
+fn plain_lateness(above: [Task], work: Int, deadline: Int) -> F64 {
+  // The chance of finishing at each time. The last is for all those after the deadline.
+  var finish = List.filled(deadline + 2, 0.0)
+  finish[work] = 1.0
+  for now in 0..deadline {
+    for task in above {
+      if now < task.offset or (now - task.offset) % task.period != 0 { continue }
+      for time in reverse now + 1..deadline + 1 {
+        chance = replace(edit finish[time], 0.0) / F64(task.histogram.total)
+        for bin in task.histogram.bins {
+          finish[Int(min(time + bin.time, deadline + 1))] += chance * F64(bin.count)
+        }
+      }
+    }
+  }
+
+  finish[deadline + 1]
+}
+
+type Work = Int where 1 <= it <= 1400
+
+test "whether or not a job is followed to its end, its bound is just above its chance" (
+  tiny: Tiny,
+  work: Work,
+) {
+  // The deadline is distant under any of these periods.
+  above = tiny.workload().tasks.first_items(2)
+  below = workload_of("task log period 9 deadline 1400\n{work} 1", 1).tasks
+  weight = chances(Workload.new(above + below, 4), 4000)[above.size][0].weight
+  truth = plain_lateness(above, work, 1400) * F64(whole)
+
+  // The floats' own errors are under 1e-12 of the chance, and each of up to 934 releases can add 8
+  // units of weight.
+  expect truth * (1.0 - 1e-12) <= F64(weight) <= truth * (1.0 + 1e-12) + 8.0 * 940.0
+}
+
+test "a figure stays exact if the deadline is near, or the job is soon decided" {
+  (deadline, work) = each((1999, 1000), (1_000_000, 70))
+  text = "task a period 10\n1 1\ntask b period 9 deadline {deadline}\n{work} 3\n{deadline + 1} 1"
+  expect printed_bounds(text, 1) == "0; 0.25"
+}
+
+// Half of the processor is left, so a job has the headroom for nearly half of the time to come.
+fn early_weight(usual: Time, rare: Time, rare_weight: Int, residue: Size) -> Int? {
+  above = workload_of("task a period 10\n4 1\n6 1", 1).tasks
+  bins = [Bin { time: usual, count: whole - rare_weight }, Bin { time: rare, count: rare_weight }]
+  finish = Distribution.of(Histogram.of(bins) else panic("it has bins"))
+  early_bound(finish, residue, 0, 1_000_000, above, Headroom.under(above, 1_000_000))?.weight
+}
+
+test early_weight {
+  // An outcome that has the headroom is on time, and one past the deadline is late.
+  100, 490_000, 5_000_000, 8             => 1
+  100, 1_000_001, 5_000_000, 8           => 5_000_001
+
+  // No more than the residue may be in doubt.
+  100, 500_000, 8, 8                     => 9
+  100, 500_000, 9, 8                     => none
+
+  // Nor may 1e-12, unless the rest will have finished before it could.
+  400_000, 500_000, 999_999, 5_000_000   => 1_000_000
+  400_000, 500_000, 1_000_000, 5_000_000 => none
+  240_000, 500_000, 5_000_000, 5_000_000 => 5_000_001
 }

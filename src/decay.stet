@@ -1,4 +1,4 @@
-// Bounds how much the distant past can add to a job's chance of being late.
+// Bounds how much the distant past, or a distant deadline, can add to a job's chance of being late.
 //
 // A line that started idle some cycles ago differs from one that has run for ever only if the
 // processor has been busy ever since. If the mean load is under 100%, Chernoff's bound makes that
@@ -7,7 +7,8 @@
 // To apply it, each task is allowed a share of the processor that's somewhat above its mean. A job
 // may overrun its allowance, but so seldom that the chance of all the work running late by any
 // amount falls off at a fixed rate. What the shares leave spare then adds up, cycle after cycle, to
-// an ever larger amount that old work would have to be late by.
+// an ever larger amount that old work would have to be late by. In the same way, what the tasks
+// above a job leave spare adds up to an amount of work that it has the headroom to finish.
 
 part proofs/decay, proofs/tracking, proofs/warm_up
 
@@ -24,8 +25,9 @@ import ./growth {
   growth_adds, growth_chains, growth_is_enough, growth_scales, growth_weakens, grown, no_growth,
   one, plainly_under, rounded_growth, shrunk_certainty, stays_under, steps_per_fold,
 }
-import ./histogram { Bin, Histogram }
+import ./histogram { Bin, Histogram, Time }
 import ./speed { Unit }
+import ./wide
 import ./workload { Length, Task }
 
 // Time is measured here in grains, of which a tick has this many.
@@ -53,7 +55,8 @@ const enough_steps = 30 * steps_per_fold
 pub fn warm_up(tasks: [Task], unit: Unit, cycle: Length, max_cycles: Size) -> WarmUp? {
   claim if result is some(plan) { plan.is_for(tasks, cycle) and plan.remainder.weight > 0 }
 
-  decays = proposed_decays(tasks, unit)
+  // The slowest has far less than one fold in 1e18 of the user's unit.
+  decays = proposed_decays(tasks, 72 + (unit - 1).bit_width())
   needed = decays.filter_map(decay => decay.cycles_needed(tasks, cycle, max_cycles)).min()
   cycles = needed else max_cycles
   best = try decays.max_by(decay => decay.steps_after(cycles, tasks, cycle))
@@ -63,6 +66,43 @@ pub fn warm_up(tasks: [Task], unit: Unit, cycle: Length, max_cycles: Size) -> Wa
     remainder: shrunk_certainty(best.steps_after(cycles, tasks, cycle)),
     decay: proof_only(best),
   }
+}
+
+// What some tasks all but certainly leave for a job below them. It has no decay if that's nothing.
+pub type Headroom { decay: Decay? }
+
+// This many steps take a certainty to under 1e-18, which is one unit of weight.
+const negligible_steps = 42 * steps_per_fold
+
+// Plans for the jobs that have this deadline. It takes far longer than following a release does.
+pub fn Headroom.under(above: [Task], deadline: Length) -> Headroom {
+  // A slower decay wouldn't have the steps by the deadline.
+  decays = proposed_decays(above, wide.bit_width(deadline))
+  best = decays.max_by(decay => decay.safe_work(above, deadline))
+  if best is some(decay) and decay.safe_work(above, deadline) > 0 {
+    if not decay.holds_for(above) { panic("the shares were proposed with a margin") }
+    return Headroom { decay }
+  }
+
+  Headroom { decay: none }
+}
+
+// If a job would finish by the time that this returns, but for the releases from `now` on, they
+// have a chance of under 1e-18 to take it past `end`.
+pub fn Headroom.latest_safe(self, above: [Task], now: Time, end: Time) -> Time {
+  require now <= end
+
+  decay = @decay else return now
+  now + max(decay.safe_work(above, end - now), 0)
+}
+
+// The ticks that the tasks leave spare in this time, less one more job of each and a margin.
+fn Decay.safe_work(self, tasks: [Task], time: Time) -> i128 {
+  require @shares.size == tasks.size
+
+  var lead = i128(@spare()) * time - negligible_steps * @step
+  for i, task in tasks { lead -= i128(@shares[i]) * task.period }
+  lead.floor_div(grains)
 }
 
 // The grains of each tick that no task is allowed.
@@ -128,10 +168,10 @@ fn is_enough(share: Share, task: Task, step: i128) -> Bool {
 }
 
 // A faster decay needs larger shares, so the best is a compromise. This tries eight to an octave,
-// from 32 folds in a tick to far less than one in 1e18 of the user's unit.
-fn proposed_decays(tasks: [Task], unit: Unit) -> List<Decay> {
+// from 32 folds in a tick down.
+fn proposed_decays(tasks: [Task], octaves: Int) -> List<Decay> {
   var decays = List<Decay>()
-  for octave in 0..72 + (unit - 1).bit_width() {
+  for octave in 0..octaves {
     for eighths in 8..16 {
       step = i128(eighths) << octave
       shares = tasks.filter_map(task => proposed_share(task, step))

@@ -48,7 +48,7 @@ test "the check accepts what the floats propose, whatever the times and counts" 
 ) {
   histogram = Histogram.of(bins.first_items(3)) else return
   task = Task { name: "a", period, deadline: period, offset: 0, histogram }
-  for decay in proposed_decays([task], 10_000) { expect decay.holds_for([task]) }
+  for decay in proposed_decays([task], 86) { expect decay.holds_for([task]) }
 }
 
 test "shares fit a small workload just if its mean load is under 100%" (tiny: Tiny) {

@@ -41,7 +41,7 @@ grep -q '300 of 300 tasks' out
 # A minute of the example, in which the lowest task has no real deadline.
 sed 's/deadline 60000/deadline 1000000000000/' "$(dirname "$0")/../examples/plates.txt" > background
 "$PROGRAM" background --span 60000000 --tolerance 1e-4 --runs 100 --summary > out
-grep -q '^archive  *1500  *[0-9]*  *[0-9.]*e-13 ' out
+grep -q '^archive  *1500  *1  *1e-18 ' out
 
 # 2,000 tasks whose cycle has thousands of digits. Each takes just under a thousandth of the
 # processor, so the first 1,000 fit.
