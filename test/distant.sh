@@ -31,3 +31,23 @@ for speed in 55 50; do
   expect_exit 1 far --span 1000000 --speed $speed
   expect_tiny_bound archive
 done
+
+# Four tasks that each take just a quarter of the processor at worst, in a cycle of over 1e15.
+cat > full <<EOF
+task a period 10004
+  1000 99
+  2501 1
+task b period 16668
+  2000 99
+  4167 1
+task c period 33332
+  4000 99
+  8333 1
+task d period 41668
+  5000 99
+  10417 1
+task log period 1000000 deadline 1000000000000
+  100 1
+EOF
+expect_exit 0 full --span 100000000
+expect_tiny_bound log
