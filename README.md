@@ -143,6 +143,9 @@ are still slow, with or without `--forever`, so keep their deadlines as short as
   the time that the tasks above leave before its deadline, or more. It's then followed until it has
   finished or is late, which takes a step for each release. A stall in a task above can do the same,
   if a few dozen of them would fill that time.
+- The worst load above a task is within a hair of 100%, their cycle is very long, and their offsets
+  or that hair leave just about enough room for a job's worst case. Whether it can be late at all
+  then turns on a rare gap, and the search for one takes a few seconds for each 1e8 releases.
 
 ## What's proved
 These hold for every run that finishes, and start from the tasks and options as they were read. A

@@ -16,14 +16,45 @@ pub fn finish_by(due: Time, unpreempted: Time, now: Time, above: [Task], times: 
   }
 
   last_chance = min(starves_after(now, due, above, times) else due, due)
-  var end = max(unpreempted, now)
+  var end = max(unpreempted, now), steps = 0
   while end <= last_chance {
     delayed = unpreempted + work_in(now, end, above, times)
     if delayed <= end { return end }
+
+    // Near a load of 100%, each step passes only a few releases, so look ahead to the deadline.
+    steps += 1
+    if steps % steps_between_looks == 0 {
+      if unpreempted + work_in(now, due, above, times) <= due { return due }
+      if stays_behind(end, due, delayed, above, times) { return none }
+    }
+
     end = delayed
   }
 
   none
+}
+
+const steps_between_looks = 256
+
+// Says whether a job is sure to be unfinished all through from..=due. It would finish at `finish`,
+// but for the releases from `from` on.
+//
+// If each of those jobs came evenly over its period, and not at the start, there would be no more
+// work by any time. It would also grow in a straight line, so only the two ends need checking.
+fn stays_behind(from: Time, due: Time, finish: i128, above: [Task], times: [Time]) -> Bool {
+  [from, due].all(time => {
+    var lead = time - finish, part_jobs = 0.0
+    for i, task in above {
+      // Before a task starts, its line would take work away.
+      if task.offset > from { continue }
+      elapsed = time - task.release_of(Int(releases_before(task, from)))
+      lead -= elapsed.floor_div(task.period) * times[i]
+      part_jobs += F64(elapsed.floor_mod(task.period)) / F64(task.period) * F64(times[i])
+    }
+
+    // The margin is for the floats' own errors.
+    F64(lead) < part_jobs * (1.0 - F64(above.size + 8) * F64.epsilon())
+  })
 }
 
 // Once the tasks have all started, their releases repeat in a cycle. If its work fills it, a job

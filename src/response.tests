@@ -3,6 +3,19 @@ import ./model { Tiny, workload_of }
 type Tick = Int where 0 <= it <= 12
 type Wait = Int where 0 <= it <= 200
 
+fn finish_by_ticks(due: Int, unpreempted: i128, now: Int, above: [Task], times: [Time]) -> i128 {
+  var finish = max(unpreempted, now)
+  for tick in now..due {
+    for i, task in above {
+      if finish > tick and tick >= task.offset and (tick - task.offset) % task.period == 0 {
+        finish += times[i]
+      }
+    }
+  }
+
+  finish
+}
+
 test "a job finishes just when it would if it were followed a tick at a time" (
   tiny: Tiny,
   now: Tick,
@@ -12,15 +25,7 @@ test "a job finishes just when it would if it were followed a tick at a time" (
   above = tiny.workload().tasks
   times = tiny.tasks.map(task => Time(task.costs[0]))
   due = now + wait
-  var finish = i128(max(unpreempted, now))
-  for tick in now..due {
-    for i, task in above {
-      if finish > tick and tick >= task.offset and (tick - task.offset) % task.period == 0 {
-        finish += times[i]
-      }
-    }
-  }
-
+  finish = finish_by_ticks(due, unpreempted, now, above, times)
   expect finish_by(due, unpreempted, now, above, times) == if finish <= due { finish } else { none }
 }
 
@@ -65,4 +70,23 @@ test "a load at or very near 100% is quick, however long its cycle" (shares: Sha
 
   // A longer period leaves at least one tick in 2e8, which is plenty.
   expect (finish_by(far, work, 0, above, times) is not none) == (nudge > 0)
+}
+
+type Delay = Int where 0 <= it <= 40
+
+test "looking ahead never misses a gap that a job could finish in" (
+  offsets: [Delay; 3],
+  work: Tick,
+  wait: u16,
+) {
+  // Each takes a third of the processor, give or take a tick, and their cycle is about 38,000.
+  (periods, times) = ([57, 69, 87 + each(-1, 0, 1)], [Time(19), 23, 29])
+  text = List.filled_by(3, i => "task t{i} period {periods[i]} offset {offsets[i]}\n1 1").join("\n")
+  above = workload_of(text, 100).tasks
+
+  // The work starts just after the last task does.
+  now = (offsets.max() else 0) + 1
+  (unpreempted, due) = (i128(now + work + each(0, 25, 50)), now + Int(wait))
+  expect (finish_by(due, unpreempted, now, above, times) is not none)
+    == (finish_by_ticks(due, unpreempted, now, above, times) <= due)
 }
