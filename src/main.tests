@@ -417,6 +417,19 @@ test "a load that's too near 100% gets a safe figure, and says so" with scenario
   expect_report(input, "--forever --tolerance 0.5 --runs 0 --summary", 1, expected)
 }
 
+test "a bound that's printed as 1 in the span is 1 forever, and has settled" with scenarios {
+  expected = """
+    task  jobs  worst job  bound  simulated  forever  verdict
+    a        2          1  1      -          1        over tolerance
+
+    Load: 99.6% on average, and 180.0% if every job takes its worst.
+    Acceptable forever at a tolerance of 0.5: 0 of 1 task.
+
+    """
+  input = "task a period 10 deadline 1\n1 1\n2 100000\n18 99000\n"
+  expect_report(input, "--forever --tolerance 0.5 --runs 0 --summary", 1, expected)
+}
+
 test "--span can be left out just with --forever, and is then the full span" with scenarios {
   with_tool(() => {
     options = "--forever --tolerance 0.25 --runs 10"
