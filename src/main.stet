@@ -3,7 +3,7 @@ import cli
 import io
 import system
 import ./analysis
-import ./chance { Chance, chances_of }
+import ./chance { Chance, chances_of, whole }
 import ./cycle { full_span, has_short_span, later_jobs_are_no_riskier }
 import ./exact { bounds_every_job, bounds_for_ever, raising_bounds }
 import ./forever { usable_full_span }
@@ -107,6 +107,13 @@ fn assess(take workload: Workload, options: Options) -> Report {
   // No job, however long the line has run, is likelier to be late than its task's forever bound.
   claim every level, verdict in result.verdicts {
     if verdict.forever is some(shown) { shown.is_right_for((old workload).tasks, level) }
+  }
+
+  // A task with a printed bound of 1 in the span is never said not to have settled.
+  claim every verdict in result.verdicts {
+    if verdict.forever is some(shown) and any bound in verdict.bounds { bound.weight == whole } {
+      shown.chance.weight == whole and shown.has_settled
+    }
   }
 
   // A task is overloaded just when its work and that of the tasks above it piles up.
