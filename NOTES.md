@@ -80,7 +80,7 @@ None.
   the task's jobs.
 - If getting that close would take too long, the task gets a safe figure, 1 if need be, and a line
   that says that it did not settle. Those lines come in order, just before the report's last. A task
-  with a bound of 1 in the span gets 1 and no such line.
+  with a bound that's printed as 1 in the span gets 1 and no such line.
 - With `--forever`, the job table, the other columns, the simulation and the line that a bound is
   far above it still cover just the span, which is N if it's left out.
 - With `--forever`, a run is refused at once, whatever the span, if N is over 1e18 or over 2,000,000

@@ -93,7 +93,7 @@ the new running times.
 With `--forever`, the span is the full span unless you give one. The run is refused if the full span
 is over 1e18 or has over 2,000,000 jobs. A task's forever bound is never under its bounds in the
 span, and otherwise goes by the loads of that task and those above it.
-- If it's overloaded, the bound is 1.
+- If it's overloaded, or a bound in the span is printed as 1, the bound is 1.
 - If their worst load is at most 100%, it's the task's highest bound over the full span, or over
   yours if that's longer.
 - Otherwise the odds rise from cycle to cycle toward a limit, which is never 0. The command follows
@@ -160,7 +160,8 @@ high, so a task that's `over tolerance` isn't proved to be too risky.
   exact chance of being late.
 - With `--forever`, each task's rounded forever bound is at least the exact chance of every job that
   it will ever release, whether or not it has settled. It's never under a bound in the span, it's 1
-  for an overloaded task, and it isn't 0 if the worst load down to that task is over 100%.
+  for an overloaded task, and it isn't 0 if the worst load down to that task is over 100%. If a
+  bound in the span rounds up to 1, the forever bound counts as settled.
 - With `--forever`, a task is acceptable just when it isn't overloaded and that bound is within the
   tolerance. Without it, a task is acceptable just when it isn't overloaded, it has jobs and all
   their rounded bounds are within the tolerance.

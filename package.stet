@@ -15,7 +15,7 @@ limits src/main.stet
   only src/analysis, src/forever may use src/response.stet
   only src/main, src/forever, src/report, src/response may use src/cycle.stet
   only src/analysis may use src/workload.Task.is_released_at, src/workload.Task.release_after
-  only src/verdict, src/report may use src/chance.Chance.rounded_up
+  only src/forever, src/verdict, src/report may use src/chance.Chance.rounded_up
 
   // Nor may the analysis use the simulation's.
   only src/main may use src/simulation.stet

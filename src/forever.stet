@@ -77,17 +77,21 @@ pub fn bounds(
 
   claim result.size == workload.tasks.size
   claim every level, bound in result { bound.is_right_for(workload.tasks, level) }
+  claim every level, bound in result {
+    every job in span_bounds[level] {
+      if is_printed_as_1(job) { bound.has_settled }
+    }
+  }
 
   tasks = workload.tasks
   costs = costs_of(tasks, limit)
   (overloads, fits) = (load.overloads(tasks), load.worst_case_fits(tasks))
   parallel.filled_by(tasks.size, level => {
     proof certainty_is_a_bound(tasks, level)
-    in_span = highest(span_bounds[level])
     if overloads[level] {
       settled(Bound { chance: certainty, is_merged: false })
-    } else if in_span.chance == certainty {
-      settled(in_span)
+    } else if span_bounds[level].first_where(job => is_printed_as_1(job)) is some(job) {
+      settled(Bound { ..job, chance: certainty })
     } else if fits[level] {
       settled(repeating_bound(workload, span_bounds[level], costs, level, limit))
     } else {
@@ -97,6 +101,8 @@ pub fn bounds(
 }
 
 const certainty = Chance { weight: whole }
+
+fn is_printed_as_1(bound: Bound) -> Bool { bound.chance.rounded_up() == certainty }
 
 fn settled(bound: Bound) -> ForeverBound {
   ForeverBound { chance: bound.chance, has_settled: true, is_merged: bound.is_merged }

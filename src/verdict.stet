@@ -25,6 +25,7 @@ pub fn Verdict.of(
   // Every job is reported, and with no less than the chance that the analysis found.
   claim result.bounds.size == bounds.size
   claim every job in 0..bounds.size { result.bounds[job].weight >= bounds[job].chance.weight }
+  claim every job in 0..bounds.size { result.bounds[job] == bounds[job].chance.rounded_up() }
 
   // The same goes for the forever bound.
   claim (result.forever is none) == (forever is none)
