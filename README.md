@@ -157,7 +157,7 @@ high, so a task that's `over tolerance` isn't proved to be too risky.
   about the tasks or the span changes. Unless the speed is 100, the report gives it.
 - Every distribution's weights sum to exactly 10^18.
 - Every job in the span gets a bound, and after rounding up to four digits it's at least the job's
-  exact chance of being late.
+  exact chance of being late. That includes a job that isn't followed to its end.
 - With `--forever`, each task's rounded forever bound is at least the exact chance of every job that
   it will ever release, whether or not it has settled. It's never under a bound in the span, it's 1
   for an overloaded task, and it isn't 0 if the worst load down to that task is over 100%. If a

@@ -9,7 +9,7 @@ part proofs/analysis
 
 import parallel
 import ./chance { Bound, Chance, chances_of, whole }
-import ./decay { Headroom }
+import ./decay { Headroom, headroom_bounds_job }
 import ./distribution { Distribution, Point, keeps_tail, tail, total }
 import ./exact {
   Arrival, Outcome, after_instant, after_interval, after_job, all_ways, backlog, bounds_every_job,
@@ -73,6 +73,7 @@ pub fn task_bounds(
 
     // Each job so far has its bound.
     invariant bounds_every_job(chances_of(jobs), tasks, level, now)
+    invariant is_planned_for(headroom, tasks[..level])
 
     queue.add_jobs(now, rivals, costs, limit, proof_only(backlog(rivals, now)))
 
@@ -210,6 +211,7 @@ pub fn highest_bound(
 
     // No job so far is riskier than the highest bound.
     invariant bounds_jobs_from(highest, start, from, now, tasks, level)
+    invariant is_planned_for(headroom, tasks[..level])
 
     queue.add_jobs(
       now,
@@ -261,7 +263,9 @@ fn job_bound(
 ) -> Bound {
   proved require level < tasks.size and covers_costs(costs, tasks)
   proved require covers(queue.busy_until.points, unpreempted)
+  proved require is_planned_for(headroom, tasks[..level])
   claim bounds_job(result.chance.weight, unpreempted, tasks, level, release)
+  claim is_planned_for(headroom, tasks[..level])
 
   above = tasks[..level]
   due: Time = release + tasks[level].deadline
@@ -280,7 +284,6 @@ fn job_bound(
 
   least_times = costs[..level].map(cost => cost.earliest())
   can_be_on_time = finish_by(due, finish.earliest(), now, above, least_times) is not none
-
   is_distant = above.sum(task => tasks[level].deadline / task.period) >= distant_releases
 
   // Only the outcomes that are neither finished nor late can still lower the answer.
@@ -288,12 +291,23 @@ fn job_bound(
   while can_be_on_time and finish.weight_between(now, due) > residue {
     // The finish is no earlier than the exact one, given the preemptions so far.
     invariant covers(finish.points, after_interval(unpreempted, :preempts, release + 1, now, above))
+    invariant is_planned_for(headroom, above)
 
     spec start = after_interval(unpreempted, :preempts, release + 1, now, above)
     if is_distant and preemptions >= first_releases {
       if headroom is none { headroom = Headroom.under(above, tasks[level].deadline) }
       if headroom is some(room)
           and early_bound(finish, residue, now, due, above, room) is some(chance) {
+        proof stopping_with_headroom(
+          finish,
+          room,
+          unpreempted,
+          release + 1,
+          now,
+          room.latest_safe(above, now, due),
+          due,
+          above,
+        )
         return Bound { chance, is_merged: is_merged or finish.is_merged }
       }
     }
@@ -342,6 +356,12 @@ fn early_bound(
   above: [Task],
   headroom: Headroom,
 ) -> Chance? {
+  proved require finish.weight_between(now, due) > residue
+  claim if result is some(chance) {
+    headroom.latest_safe(above, now, due) != now
+      and chance.weight == tail(finish.points, headroom.latest_safe(above, now, due)) + 1
+  }
+
   safe = headroom.latest_safe(above, now, due)
   doubtful = finish.weight_between(safe, due)
   if doubtful > residue { return none }

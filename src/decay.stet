@@ -10,7 +10,7 @@
 // an ever larger amount that old work would have to be late by. In the same way, what the tasks
 // above a job leave spare adds up to an amount of work that it has the headroom to finish.
 
-part proofs/decay, proofs/tracking, proofs/warm_up
+part proofs/decay, proofs/headroom, proofs/tracking, proofs/warm_up
 
 import big { Integer }
 import ./analysis { bounds_job, bounds_jobs_from }
@@ -19,11 +19,12 @@ import ./cycle { have_started, is_cycle }
 import ./exact {
   Arrival, Outcome, after_instant, after_interval, after_job, all_ways, backlog, bounds_for_ever,
   bounds_lateness, instant_has_ways, interval_has_ways, interval_keeps_ways_positive, job_by_bins,
-  job_ways, releases_at, ways_after, ways_past,
+  is_bound, job_ways, releases_at, ways_after, ways_past,
 }
 import ./growth {
-  growth_adds, growth_chains, growth_is_enough, growth_scales, growth_weakens, grown, no_growth,
-  one, plainly_under, rounded_growth, shrunk_certainty, stays_under, steps_per_fold,
+  certainty_shrinks_to_a_unit, growth_adds, growth_chains, growth_is_enough, growth_scales,
+  growth_weakens, grown, no_growth, negligible_steps, one, plainly_under, rounded_growth,
+  shrunk_certainty, stays_under, steps_per_fold,
 }
 import ./histogram { Bin, Histogram, Time }
 import ./speed { Unit }
@@ -71,11 +72,22 @@ pub fn warm_up(tasks: [Task], unit: Unit, cycle: Length, max_cycles: Size) -> Wa
 // What some tasks all but certainly leave for a job below them. It has no decay if that's nothing.
 pub type Headroom { decay: Decay? }
 
-// This many steps take a certainty to under 1e-18, which is one unit of weight.
-const negligible_steps = 42 * steps_per_fold
+pub spec fn Headroom.is_for(self, above: [Task]) -> Bool {
+  decay = @decay else return true
+  decay.shares.size == above.size and decay.shares.sum() <= grains and decay.allows(above)
+}
+
+// Says that the work in now..safe fits in what the tasks above all but certainly leave by `end`.
+pub spec fn Headroom.is_safe(self, above: [Task], now: Int, safe: Int, end: Int) -> Bool {
+  decay = @decay else return false
+  (safe - now) * grains + decay.one_job_each(above) + negligible_steps * decay.step
+    <= (grains - decay.shares.sum()) * (end - now)
+}
 
 // Plans for the jobs that have this deadline. It takes far longer than following a release does.
 pub fn Headroom.under(above: [Task], deadline: Length) -> Headroom {
+  claim result.is_for(above)
+
   // A slower decay wouldn't have the steps by the deadline.
   decays = proposed_decays(above, wide.bit_width(deadline))
   best = decays.max_by(decay => decay.safe_work(above, deadline))
@@ -91,6 +103,7 @@ pub fn Headroom.under(above: [Task], deadline: Length) -> Headroom {
 // have a chance of under 1e-18 to take it past `end`.
 pub fn Headroom.latest_safe(self, above: [Task], now: Time, end: Time) -> Time {
   require now <= end
+  claim result == now or @is_safe(above, now, result, end)
 
   decay = @decay else return now
   now + max(decay.safe_work(above, end - now), 0)
@@ -99,9 +112,15 @@ pub fn Headroom.latest_safe(self, above: [Task], now: Time, end: Time) -> Time {
 // The ticks that the tasks leave spare in this time, less one more job of each and a margin.
 fn Decay.safe_work(self, tasks: [Task], time: Time) -> i128 {
   require @shares.size == tasks.size
+  claim result * grains + @one_job_each(tasks) + negligible_steps * @step <= @spare() * time
 
   var lead = i128(@spare()) * time - negligible_steps * @step
-  for i, task in tasks { lead -= i128(@shares[i]) * task.period }
+  for i, task in tasks {
+    invariant lead == @spare() * time - negligible_steps * @step - @one_job_each(tasks[..i])
+
+    lead -= i128(@shares[i]) * task.period
+  }
+
   lead.floor_div(grains)
 }
 

@@ -8,6 +8,9 @@ import ./chance { Chance, whole }
 // This many steps multiply a number by nearly e.
 pub const steps_per_fold = 1 << 32
 
+// This many take a certainty down to under 1e-18, which is one unit of weight.
+pub const negligible_steps = 42 * steps_per_fold
+
 const fraction_bits = 126
 pub const one: i128 = i128(1) << fraction_bits
 const step_up: i128 = one + one / steps_per_fold

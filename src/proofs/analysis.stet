@@ -459,6 +459,36 @@ proof fn stopping_early(
   interval_keeps_finished(tail(points, now), outcomes, from, now, due, tasks)
 }
 
+spec fn is_planned_for(headroom: Headroom?, above: [Task]) -> Bool {
+  planned = headroom else return true
+  planned.is_for(above)
+}
+
+// Nor, but for one unit of weight, can it be late if it has the headroom.
+proof fn stopping_with_headroom(
+  finish: Distribution,
+  headroom: Headroom,
+  outcomes: [Outcome],
+  from: Int,
+  now: Time,
+  safe: Time,
+  due: Time,
+  above: [Task],
+) {
+  require headroom.is_for(above), headroom.is_safe(above, now, safe, due), 0 <= from <= now <= due
+  require covers(finish.points, after_interval(outcomes, :preempts, from, now, above))
+
+  spec last = after_interval(outcomes, :preempts, from, due, above)
+  claim is_bound(tail(finish.points, safe) + 1, last, due)
+
+  weight = tail(finish.points, safe)
+  if after_interval(outcomes, :preempts, from, now, above).size > 0 {
+    headroom_bounds_job(headroom, weight, outcomes, from, now, safe, due, above)
+  } else {
+    interval_keeps_finished(weight + 1, outcomes, from, now, due, above)
+  }
+}
+
 // Says that no job of tasks[i] takes longer than times[i].
 spec fn are_worst(times: [Time], tasks: [Task]) -> Bool {
   tasks.size <= times.size and every i in 0..tasks.size {

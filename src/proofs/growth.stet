@@ -114,3 +114,11 @@ pub proof fn growth_is_enough(steps: Int) {
     product_is_enough(one, half, steps / 2, half, steps / 2)
   }
 }
+
+pub proof fn certainty_shrinks_to_a_unit() {
+  claim stays_under(whole, 1, -negligible_steps)
+
+  growth_is_enough(-negligible_steps)
+  prove rounded_product(whole, rounded_growth(-negligible_steps)) == 1
+  product_is_enough(whole, whole, 0, rounded_growth(-negligible_steps), -negligible_steps)
+}
