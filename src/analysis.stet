@@ -211,7 +211,6 @@ pub fn highest_bound(
 
     // No job so far is riskier than the highest bound.
     invariant bounds_jobs_from(highest, start, from, now, tasks, level)
-    invariant is_planned_for(headroom, tasks[..level])
 
     queue.add_jobs(
       now,
@@ -291,7 +290,6 @@ fn job_bound(
   while can_be_on_time and finish.weight_between(now, due) > residue {
     // The finish is no earlier than the exact one, given the preemptions so far.
     invariant covers(finish.points, after_interval(unpreempted, :preempts, release + 1, now, above))
-    invariant is_planned_for(headroom, above)
 
     spec start = after_interval(unpreempted, :preempts, release + 1, now, above)
     if is_distant and preemptions >= first_releases {

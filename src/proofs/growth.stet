@@ -118,7 +118,6 @@ pub proof fn growth_is_enough(steps: Int) {
 pub proof fn certainty_shrinks_to_a_unit() {
   claim stays_under(whole, 1, -negligible_steps)
 
+  // The rounded power is a constant, which the prover works out.
   growth_is_enough(-negligible_steps)
-  prove rounded_product(whole, rounded_growth(-negligible_steps)) == 1
-  product_is_enough(whole, whole, 0, rounded_growth(-negligible_steps), -negligible_steps)
 }

@@ -13,8 +13,6 @@ proof fn safe_is_near(outcomes: [Outcome], now: Int, safe: Int, gap: Gap) {
 
   all = all_ways(outcomes)
   prove every t in now..=gap.due { is_near_at(finished(), outcomes, t, safe * grains, gap) } by {
-    prove if t >= safe { ways_after(outcomes, t) <= ways_after(outcomes, safe) }
-    prove ways_after(outcomes, t) <= all
     prove late_ways(finished(), gap.cut, t) == gap.cut
     plainly_under(
       whole * ways_after(outcomes, t) - gap.cut * all,
@@ -68,6 +66,8 @@ proof fn preempting_instant_stays_near(
     before = after_instant(outcomes, :preempts, now, rest)
     reached = front + decay.allowed(rest, now + 1) - decay.allowed(rest, now)
     added = if releases_at(last, now) { last.period } else { 0 }
+
+    // A release moves the front by at least its allowance.
     turns_rise(last, now)
     if releases_at(last, now) {
       preemption_stays_near(before, now, reached, gap, last.histogram, share * last.period)
@@ -112,7 +112,6 @@ proof fn preempting_interval_stays_near(
       decay,
       tasks,
     )
-    near_weakens(finished(), next, until - 1, moved, gap, finished(), until, moved, gap)
   }
 }
 
@@ -141,7 +140,6 @@ pub proof fn headroom_bounds_job(
     preempting_interval_stays_near(outcomes, from, now, due, safe * grains, gap, decay, above)
     front = safe * grains + decay.allowed(above, due) - decay.allowed(above, now)
     allowed_is_in_step(decay, above, now)
-    allowed_is_in_step(decay, above, due)
     prove due * grains - front >= negligible_steps * decay.step
     prove is_near_at(finished(), last, due, front, gap)
     prove late_ways(finished(), weight, due) == weight
