@@ -139,13 +139,13 @@ adds at most 1e-12 to what following it to its end would give, and often gives l
 are still slow, with or without `--forever`, so keep their deadlines as short as you can:
 - A task can starve, because those above it fill the processor on average, or seem to with too few
   points. Each of its jobs is then followed to its deadline.
-- A job, with its backlog, has more than a tiny chance (about 1e-12 or less) of needing nearly all
-  the time that the tasks above leave before its deadline, or more. It's then followed until it has
-  finished or is late, which takes a step for each release. A stall in a task above can do the same,
-  if a few dozen of them would fill that time.
-- The worst load above a task is within a hair of 100%, their cycle is very long, and their offsets
-  or that hair leave just about enough room for a job's worst case. Whether it can be late at all
-  then turns on a rare gap, and the search for one takes a few seconds for each 1e8 releases.
+- A job and its backlog could need nearly all the time that the tasks above leave before its
+  deadline, or more, with a chance that's over what rounding adds. It's then followed until it has
+  finished or is late, with a step for each release. A stall in a task above can do the same, if
+  ten or so of them would fill that time.
+- The worst load above a task is within a hair of 100% and their cycle is very long, and the job's
+  worst case would only just fit in the gaps that they leave. Whether it can be late at all then
+  turns on finding such a gap, which takes each job about a second for every 1e8 releases.
 
 ## What's proved
 These hold for every run that finishes, and start from the tasks and options as they were read. A
@@ -194,7 +194,8 @@ high, so a task that's `over tolerance` isn't proved to be too risky.
 - That the bounds are tight if there are enough points, that a job which can't be late gets 0, and
   that the simulated kernel and its random costs are right. These, and the whole command from its
   file to its exit code, are compared with the same scheduler.
-- That a distant deadline is quick, and that stopping early adds at most 1e-12 to a bound.
+- That a distant deadline is quick, apart from the cases above, and that stopping early adds at most
+  1e-12 to a bound.
 - That a forever bound which has settled is within 1e-12 of the truth, merging and rounding aside.
   With too few points it can still be far too high, even 1.
 - That a refusal which more points would lift gets advice to try them, and that the line about
