@@ -185,7 +185,8 @@ high, so a task that's `over tolerance` isn't proved to be too risky.
 - The proof relies on a convolution's sums being in order of time, which is checked on every call.
 - Floats propose the terms of Chernoff's bound, and exact arithmetic checks them on every call.
 - The build fails if the simulation calls the analysis's scheduling or rounding, or the other way
-  round. package.stet lists that code by name, so add any new helper to it.
+  round. package.stet lets the simulation call nothing of this program's but its own code, so that
+  covers any new helper too.
 
 ## What's only tested
 - That src/exact.stet describes a real scheduler. On small workloads, its own definitions are run,

@@ -4,7 +4,12 @@ stet 55 sha384:26ddffcae810c9e652173bd82c143449b901fbec22662ef3d37be99e9c436ea6b
 limits src/main.stet
   may read args
 
-  // The simulation is a second opinion, so it may not use the analysis's scheduling or rounding.
+  // The simulation is a second opinion, so it may not use the analysis's scheduling or rounding. It
+  // may call nothing in src/ but its own code, so this covers helpers that are added later too. A
+  // new module goes on this list, unless it's part of the simulation.
+  only src/analysis, src/chance, src/convolution, src/cycle, src/decay, src/distribution, src/exact, src/forever, src/growth, src/histogram, src/load, src/main, src/merge_plan, src/report, src/response, src/speed, src/stretch, src/task_file, src/verdict, src/wide, src/workload may use src/ except src/kernel.stet, src/workload.Task.jobs_before
+
+  // The analysis's own code is kept to the modules that need it.
   only src/main, src/report, src/verdict may use src/forever.stet
   only src/forever may use src/stretch.stet
   only src/analysis, src/forever may use src/decay.stet
@@ -15,9 +20,10 @@ limits src/main.stet
   only src/analysis, src/forever may use src/response.stet
   only src/main, src/forever, src/report, src/response may use src/cycle.stet
   only src/analysis may use src/workload.Task.is_released_at, src/workload.Task.release_after
+  only src/report, src/response may use src/workload.Task.release_of
   only src/forever, src/verdict, src/report may use src/chance.Chance.rounded_up
 
-  // Nor may the analysis use the simulation's.
+  // The analysis may not use the simulation's scheduling either.
   only src/main may use src/simulation.stet
   only src/simulation may use src/kernel.stet, src/workload.Task.jobs_before
 
