@@ -1,6 +1,7 @@
 import ./chance { whole }
 import ./histogram { Bin }
-import ./model { Tiny, jobs_of, lateness, workload_of }
+import ./helpers { workload_of }
+import ./model { Tiny, jobs_of, lateness }
 import ./speed { Speed }
 
 fn chances(workload: Workload, limit: PointLimit) -> List<List<Chance>> {

@@ -1,4 +1,5 @@
 import ./cycle { cycle_of }
+import ./helpers { walking_task }
 import ./model { Tiny }
 import ./task_file { parse }
 
@@ -7,26 +8,23 @@ fn warm_up_for(text: Str, max_cycles: Size) -> WarmUp? {
   warm_up(tasks, 1, cycle_of(tasks) else panic("it's short"), max_cycles)
 }
 
-// Chernoff's best bound for this task shrinks by a factor of sqrt(3) / 2 a cycle, so 30 folds take
-// 209 cycles, give or take its head start.
-const walking_task = "task a period 10\n5 3\n15 1"
-
 test "it plans about as few cycles as Chernoff's bound allows, in any unit of time" {
-  unit = each(1, 1001, whole / 100)
-  text = "task a period {10 * unit}\n{5 * unit} 3\n{15 * unit} 1"
+  // Its best bound for this task shrinks by a factor of sqrt(3) / 2 a cycle, so 30 folds take 209
+  // cycles, give or take its head start.
+  text = walking_task(deadline: 10, scale: each(1, 1001, whole / 100))
   plan = warm_up_for(text, 1000) else panic("the load is 75%")
   expect 207 <= plan.cycles <= 210 and 1 <= plan.remainder.weight <= 100_000
 }
 
 test "with too few cycles, the remainder is as large as that bound says" {
   cycles = each(10, 100)
-  plan = warm_up_for(walking_task, cycles) else panic("the load is 75%")
+  plan = warm_up_for(walking_task(deadline: 10), cycles) else panic("the load is 75%")
   ratio = F64(plan.remainder.weight) / F64(whole) / 0.75.sqrt().powi(cycles)
   expect plan.cycles == cycles and 0.8 < ratio < 1.1
 }
 
 test "a distant deadline needs no cycles, and still has a remainder" {
-  plan = warm_up_for("task a period 10 deadline 1000\n5 3\n15 1", 1000) else panic("it fits")
+  plan = warm_up_for(walking_task(deadline: 1000), 1000) else panic("it fits")
   expect plan.cycles == 0 and plan.remainder.weight == 1
 }
 
@@ -36,7 +34,7 @@ test "no shares fit a mean load of 100%, or one that's a hair under" {
 }
 
 test "the check refuses a share that's too small" {
-  task = parse(walking_task)[0]
+  task = parse(walking_task(deadline: 10))[0]
   step = i128(each(2000, 4096, 100_000))
   share = proposed_share(task, step) else panic("it fits")
   expect is_enough(share, task, step) and not is_enough(share - share / 100_000, task, step)

@@ -1,6 +1,7 @@
 // The proofs take exact.stet's word for a job's chance of being late. These tests run its own
 // definitions, which only a `claim` can do, against the scheduler that moves a tick at a time.
-import ./model { Tiny, workload_of }
+import ./helpers { workload_of }
+import ./model { Tiny }
 
 test "a bound on a job is whatever isn't below a real scheduler's chance" (tiny: Tiny) {
   tasks = tiny.workload().tasks

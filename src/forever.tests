@@ -1,3 +1,4 @@
+import ./helpers { walking_task }
 import ./model { Tiny }
 import ./speed { at_speed }
 import ./task_file { parse }
@@ -39,44 +40,40 @@ fn steady_bound_of(
   steady_bound(tasks, unit, costs_of(tasks, limit), tasks.size - 1, limit, effort)
 }
 
-// After k more steps of slack in its deadline, this task's jobs are late with a chance that rises
-// toward 1 / 3^(k + 1).
-fn walking_task(k: Int, unit: Int = 1) -> Text {
-  "task a period {10 * unit} deadline {(10 + 5 * k) * unit}\n{5 * unit} 3\n{15 * unit} 1"
-}
-
-fn walking_limit(k: Int) -> Int { whole.ceil_div(Int(3).pow(k + 1)) }
+// The weight that the walking task's chance of lateness rises toward. Each 5 that its deadline has
+// beyond its period is one more step that the backlog has to take.
+fn walking_limit(deadline: Int) -> Int { whole.ceil_div(Int(3).pow((deadline - 10) / 5 + 1)) }
 
 test "a bound is within 1e-12 above a limit that's known, in any unit of time" {
-  (k, unit) = (each(0, 2, 11, 24, 35), each(1, 1_000_000_007, whole / 500))
-  found = steady_bound_of(walking_task(k, unit))
-  expect found.has_settled and 0 <= found.chance.weight - walking_limit(k) <= 1_000_000
+  (deadline, scale) = (each(10, 20, 65, 130, 185), each(1, 1_000_000_007, whole / 500))
+  found = steady_bound_of(walking_task(deadline, scale))
+  expect found.has_settled and 0 <= found.chance.weight - walking_limit(deadline) <= 1_000_000
 }
 
 test "a bound is safe wherever it has to stop, and says whether it has settled" {
-  (k, cycles) = (each(0, 11), each(0, 30, 60, 120, 180, 250))
-  found = steady_bound_of(walking_task(k), effort: cycles * (effort_per_job + 2))
-  excess = found.chance.weight - walking_limit(k)
+  (deadline, cycles) = (each(10, 65), each(0, 30, 60, 120, 180, 250))
+  found = steady_bound_of(walking_task(deadline), effort: cycles * (effort_per_job + 2))
+  excess = found.chance.weight - walking_limit(deadline)
   expect excess >= 0 and (excess <= 1_000_000 or not found.has_settled)
-  expect found.has_settled == (cycles >= if k == 0 { 200 } else { 150 })
+  expect found.has_settled == (cycles >= if deadline == 10 { 200 } else { 150 })
   if cycles >= 60 { expect excess < whole / 1000 }
 }
 
 test "a backlog that would run past the last Time is counted as late, and doesn't settle" {
-  found = steady_bound_of(walking_task(0, whole / 100))
-  expect not found.has_settled and walking_limit(0) < found.chance.weight < whole / 2
+  found = steady_bound_of(walking_task(deadline: 10, scale: whole / 100))
+  expect not found.has_settled and walking_limit(10) < found.chance.weight < whole / 2
 }
 
 // At a speed of 9999, it's a hair quicker than the walking task. The unit has 9999 ticks.
-fn sped_up_walking_task(unit: Int) -> Text {
-  (short, long) = (i128(5 * unit) * 9999 / 100, i128(15 * unit) * 9999 / 100)
-  "task a period {10 * unit}\n{short - 1} 3\n{long - 1} 1"
+fn sped_up_walking_task(scale: Int) -> Text {
+  (short, long) = (i128(5 * scale) * 9999 / 100, i128(15 * scale) * 9999 / 100)
+  "task a period {10 * scale}\n{short - 1} 3\n{long - 1} 1"
 }
 
 test "the limit on a backlog is in the user's unit, however many ticks that is" {
   // A quicker walk can't be later, and one that's only a hair quicker is late just as often.
   found = steady_bound_of(sped_up_walking_task(whole / 2000), speed: 9999)
-  expect found.has_settled and 0 <= found.chance.weight - walking_limit(0) <= 1_000_000
+  expect found.has_settled and 0 <= found.chance.weight - walking_limit(10) <= 1_000_000
 
   // Its long jobs take nearly three periods, so 25 of them can take the backlog past 1e18.
   period = each(whole / 5000, whole / 50)
@@ -85,7 +82,7 @@ test "the limit on a backlog is in the user's unit, however many ticks that is" 
 }
 
 test "a deadline that's far out of reach still doesn't get 0" {
-  found = steady_bound_of(walking_task(each(1000, 1_000_000_000_000_000)))
+  found = steady_bound_of(walking_task(deadline: each(5010, 5_000_000_000_000_010)))
   expect found.has_settled and 1 <= found.chance.weight <= 1_000_000
 }
 

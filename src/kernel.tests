@@ -1,5 +1,6 @@
 import random
-import ./model { Tiny, jobs_of, lateness, workload_of }
+import ./helpers { workload_of }
+import ./model { Tiny, jobs_of, lateness }
 
 // Lists each job that meets its deadline, as (level, job), in the order that they finish.
 fn jobs_on_time(workload: Workload, costs: [List<Int>]) -> List<(Int, Int)> {

@@ -2,7 +2,8 @@
 import server/scenarios { CommandResult, run_command }
 import ./chance { whole }
 import ./histogram { Bin, Histogram }
-import ./model { Computer, Tiny, unmerged }
+import ./helpers { read_chance, unmerged, walking_task }
+import ./model { Computer, Tiny }
 import ./workload { Task }
 
 // The first job of b is late if it takes 3, since a preempts it at time 4.
@@ -250,9 +251,6 @@ test "an overload over a short span gets both warnings, and no advice on points"
   expect_report(input, "--span 10 --tolerance 0.5 --points 1 --summary", 1, expected)
 }
 
-// Its backlog is a random walk in steps of 5, and is at least k steps with a chance of 1 / 3^k.
-fn walking_task(deadline: Int) -> Text { "task a period 10 deadline {deadline}\n5 3\n15 1\n" }
-
 test "work that can carry over gets a warning, which changes no verdict" with scenarios {
   expected = """
     task  jobs  worst job  bound  simulated  verdict
@@ -265,7 +263,7 @@ test "work that can carry over gets a warning, which changes no verdict" with sc
     Acceptable at a tolerance of 0.01: 1 of 1 task.
 
     """
-  expect_report(walking_task(20), "--span 15 --tolerance 0.01 --summary", 0, expected)
+  expect_report(walking_task(deadline: 20), "--span 15 --tolerance 0.01 --summary", 0, expected)
 }
 
 test "--forever finds the late job that a short span hides" with scenarios {
@@ -296,7 +294,7 @@ test "--forever bounds the odds that a backlog builds up to" with scenarios {
     Acceptable forever at a tolerance of 0.01: 0 of 1 task.
 
     """
-  expect_report(walking_task(20), "--forever --tolerance 0.01", 1, expected)
+  expect_report(walking_task(deadline: 20), "--forever --tolerance 0.01", 1, expected)
 }
 
 test "a forever bound that equals the tolerance is within it" with scenarios {
@@ -309,7 +307,12 @@ test "a forever bound that equals the tolerance is within it" with scenarios {
     Acceptable forever at a tolerance of 1.882e-6: 1 of 1 task.
 
     """
-  expect_report(walking_task(65), "--forever --span 1 --tolerance 1.882e-6 --summary", 0, expected)
+  expect_report(
+    walking_task(deadline: 65),
+    "--forever --span 1 --tolerance 1.882e-6 --summary",
+    0,
+    expected,
+  )
 }
 
 test "an overloaded task's forever bound is 1, and those above it get their own" with scenarios {
@@ -879,7 +882,12 @@ test "a forever bound that comes from merged points says so" with scenarios {
     Acceptable forever at a tolerance of 0.05: 0 of 1 task.
 
     """
-  expect_report(walking_task(20), "--forever --tolerance 0.05 --points 1 --summary", 1, expected)
+  expect_report(
+    walking_task(deadline: 20),
+    "--forever --tolerance 0.05 --points 1 --summary",
+    1,
+    expected,
+  )
 }
 
 // Its rare costs spread the work over enough times for each kind of merge to happen first. Up to
@@ -927,7 +935,7 @@ test "a task's name can't send an escape to the terminal, and rewrite a verdict"
 
 fn rows_of(table: Str) -> List<List<Str>> { table.lines()[1..].map(line => line.words().list()) }
 
-fn weight_in(cell: Str) -> Int { (Chance.read(cell) else panic("not a chance")).weight }
+fn weight_in(cell: Str) -> Int { read_chance(cell).weight }
 
 // Reads the 27 from the cells "0.27" and "(27)". A job that was never late has only a "0".
 fn late_runs_in(cells: [Str]) -> Int {

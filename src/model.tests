@@ -1,16 +1,9 @@
 // A slow and obvious scheduler for tiny workloads, which the analysis, its specification and the
 // kernel are compared with. It moves one tick at a time, and finds chances by trying every
 // combination of costs.
-import ./chance { Bound, Chance, whole }
+import ./chance { whole }
 import ./histogram { Bin, Histogram }
-import ./task_file { parse }
 import ./workload { Task, Workload }
-
-pub fn workload_of(text: Str, span: Int) -> Workload { Workload.new(parse(text), span) }
-
-pub fn unmerged(chances: [Chance]) -> List<Bound> {
-  chances.map(chance => Bound { chance, is_merged: false })
-}
 
 type Period = Int where 3 <= it <= 7
 type Deadline = Int where 1 <= it <= 7

@@ -1,8 +1,6 @@
 import ./forever { ForeverBound }
-import ./model { unmerged, workload_of }
+import ./helpers { read_chance, unmerged, workload_of }
 import ./task_file
-
-fn chance(text: Str) -> Chance { Chance.read(text) else panic("not a chance") }
 
 // No two jobs have the same figures, but for a tie in c. The worst jobs are a middle one, a last
 // one and the first of that tie, and none of them is its task's latest in the simulation.
@@ -16,13 +14,13 @@ fn uneven_report() -> Report {
       1 1
     """
   bounds: List<List<Str>> = [["0.1", "0.3", "0.29"], ["0.02", "0.025"], ["0.001", "0.5", "0.5"]]
-  tolerance = chance("0.25")
+  tolerance = read_chance("0.25")
   Report {
     workload: workload_of(text, 30),
     tolerance,
     verdicts: bounds.map(
       jobs => Verdict.of(
-        unmerged(jobs.map(bound => chance(bound))),
+        unmerged(jobs.map(bound => read_chance(bound))),
         tolerance,
         is_overloaded: false,
       )
@@ -126,7 +124,7 @@ test "an overloaded task gets no such advice, though a task above it still does"
 test "the bounds that didn't settle are named in order, after the advice on points" {
   report = uneven_report()
   verdicts = List.filled_by(3, level => {
-    found = ForeverBound { chance: chance("1"), has_settled: level == 1, is_merged: false }
+    found = ForeverBound { chance: read_chance("1"), has_settled: level == 1, is_merged: false }
     Verdict.of(
       unmerged(report.verdicts[level].bounds),
       report.tolerance,
@@ -148,7 +146,7 @@ test "the bounds that didn't settle are named in order, after the advice on poin
 
 test "a report about another computer says so, and keeps its times in the user's unit" {
   tasks = task_file.parse("task a period 10 deadline 7 offset 3\n1 1")
-  never_late = chance("0")
+  never_late = read_chance("0")
   report = Report {
     workload: Workload.new(tasks, 14, 300),
     tolerance: never_late,
@@ -167,7 +165,7 @@ test "a report about another computer says so, and keeps its times in the user's
 
 fn warns(tasks: Int, period: Int, bins: Str) -> Bool {
   text = List.filled_by(tasks, i => "task t{i} period {period}\n{bins}").join("\n")
-  tolerance = chance("1")
+  tolerance = read_chance("1")
   report = Report {
     workload: workload_of(text, 1),
     tolerance,

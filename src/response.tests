@@ -1,4 +1,5 @@
-import ./model { Tiny, workload_of }
+import ./helpers { workload_of }
+import ./model { Tiny }
 
 type Tick = Int where 0 <= it <= 12
 type Wait = Int where 0 <= it <= 200

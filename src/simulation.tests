@@ -1,4 +1,4 @@
-import ./model { workload_of }
+import ./helpers { workload_of }
 
 test "each measured run is equally likely to be drawn" {
   histogram = workload_of("task a period 9\n7 1\n3 2\n5 3", 1).tasks[0].histogram

@@ -1,11 +1,9 @@
-import ./model { unmerged }
-
-fn chance(text: Str) -> Chance { Chance.read(text) else panic("not a chance") }
+import ./helpers { read_chance, unmerged }
 
 fn accepts(bounds: [Str], tolerance: Str) -> Bool {
   Verdict.of(
-    unmerged(bounds.map(bound => chance(bound))),
-    chance(tolerance),
+    unmerged(bounds.map(bound => read_chance(bound))),
+    read_chance(tolerance),
     is_overloaded: false,
   ).is_acceptable
 }
@@ -18,8 +16,8 @@ test "one job over the tolerance is enough, and a tie is within it" {
 }
 
 test "an overloaded task isn't acceptable, whatever its bounds and the tolerance" {
-  bounds = [chance(each("0", "0.5", "1"))]
-  verdict = Verdict.of(unmerged(bounds), chance(each("0", "1")), is_overloaded: true)
+  bounds = [read_chance(each("0", "0.5", "1"))]
+  verdict = Verdict.of(unmerged(bounds), read_chance(each("0", "1")), is_overloaded: true)
   expect verdict.is_overloaded and not verdict.is_acceptable and verdict.bounds == bounds
 }
 
@@ -29,8 +27,9 @@ test "the verdict goes by the printed bound" {
 }
 
 fn judged_forever(in_span: Str, forever: Str, tolerance: Str, is_overloaded: Bool) -> (Text, Bool) {
-  found = ForeverBound { chance: chance(forever), has_settled: true, is_merged: false }
-  verdict = Verdict.of(unmerged([chance(in_span)]), chance(tolerance), is_overloaded, found)
+  found = ForeverBound { chance: read_chance(forever), has_settled: true, is_merged: false }
+  verdict =
+    Verdict.of(unmerged([read_chance(in_span)]), read_chance(tolerance), is_overloaded, found)
   ("{(verdict.forever else panic("it has one")).chance}", verdict.is_acceptable)
 }
 
@@ -42,31 +41,31 @@ test judged_forever {
 }
 
 test "the worst job is the first with the highest bound" {
-  bounds = ["0.1", "0.3", "0.3", "0.2"].map(text => chance(text))
-  expect Verdict.of(unmerged(bounds), chance("1"), is_overloaded: false).worst_job() == 1
+  bounds = ["0.1", "0.3", "0.3", "0.2"].map(text => read_chance(text))
+  expect Verdict.of(unmerged(bounds), read_chance("1"), is_overloaded: false).worst_job() == 1
 }
 
 test "a verdict comes from merged points just if the figure that decides it does" {
   // The second job is the worst, though the third's bound is higher before they're rounded.
   merged = each(0..4)
   jobs = List.filled_by(3, job => Bound {
-    chance: chance(["0.1", "0.29998", "0.29999"][job]),
+    chance: read_chance(["0.1", "0.29998", "0.29999"][job]),
     is_merged: job == merged,
   })
 
-  tolerance = chance("0")
+  tolerance = read_chance("0")
   expect Verdict.of(jobs, tolerance, false).is_merged == (merged == 1)
 
-  found = ForeverBound { chance: chance("0.3"), has_settled: true, is_merged: merged == 3 }
+  found = ForeverBound { chance: read_chance("0.3"), has_settled: true, is_merged: merged == 3 }
   expect Verdict.of(jobs, tolerance, false, found).is_merged == (merged == 3)
 
   // This one is raised to the worst job's bound.
-  lower = ForeverBound { ..found, chance: chance("0.2") }
+  lower = ForeverBound { ..found, chance: read_chance("0.2") }
   expect Verdict.of(jobs, tolerance, false, lower).is_merged == (merged == 1)
 }
 
 fn is_alarm(bound: Str, late_runs: Int, runs: Int, jobs: Int) -> Bool {
-  contradicts(chance(bound), late_runs, runs, jobs)
+  contradicts(read_chance(bound), late_runs, runs, jobs)
 }
 
 test is_alarm {
@@ -98,7 +97,7 @@ fn chance_of_alarm(bound: Chance, p: F64, runs: Int, jobs: Int) -> F64 {
 }
 
 test "luck sets off the alarm in under one report in a billion" {
-  bound = chance(each("1e-18", "1e-12", "1e-6", "0.001", "0.1", "0.5", "0.9999"))
+  bound = read_chance(each("1e-18", "1e-12", "1e-6", "0.001", "0.1", "0.5", "0.9999"))
   runs = each(1, 30, 1000, 10_000)
   jobs = each(1, 1_000_000)
   expect F64(jobs) * chance_of_alarm(bound, F64(bound.weight) / F64(whole), runs, jobs) < 1e-9
@@ -106,5 +105,5 @@ test "luck sets off the alarm in under one report in a billion" {
 
 test "the default number of runs exposes a bound that's well under the truth" {
   (bound, truth) = each(("1e-9", 0.002), ("0.001", 0.01), ("0.1", 0.15), ("0.9", 0.95))
-  expect chance_of_alarm(chance(bound), truth, 10_000, 1000) > 0.999
+  expect chance_of_alarm(read_chance(bound), truth, 10_000, 1000) > 0.999
 }
