@@ -2,6 +2,7 @@ import ./chance { whole }
 import ./histogram { Bin }
 import ./helpers { workload_of }
 import ./model { Tiny, jobs_of, lateness }
+import ./simulation
 import ./speed { Speed }
 
 fn chances(workload: Workload, limit: PointLimit) -> List<List<Chance>> {
@@ -82,6 +83,34 @@ test "times near the limit, and chances near the smallest" {
 
   // The second job's exact chance is a hair under 2e-18.
   expect printed_bounds(text, 10 * unit) == "1e-18 2e-18"
+}
+
+test "a finer unit of time changes no figure, even with times near the limit" (tiny: Tiny) {
+  // A tiny workload's work ends by time 59, so these reach 59% of the limit.
+  unit = 10_000_000_000_000_000
+  coarse = tiny.workload()
+  tasks = coarse.tasks.map(task => {
+    bins = task.histogram.bins.map(bin => Bin { time: bin.time * unit, count: bin.count })
+    Task {
+      name: task.name,
+      period: task.period * unit,
+      deadline: task.deadline * unit,
+      offset: task.offset * unit,
+      histogram: Histogram.of(bins) else panic("it has bins"),
+    }
+  })
+
+  fine = Workload.new(tasks, coarse.span * unit)
+  expect bounds(fine, 1000) == bounds(coarse, 1000)
+  expect simulation.late_counts(fine, 20, 1) == simulation.late_counts(coarse, 20, 1)
+
+  // With few points the grid's rounding differs, but what's impossible stays so.
+  exact = tiny.exact_chances()
+  for limit in [1, 3] {
+    for level, jobs in bounds(fine, limit) {
+      expect jobs.map(job => job.chance.weight == 0) == exact[level].map(ratio => ratio.part == 0)
+    }
+  }
 }
 
 test "a distant deadline takes no longer than a near one" {

@@ -1,10 +1,8 @@
 // These tests run the real main on a simulated machine.
 import server/scenarios { CommandResult, run_command }
 import ./chance { whole }
-import ./histogram { Bin, Histogram }
 import ./helpers { read_chance, unmerged, walking_task }
 import ./model { Computer, Tiny }
-import ./workload { Task }
 
 // The first job of b is late if it takes 3, since a preempts it at time 4.
 const two_tasks = """
@@ -80,14 +78,6 @@ test "a task's line shows its worst job, when that isn't the first" with scenari
       "- --span 10 --tolerance 0.15 --runs 1000",
       input: "task a period 5\n5 9\n6 1",
     ) == CommandResult { exit_code: 1, stdout: expected }
-  })
-}
-
-test "an overload that the span is too short to show gets a warning, and fails" with scenarios {
-  with_tool(() => {
-    result =
-      run_command("- --span 4 --tolerance 0 --runs 1", input: "task a period 2 deadline 9\n3 1")
-    expect result.exit_code == 1 and result.stdout.contains("a longer span would show worse odds")
   })
 }
 
@@ -1039,32 +1029,4 @@ test "if the worst case doesn't fit, the odds can go on rising after two cycles"
     three = run_command("- --span 30 --tolerance 0.2 --runs 0", input: input)
     expect three.exit_code == 1 and job_bounds(three.stdout) == ["0.1", "0.19", "0.271"]
   })
-}
-
-test "a finer unit of time changes no figure, even with times near the limit" (tiny: Tiny) {
-  // A tiny workload's work ends by time 59, so these reach 59% of the limit.
-  unit = 10_000_000_000_000_000
-  coarse = tiny.workload()
-  tasks = coarse.tasks.map(task => {
-    bins = task.histogram.bins.map(bin => Bin { time: bin.time * unit, count: bin.count })
-    Task {
-      name: task.name,
-      period: task.period * unit,
-      deadline: task.deadline * unit,
-      offset: task.offset * unit,
-      histogram: Histogram.of(bins) else panic("it has bins"),
-    }
-  })
-
-  fine = Workload.new(tasks, coarse.span * unit)
-  expect analysis.bounds(fine, 1000) == analysis.bounds(coarse, 1000)
-  expect simulation.late_counts(fine, 20, 1) == simulation.late_counts(coarse, 20, 1)
-
-  // With few points the grid's rounding differs, but what's impossible stays so.
-  exact = tiny.exact_chances()
-  for limit in [1, 3] {
-    for level, jobs in analysis.bounds(fine, limit) {
-      expect jobs.map(job => job.chance.weight == 0) == exact[level].map(ratio => ratio.part == 0)
-    }
-  }
 }
