@@ -3,18 +3,8 @@ import server/scenarios { CommandResult, run_command }
 import ./chance { whole }
 import ./helpers { read_chance, unmerged, walking_task }
 import ./model { Computer, Tiny }
-
-// The first job of b is late if it takes 3, since a preempts it at time 4.
-const two_tasks = """
-  task a period 4  # always on time
-    2 1
-  task b period 9 deadline 5 offset 0
-    2 3
-    3 1
-  """
-
-fn with_tool(scene: fn()) {
-  scenarios.run(main, autostart: false, files: [("in", two_tasks)], scene)
+import ./command/harness {
+  drifting_tasks, expect_report, job_bounds, late_runs_in, refusal, rows_of, two_tasks, with_tool,
 }
 
 test "the whole report" with scenarios {
@@ -79,181 +69,6 @@ test "a task's line shows its worst job, when that isn't the first" with scenari
       input: "task a period 5\n5 9\n6 1",
     ) == CommandResult { exit_code: 1, stdout: expected }
   })
-}
-
-fn expect_report(input: Str, options: Str, exit_code: u8, stdout: Str) {
-  with_tool(() => {
-    expect run_command("- {options}", input: input) == CommandResult { exit_code, stdout }
-  })
-}
-
-test "a task that falls further behind with every job is overloaded" with scenarios {
-  expected = """
-    task  jobs  worst job  bound  simulated  verdict
-    a       10          1  0      0          overloaded
-
-    Load: 110.0% on average, and 110.0% if every job takes its worst.
-    Work piles up at this load, so a longer span would show worse odds.
-    Simulation: 10,000 runs, consistent with every bound.
-    Acceptable at a tolerance of 0: 0 of 1 task.
-
-    """
-  input = "task a period 10 deadline 100\n11 1\n"
-  expect_report(input, "--span 100 --tolerance 0 --summary", 1, expected)
-}
-
-test "the tasks above the first overloaded one are judged by their bounds" with scenarios {
-  input = """
-    task a period 10
-      1 1
-      3 1
-    task b period 10 deadline 5
-      2 1
-      4 1
-    task c period 20 deadline 200
-      10 1
-    task d period 20 deadline 1
-      1 1
-    """
-  expected = """
-    task  job  release  due  bound  simulated
-    a       1        0   10  0      -
-    a       2       10   20  0      -
-    a       3       20   30  0      -
-    a       4       30   40  0      -
-    b       1        0    5  0.25   -
-    b       2       10   15  0.25   -
-    b       3       20   25  0.25   -
-    b       4       30   35  0.25   -
-    c       1        0  200  0      -
-    c       2       20  220  0      -
-    d       1        0    1  1      -
-    d       2       20   21  1      -
-
-    task  jobs  worst job  bound  simulated  verdict
-    a        4          1  0      -          acceptable
-    b        4          1  0.25   -          over tolerance
-    c        2          1  0      -          overloaded
-    d        2          1  1      -          overloaded
-
-    Load: 105.0% on average, and 125.0% if every job takes its worst.
-    Work piles up at this load, so a longer span would show worse odds.
-    Acceptable at a tolerance of 0.1: 1 of 4 tasks.
-
-    """
-  expect_report(input, "--span 40 --tolerance 0.1 --runs 0", 1, expected)
-}
-
-test "a mean load of just 100% is an overload if the times vary, at any tolerance" with scenarios {
-  expected = """
-    task  jobs  worst job  bound  simulated  verdict
-    a        2          1  0.5    -          overloaded
-
-    Load: 100.0% on average, and 150.0% if every job takes its worst.
-    Work piles up at this load, so a longer span would show worse odds.
-    Acceptable at a tolerance of 1: 0 of 1 task.
-
-    """
-  input = "task a period 10\n5 1\n15 1\n"
-  expect_report(input, "--span 20 --tolerance 1 --runs 0 --summary", 1, expected)
-}
-
-test "a span that's one short gets a warning, and a full processor is no overload" with scenarios {
-  expected = """
-    task  jobs  worst job  bound  simulated  verdict
-    a        6          1  0      0          acceptable
-    b        4          1  0      0          acceptable
-
-    Load: 100.0% on average, and 100.0% if every job takes its worst.
-    The span is under two cycles, so later jobs may have worse odds. Try --span 25.
-    Simulation: 10,000 runs, consistent with every bound.
-    Acceptable at a tolerance of 0: 2 of 2 tasks.
-
-    """
-  input = "task a period 4\n2 1\ntask b period 6 deadline 12 offset 1\n3 1\n"
-  expect_report(input, "--span 24 --tolerance 0 --summary", 0, expected)
-}
-
-// The releases of b drift later against those of a, until its job 102 is preempted.
-const drifting_tasks = """
-  task a period 1000
-    400 1
-  task b period 1001 offset 400 deadline 600
-    500 1
-  """
-
-test "a span that hides a late job gets a warning, which changes no verdict" with scenarios {
-  expected = """
-    task  jobs  worst job  bound  simulated  verdict
-    a      100          1  0      0          acceptable
-    b      100          1  0      0          acceptable
-
-    Load: 90.0% on average, and 90.0% if every job takes its worst.
-    The span is under two cycles, so later jobs may have worse odds. Try --span 2002400.
-    Simulation: 10,000 runs, consistent with every bound.
-    Acceptable at a tolerance of 0: 2 of 2 tasks.
-
-    """
-  expect_report(drifting_tasks, "--span 100000 --tolerance 0 --summary", 0, expected)
-}
-
-test "the suggested span shows that late job, and gets no warning" with scenarios {
-  expected = """
-    task  jobs  worst job  bound  simulated  verdict
-    a     2003          1  0      -          acceptable
-    b     2000        102  1      -          over tolerance
-
-    Load: 90.0% on average, and 90.0% if every job takes its worst.
-    Acceptable at a tolerance of 0: 1 of 2 tasks.
-
-    """
-  expect_report(drifting_tasks, "--span 2002400 --tolerance 0 --runs 0 --summary", 1, expected)
-}
-
-test "a span of over 1e18 isn't suggested" with scenarios {
-  expected = """
-    task  jobs  worst job  bound  simulated  verdict
-    a        2          1  0      -          acceptable
-    b        3          1  0      -          acceptable
-
-    Load: 0.0% on average, and 0.0% if every job takes its worst.
-    The span is under two cycles, so later jobs may have worse odds.
-    Acceptable at a tolerance of 0: 2 of 2 tasks.
-
-    """
-  input = "task a period 1000000007\n1000 1\ntask b period 999999937\n1000 1\n"
-  expect_report(input, "--span 2000000000 --tolerance 0 --runs 0 --summary", 0, expected)
-}
-
-test "an overload over a short span gets both warnings, and no advice on points" with scenarios {
-  expected = """
-    task  jobs  worst job  bound  simulated  verdict
-    a        1          1  1      0          overloaded
-
-    Load: 1000.0% on average, and 990000000010.0% if every job takes its worst.
-    Work piles up at this load, so a longer span would show worse odds.
-    The span is under two cycles, so later jobs may have worse odds. Try --span 20.
-    Simulation: 10,000 runs, consistent with every bound.
-    Acceptable at a tolerance of 0.5: 0 of 1 task.
-
-    """
-  input = "task a period 10\n1 999999999\n99000000001 1\n"
-  expect_report(input, "--span 10 --tolerance 0.5 --points 1 --summary", 1, expected)
-}
-
-test "work that can carry over gets a warning, which changes no verdict" with scenarios {
-  expected = """
-    task  jobs  worst job  bound  simulated  verdict
-    a        2          1  0      0          acceptable
-
-    Load: 75.0% on average, and 150.0% if every job takes its worst.
-    The span is under two cycles, so later jobs may have worse odds. Try --span 20.
-    Work can carry over between cycles, so later jobs may have worse odds. Try --forever.
-    Simulation: 10,000 runs, consistent with every bound.
-    Acceptable at a tolerance of 0.01: 1 of 1 task.
-
-    """
-  expect_report(walking_task(deadline: 20), "--span 15 --tolerance 0.01 --summary", 0, expected)
 }
 
 test "--forever finds the late job that a short span hides" with scenarios {
@@ -698,14 +513,6 @@ test "the seed decides the simulation, is 1 unless it's given, and changes no bo
   })
 }
 
-fn job_bounds(output: Str) -> List<Text> {
-  rows_of(output.cut_text("\n\n").0).map(row => Text(row[4]))
-}
-
-fn refusal(message: Str) -> CommandResult {
-  CommandResult { exit_code: 2, stderr: "odds: {message}\n" }
-}
-
 test "bad input is refused with a reason" with scenarios {
   with_tool(() => {
     options = "--span 5 --tolerance 0.1"
@@ -923,14 +730,7 @@ test "a task's name can't send an escape to the terminal, and rewrite a verdict"
   })
 }
 
-fn rows_of(table: Str) -> List<List<Str>> { table.lines()[1..].map(line => line.words().list()) }
-
 fn weight_in(cell: Str) -> Int { read_chance(cell).weight }
-
-// Reads the 27 from the cells "0.27" and "(27)". A job that was never late has only a "0".
-fn late_runs_in(cells: [Str]) -> Int {
-  cells[cells.size - 1].trim_chars(ascii_set("()")).to_int() else panic("not a count")
-}
 
 type Percent = Int where 0 <= it <= 100
 
@@ -999,34 +799,5 @@ fn expect_same_as_ticks(tiny: Tiny, computer: Computer, percent: Percent, seed: 
     expect conclusion.contains("Work can carry over")
       == (not tiny.fits_at_worst(lowest, computer) and not tiny.is_overloaded(lowest, computer))
     expect result.exit_code == if acceptable == tiny.tasks.size { 0 } else { 1 }
-  })
-}
-
-test "one cycle isn't enough, even if the worst case fits" with scenarios {
-  // Task a starts too late to delay the first job of b fully, so only the second holds up c.
-  input = """
-    task a period 2 offset 2
-      1 1
-    task b period 12
-      3 1
-    task c period 12 deadline 2 offset 5
-      1 1
-    """
-  with_tool(() => {
-    one = run_command("- --span 17 --tolerance 0 --runs 0", input: input)
-    expect one.exit_code == 0 and one.stdout.contains("Try --span 29.\n")
-    two = run_command("- --span 29 --tolerance 0 --runs 0", input: input)
-    expect two.exit_code == 1 and not two.stdout.contains("two cycles")
-  })
-}
-
-test "if the worst case doesn't fit, the odds can go on rising after two cycles" with scenarios {
-  with_tool(() => {
-    input = "task a period 10\n9 9\n15 1"
-    two = run_command("- --span 20 --tolerance 0.2 --runs 0", input: input)
-    expect two.exit_code == 0 and not two.stdout.contains("two cycles")
-    expect two.stdout.contains("Work can carry over")
-    three = run_command("- --span 30 --tolerance 0.2 --runs 0", input: input)
-    expect three.exit_code == 1 and job_bounds(three.stdout) == ["0.1", "0.19", "0.271"]
   })
 }
