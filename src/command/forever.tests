@@ -179,6 +179,14 @@ test "--span can be left out just with --forever, and is then the full span" wit
   })
 }
 
+test "--forever still refuses a given span that ends before a task starts" with scenarios {
+  with_tool(() => {
+    input = "task a period 10\n1 1\ntask archive period 10 offset 5\n1 1\n"
+    expect run_command("- --forever --span 5 --tolerance 0.1 --speed 300", input: input)
+      == refusal("the span ends before the first job of archive")
+  })
+}
+
 test "--forever refuses a cycle that's too long, whatever the span" with scenarios {
   reason = "the cycle is too long for --forever: the latest offset plus two cycles"
   with_tool(() => {

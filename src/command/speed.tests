@@ -187,6 +187,32 @@ test "fractions of a unit that just fill the processor are on time, at any size"
   )
 }
 
+test "fractions of a unit add up exactly, and the times are printed in whole units" with scenarios {
+  expected = """
+    task  job  release  due  bound  simulated
+    a       1        0   10  0      -
+    a       2       10   20  0      -
+    a       3       20   30  0      -
+    b       1        0   10  0      -
+    b       2       10   20  0      -
+    b       3       20   30  0      -
+    c       1        1   10  0.2    -
+
+    task  jobs  worst job  bound  simulated  verdict
+    a        3          1  0      -          acceptable
+    b        3          1  0      -          acceptable
+    c        1          1  0.2    -          over tolerance
+
+    Speed: 300% of the measured computer.
+    Load: 83.7% on average, and 85.0% if every job takes its worst.
+    The span is under two cycles, so later jobs may have worse odds. Try --span 41.
+    Acceptable at a tolerance of 0.1: 2 of 3 tasks.
+
+    """
+  input = "task a period 10\n10 1\ntask b period 10\n10 1\ntask c period 20 deadline 9 offset 1\n10 4\n11 1\n"
+  expect_report(input, "--span 21 --tolerance 0.1 --speed 300 --runs 0", 1, expected)
+}
+
 test "a third of a unit too much is late, and piles up, at any size" with scenarios {
   period = each(10, whole / 10)
   with_tool(() => {

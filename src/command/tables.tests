@@ -66,6 +66,61 @@ test "a task's line shows its worst job, when that isn't the first" with scenari
   })
 }
 
+test "a job may finish at its deadline, and one that takes no time still waits" with scenarios {
+  expected = """
+    task  job  release  due  bound  simulated
+    a       1        0    4  0      0
+    a       2        4    8  0      0
+    a       3        8   12  0      0
+    a       4       12   16  0      0
+    b       1        0    4  0      0
+    b       2        8   12  0      0
+    c       1        0    3  1      1 (50)
+    c       2        8   11  1      1 (50)
+
+    task  jobs  worst job  bound  simulated  verdict
+    a        4          1  0      0          acceptable
+    b        2          1  0      0          acceptable
+    c        2          1  1      1 (50)     over tolerance
+
+    Load: 75.0% on average, and 75.0% if every job takes its worst.
+    Simulation: 50 runs, consistent with every bound.
+    Acceptable at a tolerance of 0: 2 of 3 tasks.
+
+    """
+  input = "task a period 4\n2 1\ntask b period 8 deadline 4\n2 1\ntask c period 8 deadline 3\n0 1\n"
+  expect_report(input, "--span 16 --tolerance 0 --runs 50", 1, expected)
+}
+
+test "the verdict goes by the printed bound, even if the exact chance is within" with scenarios {
+  expected = """
+    task  jobs  worst job  bound   simulated  verdict
+    a        2          1  0.1235  -          over tolerance
+
+    Load: 16.2% on average, and 60.0% if every job takes its worst.
+    Acceptable at a tolerance of 0.12345: 0 of 1 task.
+
+    """
+  input = "task a period 10 deadline 5\n1 87655\n6 12345\n"
+  expect_report(input, "--span 20 --tolerance 0.12345 --runs 0 --summary", 1, expected)
+}
+
+test "a job that has time to spare, but could starve, gets a bound of 1e-18" with scenarios {
+  expected = """
+    task  jobs  worst job  bound  simulated  verdict
+    a        1          1  0.01   -          over tolerance
+    log      1          1  1e-18  -          over tolerance
+
+    Load: 12.0% on average, and 111.0% if every job takes its worst.
+    The span is under two cycles, so later jobs may have worse odds. Try --span 200000.
+    Work can carry over between cycles, so later jobs may have worse odds. Try --forever.
+    Acceptable at a tolerance of 0: 0 of 2 tasks.
+
+    """
+  input = "task a period 10\n1 99\n11 1\ntask log period 100000 deadline 1000000000\n1000 1\n"
+  expect_report(input, "--span 10 --tolerance 0 --runs 0 --summary", 1, expected)
+}
+
 test "a distant deadline is still missed by a job that's too long for it" with scenarios {
   expected = """
     task  jobs  worst job  bound   simulated  verdict
