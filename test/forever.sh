@@ -1,28 +1,20 @@
 #!/bin/sh
 # Runs the built program, $PROGRAM, with --forever on large inputs.
 set -eu
+. "$(dirname "$0")/helpers.sh"
 
-# Runs it with these arguments, and checks its exit code. The report goes in out.
-expect_exit() {
-  expected_code=$1
-  shift
-  code=0
-  "$PROGRAM" "$@" --forever --summary > out || code=$?
-  test "$code" = "$expected_code" || { echo "$*: exit code $code"; cat out; exit 1; }
-}
-
-expect_settled() {
-  test "$(grep -c 'did not settle' out)" = 0
+run_forever() {
+  "$PROGRAM" "$@" --forever --summary
 }
 
 # It takes some 17,000 cycles to settle, and then over a quarter of its jobs are late.
 printf 'task a period 10 deadline 100\n1 1\n18 1\n' > slow
-expect_exit 1 slow --tolerance 0
+expect_exit 1 run_forever slow --tolerance 0
 grep -q '^a  *2  *1  *0  *0  *0\.2711  *over tolerance$' out
 expect_settled
 
 # With too few points its bound is 1, and only the merging can tell why.
-expect_exit 1 slow --tolerance 0.3 --points 100
+expect_exit 1 run_forever slow --tolerance 0.3 --points 100
 grep -q '^The bound of a comes from merged points' out
 
 # Six tasks at a mean load of 88%, with 300 bins each and 300 jobs in a cycle. If every job were
@@ -35,21 +27,21 @@ awk 'BEGIN {
     for (bin = 1; bin <= 300; bin++) printf "%d 1\n", period * 0.88 / 6 * bin / 150.5 + bin * bin % 47
   }
 }' > six
-expect_exit 0 six --tolerance 0.03 --runs 1000
+expect_exit 0 run_forever six --tolerance 0.03 --runs 1000
 grep -q '^Load: 88.0%' out
 expect_settled
 
 # The most jobs that a full span may have.
-printf 'task a period 1\n0 1\ntask b period 999999\n5 1\n9 1\n' > crowded
-expect_exit 0 crowded --tolerance 0 --runs 0
+crowded_tasks > crowded
+expect_exit 0 run_forever crowded --tolerance 0 --runs 0
 grep -q '^a  *1999998 ' out
 
 # A histogram of 100,000 bins, whose work carries over.
-awk 'BEGIN { print "task a period 70000 deadline 90000"; for (i = 1; i <= 100000; i++) print i, 1 }' > wide
-expect_exit 0 wide --tolerance 0.19
+wide_task 70000 > wide
+expect_exit 0 run_forever wide --tolerance 0.19
 expect_settled
 
 # 300 tasks, a third of which don't fit at worst.
-awk 'BEGIN { for (i = 1; i <= 300; i++) print "task t" i " period 1000\n1 9\n5 1" }' > many
-expect_exit 0 many --tolerance 1e-12 --runs 100
+many_tasks > many
+expect_exit 0 run_forever many --tolerance 1e-12 --runs 100
 expect_settled

@@ -2,6 +2,7 @@
 # Runs the built program, $PROGRAM, on large inputs. Exit code 0 also says that the simulation
 # contradicted no bound.
 set -eu
+. "$(dirname "$0")/helpers.sh"
 
 # Ten tasks at a mean load of 77%, with 40 uneven bins each, in nanoseconds.
 awk 'BEGIN {
@@ -29,26 +30,24 @@ test "$(awk '$1 == "a" && $2 <= 8 && $5 == "0.01"' out | wc -l)" = 8
 test "$(awk '$1 == "a" && $2 > 8 && $5 == "0.01001"' out | wc -l)" = 199992
 
 # A histogram of 100,000 bins, a tenth of which are past the deadline.
-awk 'BEGIN { print "task a period 200000 deadline 90000"; for (i = 1; i <= 100000; i++) print i, 1 }' > wide
+wide_task 200000 > wide
 "$PROGRAM" wide --span 1000000 --tolerance 0.102 --summary > out
 grep -q '^a  *5  *[1-5]  *0\.10' out
 
 # 300 tasks.
-awk 'BEGIN { for (i = 1; i <= 300; i++) print "task t" i " period 1000\n1 9\n5 1" }' > many
+many_tasks > many
 "$PROGRAM" many --span 2000 --tolerance 1e-12 --summary > out
 grep -q '300 of 300 tasks' out
 
 # A minute of the example, in which the lowest task has no real deadline.
-sed 's/deadline 60000/deadline 1000000000000/' "$(dirname "$0")/../examples/plates.txt" > background
+plates_with_deadline 1000000000000 > background
 "$PROGRAM" background --span 60000000 --tolerance 1e-4 --runs 100 --summary > out
 grep -q '^archive  *1500  *1  *1e-18 ' out
 
 # 2,000 tasks whose cycle has thousands of digits. Each takes just under a thousandth of the
 # processor, so the first 1,000 fit.
 awk 'BEGIN { for (i = 1; i <= 2000; i++) printf "task t%d period 100000000000%04d\n1000000000000 1\n", i, i }' > crowd
-code=0
-"$PROGRAM" crowd --span 1 --tolerance 1 --runs 10 --summary > out || code=$?
-test "$code" = 1
+expect_exit 1 "$PROGRAM" crowd --span 1 --tolerance 1 --runs 10 --summary
 test "$(grep -c ' overloaded$' out)" = 1000
 grep -q '^t1000 .* acceptable$' out
 grep -q 'may have worse odds\.$' out

@@ -2,6 +2,7 @@
 # Runs the built program, $PROGRAM, with --speed on large inputs. At a speed of 9999, a unit of time
 # has as many ticks. Exit code 0 also says that the simulation contradicted no bound.
 set -eu
+. "$(dirname "$0")/helpers.sh"
 
 # A histogram of 100,000 bins up to 1e18, whose ticks don't fit in 64 bits. At this speed, a tenth of
 # them are past the deadline.
@@ -14,11 +15,11 @@ grep -q '^a  *2  *[12]  *0\.10' out
 grep -q '^Load: 25.0% on average, and 50.0% if' out
 
 # As many bins, whose work carries over. On the measured computer, their forever bound is 0.1882.
-awk 'BEGIN { print "task a period 70000 deadline 90000"; for (i = 1; i <= 100000; i++) print i, 1 }' > wide
+wide_task 70000 > wide
 "$PROGRAM" wide --forever --tolerance 0.175 --speed 101 --summary > out
-test "$(grep -c 'did not settle' out)" = 0
+expect_settled
 
 # The most jobs that a full span may have.
-printf 'task a period 1\n0 1\ntask b period 999999\n5 1\n9 1\n' > crowded
+crowded_tasks > crowded
 "$PROGRAM" crowded --forever --tolerance 0 --runs 0 --speed 9999 --summary > out
 grep -q '^a  *1999998 ' out
