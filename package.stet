@@ -20,7 +20,7 @@ limits src/main.stet
   only src/analysis, src/forever may use src/response.stet
   only src/main, src/forever, src/report, src/response may use src/cycle.stet
   only src/analysis may use src/workload.Task.is_released_at, src/workload.Task.release_after
-  only src/report, src/response may use src/workload.Task.release_of
+  only src/analysis, src/report, src/response may use src/workload.Task.release_of
   only src/forever, src/verdict, src/report may use src/chance.Chance.rounded_up
 
   // The analysis may not use the simulation's scheduling either.

@@ -18,7 +18,7 @@ import ./exact {
 }
 import ./histogram { Histogram, Time, max_ticks, runs_over }
 import ./merge_plan { PointLimit }
-import ./response { finish_by, work_at, work_between }
+import ./response { finish_by, releases_before, work_at, work_between }
 import ./workload { Task, Workload }
 
 // Each convolution rounds up to a unit of weight toward the worst case. If the worst case overloads
@@ -63,39 +63,70 @@ pub fn task_bounds(
   proved require covers_costs(costs, tasks)
   claim bounds_every_job(chances_of(result), tasks, level, span)
 
-  task = tasks[level]
-  rivals = tasks[..level + 1]
-  var jobs = List<Bound>(), queue = Queue { busy_until: Distribution.certain(0) }
-  var now: Time = 0, headroom: Headroom? = none
-  while now < span {
+  idle = Distribution.certain(0)
+  jobs = job_bounds(idle, 0, span, tasks, costs, level, limit, proof_only(backlog(tasks, 0)))
+  proof idle_start_bounds_all(chances_of(jobs), span, tasks, level)
+  jobs
+}
+
+// Returns the highest bound of the task's jobs in from..until, if earlier work keeps the processor
+// busy as given. It's merged if any of theirs is.
+pub fn highest_bound(
+  busy_until: Distribution,
+  from: Time,
+  until: Time,
+  tasks: [Task],
+  costs: [Distribution],
+  level: Size,
+  limit: PointLimit,
+) -> Bound {
+  proved require from <= until and level < tasks.size and covers_costs(costs, tasks)
+
+  spec start = outcomes_of(busy_until.points)
+  claim bounds_jobs_from(result.chance.weight, start, from, until, tasks, level)
+
+  proof covers_itself(busy_until)
+  jobs = job_bounds(busy_until, from, until, tasks, costs, level, limit, proof_only(start))
+  weight = jobs.map(job => job.chance.weight).max() else panic("the task has a job in this time")
+  proof highest_bounds_all(chances_of(jobs), weight, start, from, until, tasks, level)
+  Bound { chance: Chance { weight }, is_merged: jobs.any(job => job.is_merged) }
+}
+
+// Returns a bound for each of the task's jobs in from..until, if earlier work keeps the processor
+// busy as given.
+fn job_bounds(
+  busy_until: Distribution,
+  from: Time,
+  until: Time,
+  tasks: [Task],
+  costs: [Distribution],
+  level: Size,
+  limit: PointLimit,
+  start: ProofOnly<List<Outcome>>,
+) -> List<Bound> {
+  proved require from <= until and covers_costs(costs, tasks) and covers(busy_until.points, start)
+  claim bounds_each_job(chances_of(result), start, from, until, tasks, level)
+
+  (task, rivals) = (tasks[level], tasks[..level + 1])
+  var jobs = List<Bound>(), queue = Queue { busy_until }, now = from, headroom: Headroom? = none
+  for job in Int(releases_before(task, from))..Int(releases_before(task, until)) {
     // The backlog is no earlier than the exact one.
-    invariant covers(queue.busy_until.points, backlog(rivals, now))
+    invariant covers(queue.busy_until.points, after_interval(start, :queues, from, now, rivals))
 
     // Each job so far has its bound.
-    invariant bounds_every_job(chances_of(jobs), tasks, level, now)
+    invariant from <= now <= until and first_job_from(task, now) == job
+    invariant bounds_each_job(chances_of(jobs), start, from, now, tasks, level)
     invariant is_planned_for(headroom, tasks[..level])
 
-    queue.add_jobs(now, rivals, costs, limit, proof_only(backlog(rivals, now)))
-
-    if task.is_released_at(now) {
-      jobs.push(
-        job_bound(
-          queue,
-          tasks,
-          costs,
-          level,
-          now,
-          limit,
-          edit headroom,
-          proof_only(backlog(rivals, now + 1)),
-        )
-      )
-    }
-
-    next = next_release(rivals, now, span)
-    proof quiet_interval([Outcome { finish: 0, ways: 1 }], :queues, 0, now + 1, next, rivals)
-    proof no_more_jobs(chances_of(jobs), tasks, level, now + 1, next)
-    now = next
+    release: Time = task.release_of(job)
+    spec earlier = after_interval(start, :queues, from, now, rivals)
+    queue.add_interval(now, release + 1, rivals, costs, limit, proof_only(earlier))
+    proof intervals_join(start, from, now, release + 1, rivals)
+    now = release + 1
+    spec unpreempted = after_interval(start, :queues, from, now, rivals)
+    jobs.push(
+      job_bound(queue, tasks, costs, level, release, limit, edit headroom, proof_only(unpreempted))
+    )
   }
 
   jobs
@@ -184,63 +215,6 @@ pub fn Queue.add_interval(
     proof quiet_interval(exact, :queues, from, now + 1, next, rivals)
     now = next
   }
-}
-
-// Returns the highest bound of the task's jobs in from..until, if earlier work keeps the processor
-// busy as given.
-pub fn highest_bound(
-  busy_until: Distribution,
-  from: Time,
-  until: Time,
-  tasks: [Task],
-  costs: [Distribution],
-  level: Size,
-  limit: PointLimit,
-) -> Bound {
-  proved require from <= until and level < tasks.size and covers_costs(costs, tasks)
-
-  spec start = outcomes_of(busy_until.points)
-  claim bounds_jobs_from(result.chance.weight, start, from, until, tasks, level)
-
-  rivals = tasks[..level + 1]
-  proof covers_itself(busy_until)
-  var queue = Queue { busy_until }, now = from, highest = 0, is_merged = false
-  var headroom: Headroom? = none
-  while now < until {
-    invariant from <= now <= until
-
-    // No job so far is riskier than the highest bound.
-    invariant bounds_jobs_from(highest, start, from, now, tasks, level)
-
-    queue.add_jobs(
-      now,
-      rivals,
-      costs,
-      limit,
-      proof_only(after_interval(start, :queues, from, now, rivals)),
-    )
-    if tasks[level].is_released_at(now) {
-      bound = job_bound(
-        queue,
-        tasks,
-        costs,
-        level,
-        now,
-        limit,
-        edit headroom,
-        proof_only(after_interval(start, :queues, from, now + 1, rivals)),
-      )
-      proof one_more_bound(highest, bound.chance.weight, start, from, now, tasks, level)
-      highest = max(highest, bound.chance.weight)
-      is_merged = is_merged or bound.is_merged
-    }
-
-    next = next_release(rivals, now, until)
-    proof quiet_interval(start, :queues, from, now + 1, next, rivals)
-    now = next
-  }
-
-  Bound { chance: Chance { weight: highest }, is_merged }
 }
 
 // Stopping early takes some planning, and adds a unit of weight to what may be an exact figure. So

@@ -49,6 +49,29 @@ pub spec fn bounds_jobs_from(
   }
 }
 
+// The number of the first job that the task releases at `time` or later.
+spec fn first_job_from(task: Task, time: Int) -> Int {
+  if time <= task.offset { 0 } else { (time - task.offset - 1) / task.period + 1 }
+}
+
+// Says that there's a chance for each of those jobs, in order, and that each bounds its own job.
+spec fn bounds_each_job(
+  chances: [Chance],
+  start: [Outcome],
+  from: Int,
+  until: Int,
+  tasks: [Task],
+  level: Int,
+) -> Bool {
+  if not (0 <= level < tasks.size) { return false }
+  (task, first) = (tasks[level], first_job_from(tasks[level], from))
+  chances.size == first_job_from(task, until) - first and every i, chance in chances {
+    release = task.offset + (first + i) * task.period
+    unpreempted = after_interval(start, :queues, from, release + 1, tasks[..level + 1])
+    bounds_job(chance.weight, unpreempted, tasks, level, release)
+  }
+}
+
 // Says that a cost bounds the histogram that it came from, in the way that `covers` does.
 spec fn covers_cost(cost: Distribution, histogram: Histogram) -> Bool {
   every t: i128 {
@@ -331,39 +354,69 @@ proof fn quiet_interval(
   }
 }
 
-proof fn one_more_bound(
+proof fn intervals_join(outcomes: [Outcome], from: Int, now: Int, until: Int, tasks: [Task]) {
+  require from <= now <= until
+
+  spec so_far = after_interval(outcomes, :queues, from, now, tasks)
+  claim after_interval(so_far, :queues, now, until, tasks)
+    == after_interval(outcomes, :queues, from, until, tasks)
+
+  decreases until - now
+
+  if now < until { intervals_join(outcomes, from, now, until - 1, tasks) }
+}
+
+proof fn idle_start_bounds_all(chances: [Chance], span: Int, tasks: [Task], level: Int) {
+  require bounds_each_job(chances, backlog(tasks, 0), 0, span, tasks, level)
+  claim bounds_every_job(chances, tasks, level, span)
+}
+
+proof fn highest_bounds_all(
+  chances: [Chance],
   highest: Int,
-  weight: Int,
   start: [Outcome],
   from: Int,
-  now: Int,
+  until: Int,
   tasks: [Task],
   level: Int,
 ) {
-  require 0 <= level < tasks.size,
-    all_ways(start) > 0,
-    bounds_jobs_from(highest, start, from, now, tasks, level)
-  require bounds_job(
-    weight,
-    after_interval(start, :queues, from, now + 1, tasks[..level + 1]),
-    tasks,
-    level,
-    now,
-  )
-  claim bounds_jobs_from(max(highest, weight), start, from, now + 1, tasks, level)
+  require all_ways(start) > 0, bounds_each_job(chances, start, from, until, tasks, level)
+  require every chance in chances { chance.weight <= highest }
+  claim bounds_jobs_from(highest, start, from, until, tasks, level)
 
-  prove every release in from..now + 1 {
-    if releases_at(tasks[level], release) {
+  (task, rivals) = (tasks[level], tasks[..level + 1])
+  prove every release in from..until {
+    if releases_at(task, release) {
       bounds_job(
-        max(highest, weight),
-        after_interval(start, :queues, from, release + 1, tasks[..level + 1]),
+        highest,
+        after_interval(start, :queues, from, release + 1, rivals),
         tasks,
         level,
         release,
       )
     }
   } by {
-    interval_has_ways(start, :queues, from, release + 1, tasks[..level + 1])
+    if releases_at(task, release) {
+      unpreempted = after_interval(start, :queues, from, release + 1, rivals)
+      job = first_job_from(task, release)
+      prove release == task.offset + job * task.period
+      prove first_job_from(task, from) <= job < first_job_from(task, until)
+      prove bounds_job(
+        chances[job - first_job_from(task, from)].weight,
+        unpreempted,
+        tasks,
+        level,
+        release,
+      )
+      interval_has_ways(start, :queues, from, release + 1, rivals)
+      interval_has_ways(
+        unpreempted,
+        :preempts,
+        release + 1,
+        release + task.deadline,
+        tasks[..level],
+      )
+    }
   }
 }
 
@@ -391,15 +444,6 @@ pub proof fn covers_any_time(distribution: Distribution, outcomes: [Outcome], t:
 pub proof fn later_points_cover(points: [Point], later: [Point], outcomes: [Outcome]) {
   require covers(points, outcomes), every t: i128 { tail(later, t) >= tail(points, t) }
   claim covers(later, outcomes)
-}
-
-proof fn no_more_jobs(chances: [Chance], tasks: [Task], level: Int, now: Int, next: Int) {
-  require 0 <= level < tasks.size, bounds_every_job(chances, tasks, level, now), now <= next
-  require every time in now..next { not releases_at(tasks[level], time) }
-  claim bounds_every_job(chances, tasks, level, next)
-
-  task = tasks[level]
-  prove releases_at(task, task.offset + chances.size * task.period)
 }
 
 spec fn stays_bound(weight: Int, outcomes: [Outcome], t: Int) -> Bool {
