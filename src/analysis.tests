@@ -234,7 +234,8 @@ fn early_weight(usual: Time, rare: Time, rare_weight: Int, residue: Size) -> Int
   above = workload_of("task a period 10\n4 1\n6 1", 1).tasks
   bins = [Bin { time: usual, count: whole - rare_weight }, Bin { time: rare, count: rare_weight }]
   finish = Distribution.of(Histogram.of(bins) else panic("it has bins"))
-  early_bound(finish, residue, 0, 1_000_000, above, Headroom.under(above, 1_000_000))?.weight
+  job = Job { release: 0, due: 1_000_000, now: 0, finish, residue, unpreempted: proof_only([]) }
+  job.bound_given(Headroom.under(above, job.due) else panic("half is left"), above)?.weight
 }
 
 test early_weight {

@@ -69,34 +69,30 @@ pub fn warm_up(tasks: [Task], unit: Unit, cycle: Length, max_cycles: Size) -> Wa
   }
 }
 
-// What some tasks all but certainly leave for a job below them. It has no decay if that's nothing.
-pub type Headroom { decay: Decay? }
+// What some tasks all but certainly leave for a job below them.
+pub type Headroom { decay: Decay }
 
 pub spec fn Headroom.is_for(self, above: [Task]) -> Bool {
-  decay = @decay else return true
-  decay.shares.size == above.size and decay.shares.sum() <= grains and decay.allows(above)
+  @decay.shares.size == above.size and @decay.shares.sum() <= grains and @decay.allows(above)
 }
 
 // Says that the work in now..safe fits in what the tasks above all but certainly leave by `end`.
 pub spec fn Headroom.is_safe(self, above: [Task], now: Int, safe: Int, end: Int) -> Bool {
-  decay = @decay else return false
-  (safe - now) * grains + decay.one_job_each(above) + negligible_steps * decay.step
-    <= (grains - decay.shares.sum()) * (end - now)
+  (safe - now) * grains + @decay.one_job_each(above) + negligible_steps * @decay.step
+    <= (grains - @decay.shares.sum()) * (end - now)
 }
 
-// Plans for the jobs that have this deadline. It takes far longer than following a release does.
-pub fn Headroom.under(above: [Task], deadline: Length) -> Headroom {
-  claim result.is_for(above)
+// Plans for the jobs that have this deadline, or returns none if nothing is left for them. It takes
+// far longer than following a release does.
+pub fn Headroom.under(above: [Task], deadline: Length) -> Headroom? {
+  claim if result is some(headroom) { headroom.is_for(above) }
 
   // A slower decay wouldn't have the steps by the deadline.
   decays = proposed_decays(above, wide.bit_width(deadline))
-  best = decays.max_by(decay => decay.safe_work(above, deadline))
-  if best is some(decay) and decay.safe_work(above, deadline) > 0 {
-    if not decay.holds_for(above) { panic("the shares were proposed with a margin") }
-    return Headroom { decay }
-  }
-
-  Headroom { decay: none }
+  best = try decays.max_by(decay => decay.safe_work(above, deadline))
+  if best.safe_work(above, deadline) <= 0 { return none }
+  if not best.holds_for(above) { panic("the shares were proposed with a margin") }
+  Headroom { decay: best }
 }
 
 // If a job would finish by the time that this returns, but for the releases from `now` on, they
@@ -105,8 +101,7 @@ pub fn Headroom.latest_safe(self, above: [Task], now: Time, end: Time) -> Time {
   require now <= end
   claim result == now or @is_safe(above, now, result, end)
 
-  decay = @decay else return now
-  now + max(decay.safe_work(above, end - now), 0)
+  now + max(@decay.safe_work(above, end - now), 0)
 }
 
 // The ticks that the tasks leave spare in this time, less one more job of each and a margin.

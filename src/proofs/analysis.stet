@@ -489,47 +489,29 @@ proof fn interval_keeps_finished(
 }
 
 // A job can only be late if it's unfinished now, whatever is released from now on.
-proof fn stopping_early(
-  points: [Point],
-  outcomes: [Outcome],
-  from: Int,
-  now: Time,
-  due: Time,
-  tasks: [Task],
-) {
-  require from <= now <= due, covers(points, after_interval(outcomes, :preempts, from, now, tasks))
-  claim is_bound(tail(points, now), after_interval(outcomes, :preempts, from, due, tasks), due)
+proof fn stopping_early(job: Job, above: [Task]) {
+  require job.is_covered(above)
 
-  interval_keeps_finished(tail(points, now), outcomes, from, now, due, tasks)
-}
+  spec weight = tail(job.finish.points, job.now)
+  claim job.has_bound(weight, above)
 
-spec fn is_planned_for(headroom: Headroom?, above: [Task]) -> Bool {
-  planned = headroom else return true
-  planned.is_for(above)
+  interval_keeps_finished(weight, job.unpreempted, job.release + 1, job.now, job.due, above)
 }
 
 // Nor, but for one unit of weight, can it be late if it has the headroom.
-proof fn stopping_with_headroom(
-  finish: Distribution,
-  headroom: Headroom,
-  outcomes: [Outcome],
-  from: Int,
-  now: Time,
-  safe: Time,
-  due: Time,
-  above: [Task],
-) {
-  require headroom.is_for(above), headroom.is_safe(above, now, safe, due), 0 <= from <= now <= due
-  require covers(finish.points, after_interval(outcomes, :preempts, from, now, above))
+proof fn stopping_with_headroom(job: Job, headroom: Headroom, safe: Time, above: [Task]) {
+  require job.is_covered(above),
+    headroom.is_for(above),
+    headroom.is_safe(above, job.now, safe, job.due)
 
-  spec last = after_interval(outcomes, :preempts, from, due, above)
-  claim is_bound(tail(finish.points, safe) + 1, last, due)
+  spec weight = tail(job.finish.points, safe)
+  claim job.has_bound(weight + 1, above)
 
-  weight = tail(finish.points, safe)
-  if after_interval(outcomes, :preempts, from, now, above).size > 0 {
-    headroom_bounds_job(headroom, weight, outcomes, from, now, safe, due, above)
+  from = job.release + 1
+  if job.outcomes_at(job.now, above).size > 0 {
+    headroom_bounds_job(headroom, weight, job.unpreempted, from, job.now, safe, job.due, above)
   } else {
-    interval_keeps_finished(weight + 1, outcomes, from, now, due, above)
+    interval_keeps_finished(weight + 1, job.unpreempted, from, job.now, job.due, above)
   }
 }
 
@@ -623,21 +605,12 @@ proof fn interval_adds_at_most(
 
 // If the latest outcome and the worst of all that's released before `end` fit by then, every
 // outcome has finished by then, and none is late.
-proof fn worst_case_on_time(
-  finish: Distribution,
-  outcomes: [Outcome],
-  from: Int,
-  now: Time,
-  end: Time,
-  due: Time,
-  tasks: [Task],
-  times: [Time],
-) {
-  require from <= now <= end <= due, are_worst(times, tasks)
-  require covers(finish.points, after_interval(outcomes, :preempts, from, now, tasks))
-  require finish.latest() + work_between(now, end, tasks, times) <= end
-  claim is_bound(0, after_interval(outcomes, :preempts, from, due, tasks), due)
+proof fn worst_case_on_time(job: Job, end: Time, above: [Task], times: [Time]) {
+  require job.is_covered(above), job.now <= end <= job.due, are_worst(times, above)
+  require job.finish.latest() + work_between(job.now, end, above, times) <= end
+  claim job.has_bound(0, above)
 
-  interval_adds_at_most(outcomes, from, now, end, tasks, times, finish.latest())
-  interval_keeps_finished(0, outcomes, from, end, due, tasks)
+  from = job.release + 1
+  interval_adds_at_most(job.unpreempted, from, job.now, end, above, times, job.finish.latest())
+  interval_keeps_finished(0, job.unpreempted, from, end, job.due, above)
 }

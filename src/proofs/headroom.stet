@@ -134,26 +134,25 @@ pub proof fn headroom_bounds_job(
   spec last = after_interval(outcomes, :preempts, from, due, above)
   claim is_bound(weight + 1, last, due)
 
-  if headroom.decay is some(decay) {
-    gap = Gap { shift: 0, cut: weight, due, step: decay.step }
-    safe_is_near(so_far, now, safe, gap)
-    preempting_interval_stays_near(outcomes, from, now, due, safe * grains, gap, decay, above)
-    front = safe * grains + decay.allowed(above, due) - decay.allowed(above, now)
-    allowed_is_in_step(decay, above, now)
-    prove due * grains - front >= negligible_steps * decay.step
-    prove is_near_at(finished(), last, due, front, gap)
-    prove late_ways(finished(), weight, due) == weight
-    certainty_shrinks_to_a_unit()
-    close_is_bounded(
-      weight,
-      1,
-      ways_after(last, due),
-      all_ways(last),
-      due * grains - front,
-      decay.step,
-      weight,
-      1,
-      negligible_steps,
-    )
-  }
+  decay = headroom.decay
+  gap = Gap { shift: 0, cut: weight, due, step: decay.step }
+  safe_is_near(so_far, now, safe, gap)
+  preempting_interval_stays_near(outcomes, from, now, due, safe * grains, gap, decay, above)
+  front = safe * grains + decay.allowed(above, due) - decay.allowed(above, now)
+  allowed_is_in_step(decay, above, now)
+  prove due * grains - front >= negligible_steps * decay.step
+  prove is_near_at(finished(), last, due, front, gap)
+  prove late_ways(finished(), weight, due) == weight
+  certainty_shrinks_to_a_unit()
+  close_is_bounded(
+    weight,
+    1,
+    ways_after(last, due),
+    all_ways(last),
+    due * grains - front,
+    decay.step,
+    weight,
+    1,
+    negligible_steps,
+  )
 }
