@@ -21,7 +21,7 @@ limits src/main.stet
   only src/main, src/forever, src/report, src/response may use src/cycle.stet
   only src/analysis may use src/workload.Task.is_released_at, src/workload.Task.release_after
   only src/analysis, src/report, src/response may use src/workload.Task.release_of
-  only src/forever, src/verdict, src/report may use src/chance.Chance.rounded_up
+  only src/forever, src/verdict, src/report may use src/chance.Chance.rounded_up, src/chance.Bound.rounded_up
 
   // The analysis may not use the simulation's scheduling either.
   only src/main may use src/simulation.stet

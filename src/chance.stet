@@ -28,6 +28,8 @@ pub fn Chance.rounded_up(self) -> Chance {
   Chance { weight: @weight.round_up(step) }
 }
 
+pub fn Bound.rounded_up(self) -> Bound { Bound { ..self, chance: @chance.rounded_up() } }
+
 pub Chance is Shown {
   // Prints every digit, as in 0.0125 or, below a thousandth, 1.25e-7.
   fn text(self) -> Text {

@@ -31,13 +31,13 @@ import ./stretch { end_of, stretches_of }
 import ./workload { Length, Task, Workload }
 
 // A bound that hasn't settled is safe, but may be more than 1e-12 above the least that would be.
-pub data ForeverBound { chance: Chance, has_settled: Bool, is_merged: Bool }
+pub data ForeverBound { bound: Bound, has_settled: Bool }
 
 pub spec fn ForeverBound.is_right_for(self, tasks: [Task], level: Int) -> Bool {
   // No job of the task, however long the line has run, is likelier to be late.
-  bounds_for_ever(@chance.weight, tasks, level)
-    and (not is_overload(tasks[..level + 1]) or @chance.weight == whole)
-    and (fits_at_worst(tasks[..level + 1]) or @chance.weight > 0)
+  bounds_for_ever(@bound.chance.weight, tasks, level)
+    and (not is_overload(tasks[..level + 1]) or @bound.chance.weight == whole)
+    and (fits_at_worst(tasks[..level + 1]) or @bound.chance.weight > 0)
 }
 
 const max_jobs = 2_000_000
@@ -76,10 +76,10 @@ pub fn bounds(
   }
 
   claim result.size == workload.tasks.size
-  claim every level, bound in result { bound.is_right_for(workload.tasks, level) }
-  claim every level, bound in result {
+  claim every level, found in result { found.is_right_for(workload.tasks, level) }
+  claim every level, found in result {
     every job in span_bounds[level] {
-      if is_printed_as_1(job) { bound.has_settled }
+      if is_printed_as_1(job) { found.has_settled }
     }
   }
 
@@ -104,9 +104,7 @@ const certainty = Chance { weight: whole }
 
 fn is_printed_as_1(bound: Bound) -> Bool { bound.chance.rounded_up() == certainty }
 
-fn settled(bound: Bound) -> ForeverBound {
-  ForeverBound { chance: bound.chance, has_settled: true, is_merged: bound.is_merged }
-}
+fn settled(bound: Bound) -> ForeverBound { ForeverBound { bound, has_settled: true } }
 
 // The bound of a task whose worst case fits.
 fn repeating_bound(
@@ -166,16 +164,15 @@ fn steady_bound(
   effort: Size,
 ) -> ForeverBound {
   proved require level < tasks.size and covers_costs(costs, tasks)
-  claim bounds_for_ever(result.chance.weight, tasks, level) and result.chance.weight > 0
+  claim bounds_for_ever(result.bound.chance.weight, tasks, level) and result.bound.chance.weight > 0
 
   proof certainty_is_a_bound(tasks, level)
   rivals = tasks[..level + 1]
   start: Time = latest_offset(rivals)
   cycle: Length = cycle_of(rivals) else panic("it divides the cycle of all the tasks")
   unsettled = ForeverBound {
-    chance: certainty,
+    bound: Bound { chance: certainty, is_merged: has_merged_cost(costs, level) },
     has_settled: false,
-    is_merged: has_merged_cost(costs, level),
   }
 
   plan = affordable_warm_up(rivals, unit, costs, cycle, effort) else return unsettled
@@ -192,9 +189,8 @@ fn steady_bound(
   )
   proof lower_tasks_change_nothing(weight, tasks, level)
   ForeverBound {
-    chance: Chance { weight: Int(min(weight, whole)) },
+    bound: Bound { ..found, chance: Chance { weight: Int(min(weight, whole)) } },
     has_settled: max(backlog.cut - backlog.residue, 0) + plan.remainder.weight <= settled_excess,
-    is_merged: found.is_merged,
   }
 }
 

@@ -27,7 +27,7 @@ test "whether a full span is usable goes by the new running times, and it's in t
   ) fails :too_much_time
 }
 
-fn ForeverBound.float(self) -> F64 { F64(@chance.weight) / F64(whole) }
+fn ForeverBound.float(self) -> F64 { F64(@bound.chance.weight) / F64(whole) }
 
 // The bound of the last task, whose work has to carry over.
 fn steady_bound_of(
@@ -47,13 +47,13 @@ fn walking_limit(deadline: Int) -> Int { whole.ceil_div(Int(3).pow((deadline - 1
 test "a bound is within 1e-12 above a limit that's known, in any unit of time" {
   (deadline, scale) = (each(10, 20, 65, 130, 185), each(1, 1_000_000_007, whole / 500))
   found = steady_bound_of(walking_task(deadline, scale))
-  expect found.has_settled and 0 <= found.chance.weight - walking_limit(deadline) <= 1_000_000
+  expect found.has_settled and 0 <= found.bound.chance.weight - walking_limit(deadline) <= 1_000_000
 }
 
 test "a bound is safe wherever it has to stop, and says whether it has settled" {
   (deadline, cycles) = (each(10, 65), each(0, 30, 60, 120, 180, 250))
   found = steady_bound_of(walking_task(deadline), effort: cycles * (effort_per_job + 2))
-  excess = found.chance.weight - walking_limit(deadline)
+  excess = found.bound.chance.weight - walking_limit(deadline)
   expect excess >= 0 and (excess <= 1_000_000 or not found.has_settled)
   expect found.has_settled == (cycles >= if deadline == 10 { 200 } else { 150 })
   if cycles >= 60 { expect excess < whole / 1000 }
@@ -61,7 +61,7 @@ test "a bound is safe wherever it has to stop, and says whether it has settled" 
 
 test "a backlog that would run past the last Time is counted as late, and doesn't settle" {
   found = steady_bound_of(walking_task(deadline: 10, scale: whole / 100))
-  expect not found.has_settled and walking_limit(10) < found.chance.weight < whole / 2
+  expect not found.has_settled and walking_limit(10) < found.bound.chance.weight < whole / 2
 }
 
 // At a speed of 9999, it's a hair quicker than the walking task. The unit has 9999 ticks.
@@ -73,7 +73,7 @@ fn sped_up_walking_task(scale: Int) -> Text {
 test "the limit on a backlog is in the user's unit, however many ticks that is" {
   // A quicker walk can't be later, and one that's only a hair quicker is late just as often.
   found = steady_bound_of(sped_up_walking_task(whole / 2000), speed: 9999)
-  expect found.has_settled and 0 <= found.chance.weight - walking_limit(10) <= 1_000_000
+  expect found.has_settled and 0 <= found.bound.chance.weight - walking_limit(10) <= 1_000_000
 
   // Its long jobs take nearly three periods, so 25 of them can take the backlog past 1e18.
   period = each(whole / 5000, whole / 50)
@@ -83,7 +83,7 @@ test "the limit on a backlog is in the user's unit, however many ticks that is" 
 
 test "a deadline that's far out of reach still doesn't get 0" {
   found = steady_bound_of(walking_task(deadline: each(5010, 5_000_000_000_000_010)))
-  expect found.has_settled and 1 <= found.chance.weight <= 1_000_000
+  expect found.has_settled and 1 <= found.bound.chance.weight <= 1_000_000
 }
 
 test "a task that starts long after the others changes nothing in the long run" {
@@ -112,7 +112,7 @@ test "no job of a long run is riskier than the bound, which is tight if it has t
 
       // The floats' own errors are under 1e-12 of the chance.
       expect found.float() >= truth * (1.0 - 1e-12)
-      expect (found.chance.weight == 0) == (tiny.fits_at_worst(level) and truth == 0.0)
+      expect (found.bound.chance.weight == 0) == (tiny.fits_at_worst(level) and truth == 0.0)
       if limit == 2000 and (tiny.fits_at_worst(level) or tiny.mean_percent(level) <= 90) {
         expect found.has_settled and found.float() <= truth + 1e-12
       }

@@ -94,13 +94,17 @@ fn assess(take workload: Workload, options: Options) -> Report {
 
   // Every job in the span is reported, and none with less than its exact chance of being late.
   claim every level, verdict in result.verdicts {
-    bounds_every_job(verdict.bounds, (old workload).tasks, level, (old workload).span)
+    bounds_every_job(chances_of(verdict.bounds), (old workload).tasks, level, (old workload).span)
   }
 
   // If the worst case fits and the span isn't short, no later job is riskier than the worst in it.
   claim if fits_at_worst((old workload).tasks) and not has_short_span(old workload) {
     every level, verdict in result.verdicts {
-      bounds_for_ever(verdict.bounds[verdict.worst_job()].weight, (old workload).tasks, level)
+      bounds_for_ever(
+        verdict.bounds[verdict.worst_job()].chance.weight,
+        (old workload).tasks,
+        level,
+      )
     }
   }
 
@@ -111,8 +115,9 @@ fn assess(take workload: Workload, options: Options) -> Report {
 
   // A task with a printed bound of 1 in the span is never said not to have settled.
   claim every verdict in result.verdicts {
-    if verdict.forever is some(shown) and any bound in verdict.bounds { bound.weight == whole } {
-      shown.chance.weight == whole and shown.has_settled
+    if verdict.forever is some(shown)
+        and any bound in verdict.bounds { bound.chance.weight == whole } {
+      shown.bound.chance.weight == whole and shown.has_settled
     }
   }
 
@@ -137,23 +142,29 @@ fn assess(take workload: Workload, options: Options) -> Report {
   )
 
   prove every level, verdict in verdicts {
-    bounds_every_job(verdict.bounds, workload.tasks, level, workload.span)
+    bounds_every_job(chances_of(verdict.bounds), workload.tasks, level, workload.span)
   } by {
-    raising_bounds(chances_of(bounds[level]), verdict.bounds, workload.tasks, level, workload.span)
+    raising_bounds(
+      chances_of(bounds[level]),
+      chances_of(verdict.bounds),
+      workload.tasks,
+      level,
+      workload.span,
+    )
   }
 
   prove if fits_at_worst(workload.tasks) and not has_short_span(workload) {
     every level, verdict in verdicts {
-      bounds_for_ever(verdict.bounds[verdict.worst_job()].weight, workload.tasks, level)
+      bounds_for_ever(verdict.bounds[verdict.worst_job()].chance.weight, workload.tasks, level)
     }
   } by {
     prove every level, verdict in verdicts {
-      bounds_for_ever(verdict.bounds[verdict.worst_job()].weight, workload.tasks, level)
+      bounds_for_ever(verdict.bounds[verdict.worst_job()].chance.weight, workload.tasks, level)
     } by {
       fewer_tasks_fit(workload.tasks, level + 1)
       later_jobs_are_no_riskier(
-        verdict.bounds,
-        verdict.bounds[verdict.worst_job()].weight,
+        chances_of(verdict.bounds),
+        verdict.bounds[verdict.worst_job()].chance.weight,
         workload.tasks,
         workload.span,
         level,

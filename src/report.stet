@@ -45,7 +45,14 @@ fn Report.job_rows(self) -> List<List<Text>> {
     for job, bound in verdict.bounds {
       release = task.release_of(job) / @workload.unit
       due = release + task.deadline / @workload.unit
-      rows.push([task.name, "{job + 1}", "{release}", "{due}", "{bound}", @simulated(level, job)])
+      rows.push([
+        task.name,
+        "{job + 1}",
+        "{release}",
+        "{due}",
+        "{bound.chance}",
+        @simulated(level, job),
+      ])
     }
   }
 
@@ -64,7 +71,7 @@ spec fn Report.shows_job(self, row: [Text], level: Int, job: Int) -> Bool {
     and row[1] == signed_decimal(job + 1)
     and row[2] == signed_decimal(release)
     and row[3] == signed_decimal(release + task.deadline / unit)
-    and row[4] == @verdicts[level].bounds[job].text()
+    and row[4] == @verdicts[level].bounds[job].chance.text()
     and row[5] == share_of_runs(@late_runs[level][job], @runs)
 }
 
@@ -97,7 +104,7 @@ fn Report.task_row(self, level: Size) -> List<Text> {
   spec last = if @is_forever { 6 } else { 5 }
   claim result.size == last + 1 and result[0] == @workload.tasks[level].name
   claim result[1] == "{judged.bounds.size}"
-  claim if judged.forever is some(shown) { result[5] == "{shown.chance}" }
+  claim if judged.forever is some(shown) { result[5] == "{shown.bound.chance}" }
   claim (result[last] == "acceptable") == judged.is_acceptable
   claim (result[last] == "overloaded") == judged.is_overloaded
   claim judged.is_acceptable or judged.is_overloaded or result[last] == "over tolerance"
@@ -105,10 +112,10 @@ fn Report.task_row(self, level: Size) -> List<Text> {
   // The figures are all one job's, and no job of the task is riskier than they say.
   claim any worst, shown in judged.bounds {
     result[2] == "{worst + 1}"
-      and result[3] == "{shown}"
+      and result[3] == "{shown.chance}"
       and result[4] == share_of_runs(@late_runs[level][worst], @runs)
-      and (every bound in judged.bounds { bound.weight <= shown.weight })
-      and every bound in judged.bounds[..worst] { bound.weight < shown.weight }
+      and (every bound in judged.bounds { bound.chance.weight <= shown.chance.weight })
+      and every bound in judged.bounds[..worst] { bound.chance.weight < shown.chance.weight }
   }
 
   verdict = @verdicts[level]
@@ -117,11 +124,11 @@ fn Report.task_row(self, level: Size) -> List<Text> {
     @workload.tasks[level].name,
     "{verdict.bounds.size}",
     "{job + 1}",
-    "{verdict.bounds[job]}",
+    "{verdict.bounds[job].chance}",
     @simulated(level, job),
   ]
 
-  if verdict.forever is some(shown) { row.push("{shown.chance}") }
+  if verdict.forever is some(shown) { row.push("{shown.bound.chance}") }
   row.push(word_for(verdict))
   row
 }
@@ -223,14 +230,15 @@ fn Report.reason_for_more_points(self, level: Size) -> Str? {
   verdict = @verdicts[level]
   if verdict.is_acceptable or verdict.is_overloaded { return none }
   job = verdict.worst_job()
-  expected_late = F64(verdict.bounds[job].weight) / F64(whole) * F64(@runs)
+  expected_late = F64(verdict.bounds[job].chance.weight) / F64(whole) * F64(@runs)
 
   // The margin keeps luck from deciding it when there are few late runs.
   if expected_late > 2.0 * F64(@late_runs[level][job]) + 30.0 {
     return "is far above its simulation"
   }
 
-  if verdict.is_merged { "comes from merged points, so it may be loose" } else { none }
+  deciding = try verdict.deciding_bound()
+  if deciding.is_merged { "comes from merged points, so it may be loose" } else { none }
 }
 
 // Finds the first job that was late more often than its bound can explain.
@@ -242,14 +250,14 @@ pub fn Report.contradiction(self) -> (Size, Size)? {
   // A job that can't be late, and was, is never put down to luck.
   claim every level, verdict in @verdicts {
     every job, bound in verdict.bounds {
-      if bound.weight == 0 and @late_runs[level][job] > 0 { result is not none }
+      if bound.chance.weight == 0 and @late_runs[level][job] > 0 { result is not none }
     }
   }
 
   jobs = @verdicts.sum(verdict => verdict.bounds.size)
   for level, verdict in @verdicts {
     for job, bound in verdict.bounds {
-      if contradicts(bound, @late_runs[level][job], @runs, jobs) { return (level, job) }
+      if contradicts(bound.chance, @late_runs[level][job], @runs, jobs) { return (level, job) }
     }
   }
 
@@ -264,5 +272,5 @@ pub spec fn Report.is_contradicted(self) -> Bool {
 
 spec fn Report.is_contradicted_at(self, level: Int, job: Int) -> Bool {
   jobs = @verdicts.sum(verdict => verdict.bounds.size)
-  contradicts(@verdicts[level].bounds[job], @late_runs[level][job], @runs, jobs)
+  contradicts(@verdicts[level].bounds[job].chance, @late_runs[level][job], @runs, jobs)
 }

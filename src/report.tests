@@ -1,3 +1,4 @@
+import ./chance { Bound }
 import ./forever { ForeverBound }
 import ./helpers { read_chance, unmerged, workload_of }
 import ./task_file
@@ -115,8 +116,7 @@ test "there's no such advice for an acceptable task, or on too few runs to tell"
 test "an overloaded task gets no such advice, though a task above it still does" {
   var report = uneven_report()
   report.late_runs = [[0, 0, 0], [0, 0], [0, 0, 0]]
-  report.verdicts[2] =
-    Verdict.of(unmerged(report.verdicts[2].bounds), report.tolerance, is_overloaded: true)
+  report.verdicts[2] = Verdict.of(report.verdicts[2].bounds, report.tolerance, is_overloaded: true)
   expect report.conclusion().lines().filter(line => line.contains("--points"))
     == ["The bound of a is far above its simulation. Try more --points."]
 }
@@ -124,9 +124,10 @@ test "an overloaded task gets no such advice, though a task above it still does"
 test "the bounds that didn't settle are named in order, after the advice on points" {
   report = uneven_report()
   verdicts = List.filled_by(3, level => {
-    found = ForeverBound { chance: read_chance("1"), has_settled: level == 1, is_merged: false }
+    bound = Bound { chance: read_chance("1"), is_merged: false }
+    found = ForeverBound { bound, has_settled: level == 1 }
     Verdict.of(
-      unmerged(report.verdicts[level].bounds),
+      report.verdicts[level].bounds,
       report.tolerance,
       is_overloaded: false,
       forever: found,

@@ -4,16 +4,23 @@ import ./forever { ForeverBound }
 
 // The bounds are as they're printed, so a reader can check the verdict against them.
 pub type Verdict {
-  pub readonly bounds: List<Chance>,
+  pub readonly bounds: List<Bound>,
+  worst: Size?,  // the job that the task's row shows, and whose bound stands for the span's
   pub readonly forever: ForeverBound?,
   pub readonly is_overloaded: Bool,
   pub readonly is_acceptable: Bool,
-  pub readonly is_merged: Bool,  // of the forever bound, or else of the worst job's
 }
+  claim if @worst is some(job) { is_first_highest(@bounds, job) } else { @bounds.size == 0 }
   claim not (@is_overloaded and @is_acceptable)
   claim if @forever is some(shown) {
-    every bound in @bounds { bound.weight <= shown.chance.weight }
+    every bound in @bounds { bound.chance.weight <= shown.bound.chance.weight }
   }
+
+pub spec fn is_first_highest(bounds: [Bound], job: Int) -> Bool {
+  0 <= job < bounds.size
+    and (every bound in bounds { bound.chance.weight <= bounds[job].chance.weight })
+    and every bound in bounds[..job] { bound.chance.weight < bounds[job].chance.weight }
+}
 
 // With a forever bound, the task is judged by that, and not by the bounds in the span.
 pub fn Verdict.of(
@@ -24,13 +31,17 @@ pub fn Verdict.of(
 ) -> Verdict {
   // Every job is reported, and with no less than the chance that the analysis found.
   claim result.bounds.size == bounds.size
-  claim every job in 0..bounds.size { result.bounds[job].weight >= bounds[job].chance.weight }
-  claim every job in 0..bounds.size { result.bounds[job] == bounds[job].chance.rounded_up() }
+  claim every job in 0..bounds.size {
+    result.bounds[job].chance.weight >= bounds[job].chance.weight
+  }
+
+  claim every job in 0..bounds.size { result.bounds[job].chance == bounds[job].chance.rounded_up() }
 
   // The same goes for the forever bound.
   claim (result.forever is none) == (forever is none)
   claim if forever is some(found) and result.forever is some(shown) {
-    shown.chance.weight >= found.chance.weight and shown.has_settled == found.has_settled
+    shown.bound.chance.weight >= found.bound.chance.weight
+      and shown.has_settled == found.has_settled
   }
 
   claim result.is_overloaded == is_overloaded
@@ -41,45 +52,48 @@ pub fn Verdict.of(
     every bound in bounds { bound.chance.weight <= tolerance.weight }
   }
 
-  rounded = bounds.map(bound => Bound { ..bound, chance: bound.chance.rounded_up() })
-  worst = rounded.max_by(bound => bound.chance.weight)
-  shown = forever.map(found => as_shown(found, worst))
-  (is_within, is_merged) = match (shown, worst) {
-    (some(bound), _) => (bound.chance.weight <= tolerance.weight, bound.is_merged)
-    (none, some(bound)) => (bound.chance.weight <= tolerance.weight, bound.is_merged)
-    (none, none) => (false, false)
-  }
-
-  Verdict {
-    bounds: rounded.map(bound => bound.chance),
+  rounded = bounds.map(bound => bound.rounded_up())
+  worst = rounded.find_max_by(bound => bound.chance.weight)
+  shown = forever.map(found => as_shown(found, worst.map(job => rounded[job])))
+  var verdict = Verdict {
+    bounds: rounded,
+    worst,
     forever: shown,
     is_overloaded,
-    is_acceptable: is_within and not is_overloaded,
-    is_merged,
+    is_acceptable: false,
   }
+
+  if not is_overloaded and verdict.deciding_bound() is some(bound) {
+    verdict.is_acceptable = bound.chance.weight <= tolerance.weight
+  }
+
+  verdict
 }
 
+// A forever bound is never shown as less than a bound in the span.
 fn as_shown(forever: ForeverBound, worst_in_span: Bound?) -> ForeverBound {
-  chance = forever.chance.rounded_up()
-  if worst_in_span is some(worst) and worst.chance.weight > chance.weight {
-    return ForeverBound { ..forever, chance: worst.chance, is_merged: worst.is_merged }
+  bound = forever.bound.rounded_up()
+  if worst_in_span is some(worst) and worst.chance.weight > bound.chance.weight {
+    return ForeverBound { ..forever, bound: worst }
   }
 
-  ForeverBound { ..forever, chance }
+  ForeverBound { ..forever, bound }
+}
+
+// Returns the bound that's held against the tolerance, or none if the task has no bound at all.
+pub fn Verdict.deciding_bound(self) -> Bound? {
+  @forever?.bound else @worst.map(job => @bounds[job])
 }
 
 pub spec fn Verdict.is_within(self, tolerance: Chance) -> Bool {
-  if @forever is some(shown) { return shown.chance.weight <= tolerance.weight }
-  @bounds.size > 0 and every bound in @bounds { bound.weight <= tolerance.weight }
+  if @forever is some(shown) { return shown.bound.chance.weight <= tolerance.weight }
+  @bounds.size > 0 and every bound in @bounds { bound.chance.weight <= tolerance.weight }
 }
 
-// Returns the first of the jobs that have the highest bound.
 pub fn Verdict.worst_job(self) -> Size {
-  claim result < @bounds.size
-  claim every bound in @bounds { bound.weight <= @bounds[result].weight }
-  claim every bound in @bounds[..result] { bound.weight < @bounds[result].weight }
+  claim is_first_highest(@bounds, result)
 
-  @bounds.find_max_by(bound => bound.weight) else panic("each task has a job")
+  @worst else panic("each task has a job")
 }
 
 // If all the bounds are right, this is the most often that a report can say otherwise.

@@ -18,7 +18,7 @@ test "one job over the tolerance is enough, and a tie is within it" {
 test "an overloaded task isn't acceptable, whatever its bounds and the tolerance" {
   bounds = [read_chance(each("0", "0.5", "1"))]
   verdict = Verdict.of(unmerged(bounds), read_chance(each("0", "1")), is_overloaded: true)
-  expect verdict.is_overloaded and not verdict.is_acceptable and verdict.bounds == bounds
+  expect verdict.is_overloaded and not verdict.is_acceptable and verdict.bounds == unmerged(bounds)
 }
 
 test "the verdict goes by the printed bound" {
@@ -26,11 +26,15 @@ test "the verdict goes by the printed bound" {
   expect accepts(["0.33331"], "0.3334")
 }
 
+fn settled_at(figure: Str, is_merged: Bool) -> ForeverBound {
+  ForeverBound { bound: Bound { chance: read_chance(figure), is_merged }, has_settled: true }
+}
+
 fn judged_forever(in_span: Str, forever: Str, tolerance: Str, is_overloaded: Bool) -> (Text, Bool) {
-  found = ForeverBound { chance: read_chance(forever), has_settled: true, is_merged: false }
+  found = settled_at(forever, is_merged: false)
   verdict =
     Verdict.of(unmerged([read_chance(in_span)]), read_chance(tolerance), is_overloaded, found)
-  ("{(verdict.forever else panic("it has one")).chance}", verdict.is_acceptable)
+  ("{(verdict.forever else panic("it has one")).bound.chance}", verdict.is_acceptable)
 }
 
 test judged_forever {
@@ -54,14 +58,14 @@ test "a verdict comes from merged points just if the figure that decides it does
   })
 
   tolerance = read_chance("0")
-  expect Verdict.of(jobs, tolerance, false).is_merged == (merged == 1)
+  expect Verdict.of(jobs, tolerance, false).deciding_bound()?.is_merged == (merged == 1)
 
-  found = ForeverBound { chance: read_chance("0.3"), has_settled: true, is_merged: merged == 3 }
-  expect Verdict.of(jobs, tolerance, false, found).is_merged == (merged == 3)
+  found = settled_at("0.3", is_merged: merged == 3)
+  expect Verdict.of(jobs, tolerance, false, found).deciding_bound()?.is_merged == (merged == 3)
 
   // This one is raised to the worst job's bound.
-  lower = ForeverBound { ..found, chance: read_chance("0.2") }
-  expect Verdict.of(jobs, tolerance, false, lower).is_merged == (merged == 1)
+  lower = settled_at("0.2", is_merged: merged == 3)
+  expect Verdict.of(jobs, tolerance, false, lower).deciding_bound()?.is_merged == (merged == 1)
 }
 
 fn is_alarm(bound: Str, late_runs: Int, runs: Int, jobs: Int) -> Bool {
