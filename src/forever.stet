@@ -85,14 +85,14 @@ pub fn bounds(
 
   tasks = workload.tasks
   costs = costs_of(tasks, limit)
-  (overloads, fits) = (load.overloads(tasks), load.worst_case_fits(tasks))
   parallel.filled_by(tasks.size, level => {
     proof certainty_is_a_bound(tasks, level)
-    if overloads[level] {
+    fit = workload.fit_down_to(level)
+    if fit is :piles_up {
       settled(Bound { chance: certainty, is_merged: false })
     } else if span_bounds[level].first_where(job => is_printed_as_1(job)) is some(job) {
       settled(Bound { ..job, chance: certainty })
-    } else if fits[level] {
+    } else if fit is :fits {
       settled(repeating_bound(workload, span_bounds[level], costs, level, limit))
     } else {
       steady_bound(tasks, workload.unit, costs, level, limit, max_effort)

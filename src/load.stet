@@ -43,76 +43,59 @@ pub spec fn is_overload(tasks: [Task]) -> Bool {
   mean_share(tasks).work >= mean_share(tasks).time and not fits_at_worst(tasks)
 }
 
-// A share of the processor, of work / time.
-pub type Load { work: Integer, time: Integer }
+// How some tasks' work fits the processor.
+pub type Fit =
+  | fits          // even if every job takes its worst
+  | carries_over  // from cycle to cycle at worst, but is done on average
+  | piles_up      // without end, so the lowest of the tasks is overloaded
 
-spec fn Load.share(self) -> Share { Share { work: @work.value(), time: @time.value() } }
-
-pub fn Load.mean(tasks: [Task]) -> Load {
-  claim result.share() == mean_share(tasks)
-
-  var load = Load.idle()
-  for i, task in tasks {
-    invariant load.share() == mean_share(tasks[..i])
-
-    load.add_mean(task)
-  }
-
-  load
+pub spec fn fit_of(tasks: [Task]) -> Fit {
+  if is_overload(tasks) { return :piles_up }
+  if fits_at_worst(tasks) { :fits } else { :carries_over }
 }
 
-// The load if every job takes its worst time.
-pub fn Load.worst(tasks: [Task]) -> Load {
-  claim result.share() == worst_share(tasks)
-
-  var load = Load.idle()
-  for i, task in tasks {
-    invariant load.share() == worst_share(tasks[..i])
-
-    load.add_worst(task)
-  }
-
-  load
+// The loads of all the tasks, and for each task, how it and those above it fit.
+pub type Loads {
+  pub readonly mean: Load,
+  pub readonly worst: Load,  // if every job takes its worst time
+  pub readonly by_level: List<Fit>,
 }
 
-pub fn piles_up(mean: Load, worst: Load) -> Bool { mean.is_full() and worst.is_too_much() }
+pub spec fn Loads.are_of(self, tasks: [Task]) -> Bool {
+  @mean.share() == mean_share(tasks)
+    and @worst.share() == worst_share(tasks)
+    and @by_level.size == tasks.size
+    and every level, fit in @by_level { fit == fit_of(tasks[..level + 1]) }
+}
 
-// Says, for each task, whether the work of that task and those above it piles up.
-pub fn overloads(tasks: [Task]) -> List<Bool> {
-  claim result.size == tasks.size
-  claim every level, answer in result { answer == is_overload(tasks[..level + 1]) }
+pub fn Loads.of(tasks: [Task]) -> Loads {
+  claim result.are_of(tasks)
 
-  var mean = Load.idle(), worst = Load.idle(), answers = List<Bool>()
+  var mean = Load.idle(), worst = Load.idle(), by_level = List<Fit>()
   for i, task in tasks {
     invariant mean.share() == mean_share(tasks[..i]) and worst.share() == worst_share(tasks[..i])
 
     // Each task so far has its answer.
-    invariant answers.size == i
-    invariant every level, answer in answers { answer == is_overload(tasks[..level + 1]) }
+    invariant by_level.size == i
+    invariant every level, fit in by_level { fit == fit_of(tasks[..level + 1]) }
 
     mean.add_mean(task)
     worst.add_worst(task)
-    answers.push(piles_up(mean, worst))
+    by_level.push(fit_at(mean, worst))
   }
 
-  answers
+  Loads { mean, worst, by_level }
 }
 
-// Says, for each task, whether the worst load of that task and those above it is at most 100%.
-pub fn worst_case_fits(tasks: [Task]) -> List<Bool> {
-  claim result.size == tasks.size
-  claim every level, answer in result { answer == fits_at_worst(tasks[..level + 1]) }
-
-  var worst = Load.idle(), answers = List<Bool>()
-  for i, task in tasks {
-    invariant worst.share() == worst_share(tasks[..i]) and answers.size == i
-
-    worst.add_worst(task)
-    answers.push(not worst.is_too_much())
-  }
-
-  answers
+fn fit_at(mean: Load, worst: Load) -> Fit {
+  if not worst.is_too_much() { return :fits }
+  if mean.is_full() { :piles_up } else { :carries_over }
 }
+
+// A share of the processor, of work / time.
+pub type Load { work: Integer, time: Integer }
+
+spec fn Load.share(self) -> Share { Share { work: @work.value(), time: @time.value() } }
 
 fn Load.idle() -> Load {
   Load { work: Integer.from_int(0), time: Integer.from_int(1) }
@@ -137,7 +120,7 @@ fn Load.add(edit self, work: i128, time: Integer) {
 
 fn Load.is_full(self) -> Bool { @work.compare(@time) >= 0 }
 
-pub fn Load.is_too_much(self) -> Bool { @work.compare(@time) > 0 }
+fn Load.is_too_much(self) -> Bool { @work.compare(@time) > 0 }
 
 pub Load is Shown {
   fn text(self) -> Text {

@@ -1,6 +1,8 @@
 import ./task_file { parse }
 
-fn overloads_in(text: Str) -> List<Bool> { overloads(parse(text)) }
+fn overloads_in(text: Str) -> List<Bool> {
+  Loads.of(parse(text)).by_level.map(fit => fit is :piles_up)
+}
 
 test "the task that brings the mean load to exactly 100% is overloaded just if the times vary" {
   // In floats, ten tenths are under 1 and nine ninths are over it.
@@ -20,4 +22,9 @@ test "the least load on either side of 100% decides it" {
 test "a task that needs no time is overloaded only if those above it are" {
   expect overloads_in("task a period 5\n5 1\ntask b period 5\n0 1") == [false, false]
   expect overloads_in("task a period 5\n6 1\ntask b period 5\n0 1") == [true, true]
+}
+
+test "work fits up to a worst load of just 100%, and then carries over until it piles up" {
+  text = "task a period 10\n1 1\n10 1\ntask b period 10\n1 1\ntask c period 10\n3 1\n4 1"
+  expect Loads.of(parse(text)).by_level == [:fits, :carries_over, :piles_up]
 }

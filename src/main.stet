@@ -134,12 +134,11 @@ fn assess(take workload: Workload, options: Options) -> Report {
   }
 
   bounds = analysis.bounds(workload, options.points)
-  overloads = load.overloads(workload.tasks)
   lasting = if options.forever { forever.bounds(workload, bounds, options.points) } else { [] }
-  verdicts = List.filled_by(
-    bounds.size,
-    level => Verdict.of(bounds[level], options.tolerance, overloads[level], lasting.get(level)),
-  )
+  verdicts = List.filled_by(bounds.size, level => {
+    is_overloaded = workload.fit_down_to(level) is :piles_up
+    Verdict.of(bounds[level], options.tolerance, is_overloaded, lasting.get(level))
+  })
 
   prove every level, verdict in verdicts {
     bounds_every_job(chances_of(verdict.bounds), workload.tasks, level, workload.span)

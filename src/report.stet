@@ -3,7 +3,7 @@ import printf { replace_control_chars }
 import unicode
 import ./chance { Chance, whole }
 import ./cycle { full_span, has_short_span }
-import ./load { Load, fits_at_worst, is_overload, piles_up }
+import ./load { fits_at_worst, is_overload }
 import ./speed { measured_speed }
 import ./verdict { Verdict, contradicts }
 import ./workload { Workload }
@@ -156,9 +156,6 @@ pub fn Report.conclusion(self) -> Text {
     result.contains("Speed: {@workload.speed}% of the measured computer.\n")
   }
 
-  // The warning goes by the same exact loads as the verdicts.
-  claim every piles_up returned answer { answer == is_overload(@workload.tasks) }
-
   // No reason that later jobs may have worse odds is passed over in silence.
   claim if is_overload(@workload.tasks) { result.contains("Work piles up") }
   claim if not @is_forever and has_short_span(@workload) {
@@ -171,56 +168,95 @@ pub fn Report.conclusion(self) -> Text {
     result.contains("Work can carry over")
   }
 
-  (mean, worst) = (Load.mean(@workload.tasks), Load.worst(@workload.tasks))
+  var text = @speed_line()
+  text.add(@load_line())
+  text.add(@pile_up_warning())
+  text.add(@short_span_warning())
+  text.add(@carry_over_warning())
+  text.add(@simulation_line())
+  text.add(@advice_on_points())
+  text.add(@unsettled_lines())
+  text + @count_line()
+}
+
+// Each of these returns whole lines, or nothing if the report doesn't call for them.
+
+fn Report.speed_line(self) -> Text {
+  if @workload.speed == measured_speed { return "" }
+  "Speed: {@workload.speed}% of the measured computer.\n"
+}
+
+fn Report.load_line(self) -> Text {
+  loads = @workload.loads
+  "Load: {loads.mean} on average, and {loads.worst} if every job takes its worst.\n"
+}
+
+fn Report.pile_up_warning(self) -> Text {
+  // The warning goes by the same exact loads as the verdicts.
+  claim result.is_empty() == not is_overload(@workload.tasks)
+  claim result.is_empty() or result.contains("Work piles up")
+
+  if @workload.fit() is not :piles_up { return "" }
+  "Work piles up at this load, so a longer span would show worse odds.\n"
+}
+
+fn Report.short_span_warning(self) -> Text {
+  claim if not @is_forever and has_short_span(@workload) {
+    result.contains("The span is under two cycles")
+  }
+
+  if @is_forever or not has_short_span(@workload) { return "" }
+  warning = "The span is under two cycles, so later jobs may have worse odds."
+  span = full_span(@workload.tasks, @workload.unit) else return "{warning}\n"
+  "{warning} Try --span {span / @workload.unit}.\n"
+}
+
+fn Report.carry_over_warning(self) -> Text {
+  claim if not @is_forever and @workload.fit() is :carries_over {
+    result.contains("Work can carry over")
+  }
+
+  if @is_forever or @workload.fit() is not :carries_over { return "" }
+  "Work can carry over between cycles, so later jobs may have worse odds. Try --forever.\n"
+}
+
+fn Report.simulation_line(self) -> Text {
+  if @runs == 0 { return "" }
+  outcome = match @contradiction() {
+    none => "consistent with every bound"
+    some((level, job)) => "CONTRADICTING the bound of job {job + 1} of {@name_of(level)}"
+  }
+
+  "Simulation: {@runs.with_noun("run")}, {outcome}.\n"
+}
+
+fn Report.advice_on_points(self) -> Text {
   var text = ""
-  if @workload.speed != measured_speed {
-    text.add("Speed: {@workload.speed}% of the measured computer.\n")
-  }
-
-  text.add("Load: {mean} on average, and {worst} if every job takes its worst.\n")
-  if piles_up(mean, worst) {
-    text.add("Work piles up at this load, so a longer span would show worse odds.\n")
-  }
-
-  if not @is_forever and has_short_span(@workload) {
-    text.add("The span is under two cycles, so later jobs may have worse odds.")
-    if full_span(@workload.tasks, @workload.unit) is some(span) {
-      text.add(" Try --span {span / @workload.unit}.")
-    }
-
-    text.add("\n")
-  }
-
-  if not @is_forever and worst.is_too_much() and not piles_up(mean, worst) {
-    text.add("Work can carry over between cycles, so later jobs may have worse odds.")
-    text.add(" Try --forever.\n")
-  }
-
-  if @runs > 0 {
-    outcome = match @contradiction() {
-      none => "consistent with every bound"
-      some((level, job)) => "CONTRADICTING the bound of job {job + 1} of {@name_of(level)}"
-    }
-
-    text.add("Simulation: {@runs.with_noun("run")}, {outcome}.\n")
-  }
-
   for level in 0..@verdicts.size {
     if @reason_for_more_points(level) is some(reason) {
       text.add("The bound of {@name_of(level)} {reason}. Try more --points.\n")
     }
   }
 
+  text
+}
+
+fn Report.unsettled_lines(self) -> Text {
+  var text = ""
   for level, verdict in @verdicts {
     if verdict.forever is some(shown) and not shown.has_settled {
       text.add("The forever bound of {@name_of(level)} did not settle, so it may be loose.\n")
     }
   }
 
+  text
+}
+
+fn Report.count_line(self) -> Text {
   acceptable = @verdicts.count(verdict => verdict.is_acceptable)
   tasks = @verdicts.size.with_noun("task")
   heading = if @is_forever { "Acceptable forever" } else { "Acceptable" }
-  text + "{heading} at a tolerance of {@tolerance}: {acceptable} of {tasks}.\n"
+  "{heading} at a tolerance of {@tolerance}: {acceptable} of {tasks}.\n"
 }
 
 fn Report.name_of(self, level: Size) -> Text { replace_control_chars(@workload.tasks[level].name) }

@@ -1,6 +1,7 @@
 // Periodic tasks, and the span over which their jobs are judged.
 import ./exact { releases_at }
 import ./histogram { Histogram, Time, max_ticks, max_time }
+import ./load { Fit, Loads, fit_of }
 import ./speed { Speed, Unit, are_at_speed, at_speed, end_of_time, measured_speed }
 
 pub type Length = i128 where 1 <= it <= max_ticks
@@ -19,7 +20,10 @@ pub type Workload {
   pub readonly span: Length,
   pub readonly speed: Speed,
   pub readonly unit: Unit,
+  pub readonly loads: Loads,
 }
+  claim @loads.are_of(@tasks)
+
   // A task with no jobs would pass any tolerance.
   claim @tasks.size > 0 and every task in @tasks { task.offset < @span }
 
@@ -58,7 +62,22 @@ pub fn Workload.new(measured: [Task], span: Length, speed: Speed = measured_spee
     room -= work
   }
 
-  Workload { tasks, span: span * unit, speed, unit }
+  loads = Loads.of(tasks)
+  Workload { tasks, span: span * unit, speed, unit, loads }
+}
+
+// Says how a task and those above it fit the processor.
+pub fn Workload.fit_down_to(self, level: Size) -> Fit {
+  claim result == fit_of(@tasks[..level + 1])
+
+  @loads.by_level[level]
+}
+
+// Says how all the tasks do.
+pub fn Workload.fit(self) -> Fit {
+  claim result == fit_of(@tasks)
+
+  @fit_down_to(@tasks.size - 1)
 }
 
 // Counts the jobs that are released before `time`.
