@@ -16,10 +16,11 @@ import ./exact {
   finish_after, interval_has_ways, is_bound, job_keeps_ways_positive, job_ways, releases_at,
   runs_past, ways_after,
 }
-import ./histogram { Histogram, Time, max_ticks, runs_over }
+import ./histogram { Histogram, runs_over }
 import ./merge_plan { PointLimit }
 import ./response { finish_by, releases_before, work_at, work_between }
-import ./workload { Length, Task, Workload }
+import ./units { Length, Time, max_ticks }
+import ./workload { Task, Workload }
 
 // Each convolution rounds up to a unit of weight toward the worst case. If the worst case overloads
 // the processor, those units never come back, and left apart they would use up all the points. So

@@ -1,8 +1,8 @@
 // The inner loop: every sum of a time from one list and a time from another, with the product of
 // their weights. The products are exact, so nothing is rounded here.
 import ./distribution { Mass, Point, is_tidy, mass_tail, mass_total, tail, total }
-import ./histogram { Time }
 import ./merge_plan { PointLimit }
+import ./units { Time }
 import ./wide
 
 // The exact weight of the pairs whose sum is after t.

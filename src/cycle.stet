@@ -8,11 +8,11 @@ import ./exact {
   bounds_for_ever, bounds_lateness, interval_has_ways, is_bound, job_past, job_ways, one_more_bin,
   releases_at, ways_after,
 }
-import ./histogram { Bin, Histogram, Time }
+import ./histogram { Bin, Histogram }
 import ./load { fits_at_worst, worst_share }
-import ./speed { Unit, end_of_time }
+import ./units { Length, Time, Unit, end_of_time }
 import ./wide
-import ./workload { Length, Task, Workload }
+import ./workload { Task, Workload }
 
 pub spec fn is_cycle(cycle: Int, tasks: [Task]) -> Bool {
   cycle > 0 and every task in tasks { cycle % task.period == 0 }

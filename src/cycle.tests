@@ -1,7 +1,7 @@
 import ./analysis
-import ./histogram { max_time }
 import ./model { Tiny }
 import ./task_file { parse }
+import ./units { max_time }
 
 // Each task is a period and an offset.
 fn full_span_of(tasks: [(Int, Int)]) -> Length? {

@@ -26,10 +26,10 @@ import ./growth {
   growth_weakens, grown, no_growth, negligible_steps, one, plainly_under, rounded_growth,
   shrunk_certainty, stays_under, steps_per_fold,
 }
-import ./histogram { Bin, Histogram, Time }
-import ./speed { Unit }
+import ./histogram { Bin, Histogram }
+import ./units { Length, Time, Unit }
 import ./wide
-import ./workload { Length, Task }
+import ./workload { Task }
 
 // Time is measured here in grains, of which a tick has this many.
 const grains = 1 << 40

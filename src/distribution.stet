@@ -2,8 +2,9 @@
 // toward later times, so the chance of exceeding any limit can only grow.
 import ./chance { Chance, Weight, whole }
 import ./convolution { convolve, pairs_after }
-import ./histogram { Count, Histogram, Time, runs_over }
+import ./histogram { Count, Histogram, runs_over }
 import ./merge_plan { PointLimit, points_to_keep }
+import ./units { Time }
 
 pub data Point { time: Time, weight: Weight }
 

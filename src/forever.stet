@@ -22,13 +22,13 @@ import ./exact {
   after_interval, all_ways, bounds_every_job, bounds_for_ever, certainty_is_a_bound,
   lower_tasks_change_nothing,
 }
-import ./histogram { Time }
 import ./load { fits_at_worst, is_overload }
 import ./merge_plan { PointLimit }
 import ./response { releases_before, work_in }
-import ./speed { Speed, Unit, end_of_time }
+import ./speed { Speed }
 import ./stretch { end_of, stretches_of }
-import ./workload { Length, Task, Workload }
+import ./units { Length, Time, Unit, end_of_time }
+import ./workload { Task, Workload }
 
 // A bound that hasn't settled is safe, but may be more than 1e-12 above the least that would be.
 pub data ForeverBound { bound: Bound, has_settled: Bool }

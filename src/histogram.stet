@@ -1,12 +1,8 @@
 // Measured running times, as the user gives them.
+import ./units { Time }
 
-// In the user's unit, no time that's given or that a schedule reaches may be later than this.
-pub const max_time = 1_000_000_000_000_000_000
 pub const max_count = 1_000_000_000_000_000_000
-pub const max_ticks = 10_000 * i128(max_time)
 
-// A moment or a duration, in ticks. There's room for 10,000 of them in the user's unit.
-pub type Time = i128 where 0 <= it <= max_ticks
 pub type Count = Int where 1 <= it <= max_count
 
 // Says that `count` of the measured runs took `time`.

@@ -13,8 +13,9 @@ import ./report { Report }
 import ./simulation
 import ./speed { Speed, are_at_speed }
 import ./task_file
+import ./units { UserLength }
 import ./verdict { Verdict }
-import ./workload { Span, Workload }
+import ./workload { Workload }
 
 // Bounds each job's chance of missing its deadline, and checks the bounds by simulation.
 //
@@ -23,7 +24,7 @@ import ./workload { Span, Workload }
 // of its histogram.
 data Options {
   file: cli.FileOrDash,
-  span: Span?,                // judge the jobs released before this time; needed without --forever
+  span: UserLength?,          // judge the jobs released before this time; needed without --forever
   forever: Bool,              // judge each task by a bound on every job that it will ever release
   tolerance: Chance,          // the highest acceptable chance that a job is late, such as 1e-6
   speed: Speed = 100,         // the speed of the computer to try, against the measured one

@@ -5,6 +5,7 @@ import ./chance { Chance, whole }
 import ./cycle { full_span, has_short_span }
 import ./load { fits_at_worst, is_overload }
 import ./speed { measured_speed }
+import ./units { in_user_unit }
 import ./verdict { Verdict, contradicts }
 import ./workload { Workload }
 
@@ -43,8 +44,8 @@ fn Report.job_rows(self) -> List<List<Text>> {
   for level, verdict in @verdicts {
     task = @workload.tasks[level]
     for job, bound in verdict.bounds {
-      release = task.release_of(job) / @workload.unit
-      due = release + task.deadline / @workload.unit
+      release = in_user_unit(task.release_of(job), @workload.unit)
+      due = release + in_user_unit(task.deadline, @workload.unit)
       rows.push([
         task.name,
         "{job + 1}",
@@ -208,7 +209,7 @@ fn Report.short_span_warning(self) -> Text {
   if @is_forever or not has_short_span(@workload) { return "" }
   warning = "The span is under two cycles, so later jobs may have worse odds."
   span = full_span(@workload.tasks, @workload.unit) else return "{warning}\n"
-  "{warning} Try --span {span / @workload.unit}.\n"
+  "{warning} Try --span {in_user_unit(span, @workload.unit)}.\n"
 }
 
 fn Report.carry_over_warning(self) -> Text {

@@ -5,7 +5,7 @@ part proofs/response
 
 import ./cycle { cycle_of, latest_offset }
 import ./exact { releases_at }
-import ./histogram { Time, max_ticks }
+import ./units { Time, max_ticks }
 import ./workload { Task }
 
 // Returns a time by which the job has finished, or none if it's late. It would finish at

@@ -1,8 +1,9 @@
 // Runs the kernel many times, with costs that are drawn from the histograms' own counts.
 import parallel
 import random
-import ./histogram { Histogram, Time }
+import ./histogram { Histogram }
 import ./kernel
+import ./units { Time }
 import ./workload { Workload }
 
 // Returns a list for each task, with the number of runs in which each of its jobs was late. Each

@@ -2,7 +2,8 @@
 //
 // A new running time may be a fraction of the user's unit. Rounding it would describe some other
 // computer, so the unit is split into ticks that are fine enough to keep every time whole.
-import ./histogram { Bin, Time, max_time }
+import ./histogram { Bin }
+import ./units { Time, Unit, max_time }
 import ./wide
 import ./workload { Task }
 
@@ -10,12 +11,6 @@ import ./workload { Task }
 pub type Speed = Int where 1 <= it <= 10_000
 
 pub const measured_speed = 100
-
-// How many ticks the user's unit of time has.
-pub type Unit = Int where 1 <= it <= 10_000
-
-// Time 1e18 in the user's unit, as ticks.
-pub fn end_of_time(unit: Unit) -> Time { i128(max_time) * unit }
 
 // Says that the tasks are exactly the measured ones at this speed, in ticks.
 pub spec fn are_at_speed(tasks: [Task], measured: [Task], speed: Int, unit: Int) -> Bool {

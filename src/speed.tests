@@ -1,5 +1,5 @@
-import ./histogram { max_time }
 import ./task_file { parse }
+import ./units { max_time }
 
 test "new times that are whole give just the tasks of a file that was rescaled by hand" {
   (speed, short, long) = each((100, 8, 12), (200, 4, 6), (80, 10, 15), (1, 800, 1200))

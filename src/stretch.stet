@@ -18,9 +18,10 @@ import ./exact {
   Outcome, after_instant, after_interval, after_job, all_ways, branches, interval_has_ways,
   interval_keeps_ways_positive, is_bound, job_ways, ways_after,
 }
-import ./histogram { Bin, Time }
+import ./histogram { Bin }
 import ./merge_plan { PointLimit }
-import ./workload { Length, Task }
+import ./units { Length, Time }
+import ./workload { Task }
 
 // `work` is the total cost of the jobs that are released in from..until, if that's worth knowing.
 pub type Stretch { pub readonly from: Time, pub readonly until: Time, work: Queue? }

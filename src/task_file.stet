@@ -3,8 +3,9 @@
 //   task camera period 1000 deadline 800 offset 50
 //     120 9000   # 9000 of the measured runs took up to 120
 //     400 3
-import ./histogram { Bin, Histogram, Time, max_count, max_time }
-import ./workload { Length, Task }
+import ./histogram { Bin, Histogram, max_count }
+import ./units { Length, Time, max_time }
+import ./workload { Task }
 
 const max_number = min(max_time, max_count)
 

@@ -1,13 +1,9 @@
 // Periodic tasks, and the span over which their jobs are judged.
 import ./exact { releases_at }
-import ./histogram { Histogram, Time, max_ticks, max_time }
+import ./histogram { Histogram }
 import ./load { Fit, Loads, fit_of }
-import ./speed { Speed, Unit, are_at_speed, at_speed, end_of_time, measured_speed }
-
-pub type Length = i128 where 1 <= it <= max_ticks
-
-// A span as the user gives it.
-pub type Span = Int where 1 <= it <= max_time
+import ./speed { Speed, are_at_speed, at_speed, measured_speed }
+import ./units { Length, Time, Unit, end_of_time, max_ticks, max_time }
 
 // It releases a job at `offset`, and again after each `period`. A job is late if it finishes more
 // than `deadline` after its release.
