@@ -18,7 +18,7 @@ limits src/main.stet
   only src/analysis, src/convolution, src/forever, src/merge_plan, src/stretch may use src/distribution.stet
   only src/distribution may use src/convolution.stet, src/merge_plan.stet
   only src/analysis, src/forever may use src/response.stet
-  only src/main, src/forever, src/report, src/response may use src/cycle.stet
+  only src/main, src/forever, src/report, src/response, src/workload may use src/cycle.stet
   only src/analysis may use src/workload.Task.is_released_at, src/workload.Task.release_after
   only src/analysis, src/report, src/response may use src/workload.Task.release_of
   only src/forever, src/verdict, src/report may use src/chance.Chance.rounded_up, src/chance.Bound.rounded_up

@@ -100,7 +100,7 @@ test "a finer unit of time changes no figure, even with times near the limit" (t
     }
   })
 
-  fine = Workload.new(tasks, coarse.span * unit)
+  fine = Workload.new(tasks, tiny.span * unit)
   expect bounds(fine, 1000) == bounds(coarse, 1000)
   expect simulation.late_counts(fine, 20, 1) == simulation.late_counts(coarse, 20, 1)
 

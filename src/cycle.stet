@@ -42,7 +42,7 @@ pub fn latest_offset(tasks: [Task]) -> Time {
 
 // Once the tasks have all started, it takes one cycle for their backlog to build up, and another to
 // judge each job with that backlog. Returns the end of the second, or none if no span is that long.
-pub fn full_span(tasks: [Task], unit: Unit = 1) -> Length? {
+pub fn full_span(tasks: [Task], unit: Unit) -> Length? {
   claim if result is some(span) {
     cycle_of(tasks) is some(cycle) and spans_two(cycle, tasks, span)
   }

@@ -24,8 +24,7 @@ import ./exact {
 }
 import ./load { fits_at_worst, is_overload }
 import ./merge_plan { PointLimit }
-import ./response { releases_before, work_in }
-import ./speed { Speed }
+import ./response { work_in }
 import ./stretch { end_of, stretches_of }
 import ./units { Length, Time, Unit, end_of_time }
 import ./workload { Task, Workload }
@@ -40,32 +39,8 @@ pub spec fn ForeverBound.is_right_for(self, tasks: [Task], level: Int) -> Bool {
     and (fits_at_worst(tasks[..level + 1]) or @bound.chance.weight > 0)
 }
 
-const max_jobs = 2_000_000
-
-pub type LongCycle = too_much_time | too_many_jobs
-
-pub LongCycle is Shown {
-  fn text(self) -> Text {
-    excess = match self {
-      :too_much_time => "ends after time 1e18"
-      :too_many_jobs => "has over {max_jobs.with_commas()} jobs"
-    }
-
-    "the cycle is too long for --forever: the latest offset plus two cycles {excess}"
-  }
-}
-
-// Returns the latest offset plus two cycles, or fails if a span of that can't be analyzed.
-// The tasks are the measured ones, so it's in the user's unit.
-pub fn usable_full_span(tasks: [Task], speed: Speed) -> Length {
-  span = full_span(tasks) else fail LongCycle.too_much_time
-  jobs = tasks.sum(task => releases_before(task, span))
-  if jobs > max_jobs { fail LongCycle.too_many_jobs }
-  _ = Workload.new(tasks, span, speed)
-  span
-}
-
-// `span_bounds` has the bounds of each task's jobs in the span. The full span has to be usable.
+// `span_bounds` has the bounds of each task's jobs in the span. The workload has to come from
+// Workload.for_ever.
 pub fn bounds(
   workload: Workload,
   span_bounds: [List<Bound>],
@@ -120,7 +95,7 @@ fn repeating_bound(
   claim bounds_for_ever(result.chance.weight, workload.tasks, level)
 
   tasks = workload.tasks
-  full = full_span(tasks, workload.unit) else panic("the full span is usable")
+  full = full_span(tasks, workload.unit) else panic("Workload.for_ever has checked it")
   jobs = if workload.span >= full {
     copy in_span
   } else {

@@ -1,31 +1,7 @@
 import ./helpers { walking_task }
 import ./model { Tiny }
-import ./speed { at_speed }
+import ./speed { Speed, at_speed }
 import ./task_file { parse }
-
-test "a full span can have 2,000,000 jobs, and no more" {
-  expect usable_full_span(parse("task a period 1\n0 1\ntask b period 999999\n0 1"), 100)
-    == 1_999_998
-  expect usable_full_span(
-    parse("task a period 1\n0 1\ntask b period 999999 offset 1\n0 1"),
-    100,
-  ) fails :too_many_jobs
-}
-
-test "a full span that would be refused as a span isn't usable" {
-  expect usable_full_span(parse("task a period {whole / 2}\n1 1"), 100) fails :too_long
-  expect usable_full_span([], 100) fails :no_tasks
-}
-
-test "whether a full span is usable goes by the new running times, and it's in the user's unit" {
-  tasks = parse("task a period {whole / 10}\n{whole / 2} 1")
-  expect usable_full_span(tasks, 214) fails :too_long
-  expect usable_full_span(tasks, 215) == whole / 5
-  expect usable_full_span(
-    parse("task a period {whole / 2} offset 1\n1 1"),
-    9999,
-  ) fails :too_much_time
-}
 
 fn ForeverBound.float(self) -> F64 { F64(@bound.chance.weight) / F64(whole) }
 
@@ -104,7 +80,7 @@ test "no job of a long run is riskier than the bound, which is tight if it has t
     truth = tiny.highest_chance(level, if tiny.fits_at_worst(level) { 1000 } else { 12_000 })
     for limit in [2, 20, 2000] {
       found = if tiny.fits_at_worst(level) {
-        above = Workload.new(copy workload.tasks[..level + 1], workload.span)
+        above = Workload.new(copy workload.tasks[..level + 1], tiny.span)
         bounds(above, analysis.bounds(above, limit), limit)[level]
       } else {
         steady_bound(workload.tasks, 1, costs_of(workload.tasks, limit), level, limit, 1_000_000)

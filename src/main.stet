@@ -6,7 +6,7 @@ import ./analysis
 import ./chance { Chance, chances_of, whole }
 import ./cycle { full_span, has_short_span, later_jobs_are_no_riskier }
 import ./exact { bounds_every_job, bounds_for_ever, raising_bounds }
-import ./forever { usable_full_span }
+import ./forever
 import ./load { fewer_tasks_fit, fits_at_worst, is_overload }
 import ./merge_plan { PointLimit }
 import ./report { Report }
@@ -57,11 +57,7 @@ NotUtf8 is Shown {
 fn read_workload(options: Options) -> Workload {
   claim if succeeds { result.speed == options.speed }
   claim if succeeds and options.span is some(span) { result.span == span * result.unit }
-  claim if succeeds and options.span is none {
-    last task_file.parse returned tasks
-      and full_span(tasks) is some(full)
-      and result.span == full * result.unit
-  }
+  claim if succeeds and options.span is none { full_span(result.tasks, result.unit) == result.span }
 
   // No task is dropped or reordered on its way from the parser, and only its running times change.
   claim if succeeds {
@@ -77,12 +73,10 @@ fn read_workload(options: Options) -> Workload {
   input = io.reader_or_stdin(options.file.path()).read_all()
   text = input.utf8() else fail NotUtf8 {}
   tasks = task_file.parse(text)
-  full = if options.forever { usable_full_span(tasks, options.speed) } else { none }
-  Workload.new(
-    tasks,
-    options.span else full else panic("only --forever needs no span"),
-    options.speed,
-  )
+  match options.span {
+    some(span) if not options.forever => Workload.new(tasks, span, options.speed)
+    else => Workload.for_ever(tasks, options.span, options.speed)
+  }
 }
 
 fn assess(take workload: Workload, options: Options) -> Report {

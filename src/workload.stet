@@ -1,9 +1,10 @@
 // Periodic tasks, and the span over which their jobs are judged.
+import ./cycle { full_span }
 import ./exact { releases_at }
 import ./histogram { Histogram }
 import ./load { Fit, Loads, fit_of }
 import ./speed { Speed, are_at_speed, at_speed, measured_speed }
-import ./units { Length, Time, Unit, end_of_time, max_ticks, max_time }
+import ./units { Length, Time, Unit, UserLength, end_of_time, in_ticks, max_ticks, max_time }
 
 // It releases a job at `offset`, and again after each `period`. A job is late if it finishes more
 // than `deadline` after its release.
@@ -35,31 +36,77 @@ pub Unusable is Shown {
   }
 }
 
-// The measured tasks and the span are in the user's unit.
-pub fn Workload.new(measured: [Task], span: Length, speed: Speed = measured_speed) -> Workload {
-  // No task is dropped or changes its priority, and only the running times change.
-  claim if succeeds { result.speed == speed and result.span == span * result.unit }
-  claim if succeeds { are_at_speed(result.tasks, measured, speed, result.unit) }
-  claim if succeeds and speed == measured_speed { result.tasks == measured and result.unit == 1 }
+// With --forever, the most jobs that the full span may have.
+const max_jobs = 2_000_000
+
+pub type LongCycle = too_much_time | too_many_jobs
+
+pub LongCycle is Shown {
+  fn text(self) -> Text {
+    excess = match self {
+      :too_much_time => "ends after time 1e18"
+      :too_many_jobs => "has over {max_jobs.with_commas()} jobs"
+    }
+
+    "the cycle is too long for --forever: the latest offset plus two cycles {excess}"
+  }
+}
+
+pub fn Workload.new(measured: [Task], span: UserLength, speed: Speed = measured_speed) -> Workload {
+  claim if succeeds {
+    result.is_of(measured, speed) and result.span == span * result.unit
+  }
 
   (tasks, unit) = at_speed(measured, speed)
-  longest_deadline = tasks.map(task => task.deadline).max() else fail Unusable.no_tasks
-  if tasks.first_where(task => task.offset >= span * unit) is some(idle) {
+  Workload.checked(tasks, in_ticks(span, unit), speed, unit)
+}
+
+// The workload for --forever, whose span is the full span unless one is given.
+pub fn Workload.for_ever(measured: [Task], span: UserLength?, speed: Speed) -> Workload {
+  claim if succeeds { result.is_of(measured, speed) }
+  claim if succeeds and span is some(given) { result.span == given * result.unit }
+  claim if succeeds and span is none { full_span(result.tasks, result.unit) == result.span }
+
+  // A forever bound follows the full span, whatever the report's is. So the limits apply to both.
+  (tasks, unit) = at_speed(measured, speed)
+  full = full_span(tasks, unit) else fail LongCycle.too_much_time
+  if tasks.sum(task => i128(task.jobs_before(full))) > max_jobs { fail LongCycle.too_many_jobs }
+  if could_run_too_long(tasks, full, unit) { fail Unusable.too_long }
+  Workload.checked(tasks, span.map(given => in_ticks(given, unit)) else full, speed, unit)
+}
+
+// Says that no task is dropped or changes its priority, and only the running times change. On the
+// measured computer, nothing changes at all.
+pub spec fn Workload.is_of(self, measured: [Task], speed: Int) -> Bool {
+  @speed == speed
+    and are_at_speed(@tasks, measured, speed, @unit)
+    and (speed != measured_speed or (@tasks == measured and @unit == 1))
+}
+
+fn Workload.checked(take tasks: List<Task>, span: Length, speed: Speed, unit: Unit) -> Workload {
+  if tasks.is_empty() { fail Unusable.no_tasks }
+  if tasks.first_where(task => task.offset >= span) is some(idle) {
     fail Unusable.no_jobs(idle.name)
   }
 
-  // No job that's released after the horizon matters. Even if all those before it were released at
-  // the horizon, and took their worst time, they would have to finish by the end of time.
-  horizon = span * unit + longest_deadline
+  if could_run_too_long(tasks, span, unit) { fail Unusable.too_long }
+  loads = Loads.of(tasks)
+  Workload { tasks, span, speed, unit, loads }
+}
+
+// No job that's released after the horizon matters. Even if all those before it were released at
+// the horizon, and took their worst time, they would have to finish by the end of time.
+fn could_run_too_long(tasks: [Task], span: Length, unit: Unit) -> Bool {
+  longest_deadline = tasks.map(task => task.deadline).max() else return false
+  horizon = span + longest_deadline
   var room = end_of_time(unit) - horizon
   for task in tasks {
-    work = task.histogram.worst().checked_mul(task.jobs_before(horizon)) else fail Unusable.too_long
-    if work > room { fail Unusable.too_long }
+    work = task.histogram.worst().checked_mul(task.jobs_before(horizon)) else return true
+    if work > room { return true }
     room -= work
   }
 
-  loads = Loads.of(tasks)
-  Workload { tasks, span: span * unit, speed, unit, loads }
+  false
 }
 
 // Says how a task and those above it fit the processor.

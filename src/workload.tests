@@ -35,3 +35,31 @@ test "the most work that a file can ask for is refused at any speed" (speed: Spe
   tasks = parse("task a period 1 deadline {max_time}\n1 1\n{max_time} 1")
   expect Workload.new(tasks, max_time, speed) fails :too_long
 }
+
+fn full_workload(text: Str, speed: Speed = 100) -> Workload {
+  Workload.for_ever(parse(text), none, speed)
+}
+
+test "a full span can have 2,000,000 jobs, and no more" {
+  expect full_workload("task a period 1\n0 1\ntask b period 999999\n0 1").span == 1_999_998
+  expect full_workload(
+    "task a period 1\n0 1\ntask b period 999999 offset 1\n0 1"
+  ) fails :too_many_jobs
+}
+
+test "a full span that would be refused as a span isn't usable, even with a shorter one given" {
+  tasks = parse("task a period {max_time / 2}\n1 1")
+  expect Workload.new(tasks, 1) succeeds
+  for span in [none, some(UserLength(1))] {
+    expect Workload.for_ever(tasks, span, 100) fails :too_long
+    expect Workload.for_ever([], span, 100) fails :no_tasks
+  }
+}
+
+test "whether a full span is usable goes by the new running times, and its length doesn't" {
+  text = "task a period {max_time / 10}\n{max_time / 2} 1"
+  expect full_workload(text, 214) fails :too_long
+  workload = full_workload(text, 215)
+  expect workload.span == i128(max_time / 5) * workload.unit
+  expect full_workload("task a period {max_time / 2} offset 1\n1 1", 9999) fails :too_much_time
+}
