@@ -7,7 +7,7 @@ limits src/main.stet
   // The simulation is a second opinion, so it may not use the analysis's scheduling or rounding. It
   // may call nothing in src/ but its own code, so this covers helpers that are added later too. A
   // new module goes on this list, unless it's part of the simulation.
-  only src/analysis, src/chance, src/convolution, src/cycle, src/decay, src/distribution, src/exact, src/forever, src/growth, src/histogram, src/load, src/main, src/merge_plan, src/report, src/response, src/speed, src/stretch, src/task_file, src/units, src/verdict, src/wide, src/workload may use src/ except src/kernel.stet, src/workload.Task.jobs_before
+  only src/analysis, src/chance, src/convolution, src/cycle, src/decay, src/distribution, src/exact, src/forever, src/growth, src/histogram, src/load, src/main, src/measured, src/merge_plan, src/report, src/response, src/speed, src/stretch, src/task_file, src/units, src/verdict, src/wide, src/workload may use src/ except src/kernel.stet, src/workload.Task.jobs_before
 
   // The analysis's own code is kept to the modules that need it.
   only src/main, src/report, src/verdict may use src/forever.stet
@@ -29,4 +29,4 @@ limits src/main.stet
 
   // Both get their running times from the one workload, so nothing else may rescale them.
   only src/workload may use src/speed.at_speed
-  only src/speed may use src/histogram.Histogram.scaled
+  only src/speed may use src/histogram.Histogram.of

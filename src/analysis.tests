@@ -1,9 +1,10 @@
 import ./chance { whole }
-import ./histogram { Bin }
 import ./helpers { workload_of }
+import ./measured { MeasuredBin, MeasuredTask }
 import ./model { Tiny, jobs_of, lateness }
 import ./simulation
 import ./speed { Speed }
+import ./task_file { parse }
 
 fn chances(workload: Workload, limit: PointLimit) -> List<List<Chance>> {
   bounds(workload, limit).map(jobs => jobs.map(job => job.chance))
@@ -66,7 +67,7 @@ test "with too few points, no bound is below the exact chance" (tiny: Tiny) {
 }
 
 test "a faster computer never makes a job likelier to be late" (tiny: Tiny, a: Speed, b: Speed) {
-  tasks = tiny.workload().tasks
+  tasks = tiny.measured()
   slower = chances(Workload.new(tasks, tiny.span, min(a, b)), 2000)
   for level, found in chances(Workload.new(tasks, tiny.span, max(a, b)), 2000) {
     for job, chance in found {
@@ -89,15 +90,12 @@ test "a finer unit of time changes no figure, even with times near the limit" (t
   // A tiny workload's work ends by time 59, so these reach 59% of the limit.
   unit = 10_000_000_000_000_000
   coarse = tiny.workload()
-  tasks = coarse.tasks.map(task => {
-    bins = task.histogram.bins.map(bin => Bin { time: bin.time * unit, count: bin.count })
-    Task {
-      name: task.name,
-      period: task.period * unit,
-      deadline: task.deadline * unit,
-      offset: task.offset * unit,
-      histogram: Histogram.of(bins) else panic("it has bins"),
-    }
+  tasks = tiny.measured().map(task => MeasuredTask {
+    name: task.name,
+    period: task.period * unit,
+    deadline: task.deadline * unit,
+    offset: task.offset * unit,
+    bins: task.bins.map(bin => MeasuredBin { time: bin.time * unit, count: bin.count }),
   })
 
   fine = Workload.new(tasks, tiny.span * unit)
@@ -132,7 +130,7 @@ test "a distant deadline is quick over a long span, in which the worst case fall
 
 // The same tasks with one deadline for all. Each takes its longer cost once in a thousand runs, and
 // otherwise at most 1, so those above a task leave it time on average.
-fn Tiny.rarely_slow(self, deadline: Int) -> Workload {
+fn Tiny.rarely_slow(self, deadline: Int) -> Text {
   var text = ""
   for level, task in @tasks {
     worst = max(task.costs[0], task.costs[1])
@@ -140,7 +138,7 @@ fn Tiny.rarely_slow(self, deadline: Int) -> Workload {
     text.add("{min(worst, 1)} 999\n{worst} 1\n")
   }
 
-  workload_of(text, @span)
+  text
 }
 
 test "whatever the worst case's load, a distant deadline is quick, and 0 means never late" (
@@ -148,11 +146,11 @@ test "whatever the worst case's load, a distant deadline is quick, and 0 means n
 ) {
   // If the worst case ever lets a job finish, it does so by then: a task has at most 9 ticks of
   // work in the span, and those above it end up leaving no ticks free, or at least one in 42.
-  near = tiny.rarely_slow(800)
+  near = workload_of(tiny.rarely_slow(800), tiny.span)
   jobs = jobs_of(near)
   can_starve = lateness(jobs, jobs.map(job => Int(near.tasks[job.level].histogram.worst())))
 
-  far = tiny.rarely_slow(1_000_000_000_000_000)
+  far = workload_of(tiny.rarely_slow(1_000_000_000_000_000), tiny.span)
   (fine, worst_case) = (chances(far, 100), chances(far, 1))
   for i, job in jobs {
     if job.release >= tiny.span { continue }
@@ -175,12 +173,14 @@ test "a deadline that's far beyond a job's work and backlog is quick, however lo
 ) {
   // Two of these leave a third of the processor on average. At worst, they leave nothing or at
   // least one tick in 42.
-  above = tiny.rarely_slow(1).tasks.first_items(2)
-  can_starve = above.sum(task => 420 / task.period * task.histogram.worst()) >= 420
+  above = parse(tiny.rarely_slow(1)).first_items(2)
+  can_starve = tiny.tasks.first_items(2)
+      .sum(task => 420 / task.period * max(task.costs[0], task.costs[1]))
+    >= 420
 
   usual = if is_always_stalled { stall } else { 1 }
   text = "task log period 3 deadline 20000000000\n{usual} 999\n{stall} 1"
-  workload = Workload.new(above + workload_of(text, 1).tasks, tiny.span)
+  workload = Workload.new(above + parse(text), tiny.span)
   for chance in chances(workload, 100)[above.size] {
     expect if can_starve { 1 <= chance.weight <= 1000 } else { chance.weight == 0 }
   }
@@ -213,10 +213,10 @@ test "whether or not a job is followed to its end, its bound is just above its c
   work: Work,
 ) {
   // The deadline is distant under any of these periods.
-  above = tiny.workload().tasks.first_items(2)
-  below = workload_of("task log period 9 deadline 1400\n{work} 1", 1).tasks
-  weight = chances(Workload.new(above + below, 4), 4000)[above.size][0].weight
-  truth = plain_lateness(above, work, 1400) * F64(whole)
+  above = tiny.measured().first_items(2)
+  workload = Workload.new(above + parse("task log period 9 deadline 1400\n{work} 1"), 4)
+  weight = chances(workload, 4000)[above.size][0].weight
+  truth = plain_lateness(workload.tasks[..above.size], work, 1400) * F64(whole)
 
   // The floats' own errors are under 1e-12 of the chance, and each of up to 934 releases can add 8
   // units of weight.

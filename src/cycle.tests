@@ -1,12 +1,12 @@
 import ./analysis
+import ./helpers { tasks_of }
 import ./model { Tiny }
-import ./task_file { parse }
 import ./units { max_time }
 
 // Each task is a period and an offset.
 fn full_span_of(tasks: [(Int, Int)]) -> Length? {
   lines = List.filled_by(tasks.size, i => "task t{i} period {tasks[i].0} offset {tasks[i].1}\n0 1")
-  full_span(parse(lines.join("\n")), 1)
+  full_span(tasks_of(lines.join("\n")), 1)
 }
 
 test "the full span is the latest offset plus two cycles" {
@@ -33,16 +33,16 @@ test "a span is short just if it's under the full span" (tiny: Tiny) {
   while tasks.any(task => cycle % task.period != 0) { cycle += 1 }
   for task in tasks { needed = max(needed, task.offset + 2 * cycle) }
   expect full_span(tasks, 1) == needed
-  expect has_short_span(Workload.new(tasks, Int(needed) - 1))
-  expect not has_short_span(Workload.new(tasks, Int(needed)))
-  expect not has_short_span(Workload.new(tasks, Int(needed) + 1))
+  expect has_short_span(Workload.new(tiny.measured(), Int(needed) - 1))
+  expect not has_short_span(Workload.new(tiny.measured(), Int(needed)))
+  expect not has_short_span(Workload.new(tiny.measured(), Int(needed) + 1))
 }
 
 test "if the worst case fits, no job after the full span is riskier than all in it" (tiny: Tiny) {
   tasks = tiny.workload().tasks
   span = Int(full_span(tasks, 1) else panic("the periods are tiny"))
-  judged = analysis.bounds(Workload.new(tasks, span), 1000)
-  longer = analysis.bounds(Workload.new(tasks, 3 * span), 1000)
+  judged = analysis.bounds(Workload.new(tiny.measured(), span), 1000)
+  longer = analysis.bounds(Workload.new(tiny.measured(), 3 * span), 1000)
 
   // These bounds are exact but for 1e-17 for each release, and there are under 1,300 releases.
   rounding = 13_000

@@ -1,10 +1,9 @@
 import ./cycle { cycle_of }
-import ./helpers { walking_task }
+import ./helpers { tasks_of, walking_task }
 import ./model { Tiny }
-import ./task_file { parse }
 
 fn warm_up_for(text: Str, max_cycles: Size) -> WarmUp? {
-  tasks = parse(text)
+  tasks = tasks_of(text)
   warm_up(tasks, 1, cycle_of(tasks) else panic("it's short"), max_cycles)
 }
 
@@ -34,7 +33,7 @@ test "no shares fit a mean load of 100%, or one that's a hair under" {
 }
 
 test "the check refuses a share that's too small" {
-  task = parse(walking_task(deadline: 10))[0]
+  task = tasks_of(walking_task(deadline: 10))[0]
   step = i128(each(2000, 4096, 100_000))
   share = proposed_share(task, step) else panic("it fits")
   expect is_enough(share, task, step) and not is_enough(share - share / 100_000, task, step)

@@ -80,7 +80,7 @@ test "no job of a long run is riskier than the bound, which is tight if it has t
     truth = tiny.highest_chance(level, if tiny.fits_at_worst(level) { 1000 } else { 12_000 })
     for limit in [2, 20, 2000] {
       found = if tiny.fits_at_worst(level) {
-        above = Workload.new(copy workload.tasks[..level + 1], tiny.span)
+        above = Workload.new(tiny.measured()[..level + 1], tiny.span)
         bounds(above, analysis.bounds(above, limit), limit)[level]
       } else {
         steady_bound(workload.tasks, 1, costs_of(workload.tasks, limit), level, limit, 1_000_000)

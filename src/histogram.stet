@@ -1,4 +1,4 @@
-// Measured running times, as the user gives them.
+// A task's running times, in ticks of the computer that's being tried.
 import ./units { Time }
 
 pub const max_count = 1_000_000_000_000_000_000
@@ -25,18 +25,6 @@ pub fn Histogram.of(bins: [Bin]) -> Histogram? {
   }
 
   Histogram { bins: bins.sorted_by(bin => bin.time), total: try Count.of(total) }
-}
-
-// Multiplies each time by `factor`, and divides it by `divisor`, which has to leave it whole.
-pub fn Histogram.scaled(self, factor: Count, divisor: Count) -> Histogram {
-  proved require every bin in @bins { bin.time * factor % divisor == 0 }
-  claim result.total == @total and result.bins.size == @bins.size
-  claim every i, bin in result.bins {
-    bin.count == @bins[i].count and bin.time * divisor == @bins[i].time * factor
-  }
-
-  bins = @bins.map(bin => Bin { time: bin.time * factor / divisor, count: bin.count })
-  Histogram { bins, total: @total }
 }
 
 pub fn Histogram.worst(self) -> Time {

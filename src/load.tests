@@ -1,7 +1,7 @@
-import ./task_file { parse }
+import ./helpers { tasks_of }
 
 fn overloads_in(text: Str) -> List<Bool> {
-  Loads.of(parse(text)).by_level.map(fit => fit is :piles_up)
+  Loads.of(tasks_of(text)).by_level.map(fit => fit is :piles_up)
 }
 
 test "the task that brings the mean load to exactly 100% is overloaded just if the times vary" {
@@ -26,5 +26,5 @@ test "a task that needs no time is overloaded only if those above it are" {
 
 test "work fits up to a worst load of just 100%, and then carries over until it piles up" {
   text = "task a period 10\n1 1\n10 1\ntask b period 10\n1 1\ntask c period 10\n3 1\n4 1"
-  expect Loads.of(parse(text)).by_level == [:fits, :carries_over, :piles_up]
+  expect Loads.of(tasks_of(text)).by_level == [:fits, :carries_over, :piles_up]
 }

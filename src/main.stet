@@ -65,10 +65,8 @@ fn read_workload(options: Options) -> Workload {
       and are_at_speed(result.tasks, tasks, options.speed, result.unit)
   }
 
-  // On the measured computer, nothing changes at all.
-  claim if succeeds and options.speed == 100 {
-    last task_file.parse returned tasks and result.tasks == tasks and result.unit == 1
-  }
+  // On the measured computer, a tick is the user's unit, so no number changes at all.
+  claim if succeeds and options.speed == 100 { result.unit == 1 }
 
   input = io.reader_or_stdin(options.file.path()).read_all()
   text = input.utf8() else fail NotUtf8 {}

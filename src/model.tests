@@ -2,8 +2,8 @@
 // kernel are compared with. It moves one tick at a time, and finds chances by trying every
 // combination of costs.
 import ./chance { whole }
-import ./histogram { Bin, Histogram }
-import ./workload { Task, Workload }
+import ./measured { MeasuredBin, MeasuredTask }
+import ./workload { Workload }
 
 type Period = Int where 3 <= it <= 7
 type Deadline = Int where 1 <= it <= 7
@@ -23,15 +23,20 @@ pub data TinyTask {
 
 pub data Tiny { tasks: TinyTasks, span: Span }
 
-pub fn Tiny.workload(self) -> Workload {
-  tasks = @tasks.map(task => {
-    bins = [Bin { time: task.costs[0], count: task.odds }, Bin { time: task.costs[1], count: 1 }]
-    histogram = Histogram.of(bins) else panic("it has bins")
-    Task { name: "t", period: task.period, deadline: task.deadline, offset: task.offset, histogram }
+pub fn Tiny.measured(self) -> List<MeasuredTask> {
+  @tasks.map(task => MeasuredTask {
+    name: "t",
+    period: task.period,
+    deadline: task.deadline,
+    offset: task.offset,
+    bins: [
+      MeasuredBin { time: task.costs[0], count: task.odds },
+      MeasuredBin { time: task.costs[1], count: 1 },
+    ],
   })
-
-  Workload.new(tasks, @span)
 }
+
+pub fn Tiny.workload(self) -> Workload { Workload.new(@measured(), @span) }
 
 // The same tasks as a user would write them, named t0, t1 and t2.
 pub fn Tiny.file(self) -> Text {

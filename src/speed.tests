@@ -1,3 +1,4 @@
+import ./helpers { tasks_of }
 import ./task_file { parse }
 import ./units { max_time }
 
@@ -5,12 +6,12 @@ test "new times that are whole give just the tasks of a file that was rescaled b
   (speed, short, long) = each((100, 8, 12), (200, 4, 6), (80, 10, 15), (1, 800, 1200))
   heading = "task a period 20 deadline 10 offset 3"
   expect at_speed(parse("{heading}\n8 3\n12 1\n0 5"), speed)
-    == (parse("{heading}\n{short} 3\n{long} 1\n0 5"), 1)
+    == (tasks_of("{heading}\n{short} 3\n{long} 1\n0 5"), 1)
 }
 
 test "one time that isn't whole splits the unit for every task, and no more than it needs" {
   measured = parse("task a period 20 deadline 10 offset 3\n6 1\ntask b period 7\n9 2\n10 1")
-  ticks = parse("task a period 60 deadline 30 offset 9\n6 1\ntask b period 21\n9 2\n10 1")
+  ticks = tasks_of("task a period 60 deadline 30 offset 9\n6 1\ntask b period 21\n9 2\n10 1")
   expect at_speed(measured, 300) == (ticks, 3)
 }
 

@@ -1,8 +1,8 @@
 import ./analysis { costs_of }
 import ./chance { whole }
+import ./helpers { tasks_of }
 import ./histogram { Bin, Histogram }
 import ./model { Tiny }
-import ./task_file { parse }
 
 // Follows a cycle from time 3, both by stretches and job by job.
 fn both_ways(
@@ -41,7 +41,7 @@ test "stretches give the backlog that single jobs do, or a later one with too fe
 test "the merges of many small jobs move a long backlog far less" {
   // The backlog is spread evenly over four cycles, each of which has 360,000 of work on average.
   // A cost of only two bins would let the merged points fall into step with it, and hide the harm.
-  tasks = parse("task a period 1000\n1 1\n233 1\n761 1\n1013 1\n1523 1\n1869 1")
+  tasks = tasks_of("task a period 1000\n1 1\n233 1\n761 1\n1013 1\n1523 1\n1869 1")
   bins = List.filled_by(4000, i => Bin { time: 400_003 + 401 * i, count: 1 })
   busy_until = Distribution.of(Histogram.of(bins) else panic("it has bins"))
   (by_stretch, by_job) = both_ways(busy_until, tasks, 400_000, 2000)

@@ -3,9 +3,9 @@
 //   task camera period 1000 deadline 800 offset 50
 //     120 9000   # 9000 of the measured runs took up to 120
 //     400 3
-import ./histogram { Bin, Histogram, max_count }
-import ./units { Length, Time, max_time }
-import ./workload { Task }
+import ./histogram { max_count }
+import ./measured { MeasuredBin, MeasuredBins, MeasuredTask }
+import ./units { UserTime, max_time }
 
 const max_number = min(max_time, max_count)
 
@@ -18,9 +18,9 @@ pub Mistake is Shown {
 // A line's words, without its comment.
 data Line { number: Int, words: List<Str> }
 
-pub fn parse(text: Str) -> List<Task> {
+pub fn parse(text: Str) -> List<MeasuredTask> {
   lines = lines_with_words(text)
-  var tasks = List<Task>(), names = Set<Text>(), start: Size = 0
+  var tasks = List<MeasuredTask>(), names = Set<Text>(), start: Size = 0
   while start < lines.size {
     heading = lines[start]
     rest = lines[start + 1..]
@@ -52,9 +52,9 @@ fn lines_with_words(text: Str) -> List<Line> {
 
 type Property = period | deadline | offset
 
-fn parse_task(heading: Line, bin_lines: [Line]) -> Task {
+fn parse_task(heading: Line, bin_lines: [Line]) -> MeasuredTask {
   ["task", name, ..] = heading.words else fail heading.mistake("expected `task NAME period TIME`")
-  var given = Map<Property, Time>()
+  var given = Map<Property, UserTime>()
   for pair in heading.words[2..].chunks(2) {
     property = Property.from_name(pair[0])
       else fail heading.mistake("expected period, deadline or offset, but found {pair[0]}")
@@ -65,26 +65,26 @@ fn parse_task(heading: Line, bin_lines: [Line]) -> Task {
   }
 
   period = given.get(:period) else fail heading.mistake("{name} has no period")
-  Task {
+  MeasuredTask {
     name,
     period,
     deadline: given.get(:deadline) else period,
     offset: given.get(:offset) else 0,
-    histogram: parse_histogram(heading, bin_lines),
+    bins: parse_bins(heading, bin_lines),
   }
 }
 
-fn parse_histogram(heading: Line, lines: [Line]) -> Histogram {
-  var bins = List<Bin>()
+fn parse_bins(heading: Line, lines: [Line]) -> MeasuredBins {
+  var bins = List<MeasuredBin>()
   for line in lines {
     [time_digits, count_digits] =
       line.words else fail line.mistake("expected a running time and a count, or a new task")
     time = line.whole_number(time_digits, "a running time", 0)
     count = line.whole_number(count_digits, "a count", 0)
-    if count > 0 { bins.push(Bin { time, count }) }
+    if count > 0 { bins.push(MeasuredBin { time, count }) }
   }
 
-  Histogram.of(bins)
+  MeasuredBins.of(bins)
     else fail heading.mistake("the task's counts must add up to between 1 and 1e18")
 }
 

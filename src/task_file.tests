@@ -5,9 +5,9 @@ test "a file with every part of the format" {
     + "task b offset 4 deadline 50 period 20\n0 1"
   [a, b] = parse(text) else panic("expected two tasks")
   expect (a.name, a.period, a.deadline, a.offset) == ("a", 10, 10, 0)
-  expect a.histogram.bins == [Bin { time: 2, count: 9 }, Bin { time: 3, count: 1 }]
+  expect a.bins == [MeasuredBin { time: 3, count: 1 }, MeasuredBin { time: 2, count: 9 }]
   expect (b.name, b.period, b.deadline, b.offset) == ("b", 20, 50, 4)
-  expect b.histogram.bins == [Bin { time: 0, count: 1 }]
+  expect b.bins == [MeasuredBin { time: 0, count: 1 }]
 }
 
 fn complaint(text: Str) -> Text {
@@ -90,7 +90,7 @@ test "every task and every measured run is read as written, whatever the layout"
     expect task.deadline == (given.deadline else given.period)
     expect task.offset == (given.offset else 0)
     measured = given.bins.filter(((_, count)) => count > 0) + [(given.last, 1)]
-    expect task.histogram.bins.map(bin => (Int(bin.time), Int(bin.count))).sorted()
+    expect task.bins.map(bin => (Int(bin.time), Int(bin.count))).sorted()
       == measured.map(((time, count)) => (Int(time), Int(count))).sorted()
   }
 }

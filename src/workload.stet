@@ -3,6 +3,7 @@ import ./cycle { full_span }
 import ./exact { releases_at }
 import ./histogram { Histogram }
 import ./load { Fit, Loads, fit_of }
+import ./measured { MeasuredTask }
 import ./speed { Speed, are_at_speed, at_speed, measured_speed }
 import ./units { Length, Time, Unit, UserLength, end_of_time, in_ticks, max_ticks, max_time }
 
@@ -52,7 +53,11 @@ pub LongCycle is Shown {
   }
 }
 
-pub fn Workload.new(measured: [Task], span: UserLength, speed: Speed = measured_speed) -> Workload {
+pub fn Workload.new(
+  measured: [MeasuredTask],
+  span: UserLength,
+  speed: Speed = measured_speed,
+) -> Workload {
   claim if succeeds {
     result.is_of(measured, speed) and result.span == span * result.unit
   }
@@ -62,7 +67,7 @@ pub fn Workload.new(measured: [Task], span: UserLength, speed: Speed = measured_
 }
 
 // The workload for --forever, whose span is the full span unless one is given.
-pub fn Workload.for_ever(measured: [Task], span: UserLength?, speed: Speed) -> Workload {
+pub fn Workload.for_ever(measured: [MeasuredTask], span: UserLength?, speed: Speed) -> Workload {
   claim if succeeds { result.is_of(measured, speed) }
   claim if succeeds and span is some(given) { result.span == given * result.unit }
   claim if succeeds and span is none { full_span(result.tasks, result.unit) == result.span }
@@ -76,11 +81,11 @@ pub fn Workload.for_ever(measured: [Task], span: UserLength?, speed: Speed) -> W
 }
 
 // Says that no task is dropped or changes its priority, and only the running times change. On the
-// measured computer, nothing changes at all.
-pub spec fn Workload.is_of(self, measured: [Task], speed: Int) -> Bool {
+// measured computer, a tick is the user's unit, so no number changes at all.
+pub spec fn Workload.is_of(self, measured: [MeasuredTask], speed: Int) -> Bool {
   @speed == speed
     and are_at_speed(@tasks, measured, speed, @unit)
-    and (speed != measured_speed or (@tasks == measured and @unit == 1))
+    and (speed != measured_speed or @unit == 1)
 }
 
 fn Workload.checked(take tasks: List<Task>, span: Length, speed: Speed, unit: Unit) -> Workload {

@@ -1,7 +1,8 @@
+import ./helpers { tasks_of }
 import ./task_file { parse }
 
 test "a job that's released just as the span ends isn't in it" {
-  task = parse("task a period 10 offset 3\n1 1")[0]
+  task = tasks_of("task a period 10 offset 3\n1 1")[0]
   expect [0, 3, 4, 13, 14].map(time => task.jobs_before(time)) == [0, 0, 1, 1, 2]
   expect task.release_of(2) == 23
 }
