@@ -27,7 +27,7 @@ import ./growth {
   shrunk_certainty, stays_under, steps_per_fold,
 }
 import ./histogram { Bin, Histogram }
-import ./units { Length, Time, Unit }
+import ./units { Length, Time, Unit, max_time }
 import ./wide
 import ./workload { Task }
 
@@ -56,8 +56,7 @@ const enough_steps = 30 * steps_per_fold
 pub fn warm_up(tasks: [Task], unit: Unit, cycle: Length, max_cycles: Size) -> WarmUp? {
   claim if result is some(plan) { plan.is_for(tasks, cycle) and plan.remainder.weight > 0 }
 
-  // The slowest has far less than one fold in 1e18 of the user's unit.
-  decays = proposed_decays(tasks, 72 + (unit - 1).bit_width())
+  decays = proposed_decays(tasks, octaves_for(unit))
   needed = decays.filter_map(decay => decay.cycles_needed(tasks, cycle, max_cycles)).min()
   cycles = needed else max_cycles
   best = try decays.max_by(decay => decay.steps_after(cycles, tasks, cycle))
@@ -67,6 +66,16 @@ pub fn warm_up(tasks: [Task], unit: Unit, cycle: Length, max_cycles: Size) -> Wa
     remainder: shrunk_certainty(best.steps_after(cycles, tasks, cycle)),
     decay: proof_only(best),
   }
+}
+
+// The longer the running times, the slower a decay has to be for their shares to fit. So the
+// slowest that's tried has far less than one fold in the longest time that there can be.
+fn octaves_for(unit: Unit) -> Int {
+  to_a_tick = 5                        // from the fastest decay's 32 folds in a tick to one
+  to_a_unit = (unit - 1).bit_width()   // from a tick to the user's unit
+  to_the_limit = max_time.bit_width()  // from that unit to 1e18 of them
+  margin = 7                           // and then to under a hundredth of a fold
+  to_a_tick + to_a_unit + to_the_limit + margin
 }
 
 // What some tasks all but certainly leave for a job below them.
@@ -109,14 +118,23 @@ fn Decay.safe_work(self, tasks: [Task], time: Time) -> i128 {
   require @shares.size == tasks.size
   claim result * grains + @one_job_each(tasks) + negligible_steps * @step <= @spare() * time
 
-  var lead = i128(@spare()) * time - negligible_steps * @step
-  for i, task in tasks {
-    invariant lead == @spare() * time - negligible_steps * @step - @one_job_each(tasks[..i])
+  lead = i128(@spare()) * time - @allowance_for_one_job_each(tasks) - negligible_steps * @step
+  lead.floor_div(grains)
+}
 
-    lead -= i128(@shares[i]) * task.period
+// The grains that a job of each task is allowed, added up.
+fn Decay.allowance_for_one_job_each(self, tasks: [Task]) -> i128 {
+  require @shares.size == tasks.size
+  claim result == @one_job_each(tasks)
+
+  var total = i128(0)
+  for i, task in tasks {
+    invariant total == @one_job_each(tasks[..i])
+
+    total += i128(@shares[i]) * task.period
   }
 
-  lead.floor_div(grains)
+  total
 }
 
 // The grains of each tick that no task is allowed.
@@ -129,15 +147,7 @@ fn Decay.head_start(self, tasks: [Task]) -> i128 {
   claim result == @exact_head_start(tasks)
 
   level = tasks.size - 1
-  var lead = i128(@spare() + @shares[level]) * tasks[level].deadline
-  for i, task in tasks {
-    invariant lead
-      == (@spare() + @shares[level]) * tasks[level].deadline - @one_job_each(tasks[..i])
-
-    lead -= i128(@shares[i]) * task.period
-  }
-
-  lead
+  i128(@spare() + @shares[level]) * tasks[level].deadline - @allowance_for_one_job_each(tasks)
 }
 
 fn Decay.steps_after(self, cycles: Size, tasks: [Task], cycle: Length) -> i128 {
