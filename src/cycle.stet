@@ -9,7 +9,7 @@ import ./exact {
   releases_at, ways_after,
 }
 import ./histogram { Bin, Histogram }
-import ./load { fits_at_worst, worst_share }
+import ./load { fits_at_worst, worst_load }
 import ./units { Length, Time, Unit, end_of_time }
 import ./wide
 import ./workload { Task, Workload }
@@ -77,7 +77,7 @@ pub proof fn later_jobs_are_no_riskier(
   claim bounds_for_ever(weight, tasks, level)
 
   if cycle_of(tasks) is some(cycle) {
-    share_of_cycle(tasks[..level + 1], cycle)
+    load_over_cycle(tasks[..level + 1], cycle)
     task = tasks[level]
     prove every job: Int {
       if job >= 0 {

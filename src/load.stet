@@ -4,27 +4,27 @@ import big { Integer }
 import ./workload { Task }
 
 // A fraction of work / time, for claims.
-pub spec data Share { work: Int, time: Int }
+pub spec data ExactLoad { work: Int, time: Int }
 
-spec fn plus(share: Share, work: Int, time: Int) -> Share {
-  Share { work: share.work * time + share.time * work, time: share.time * time }
+spec fn plus(load: ExactLoad, work: Int, time: Int) -> ExactLoad {
+  ExactLoad { work: load.work * time + load.time * work, time: load.time * time }
 }
 
 // The sum of each task's mean running time over its period.
-pub spec fn mean_share(tasks: [Task]) -> Share {
-  last = tasks.last() else return Share { work: 0, time: 1 }
+pub spec fn mean_load(tasks: [Task]) -> ExactLoad {
+  last = tasks.last() else return ExactLoad { work: 0, time: 1 }
   work = last.histogram.bins.sum(bin => bin.time * bin.count)
-  plus(mean_share(tasks[..tasks.size - 1]), work, last.histogram.total * last.period)
+  plus(mean_load(tasks[..tasks.size - 1]), work, last.histogram.total * last.period)
 }
 
 // The sum of each task's worst running time over its period.
-pub spec fn worst_share(tasks: [Task]) -> Share {
-  last = tasks.last() else return Share { work: 0, time: 1 }
-  plus(worst_share(tasks[..tasks.size - 1]), last.histogram.worst(), last.period)
+pub spec fn worst_load(tasks: [Task]) -> ExactLoad {
+  last = tasks.last() else return ExactLoad { work: 0, time: 1 }
+  plus(worst_load(tasks[..tasks.size - 1]), last.histogram.worst(), last.period)
 }
 
 pub spec fn fits_at_worst(tasks: [Task]) -> Bool {
-  worst_share(tasks).work <= worst_share(tasks).time
+  worst_load(tasks).work <= worst_load(tasks).time
 }
 
 pub proof fn fewer_tasks_fit(tasks: [Task], count: Int) {
@@ -37,10 +37,10 @@ pub proof fn fewer_tasks_fit(tasks: [Task], count: Int) {
   }
 }
 
-proof fn time_is_positive(tasks: [Task]) { claim worst_share(tasks).time > 0 }
+proof fn time_is_positive(tasks: [Task]) { claim worst_load(tasks).time > 0 }
 
 pub spec fn is_overload(tasks: [Task]) -> Bool {
-  mean_share(tasks).work >= mean_share(tasks).time and not fits_at_worst(tasks)
+  mean_load(tasks).work >= mean_load(tasks).time and not fits_at_worst(tasks)
 }
 
 // How some tasks' work fits the processor.
@@ -62,8 +62,8 @@ pub type Loads {
 }
 
 pub spec fn Loads.are_of(self, tasks: [Task]) -> Bool {
-  @mean.share() == mean_share(tasks)
-    and @worst.share() == worst_share(tasks)
+  @mean.exact() == mean_load(tasks)
+    and @worst.exact() == worst_load(tasks)
     and @by_level.size == tasks.size
     and every level, fit in @by_level { fit == fit_of(tasks[..level + 1]) }
 }
@@ -73,7 +73,7 @@ pub fn Loads.of(tasks: [Task]) -> Loads {
 
   var mean = Load.idle(), worst = Load.idle(), by_level = List<Fit>()
   for i, task in tasks {
-    invariant mean.share() == mean_share(tasks[..i]) and worst.share() == worst_share(tasks[..i])
+    invariant mean.exact() == mean_load(tasks[..i]) and worst.exact() == worst_load(tasks[..i])
 
     // Each task so far has its answer.
     invariant by_level.size == i
@@ -95,7 +95,7 @@ fn fit_at(mean: Load, worst: Load) -> Fit {
 // A share of the processor, of work / time.
 pub type Load { work: Integer, time: Integer }
 
-spec fn Load.share(self) -> Share { Share { work: @work.value(), time: @time.value() } }
+spec fn Load.exact(self) -> ExactLoad { ExactLoad { work: @work.value(), time: @time.value() } }
 
 fn Load.idle() -> Load {
   Load { work: Integer.from_int(0), time: Integer.from_int(1) }
@@ -112,7 +112,7 @@ fn Load.add_worst(edit self, task: Task) {
 }
 
 fn Load.add(edit self, work: i128, time: Integer) {
-  claim @share() == plus((old self).share(), work, time.value())
+  claim @exact() == plus((old self).exact(), work, time.value())
 
   @work = @work.mul(time).add(@time.mul(Integer.from_i128(work)))
   @time = @time.mul(time)

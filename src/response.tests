@@ -55,19 +55,22 @@ test "periods whose cycle is too long for an Int are no trouble" {
   expect finish_by(far, 5, 0, above, [6_000_000_000, 6_000_000_000]) is none
 }
 
-type Shares = List<Share> where 3 <= it.size <= 4
-type Share = Int where 1_000_000 <= it <= 10_000_000
+type RunningTimes = List<RunningTime> where 3 <= it.size <= 4
+type RunningTime = Int where 1_000_000 <= it <= 10_000_000
 
-test "a load at or very near 100% is quick, however long its cycle" (shares: Shares, work: Share) {
+test "a load at or very near 100% is quick, however long its cycle" (
+  costs: RunningTimes,
+  work: RunningTime,
+) {
   // The tasks take equal parts of the processor, until the first one's period is nudged.
   nudge = each(-1, 0, 1)
   var text = ""
-  for i, share in shares {
-    text.add("task t{i} period {share * shares.size + if i == 0 { nudge } else { 0 }}\n1 1\n")
+  for i, cost in costs {
+    text.add("task t{i} period {cost * costs.size + if i == 0 { nudge } else { 0 }}\n1 1\n")
   }
 
   above = workload_of(text, 1).tasks
-  times = shares.map(share => Time(share))
+  times = costs.map(cost => Time(cost))
 
   // A longer period leaves at least one tick in 2e8, which is plenty.
   expect (finish_by(far, work, 0, above, times) is not none) == (nudge > 0)

@@ -112,7 +112,7 @@ proof fn cost_goes_further(
 }
 
 // The outcomes that a job of this cost takes past t.
-spec fn ways_past(outcomes: [Outcome], arrival: Arrival, now: Int, cost: Int, t: Int) -> Int {
+spec fn ways_taken_past(outcomes: [Outcome], arrival: Arrival, now: Int, cost: Int, t: Int) -> Int {
   outcomes.sum(outcome => if finish_after(outcome.finish, arrival, now, cost) > t {
     outcome.ways
   } else {
@@ -142,7 +142,7 @@ proof fn one_cost(
 ) {
   require is_ready(points, outcomes, now), first_delayed(arrival, now) <= t <= i128.max_value()
   claim tail(points, max(t - cost, first_delayed(arrival, now) - 1)) * all_ways(outcomes)
-    >= whole * ways_past(outcomes, arrival, now, cost, t)
+    >= whole * ways_taken_past(outcomes, arrival, now, cost, t)
 }
 
 proof fn each_cost(
@@ -157,7 +157,8 @@ proof fn each_cost(
   claim costs.sum(
     cost => cost.weight * tail(points, max(t - cost.time, first_delayed(arrival, now) - 1))
   ) * all_ways(outcomes)
-    >= whole * costs.sum(cost => cost.weight * ways_past(outcomes, arrival, now, cost.time, t))
+    >= whole
+      * costs.sum(cost => cost.weight * ways_taken_past(outcomes, arrival, now, cost.time, t))
 
   if costs.last() is some(last) {
     each_cost(points, outcomes, arrival, now, costs[..costs.size - 1], t)
@@ -179,11 +180,11 @@ spec fn cell(outcome: Outcome, arrival: Arrival, now: Int, cost: Point, t: Int) 
 }
 
 proof fn swap_sums(outcomes: [Outcome], arrival: Arrival, now: Int, costs: [Point], t: Int) {
-  claim costs.sum(cost => cost.weight * ways_past(outcomes, arrival, now, cost.time, t))
+  claim costs.sum(cost => cost.weight * ways_taken_past(outcomes, arrival, now, cost.time, t))
     == outcomes.sum(outcome => outcome.ways * weight_past(outcome.finish, arrival, now, costs, t))
 
   prove every cost in costs {
-    cost.weight * ways_past(outcomes, arrival, now, cost.time, t)
+    cost.weight * ways_taken_past(outcomes, arrival, now, cost.time, t)
       == outcomes.sum(outcome => cell(outcome, arrival, now, cost, t))
   } by {
     sum_scaled(
@@ -218,7 +219,7 @@ proof fn swap_sums(outcomes: [Outcome], arrival: Arrival, now: Int, costs: [Poin
     costs,
     outcomes,
     (cost, outcome) => cell(outcome, arrival, now, cost, t),
-    cost => cost.weight * ways_past(outcomes, arrival, now, cost.time, t),
+    cost => cost.weight * ways_taken_past(outcomes, arrival, now, cost.time, t),
     outcome => outcome.ways * weight_past(outcome.finish, arrival, now, costs, t),
   )
 }

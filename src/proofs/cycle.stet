@@ -22,12 +22,12 @@ spec fn cycle_work(tasks: [Task], cycle: Int) -> Int {
   cycle_work(tasks[..tasks.size - 1], cycle) + cycle / last.period * last.histogram.worst()
 }
 
-proof fn share_of_cycle(tasks: [Task], cycle: Int) {
+proof fn load_over_cycle(tasks: [Task], cycle: Int) {
   require is_cycle(cycle, tasks)
-  claim worst_share(tasks).time > 0
-  claim worst_share(tasks).work * cycle == cycle_work(tasks, cycle) * worst_share(tasks).time
+  claim worst_load(tasks).time > 0
+  claim worst_load(tasks).work * cycle == cycle_work(tasks, cycle) * worst_load(tasks).time
 
-  if tasks.last() is some(last) { share_of_cycle(tasks[..tasks.size - 1], cycle) }
+  if tasks.last() is some(last) { load_over_cycle(tasks[..tasks.size - 1], cycle) }
 }
 
 proof fn releases_in_cycle(task: Task, cycle: Int, time: Int) {
