@@ -7,13 +7,15 @@ limits src/main.stet
   // The simulation is a second opinion, so it may not use the analysis's scheduling or rounding. It
   // may call nothing in src/ but its own code, so this covers helpers that are added later too. A
   // new module goes on this list, unless it's part of the simulation.
-  only src/analysis, src/chance, src/convolution, src/cycle, src/decay, src/distribution, src/exact, src/forever, src/growth, src/histogram, src/load, src/main, src/measured, src/merge_plan, src/report, src/response, src/speed, src/stretch, src/task_file, src/units, src/verdict, src/wide, src/workload may use src/ except src/kernel.stet, src/workload.Task.jobs_before
+  only src/analysis, src/chance, src/convolution, src/cycle, src/decay, src/distribution, src/exact, src/forever, src/growth, src/headroom, src/histogram, src/load, src/main, src/measured, src/merge_plan, src/report, src/response, src/speed, src/stretch, src/task_file, src/units, src/verdict, src/warm_up, src/wide, src/workload may use src/ except src/kernel.stet, src/workload.Task.jobs_before
 
   // The analysis's own code is kept to the modules that need it.
   only src/main, src/report, src/verdict may use src/forever.stet
   only src/forever may use src/stretch.stet
-  only src/analysis, src/forever may use src/decay.stet
-  only src/decay may use src/growth.stet
+  only src/analysis may use src/headroom.stet
+  only src/forever may use src/warm_up.stet
+  only src/headroom, src/warm_up may use src/decay.stet
+  only src/decay, src/headroom, src/warm_up may use src/growth.stet
   only src/main, src/forever, src/stretch may use src/analysis.stet
   only src/analysis, src/convolution, src/forever, src/merge_plan, src/stretch may use src/distribution.stet
   only src/distribution may use src/convolution.stet, src/merge_plan.stet

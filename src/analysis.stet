@@ -9,13 +9,13 @@ part judge, proofs/analysis, proofs/judge
 
 import parallel
 import ./chance { Bound, Chance, chances_of, whole }
-import ./decay { Headroom, headroom_bounds_job }
 import ./distribution { Distribution, Point, keeps_tail, tail, total }
 import ./exact {
   Arrival, Outcome, after_instant, after_interval, after_job, all_ways, backlog, bounds_every_job,
   finish_after, interval_has_ways, is_bound, job_keeps_ways_positive, job_ways, releases_at,
   runs_past, ways_after,
 }
+import ./headroom { Headroom, headroom_bounds_job }
 import ./histogram { Histogram, runs_over }
 import ./merge_plan { PointLimit }
 import ./response { finish_by, releases_before, work_at, work_between }

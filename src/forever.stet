@@ -13,10 +13,7 @@ import ./analysis {
 }
 import ./chance { Bound, Chance, chances_of, whole }
 import ./cycle { cycle_of, full_span, later_jobs_are_no_riskier, latest_offset }
-import ./decay {
-  Setting, WarmUp, late_ways, later_model_tracks, tracking_bounds_all, tracking_goes_on,
-  tracks_at_first, warm_up,
-}
+import ./decay { late_ways }
 import ./distribution { Distribution, tail }
 import ./exact {
   after_interval, all_ways, bounds_every_job, bounds_for_ever, certainty_is_a_bound,
@@ -27,6 +24,9 @@ import ./merge_plan { PointLimit }
 import ./response { work_in }
 import ./stretch { end_of, stretches_of }
 import ./units { Length, Time, Unit, end_of_time }
+import ./warm_up {
+  Setting, WarmUp, later_model_tracks, tracking_bounds_all, tracking_goes_on, tracks_at_first,
+}
 import ./workload { Task, Workload }
 
 // A bound that hasn't settled is safe, but may be more than 1e-12 above the least that would be.
@@ -259,10 +259,10 @@ fn affordable_warm_up(
     cycle_effort += Int(cycle / rival.period) * (effort_per_job + costs[i].points.size)
   }
 
-  plan = try warm_up(rivals, unit, cycle, max(effort / cycle_effort, min_cycles))
+  plan = try WarmUp.planned(rivals, unit, cycle, max(effort / cycle_effort, min_cycles))
   if plan.remainder.weight <= settled_excess { return plan }
 
   // It won't settle, so the time is only spent if that takes off nearly all of the remainder.
-  at_once = try warm_up(rivals, unit, cycle, 0)
+  at_once = try WarmUp.planned(rivals, unit, cycle, 0)
   if plan.remainder.weight <= at_once.remainder.weight / 100 { plan } else { at_once }
 }

@@ -1,10 +1,8 @@
-// Why the remainder bounds all that came before the warm-up.
+// Why the backlog is seldom much later than the tasks' allowances would make it.
 //
 // The `front` is when the work would finish, in grains, if each job took just its allowance. In any
 // run, the chance of finishing after t shrinks by a step for each `step` grains that t is past the
-// front. The same then holds for how much likelier the real line is to finish after t than a model
-// that started later. But between those two, idle time no longer holds the front back, so it falls
-// further behind the clock with each cycle.
+// front.
 part of decay
 
 spec fn is_rare(part: Int, all: Int, lateness: Int, step: Int) -> Bool {
@@ -20,39 +18,25 @@ spec fn total_growth(bins: [Bin], allowance: Int, step: Int) -> Int {
   bins.sum(bin => overrun_growth(bin, allowance, step) * bin.count)
 }
 
-spec fn allows(allowance: Int, histogram: Histogram, step: Int) -> Bool {
+pub spec fn is_enough_for(allowance: Int, histogram: Histogram, step: Int) -> Bool {
   step > 0 and total_growth(histogram.bins, allowance, step) <= one * histogram.total
 }
 
-spec fn Decay.share(self, i: Int) -> Int {
+pub spec fn Decay.share(self, i: Int) -> Int {
   claim result >= 0
 
   if 0 <= i < @shares.size { @shares[i] } else { 0 }
 }
 
-spec fn Decay.allows(self, tasks: [Task]) -> Bool {
-  tasks.size <= @shares.size
-    and every i, task in tasks { allows(@share(i) * task.period, task.histogram, @step) }
+pub spec fn Decay.allows(self, tasks: [Task]) -> Bool {
+  tasks.size <= @shares.size and every i, task in tasks {
+    is_enough_for(@share(i) * task.period, task.histogram, @step)
+  }
 }
 
-spec fn Decay.one_job_each(self, tasks: [Task]) -> Int {
+pub spec fn Decay.one_job_each(self, tasks: [Task]) -> Int {
   last = tasks.last() else return 0
   @one_job_each(tasks[..tasks.size - 1]) + @share(tasks.size - 1) * last.period
-}
-
-spec fn Decay.exact_head_start(self, tasks: [Task]) -> Int {
-  last = tasks.last() else return 0
-  (grains - @shares.sum() + @share(tasks.size - 1)) * last.deadline - @one_job_each(tasks)
-}
-
-// Says that `warm_up` could have planned this.
-pub spec fn WarmUp.is_for(self, tasks: [Task], cycle: Int) -> Bool {
-  spare = grains - @decay.shares.sum()
-  steps = (@decay.exact_head_start(tasks) + spare * cycle * @cycles).floor_div(@decay.step)
-  @decay.shares.size == tasks.size
-    and spare >= 0
-    and @decay.allows(tasks)
-    and (@remainder.weight == whole or stays_under(whole, @remainder.weight, -steps))
 }
 
 proof fn rare_weakens(part: Int, all: Int, lateness: Int, step: Int, smaller: Int, sooner: Int) {
@@ -121,7 +105,7 @@ proof fn job_is_allowed(
   allowance: Int,
   step: Int,
 ) {
-  require all > 0, allows(allowance, histogram, step)
+  require all > 0, is_enough_for(allowance, histogram, step)
   require every bin in histogram.bins {
     is_rare(part(bin), all, lateness + allowance - bin.time * grains, step)
   }
@@ -142,18 +126,18 @@ spec fn next_turn(task: Task, now: Int) -> Int {
   now + (Int(task.offset) - now).floor_mod(Int(task.period))
 }
 
-proof fn turns_rise(task: Task, now: Int) {
+pub proof fn turns_rise(task: Task, now: Int) {
   claim next_turn(task, now + 1)
     >= next_turn(task, now) + if releases_at(task, now) { task.period } else { 0 }
 }
 
 // The tasks' allowances up to their next turns, which is the front's own part of the time.
-spec fn Decay.allowed(self, tasks: [Task], now: Int) -> Int {
+pub spec fn Decay.allowed(self, tasks: [Task], now: Int) -> Int {
   last = tasks.last() else return 0
   @allowed(tasks[..tasks.size - 1], now) + @share(tasks.size - 1) * next_turn(last, now)
 }
 
-proof fn allowed_is_in_step(decay: Decay, tasks: [Task], now: Int) {
+pub proof fn allowed_is_in_step(decay: Decay, tasks: [Task], now: Int) {
   require tasks.size <= decay.shares.size
 
   spec steady = decay.shares[..tasks.size].sum() * now
@@ -213,7 +197,7 @@ proof fn job_stays_light(
 ) {
   require are_possible(outcomes),
     is_light(outcomes, now, front, due, step),
-    allows(allowance, histogram, step)
+    is_enough_for(allowance, histogram, step)
   require now >= 0, front >= now * grains
 
   spec next = after_job(outcomes, :queues, now, histogram.bins)
@@ -283,12 +267,12 @@ proof fn instant_stays_light(
 }
 
 // Where the front is at `now`, if the processor's spare time has counted only since `since`.
-spec fn Decay.front(self, tasks: [Task], now: Int, since: Int) -> Int {
+pub spec fn Decay.front(self, tasks: [Task], now: Int, since: Int) -> Int {
   @allowed(tasks, now) + (grains - @shares.sum()) * since
 }
 
 // Kingman's bound: however long the line has run, its backlog is light.
-proof fn backlog_is_light(decay: Decay, tasks: [Task], now: Int, due: Int) {
+pub proof fn backlog_is_light(decay: Decay, tasks: [Task], now: Int, due: Int) {
   require decay.allows(tasks), decay.shares.size == tasks.size, decay.shares.sum() <= grains
   claim is_light(backlog(tasks, now), now, decay.front(tasks, now, now), due, decay.step)
   decreases now

@@ -1,5 +1,5 @@
 // Ties the distributions of a warm-up to the comparison with the real line, in
-// proofs/tracking.stet.
+// proofs/warm_up.stet.
 part of forever
 
 spec fn tracks(setting: Setting, busy_until: Distribution, cut: Int, at: Int, left: Int) -> Bool {

@@ -1,8 +1,8 @@
 // Why the outcomes that have the headroom add only one unit of weight to a job's bound.
 //
-// This is the comparison of proofs/warm_up.stet, with a model in which the job has finished, and
+// This is the comparison of proofs/comparison.stet, with a model in which the job has finished, and
 // the outcomes that lack the headroom have been cut off. The front starts at the last safe time.
-part of decay
+part of headroom
 
 spec fn finished() -> [Outcome] { [Outcome { finish: 0, ways: 1 }] }
 
@@ -30,7 +30,8 @@ proof fn preemption_stays_near(
   histogram: Histogram,
   allowance: Int,
 ) {
-  require is_near(finished(), outcomes, now, front, gap), allows(allowance, histogram, gap.step)
+  require is_near(finished(), outcomes, now, front, gap),
+    is_enough_for(allowance, histogram, gap.step)
   require now >= 0, gap.shift == 0
 
   spec next = after_job(outcomes, :preempts, now, histogram.bins)

@@ -1,418 +1,288 @@
 // Why one model, warmed up for some cycles, bounds every cycle of the real line.
 //
-// The model is compared with the real line as it leads up to any one of its cycles. The real line
-// may be before its start then, or lack a job whose task hasn't started, which only helps.
-part of decay
+// The model is compared with the real line as that leads up to any one of its cycles. This carries
+// the comparison of proofs/comparison.stet through the warm-up, to a bound on any job.
+part of warm_up
 
-// The real line's clock is `shift` ahead of the model's, and they're compared up to its time `due`.
-// The model has cut off a weight of `cut`, which counts as finishing after any time.
-spec data Gap { shift: Int, cut: Int, due: Int, step: Int }
-
-// The model's ways to finish after t, with what was cut off, times `whole`.
-pub spec fn late_ways(model: [Outcome], cut: Int, t: Int) -> Int {
-  whole * ways_after(model, t) + cut * all_ways(model)
+spec fn exact_head_start(decay: Decay, tasks: [Task]) -> Int {
+  last = tasks.last() else return 0
+  (grains - decay.shares.sum() + decay.share(tasks.size - 1)) * last.deadline
+    - decay.one_job_each(tasks)
 }
 
-// Says that the real chance, past / all, is at most a rare chance above the model's.
-spec fn is_close(
-  late: Int,
-  model_ways: Int,
-  past: Int,
-  all: Int,
-  lateness: Int,
-  step: Int,
+// The model's cycles all run from `start`. The last of the tasks is the one that's judged.
+pub spec data Setting { plan: WarmUp, tasks: List<Task>, start: Int, cycle: Int }
+
+pub spec fn Setting.is_sound(self) -> Bool {
+  @tasks.size > 0
+    and @plan.is_for(@tasks, @cycle)
+    and is_cycle(@cycle, @tasks)
+    and have_started(@tasks, @start)
+}
+
+// The last time, on the model's clock, that can matter with this many cycles of warm-up left.
+pub spec fn Setting.horizon(self, left: Int) -> Int {
+  @start + (left + 1) * @cycle + (@tasks.last()?.deadline else 0)
+}
+
+spec fn Setting.gap(self, cut: Int, left: Int, round: Int) -> Gap {
+  shift = (round - left) * @cycle
+  Gap { shift, cut, due: @horizon(left) + shift, step: @plan.decay.step }
+}
+
+// Where the front is at the real time `now`, on the way to the real line's cycle number `round`.
+spec fn Setting.front(self, now: Int, round: Int) -> Int {
+  @plan.decay.front(@tasks, now, @start + (round - @plan.cycles) * @cycle)
+}
+
+spec fn Setting.tracks_round(
+  self,
+  model: [Outcome],
+  cut: Int,
+  at: Int,
+  left: Int,
+  round: Int,
 ) -> Bool {
-  is_rare(whole * past * model_ways - late * all, whole * model_ways * all, lateness, step)
+  gap = @gap(cut, left, round)
+  now = at + gap.shift
+  is_near(model, backlog(@tasks, now), now, @front(now, round), gap)
 }
 
-spec fn is_near_at(model: [Outcome], real: [Outcome], t: Int, front: Int, gap: Gap) -> Bool {
-  is_close(
-    late_ways(model, gap.cut, t - gap.shift),
-    all_ways(model),
-    ways_after(real, t),
-    all_ways(real),
-    t * grains - front,
-    gap.step,
-  )
+// Says that the model, at its time `at` and with `left` cycles of warm-up to go, is near the real
+// line that long before any of its cycles.
+pub spec fn Setting.tracks(self, model: [Outcome], cut: Int, at: Int, left: Int) -> Bool {
+  opaque
+  every round: i128 { @tracks_round(model, cut, at, left, round) }
 }
 
-spec fn is_near(model: [Outcome], real: [Outcome], now: Int, front: Int, gap: Gap) -> Bool {
-  are_possible(model)
-    and are_possible(real)
-    and gap.cut >= 0
-    and every t in max(now, 0)..=gap.due { is_near_at(model, real, t, front, gap) }
-}
+pub proof fn tracks_at_first(setting: Setting, model: [Outcome]) {
+  require setting.is_sound(), are_possible(model)
+  claim setting.tracks(model, 0, setting.start, setting.plan.cycles)
 
-proof fn close_weakens(
-  late: Int,
-  model_ways: Int,
-  past: Int,
-  all: Int,
-  lateness: Int,
-  step: Int,
-  later: Int,
-  later_ways: Int,
-  sooner: Int,
-) {
-  require is_close(late, model_ways, past, all, lateness, step),
-    model_ways > 0,
-    later_ways > 0,
-    all > 0
-  require later * model_ways >= late * later_ways, sooner <= lateness
-  claim is_close(later, later_ways, past, all, sooner, step)
-
-  (excess, next_excess) =
-    (whole * past * model_ways - late * all, whole * past * later_ways - later * all)
-  rare_weakens(
-    excess * later_ways,
-    whole * model_ways * all * later_ways,
-    lateness,
-    step,
-    next_excess * model_ways,
-    sooner,
-  )
-}
-
-// A later model, a later front or a later start to the comparison keeps the real line near.
-proof fn near_weakens(
-  model: [Outcome],
-  real: [Outcome],
-  now: Int,
-  front: Int,
-  gap: Gap,
-  later: [Outcome],
-  later_now: Int,
-  later_front: Int,
-  later_gap: Gap,
-) {
-  require is_near(model, real, now, front, gap),
-    are_possible(later),
-    now <= later_now,
-    front <= later_front
-  require later_gap.cut >= 0, later_gap.due == gap.due, later_gap.step == gap.step
-  require every t in max(later_now, 0)..=gap.due {
-    late_ways(later, later_gap.cut, t - later_gap.shift) * all_ways(model)
-      >= late_ways(model, gap.cut, t - gap.shift) * all_ways(later)
-  }
-
-  claim is_near(later, real, later_now, later_front, later_gap)
-
-  prove every t in max(later_now, 0)..=gap.due {
-    is_near_at(later, real, t, later_front, later_gap)
+  prove every round: i128 {
+    setting.tracks_round(model, 0, setting.start, setting.plan.cycles, round)
   } by {
-    close_weakens(
-      late_ways(model, gap.cut, t - gap.shift),
-      all_ways(model),
-      ways_after(real, t),
-      all_ways(real),
-      t * grains - front,
-      gap.step,
-      late_ways(later, later_gap.cut, t - later_gap.shift),
-      all_ways(later),
-      t * grains - later_front,
-    )
+    gap = setting.gap(0, setting.plan.cycles, round)
+    now = setting.start + gap.shift
+    backlog_is_light(setting.plan.decay, setting.tasks, now, gap.due)
+    backlog_is_possible(setting.tasks, now)
+    light_is_near(model, backlog(setting.tasks, now), now, setting.front(now, round), gap)
   }
 }
 
-proof fn light_is_near(model: [Outcome], real: [Outcome], now: Int, front: Int, gap: Gap) {
-  require are_possible(model),
-    are_possible(real),
-    gap.cut == 0,
-    is_light(real, now, front, gap.due, gap.step)
-  claim is_near(model, real, now, front, gap)
-
-  prove every t in max(now, 0)..=gap.due { is_near_at(model, real, t, front, gap) } by {
-    (past, all, lateness) = (ways_after(real, t), all_ways(real), t * grains - front)
-    close_weakens(
-      0,
-      1,
-      past,
-      all,
-      lateness,
-      gap.step,
-      late_ways(model, 0, t - gap.shift),
-      all_ways(model),
-      lateness,
-    )
-  }
-}
-
-proof fn turns_are_releases(task: Task, now: Int, shift: Int) {
-  require shift % task.period == 0, task.offset <= now - shift
-  claim next_turn(task, now + 1)
-    == next_turn(task, now) + if releases_at(task, now - shift) { task.period } else { 0 }
-  claim if releases_at(task, now) { releases_at(task, now - shift) }
-}
-
-// The excess in `is_close`, if both take this cost for one more job.
-spec fn excess_with(
-  model: [Outcome],
-  real: [Outcome],
-  arrival: Arrival,
-  now: Int,
-  cost: Int,
-  t: Int,
-  gap: Gap,
-) -> Int {
-  late = whole * ways_past(model, arrival, now - gap.shift, cost, t - gap.shift)
-    + gap.cut * all_ways(model)
-  whole * ways_past(real, arrival, now, cost, t) * all_ways(model) - late * all_ways(real)
-}
-
-proof fn one_cost_is_rare(
-  model: [Outcome],
-  real: [Outcome],
-  arrival: Arrival,
-  now: Int,
-  cost: Int,
-  t: Int,
-  front: Int,
-  gap: Gap,
-) {
-  require is_near(model, real, now, front, gap), 0 <= now <= t <= gap.due, cost >= 0, gap.step > 0
-
-  spec excess = excess_with(model, real, arrival, now, cost, t, gap)
-  spec all = whole * all_ways(model) * all_ways(real)
-  claim is_rare(excess, all, (t - cost) * grains - front, gap.step)
-
-  // A queued job that can't finish by t takes both past it for certain, which leaves no excess.
-  if arrival is :preempts or now + cost <= t {
-    before = max(t - cost, now)
-    rare_weakens(
-      excess,
-      all,
-      before * grains - front,
-      gap.step,
-      excess,
-      (t - cost) * grains - front,
-    )
-  }
-}
-
-proof fn excesses_add(
-  model: [Outcome],
-  real: [Outcome],
-  arrival: Arrival,
-  now: Int,
-  bins: [Bin],
-  t: Int,
-  gap: Gap,
-) {
-  spec model_past =
-    bins.sum(bin => bin.count * ways_past(model, arrival, now - gap.shift, bin.time, t - gap.shift))
-  spec real_past = bins.sum(bin => bin.count * ways_past(real, arrival, now, bin.time, t))
-  spec late = whole * model_past + gap.cut * all_ways(model) * bins.sum(bin => bin.count)
-  claim bins.sum(bin => bin.count * excess_with(model, real, arrival, now, bin.time, t, gap))
-    == whole * real_past * all_ways(model) - late * all_ways(real)
-
-  if bins.size > 0 {
-    excesses_add(model, real, arrival, now, bins[..bins.size - 1], t, gap)
-  }
-}
-
-proof fn job_stays_near_at(
-  model: [Outcome],
-  real: [Outcome],
-  arrival: Arrival,
-  now: Int,
-  t: Int,
-  front: Int,
-  gap: Gap,
-  histogram: Histogram,
-  allowance: Int,
-) {
-  require is_near(model, real, now, front, gap),
-    0 <= now <= t <= gap.due,
-    allows(allowance, histogram, gap.step)
-
-  spec next_model = after_job(model, arrival, now - gap.shift, histogram.bins)
-  spec next_real = after_job(real, arrival, now, histogram.bins)
-  claim is_near_at(next_model, next_real, t, front + allowance, gap)
-
-  (all, lateness) = (whole * all_ways(model) * all_ways(real), t * grains - front - allowance)
-  prove every bin in histogram.bins {
-    is_rare(
-      excess_with(model, real, arrival, now, bin.time, t, gap),
-      all,
-      (t - bin.time) * grains - front,
-      gap.step,
-    )
-  } by {
-    one_cost_is_rare(model, real, arrival, now, bin.time, t, front, gap)
-  }
-
-  job_is_allowed(
-    histogram,
-    bin => excess_with(model, real, arrival, now, bin.time, t, gap),
-    all,
-    lateness,
-    allowance,
-    gap.step,
-  )
-  excesses_add(model, real, arrival, now, histogram.bins, t, gap)
-  job_ways(model, arrival, now - gap.shift, histogram, t - gap.shift)
-  job_by_bins(model, arrival, now - gap.shift, histogram.bins, t - gap.shift)
-  job_ways(real, arrival, now, histogram, t)
-  excess = whole * ways_after(next_real, t) * all_ways(model)
-    - late_ways(next_model, gap.cut, t - gap.shift) * all_ways(real)
-  prove is_rare(excess, all * histogram.total, lateness, gap.step)
-  growth_scales(excess, all * histogram.total, lateness.floor_div(gap.step), histogram.total)
-}
-
-proof fn job_is_possible(outcomes: [Outcome], arrival: Arrival, now: Int, histogram: Histogram) {
-  require are_possible(outcomes)
-  claim are_possible(after_job(outcomes, arrival, now, histogram.bins))
-
-  job_ways(outcomes, arrival, now, histogram, now)
-}
-
-proof fn job_stays_near(
-  model: [Outcome],
-  real: [Outcome],
-  arrival: Arrival,
-  now: Int,
-  front: Int,
-  gap: Gap,
-  histogram: Histogram,
-  allowance: Int,
-) {
-  require is_near(model, real, now, front, gap), now >= 0, allows(allowance, histogram, gap.step)
-
-  spec next_model = after_job(model, arrival, now - gap.shift, histogram.bins)
-  spec next_real = after_job(real, arrival, now, histogram.bins)
-  claim is_near(next_model, next_real, now, front + allowance, gap)
-
-  job_is_possible(model, arrival, now - gap.shift, histogram)
-  prove every t in now..=gap.due {
-    is_near_at(next_model, next_real, t, front + allowance, gap)
-  } by {
-    job_stays_near_at(model, real, arrival, now, t, front, gap, histogram, allowance)
-  }
-}
-
-proof fn job_only_delays(outcomes: [Outcome], arrival: Arrival, now: Int, bins: [Bin], t: Int) {
-  require are_possible(outcomes), now <= t
-  claim bins.sum(bin => bin.count * ways_past(outcomes, arrival, now, bin.time, t))
-    >= bins.sum(bin => bin.count) * ways_after(outcomes, t)
-
-  if bins.last() is some(last) {
-    job_only_delays(outcomes, arrival, now, bins[..bins.size - 1], t)
-  }
-}
-
-proof fn extra_job_stays_near(
-  model: [Outcome],
-  real: [Outcome],
-  arrival: Arrival,
-  now: Int,
-  front: Int,
-  gap: Gap,
-  histogram: Histogram,
-  allowance: Int,
-) {
-  require is_near(model, real, now, front, gap), allowance >= 0
-
-  spec next = after_job(model, arrival, now - gap.shift, histogram.bins)
-  claim is_near(next, real, now, front + allowance, gap)
-
-  job_is_possible(model, arrival, now - gap.shift, histogram)
-  prove every t in now..=gap.due {
-    late_ways(next, gap.cut, t - gap.shift) * all_ways(model)
-      >= late_ways(model, gap.cut, t - gap.shift) * all_ways(next)
-  } by {
-    job_ways(model, arrival, now - gap.shift, histogram, t - gap.shift)
-    job_by_bins(model, arrival, now - gap.shift, histogram.bins, t - gap.shift)
-    job_only_delays(model, arrival, now - gap.shift, histogram.bins, t - gap.shift)
-  }
-
-  near_weakens(model, real, now, front, gap, next, now, front + allowance, gap)
-}
-
-// Says that the model, whose clock is `shift` behind, releases every job that the real line does.
-spec fn is_in_step(tasks: [Task], now: Int, shift: Int) -> Bool {
-  every task in tasks { shift % task.period == 0 and task.offset <= now - shift }
-}
-
-proof fn instant_stays_near(
-  model: [Outcome],
-  real: [Outcome],
-  arrival: Arrival,
-  now: Int,
-  front: Int,
-  gap: Gap,
-  decay: Decay,
-  tasks: [Task],
-) {
-  require is_near(model, real, now, front, gap),
-    gap.step == decay.step,
-    decay.allows(tasks),
-    is_in_step(tasks, now, gap.shift)
-
-  spec moved = front + decay.allowed(tasks, now + 1) - decay.allowed(tasks, now)
-  claim is_near(
-    after_instant(model, arrival, now - gap.shift, tasks),
-    after_instant(real, arrival, now, tasks),
-    now,
-    moved,
-    gap,
-  )
-
-  if tasks.last() is some(last) {
-    (rest, allowance) = (tasks[..tasks.size - 1], decay.share(tasks.size - 1) * last.period)
-    instant_stays_near(model, real, arrival, now, front, gap, decay, rest)
-    model_before = after_instant(model, arrival, now - gap.shift, rest)
-    real_before = after_instant(real, arrival, now, rest)
-    reached = front + decay.allowed(rest, now + 1) - decay.allowed(rest, now)
-    turns_are_releases(last, now, gap.shift)
-    prove moved == reached + if releases_at(last, now - gap.shift) { allowance } else { 0 }
-    if releases_at(last, now) {
-      job_stays_near(
-        model_before, real_before, arrival, now, reached, gap, last.histogram, allowance,
-      )
-    } else if releases_at(last, now - gap.shift) {
-      extra_job_stays_near(
-        model_before, real_before, arrival, now, reached, gap, last.histogram, allowance,
-      )
-    }
-  }
-}
-
-proof fn interval_stays_near(
-  model: [Outcome],
-  real: [Outcome],
-  arrival: Arrival,
-  from: Int,
-  until: Int,
-  front: Int,
-  gap: Gap,
-  decay: Decay,
-  tasks: [Task],
-) {
-  require is_near(model, real, from, front, gap),
-    from <= until,
-    gap.step == decay.step,
-    decay.allows(tasks),
-    is_in_step(tasks, from, gap.shift)
-  claim is_near(
-    after_interval(model, arrival, from - gap.shift, until - gap.shift, tasks),
-    after_interval(real, arrival, from, until, tasks),
-    until,
-    front + decay.allowed(tasks, until) - decay.allowed(tasks, from),
-    gap,
-  )
+proof fn backlog_goes_on_from_any_time(tasks: [Task], from: Int, until: Int) {
+  require from <= until
+  claim backlog(tasks, until) == after_interval(backlog(tasks, from), :queues, from, until, tasks)
   decreases until - from
 
-  if from < until {
-    interval_stays_near(model, real, arrival, from, until - 1, front, gap, decay, tasks)
-    instant_stays_near(
-      after_interval(model, arrival, from - gap.shift, until - 1 - gap.shift, tasks),
-      after_interval(real, arrival, from, until - 1, tasks),
-      arrival,
-      until - 1,
-      front + decay.allowed(tasks, until - 1) - decay.allowed(tasks, from),
-      gap,
-      decay,
-      tasks,
-    )
+  if from < until { backlog_goes_on_from_any_time(tasks, from, until - 1) }
+}
+
+proof fn round_goes_on(
+  setting: Setting,
+  model: [Outcome],
+  cut: Int,
+  from: Int,
+  until: Int,
+  left: Int,
+  round: Int,
+) {
+  require setting.is_sound(),
+    setting.start <= from <= until,
+    setting.tracks_round(model, cut, from, left, round)
+  claim setting.tracks_round(
+    after_interval(model, :queues, from, until, setting.tasks),
+    cut,
+    until,
+    left,
+    round,
+  )
+
+  (gap, tasks) = (setting.gap(cut, left, round), setting.tasks)
+  now = from + gap.shift
+  backlog_goes_on_from_any_time(tasks, now, until + gap.shift)
+  interval_stays_near(
+    model,
+    backlog(tasks, now),
+    :queues,
+    now,
+    until + gap.shift,
+    setting.front(now, round),
+    gap,
+    setting.plan.decay,
+    tasks,
+  )
+}
+
+pub proof fn tracking_goes_on(
+  setting: Setting,
+  model: [Outcome],
+  cut: Int,
+  from: Int,
+  until: Int,
+  left: Int,
+) {
+  require setting.is_sound(), setting.start <= from <= until, setting.tracks(model, cut, from, left)
+
+  spec next = after_interval(model, :queues, from, until, setting.tasks)
+  claim setting.tracks(next, cut, until, left)
+
+  prove every round: i128 { setting.tracks_round(next, cut, until, left, round) } by {
+    round_goes_on(setting, model, cut, from, until, left, round)
+  }
+}
+
+// A model that's no earlier can take over, and its clock can be set back by some cycles.
+pub proof fn later_model_tracks(
+  setting: Setting,
+  model: [Outcome],
+  cut: Int,
+  later: [Outcome],
+  later_cut: Int,
+  at: Int,
+  left: Int,
+  back: Int,
+) {
+  require setting.tracks(model, cut, at + back * setting.cycle, left + back),
+    are_possible(later),
+    later_cut >= 0
+  require every t in at..=setting.horizon(left) {
+    late_ways(later, later_cut, t) * all_ways(model)
+      >= late_ways(model, cut, t + back * setting.cycle) * all_ways(later)
+  }
+
+  claim setting.tracks(later, later_cut, at, left)
+
+  prove every round: i128 { setting.tracks_round(later, later_cut, at, left, round) } by {
+    (gap, later_gap) = (setting.gap(cut, left + back, round), setting.gap(later_cut, left, round))
+    now = at + later_gap.shift
+    front = setting.front(now, round)
+
+    near_weakens(model, backlog(setting.tasks, now), now, front, gap, later, now, front, later_gap)
+  }
+}
+
+// By a job's deadline, the front is behind by the head start and the warm-up's spare time.
+proof fn front_is_behind(setting: Setting, release: Int, round: Int) {
+  require setting.is_sound(), release >= setting.start + round * setting.cycle
+
+  spec (decay, tasks) = (setting.plan.decay, setting.tasks)
+  spec above = tasks[..tasks.size - 1]
+  spec due = release + tasks[tasks.size - 1].deadline
+  spec front = setting.front(release + 1, round)
+    + decay.allowed(above, due)
+    - decay.allowed(above, release + 1)
+  spec spare = grains - decay.shares.sum()
+  claim due * grains - front
+    >= exact_head_start(decay, tasks) + spare * setting.cycle * setting.plan.cycles
+
+  allowed_is_in_step(decay, above, due)
+  mul_monotonic(setting.start + round * setting.cycle, release, spare)
+}
+
+// A bound on the model's job at `at` gives one on the real job that's `round` cycles later.
+proof fn model_bounds_job(
+  setting: Setting,
+  model: [Outcome],
+  cut: Int,
+  weight: Int,
+  at: Int,
+  round: Int,
+) {
+  spec (tasks, level) = (setting.tasks, setting.tasks.size - 1)
+  spec release = at + round * setting.cycle
+
+  require setting.is_sound(),
+    setting.plan.remainder.weight < whole,
+    setting.tracks_round(model, cut, at + 1, 0, round)
+  require setting.start <= at < setting.start + setting.cycle,
+    release >= 0,
+    bounds_job(weight, model, tasks, level, at)
+
+  claim bounds_lateness(weight + cut + setting.plan.remainder.weight, tasks, level, release)
+
+  (decay, gap, above) = (setting.plan.decay, setting.gap(cut, 0, round), tasks[..level])
+  due = release + tasks[level].deadline
+  interval_stays_near(
+    model,
+    backlog(tasks, release + 1),
+    :preempts,
+    release + 1,
+    due,
+    setting.front(release + 1, round),
+    gap,
+    decay,
+    above,
+  )
+  last_model = after_interval(model, :preempts, at + 1, due - gap.shift, above)
+  real = after_interval(backlog(tasks, release + 1), :preempts, release + 1, due, above)
+  front = setting.front(release + 1, round)
+    + decay.allowed(above, due)
+    - decay.allowed(above, release + 1)
+  prove is_near_at(last_model, real, due, front, gap)
+  front_is_behind(setting, release, round)
+  lead = exact_head_start(decay, tasks)
+    + (grains - decay.shares.sum()) * setting.cycle * setting.plan.cycles
+  close_is_bounded(
+    late_ways(last_model, cut, due - gap.shift),
+    all_ways(last_model),
+    ways_after(real, due),
+    all_ways(real),
+    due * grains - front,
+    gap.step,
+    weight + cut,
+    setting.plan.remainder.weight,
+    lead.floor_div(gap.step),
+  )
+}
+
+proof fn tracking_bounds_job(setting: Setting, model: [Outcome], cut: Int, weight: Int, job: Int) {
+  spec (tasks, level, start) = (setting.tasks, setting.tasks.size - 1, setting.start)
+
+  require setting.is_sound(),
+    setting.plan.remainder.weight < whole,
+    setting.tracks(model, cut, start, 0)
+  require 0 <= job <= Int.max_value(),
+    start <= i128.max_value(),
+    bounds_jobs_from(weight, model, start, start + setting.cycle, tasks, level)
+
+  spec release = Int(tasks[level].offset) + job * Int(tasks[level].period)
+  claim bounds_lateness(weight + cut + setting.plan.remainder.weight, tasks, level, release)
+
+  round = (release - start).floor_div(setting.cycle)
+  at = release - round * setting.cycle
+  prove setting.cycle >= tasks[level].period
+  prove i128.min_value() <= round <= job
+  round_goes_on(setting, model, cut, start, at + 1, 0, round)
+  model_bounds_job(
+    setting,
+    after_interval(model, :queues, start, at + 1, tasks),
+    cut,
+    weight,
+    at,
+    round,
+  )
+}
+
+// The main result: after the warm-up, a bound on one cycle of the model gives one on every real
+// job.
+pub proof fn tracking_bounds_all(setting: Setting, model: [Outcome], cut: Int, weight: Int) {
+  spec (tasks, level, start) = (setting.tasks, setting.tasks.size - 1, setting.start)
+
+  require setting.is_sound(),
+    setting.plan.remainder.weight < whole,
+    setting.tracks(model, cut, start, 0)
+  require start <= i128.max_value(),
+    bounds_jobs_from(weight, model, start, start + setting.cycle, tasks, level)
+
+  spec total = weight + cut + setting.plan.remainder.weight
+  claim bounds_for_ever(total, tasks, level)
+
+  prove every job: Int {
+    if job >= 0 {
+      bounds_lateness(total, tasks, level, tasks[level].offset + job * tasks[level].period)
+    }
+  } by {
+    if job >= 0 { tracking_bounds_job(setting, model, cut, weight, job) }
   }
 }
