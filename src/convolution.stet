@@ -133,10 +133,10 @@ fn add_in_band(
   }
 }
 
-// Does the same in two thirds of the time, if every time fits in an Int. Nothing here ever wraps,
-// and guards to check that would cost all that it gains. Nothing is vectorized either, but
-// `simd` keeps this out of its caller's loop, where it would run short of registers.
-simd fn add_in_narrow_band(
+// Does the same if every time fits in an Int, as it nearly always does. This copy is only for
+// speed: with `add_in_band` alone, a run of large histograms takes about a third longer. Nothing
+// here ever wraps, and guards to check that would cost all that it gains.
+fn add_in_narrow_band(
   edit slots: [Mass],
   origin: Int,
   latest: ProofOnly<Time>,
