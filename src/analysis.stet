@@ -122,11 +122,16 @@ fn job_bounds(
 
     release: Time = task.release_of(job)
     spec earlier = after_interval(start, :queues, from, now, rivals)
-    queue.add_interval(now, release + 1, rivals, costs, limit, proof_only(earlier))
-    proof intervals_join(start, from, now, release + 1, rivals)
-    now = release + 1
-    spec unpreempted = after_interval(start, :queues, from, now, rivals)
+    queue.add_interval(now, release, rivals, costs, limit, proof_only(earlier))
+    proof intervals_join(start, from, now, release, rivals)
+    spec waiting = after_interval(start, :queues, from, release, rivals)
+    queue.add_jobs(release, rivals, costs, limit, proof_only(waiting))
+    spec unpreempted = after_interval(start, :queues, from, release + 1, rivals)
     jobs.push(judge.bound(queue, release, proof_only(unpreempted)))
+
+    now = next_release(rivals, release, until)
+    proof quiet_interval(start, :queues, from, release + 1, now, rivals)
+    prove releases_at(task, release + task.period)
   }
 
   jobs
