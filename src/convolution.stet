@@ -1,5 +1,6 @@
 // The inner loop: every sum of a time from one list and a time from another, with the product of
 // their weights. The products are exact, so nothing is rounded here.
+import hint
 import ./distribution { Mass, Point, is_tidy, mass_tail, mass_total, tail, total }
 import ./merge_plan { PointLimit }
 import ./units { Time }
@@ -149,6 +150,9 @@ fn add_in_narrow_band(
   proved require are_up_to(slots, latest)
     and every start in starts { start.time + cost.time <= latest }
   claim are_up_to(slots, latest) and adds_products(old slots, slots, starts, cost)
+
+  // Inside its caller's loop, this would run short of registers.
+  hint.no_inline()
 
   (cost_time, cost_weight, base, shift) = (Int(cost.time), cost.weight, band.base, band.shift)
   for at, start in starts {
