@@ -34,6 +34,7 @@ The input:
 - A line of the file, and so a comment, ends at LF, CR LF or a lone CR.
 - A histogram's bins may come in any order, repeat a time or have a count of 0. Its counts have to
   add up to between 1 and 1e18.
+- If the running times at `--speed` are all whole, the figures are those of a file that has them.
 - A tolerance has at most 18 decimal places.
 - A span that ends before some task's first release is refused. So is a workload whose span, longest
   deadline and worst-case work add up to more than 1e18.

@@ -3,7 +3,8 @@
 set -eu
 . "$(dirname "$0")/helpers.sh"
 
-# Each run needs a few seconds of the processor, and is stopped after 30, however busy the machine is.
+# Each run needs a few seconds of the processor, and is stopped after 30, however busy the machine
+# is.
 run_briefly() {
   (ulimit -t 30; exec "$PROGRAM" "$@" --tolerance 1e-4 --runs 100 --summary)
 }

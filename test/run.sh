@@ -8,11 +8,9 @@ expect_text out 'inspect    4    62000   80000  1.001e-5'
 expect_text out 'consistent with every bound'
 expect_text out 'Try --span 82000.'
 
-# README.md's example.
+# Its forever bounds, on the measured computer and on slower ones.
 expect_exit 0 "$PROGRAM" "$plates" --forever --tolerance 1e-4
 expect_text out 'archive     3          3  1.885e-7  0          1.885e-7  acceptable'
-
-# And its example of a slower computer.
 expect_exit 0 "$PROGRAM" "$plates" --forever --tolerance 1e-4 --speed 90 --summary
 expect_text out 'archive     3          3  5.441e-5  0          5.441e-5  acceptable'
 expect_text out 'Speed: 90% of the measured computer.'
