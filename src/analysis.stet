@@ -65,9 +65,7 @@ pub fn task_bounds(
   claim bounds_every_job(chances_of(result), tasks, level, span)
 
   idle = Distribution.certain(0)
-  jobs = job_bounds(idle, 0, span, tasks, costs, level, limit, proof_only(backlog(tasks, 0)))
-  proof idle_start_bounds_all(chances_of(jobs), span, tasks, level)
-  jobs
+  job_bounds(idle, 0, span, tasks, costs, level, limit, proof_only(backlog(tasks, 0)))
 }
 
 // Returns the highest bound of the task's jobs in from..until, if earlier work keeps the processor
@@ -86,7 +84,6 @@ pub fn highest_bound(
   spec start = outcomes_of(busy_until.points)
   claim bounds_jobs_from(result.chance.weight, start, from, until, tasks, level)
 
-  proof covers_itself(busy_until)
   jobs = job_bounds(busy_until, from, until, tasks, costs, level, limit, proof_only(start))
   weight = jobs.map(job => job.chance.weight).max() else panic("the task has a job in this time")
   proof highest_bounds_all(chances_of(jobs), weight, start, from, until, tasks, level)

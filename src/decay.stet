@@ -36,11 +36,7 @@ pub fn Decay.allowance_for_one_job_each(self, tasks: [Task]) -> i128 {
   claim result == @one_job_each(tasks)
 
   var total = i128(0)
-  for i, task in tasks {
-    invariant total == @one_job_each(tasks[..i])
-
-    total += i128(@shares[i]) * task.period
-  }
+  for i, task in tasks { total += i128(@shares[i]) * task.period }
 
   total
 }

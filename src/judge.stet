@@ -101,6 +101,7 @@ fn Judge.follow(edit self, edit job: Job) -> Chance {
   claim @above == old @above and @deadline == old @deadline
 
   while job.is_undecided() {
+    // The finish is no earlier than the exact one, given the preemptions so far.
     invariant job.is_covered(@above) and job.is_same_as(old job)
 
     if job.preemptions >= first_releases and @bound_early(job) is some(chance) { return chance }

@@ -241,6 +241,11 @@ fn run(options: Options) -> Exit {
 
   workload = read_workload(options) catch e { return complain("{e}") }
   report = assess(workload, options)
+
+  // If the work of all the tasks piles up, the lowest is overloaded.
+  spec lowest = report.verdicts[report.verdicts.size - 1]
+  prove lowest.is_overloaded == is_overload(report.workload.tasks)
+
   print(report, options.summary) catch e { return complain("the output is incomplete: {e}") }
   exit_for(report)
 }

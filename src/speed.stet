@@ -82,11 +82,6 @@ fn scaled(task: MeasuredTask, speed: Speed, common: Speed) -> Task {
   bins =
     task.bins.map(bin => Bin { time: i128(bin.time) * measured_speed / common, count: bin.count })
   histogram = Histogram.of(bins) else panic("the counts add up as the measured ones do")
-  proof permutation_map(histogram.bins, bins, bin => Work {
-    amount: bin.time * speed,
-    count: bin.count,
-  })
-
   prove work_of(bins, speed) == measured_work(task.bins, unit)
   Task {
     name: task.name,

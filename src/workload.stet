@@ -5,7 +5,7 @@ import ./histogram { Histogram }
 import ./load { Fit, Loads, fit_of }
 import ./measured { MeasuredTask }
 import ./speed { Speed, are_at_speed, at_speed, measured_speed }
-import ./units { Length, Time, Unit, UserLength, end_of_time, in_ticks, max_ticks, max_time }
+import ./units { Length, Time, Unit, UserLength, end_of_time, in_ticks }
 
 // It releases a job at `offset`, and again after each `period`. A job is late if it finishes more
 // than `deadline` after its release.

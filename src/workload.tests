@@ -1,5 +1,6 @@
 import ./helpers { tasks_of }
 import ./task_file { parse }
+import ./units { max_time }
 
 test "a job that's released just as the span ends isn't in it" {
   task = tasks_of("task a period 10 offset 3\n1 1")[0]

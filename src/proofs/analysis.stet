@@ -367,11 +367,6 @@ proof fn intervals_join(outcomes: [Outcome], from: Int, now: Int, until: Int, ta
   if now < until { intervals_join(outcomes, from, now, until - 1, tasks) }
 }
 
-proof fn idle_start_bounds_all(chances: [Chance], span: Int, tasks: [Task], level: Int) {
-  require bounds_each_job(chances, backlog(tasks, 0), 0, span, tasks, level)
-  claim bounds_every_job(chances, tasks, level, span)
-}
-
 proof fn highest_bounds_all(
   chances: [Chance],
   highest: Int,
@@ -400,8 +395,6 @@ proof fn highest_bounds_all(
     if releases_at(task, release) {
       unpreempted = after_interval(start, :queues, from, release + 1, rivals)
       job = first_job_from(task, release)
-      prove release == task.offset + job * task.period
-      prove first_job_from(task, from) <= job < first_job_from(task, until)
       prove bounds_job(
         chances[job - first_job_from(task, from)].weight,
         unpreempted,
@@ -410,13 +403,6 @@ proof fn highest_bounds_all(
         release,
       )
       interval_has_ways(start, :queues, from, release + 1, rivals)
-      interval_has_ways(
-        unpreempted,
-        :preempts,
-        release + 1,
-        release + task.deadline,
-        tasks[..level],
-      )
     }
   }
 }
@@ -424,11 +410,6 @@ proof fn highest_bounds_all(
 pub proof fn points_as_outcomes(points: [Point], t: Int) {
   claim all_ways(outcomes_of(points)) == total(points)
   claim ways_after(outcomes_of(points), t) == tail(points, t)
-}
-
-pub proof fn covers_itself(distribution: Distribution) {
-  spec outcomes = outcomes_of(distribution.points)
-  claim covers(distribution.points, outcomes) and all_ways(outcomes) == whole
 }
 
 // `covers` speaks only of the times that fit in an i128.
