@@ -1,6 +1,5 @@
 // The inner loop: every sum of a time from one list and a time from another, with the product of
 // their weights. The products are exact, so nothing is rounded here.
-import hint
 import ./distribution { Mass, Point, is_tidy, mass_tail, mass_total, tail, total }
 import ./merge_plan { PointLimit }
 import ./units { Time }
@@ -151,15 +150,15 @@ fn add_in_narrow_band(
     and every start in starts { start.time + cost.time <= latest }
   claim are_up_to(slots, latest) and adds_products(old slots, slots, starts, cost)
 
-  // Inside its caller's loop, this would run short of registers.
-  hint.no_inline()
+  (cost_time, cost_weight, shift) = (Int(cost.time), cost.weight, band.shift)
 
-  (cost_time, cost_weight, base, shift) = (Int(cost.time), cost.weight, band.base, band.shift)
+  // Slicing here, and not adding the base each time, leaves the loop one value fewer to keep.
+  edit in_band = slots[band.base..]
   for at, start in starts {
     invariant are_up_to(slots, latest) and adds_products(old slots, slots, starts[..at], cost)
 
     time = Int.wrap(start.time + cost_time)
-    edit slot = slots[base + ((time - origin) >> shift)]
+    edit slot = in_band[(time - origin) >> shift]
     slot.time = max(Int.wrap(slot.time), time)
     slot.amount += i128(start.weight) * cost_weight
   }
